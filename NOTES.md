@@ -1,0 +1,27 @@
+# Notes
+
+## Open questions
+Where SPEC.md is silent, the program takes the answer given here.
+
+- **Does a post need cover in the lull between two waves of one route?** Yes. A pass lasts from the
+  first wave's fastest walker to the last wave's slowest. Separate passes don't fill the time
+  between them.
+- **How long does a marshal take to change posts?** The spec gives no travel times, so they come
+  from the shortest way along the routes and any paths that the plan adds. A marshal whose pace
+  isn't given is as slow as the slowest walker.
+- **How many marshals does a road crossing need?** Two, unless the plan says otherwise.
+- **Does a junior count as cover?** Yes, at junctions and crossings alike. Time without an adult is
+  listed by itself.
+- **When is a junior alone?** Whenever they're on duty with no adult on duty at the same post, even
+  if another junior is there or no walkers are. Their time between shifts isn't checked.
+
+## Rules that must always hold
+1. No walker is ever at a post outside the times that it's said to be in use, on any pass of any
+   route.
+2. If walkers can be at a post with no marshal, even for a moment, that whole minute is listed. No
+   other minute is.
+3. A marshal in transit covers nothing, and nobody is counted in two places at once.
+4. A marshal who can't reach a post in time is listed, and never as less late than they are.
+5. Every minute in which a road crossing is in use with too few marshals is listed.
+6. Every minute in which a junior is on duty without an adult is listed.
+7. A plan that can't be understood is refused, and is never called covered.
