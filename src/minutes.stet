@@ -1,0 +1,103 @@
+// Rounds exact times to the whole minutes that are reported.
+import ./spans { Instant, Span }
+
+pub const ms_per_minute = 60_000
+
+// Whole minutes since midnight, from `start` up to but not including `end`.
+pub data Period { start: Int, end: Int } where 0 <= start < end
+
+pub fn round_down(time: Instant) -> Int {
+  claim result * 60_000 <= time < (result + 1) * 60_000
+
+  time.floor_div(ms_per_minute)
+}
+
+pub fn round_up(time: Instant) -> Int {
+  claim (result - 1) * 60_000 < time <= result * 60_000
+
+  time.ceil_div(ms_per_minute)
+}
+
+pub fn Period.length(self) -> Int { @end - @start }
+
+pub fn Period.overlaps(self, span: Span) -> Bool {
+  @start < round_up(span.end) and round_down(span.start) < @end
+}
+
+pub spec fn lists(periods: [Period], minute: Int) -> Bool {
+  any period in periods { period.start <= minute < period.end }
+}
+
+pub spec fn touches(exact: [Span], minute: Int) -> Bool {
+  any span in exact {
+    span.start < (minute + 1) * 60_000 and minute * 60_000 < span.end
+  }
+}
+
+pub spec fn are_apart(periods: [Period]) -> Bool {
+  every at in 1..periods.size { periods[at - 1].end < periods[at].start }
+}
+
+// Returns each minute that a span touches, with neighboring minutes joined into one period.
+pub fn covering(exact: [Span]) -> List<Period> {
+  proved require spans.is_in_order(exact)
+  claim are_apart(result)
+  claim every minute: Int { lists(result, minute) == touches(exact, minute) }
+
+  var periods = List<Period>()
+  for at, span in exact {
+    invariant are_apart(periods)
+    invariant (at == 0) == periods.is_empty()
+    invariant if at > 0 {
+      (periods[periods.size - 1].end - 1) * 60_000
+        < exact[at - 1].end
+        <= periods[periods.size - 1].end * 60_000
+    }
+
+    invariant every minute: Int { lists(periods, minute) == touches(exact[..at], minute) }
+
+    start = round_down(span.start)
+    end = round_up(span.end)
+    if edit periods.last() is some(last) and start <= last.end {
+      last.end = end
+    } else {
+      periods.push(Period { start, end })
+    }
+  }
+
+  periods
+}
+
+// Returns the minutes in which, at some instant of `needed`, fewer than `wanted` are present.
+pub fn short_of(needed: [Span], present: [Span], wanted: Int) -> List<Period> {
+  claim are_apart(result)
+
+  // A gap is never understated.
+  claim every instant: Int {
+    if is_short(needed, present, wanted, instant) { lists(result, instant.floor_div(60_000)) }
+  }
+
+  // There are no false alarms.
+  claim every minute: Int {
+    if lists(result, minute) {
+      any instant in minute * 60_000..(minute + 1) * 60_000 {
+        is_short(needed, present, wanted, instant)
+      }
+    }
+  }
+
+  exact = spans.shortages(needed, present, wanted)
+  prove every minute: Int {
+    every span in exact {
+      if span.start < (minute + 1) * 60_000 and minute * 60_000 < span.end {
+        is_short(needed, present, wanted, max(span.start, minute * 60_000))
+      }
+    }
+  }
+
+  covering(exact)
+}
+
+pub spec fn is_short(needed: [Span], present: [Span], wanted: Int, instant: Int) -> Bool {
+  spans.includes(needed, instant) and spans.headcount(present, instant) < wanted
+}
