@@ -1,0 +1,31 @@
+// What the organizer supplies. The ranges are far beyond any walk, and keep the arithmetic from
+// overflowing.
+
+pub type Metres = Int where 0 <= it < 10_000_000
+
+// Seconds per kilometre, up to 99:59. The faster pace is the smaller number.
+pub type Pace = Int where 1 <= it < 6000
+
+// A length of time, or a time of day counted from midnight, up to 99:59.
+pub type Minutes = Int where 0 <= it < 6000
+
+// A position in `Plan.posts`.
+pub type PostId = Size
+
+pub data Post { name: Text }
+
+// A route goes by a post, `at` this distance from its start.
+pub data Pass { post: PostId, at: Metres }
+
+pub data Rest { at: Metres, shortest: Minutes, longest: Minutes } where shortest <= longest
+
+pub data Route {
+  name: Text,
+  waves: List<Minutes>,
+  fastest: Pace,
+  slowest: Pace,
+  passes: List<Pass>,  // in walking order
+  rests: List<Rest>,
+} where waves.size > 0 and fastest <= slowest
+
+pub data Plan { posts: List<Post>, routes: List<Route> }
