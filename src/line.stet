@@ -1,0 +1,107 @@
+// One line of a plan, read a word at a time. Each number's range is checked here.
+import scan
+import unicode
+import ./plan { Metres, Minutes, Pace }
+
+type Kilometres = Decimal(3)
+
+// Why a plan was refused. There's no line if the mistake is in the plan as a whole.
+pub data Mistake { line: Int?, message: Text }
+
+pub type Line { pub readonly number: Int, words: List<Text>, position: Size = 0 }
+
+// Splits the text at spaces. Double quotes keep a name together, and # begins a comment.
+pub fn Line.new(number: Int, text: Str) -> Line {
+  var scanner = scan.new(text), words = List<Text>()
+  loop {
+    _ = scanner.eat_chars_while(c => c.is_space())
+    if scanner.is_at_end() or scanner.eat("#") { return Line { number, words } }
+    if scanner.eat("\"") {
+      words.push(scanner.eat_until('"'))
+      if not scanner.eat("\"") {
+        fail Mistake { line: number, message: "a quote isn't closed" }
+      }
+    } else {
+      words.push(scanner.eat_chars_while(c => not c.is_space() and c != '#'))
+    }
+  }
+}
+
+pub fn Line.is_at_end(self) -> Bool { @position == @words.size }
+
+pub fn Line.mistake(self, message: Str) -> Mistake { Mistake { line: @number, message } }
+
+fn Line.expected(self, what: Str) -> Mistake {
+  word = @words.get(@position) else return @mistake("expected {what}, but the line ends")
+  @mistake("expected {what}, but found \"{word}\"")
+}
+
+// Reads the next word with `parse`, or fails, saying `what` should have been there.
+pub fn Line.read<T: Owned>(edit self, what: Str, parse: fn(Str) -> T?) -> T {
+  word = @words.get(@position) else fail @expected(what)
+  value = parse(word) else fail @expected(what)
+  @position += 1
+  value
+}
+
+// Steps over the keyword if it comes next, and returns whether it did.
+pub fn Line.accept(edit self, keyword: Str) -> Bool {
+  word = @words.get(@position) else return false
+  if not word.equals_no_case_ascii(keyword) { return false }
+  @position += 1
+  true
+}
+
+pub fn Line.keyword(edit self, keyword: Str) {
+  if not @accept(keyword) { fail @expected("\"{keyword}\"") }
+}
+
+pub fn Line.finish(self) {
+  if not @is_at_end() { fail @expected("the end of the line") }
+}
+
+pub fn Line.name(edit self) -> Text { @read("a name", parse_name) }
+
+pub fn Line.time(edit self) -> Minutes {
+  @read("a time such as 09:30", word => Minutes.of(try parse_sixtieths(word)))
+}
+
+pub fn Line.pace(edit self) -> Pace {
+  @read("a pace in minutes and seconds, such as 12:30", word => Pace.of(try parse_sixtieths(word)))
+}
+
+pub fn Line.minutes(edit self) -> Minutes {
+  @read("whole minutes, below 6000", word => Minutes.of(try word.parse_digits(10)))
+}
+
+// Reads two words, such as "1.25 km" or "300 m".
+pub fn Line.distance(edit self) -> Metres {
+  is_in_metres = @words.get(@position + 1) is some(unit) and unit.equals_no_case_ascii("m")
+  metres = @read(
+    "a distance such as 1.25 km or 300 m, in whole metres and below 10,000 km",
+    word => {
+      if is_in_metres {
+        Metres.of(try word.parse_digits(10))
+      } else {
+        Metres.of((try Kilometres.read(word)).units)
+      }
+    },
+  )
+
+  if not (@accept("km") or @accept("m")) { fail @expected("\"km\" or \"m\"") }
+  metres
+}
+
+fn parse_name(word: Str) -> Text? {
+  name = unicode.trim(word)
+  if name.is_empty() { none } else { name }
+}
+
+// Reads 9:05 or 09:05 as 9 * 60 + 5.
+fn parse_sixtieths(word: Str) -> Int? {
+  (before, some(after)) = word.cut(':') else return none
+  whole = try before.parse_digits(10)
+  part = try after.parse_digits(10)
+  if whole >= 100 or after.size != 2 or part >= 60 { return none }
+  Int(whole) * 60 + Int(part)
+}
