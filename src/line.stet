@@ -31,7 +31,7 @@ pub fn Line.is_at_end(self) -> Bool { @position == @words.size }
 
 pub fn Line.mistake(self, message: Str) -> Mistake { Mistake { line: @number, message } }
 
-fn Line.expected(self, what: Str) -> Mistake {
+pub fn Line.expected(self, what: Str) -> Mistake {
   word = @words.get(@position) else return @mistake("expected {what}, but the line ends")
   @mistake("expected {what}, but found \"{word}\"")
 }
@@ -44,10 +44,13 @@ pub fn Line.read<T: Owned>(edit self, what: Str, parse: fn(Str) -> T?) -> T {
   value
 }
 
+pub fn Line.is_next(self, keyword: Str) -> Bool {
+  @words.get(@position) is some(word) and word.equals_no_case_ascii(keyword)
+}
+
 // Steps over the keyword if it comes next, and returns whether it did.
 pub fn Line.accept(edit self, keyword: Str) -> Bool {
-  word = @words.get(@position) else return false
-  if not word.equals_no_case_ascii(keyword) { return false }
+  if not @is_next(keyword) { return false }
   @position += 1
   true
 }

@@ -1,0 +1,151 @@
+// Reads a plan from its text. README.md describes the format.
+import unicode
+import ./line { Line, Mistake }
+import ./plan { Minutes, Pace, Pass, Plan, Post, PostId, Rest, Route }
+
+// The first word of a line that doesn't belong to the lines above it.
+type Entry = junction | route
+
+// What has been read so far. Names are kept by their keys, so that case doesn't matter.
+type Reader {
+  lines: Deque<Line>,  // those that are left, without the blank ones
+  posts: List<Post> = [],
+  post_ids: Map<Text, PostId> = Map(),
+  routes: List<Route> = [],
+  route_names: Set<Text> = Set(),
+}
+
+pub fn read(text: Str) -> Plan {
+  var reader = Reader { lines: Deque() }
+  for index, written in text.lines() {
+    line = Line(index + 1, written)
+    if not line.is_at_end() { reader.lines.push_back(line) }
+  }
+
+  while reader.lines.pop_front() is some(line) { reader.read_entry(line) }
+
+  if reader.routes.is_empty() {
+    fail Mistake { line: none, message: "the plan has no routes" }
+  }
+
+  Plan { posts: reader.posts, routes: reader.routes }
+}
+
+fn Reader.read_entry(edit self, take line: Line) {
+  entry =
+    Entry.all.first_where(entry => line.is_next(entry.name)) else fail line.expected(entry_names())
+  line.keyword(entry.name)
+  match entry {
+    :junction => @read_post(line)
+    :route => @read_route(line)
+  }
+}
+
+fn entry_names() -> Text { "one of " + Entry.all.map(entry => entry.name).join(", ") }
+
+// Takes the next line if it begins with the keyword, and steps over that word.
+fn Reader.next_line(edit self, keyword: Str) -> Line? {
+  edit line = @lines.first() else return none
+  if line.accept(keyword) { @lines.pop_front() } else { none }
+}
+
+fn Reader.read_post(edit self, take line: Line) {
+  name = line.name()
+  line.finish()
+  key = unicode.name_key(name)
+  if @post_ids.has(key) { fail line.mistake("there's already a post named \"{name}\"") }
+  @post_ids[key] = @posts.size
+  @posts.push(Post { name })
+}
+
+fn Reader.read_post_id(self, edit line: Line) -> PostId {
+  name = line.name()
+  @post_ids.get(unicode.name_key(name))
+    else fail line.mistake("no junction or crossing named \"{name}\" is listed above")
+}
+
+// Reads a route, with the lines below its heading that belong to it.
+fn Reader.read_route(edit self, take heading: Line) {
+  name = heading.name()
+  heading.finish()
+  if not @route_names.add(unicode.name_key(name)) {
+    fail heading.mistake("there's already a route named \"{name}\"")
+  }
+
+  var waves = List<Minutes>(), passes = List<Pass>(), rests = List<Rest>()
+  var paces: (Pace, Pace)? = none
+  loop {
+    if @next_line("waves") is some(line) {
+      waves.append(read_waves(line))
+    } else if @next_line("pace") is some(line) {
+      if paces is not none { fail line.mistake("this route already has a pace") }
+      paces = read_paces(line)
+    } else if @next_line("pass") is some(line) {
+      passes.push(@read_pass(line, passes.last()))
+    } else if @next_line("rest") is some(line) {
+      rests.push(read_rest(line))
+    } else {
+      break
+    }
+  }
+
+  @check_section_ends("waves, pace, pass, rest")
+  (fastest, slowest) = paces else fail heading.mistake("route \"{name}\" has no pace")
+  if waves.is_empty() { fail heading.mistake("route \"{name}\" has no waves") }
+  if passes.is_empty() { fail heading.mistake("route \"{name}\" passes no posts") }
+  @routes.push(Route { name, waves, fastest, slowest, passes, rests })
+}
+
+// Points to a misspelled line, before it's missed from the route that it was meant for.
+fn Reader.check_section_ends(self, keywords: Str) {
+  line = @lines.first() else return
+  if not Entry.all.any(entry => line.is_next(entry.name)) {
+    fail line.expected("{keywords} or {entry_names()}")
+  }
+}
+
+// waves 09:00 09:15
+fn read_waves(take line: Line) -> List<Minutes> {
+  var waves: List<Minutes> = [line.time()]
+  while not line.is_at_end() { waves.push(line.time()) }
+  waves
+}
+
+// pace 10:00 to 18:30 per km
+fn read_paces(take line: Line) -> (Pace, Pace) {
+  fastest = line.pace()
+  line.keyword("to")
+  slowest = line.pace()
+  line.keyword("per")
+  line.keyword("km")
+  line.finish()
+  if fastest > slowest { fail line.mistake("the fastest pace has to come first") }
+  (fastest, slowest)
+}
+
+// pass Bandstand at 1.2 km
+fn Reader.read_pass(self, take line: Line, previous: Pass?) -> Pass {
+  post = @read_post_id(edit line)
+  line.keyword("at")
+  at = line.distance()
+  line.finish()
+  if previous is some(before) and at < before.at {
+    fail line.mistake("passes go in walking order, but this is nearer the start than the last one")
+  }
+
+  Pass { post, at }
+}
+
+// rest at 2 km for 0 to 15 min
+fn read_rest(take line: Line) -> Rest {
+  line.keyword("at")
+  at = line.distance()
+  line.keyword("for")
+  shortest = line.minutes()
+  line.keyword("to")
+  longest = line.minutes()
+  line.keyword("min")
+  line.finish()
+  if shortest > longest { fail line.mistake("the shortest rest has to come first") }
+  Rest { at, shortest, longest }
+}

@@ -1,0 +1,70 @@
+// A sound plan, which the tests add a sixth line to.
+const start = """
+  junction Gate
+  route Loop
+    waves 09:00
+    pace 10:00 to 20:00 per km
+    pass Gate at 1 km
+
+  """
+
+fn refusal(text: Str) -> Text {
+  _ = read(text) catch mistake { return "{mistake.line else 0}: {mistake.message}" }
+  "accepted"
+}
+
+test "a route is read with its waves, paces, passes and rests" {
+  more = """
+      # The way back
+      Waves 9:15 09:30
+      rest at 1500 m for 0 to 15 min
+
+      pass GATE at 2.25 km
+    """
+  route = Route {
+    name: "Loop",
+    waves: [540, 555, 570],
+    fastest: 600,
+    slowest: 1200,
+    passes: [Pass { post: 0, at: 1000 }, Pass { post: 0, at: 2250 }],
+    rests: [Rest { at: 1500, shortest: 0, longest: 15 }],
+  }
+
+  expect read(start + more).routes == [route]
+  expect read("\u{feff}" + (start + more).replace("\n", "\r\n")).routes == [route]
+}
+
+test "a plan with nothing to check is refused" {
+  expect refusal(each("", "# Soon", "junction Gate")) == "0: the plan has no routes"
+}
+
+test "a route has to be complete" {
+  expect refusal(start.replace("waves", "#")) == `2: route "Loop" has no waves`
+  expect refusal(start.replace("pace", "#")) == `2: route "Loop" has no pace`
+  expect refusal(start.replace("pass", "#")) == `2: route "Loop" passes no posts`
+}
+
+test "a name means one thing" {
+  expect refusal(start + "junction gate") == `6: there's already a post named "gate"`
+  expect refusal(start + "route LOOP") == `6: there's already a route named "LOOP"`
+  expect refusal(start + `junction " "`) == `6: expected a name, but found " "`
+  expect refusal(start + "pass Gait at 2 km")
+    == `6: no junction or crossing named "Gait" is listed above`
+}
+
+test "numbers that contradict each other are refused" {
+  expect refusal(start.replace("10:00", "20:01")) == "4: the fastest pace has to come first"
+  expect refusal(start + "pace 9:00 to 9:00 per km") == "6: this route already has a pace"
+  expect refusal(start + "rest at 1 km for 5 to 4 min") == "6: the shortest rest has to come first"
+  expect refusal(start + "pass Gate at 999 m").starts_with("6: passes go in walking order")
+}
+
+test "no word is ignored" {
+  expect refusal(start + "junction Park Road")
+    == `6: expected the end of the line, but found "Road"`
+  expect refusal(start + "pass Gate at 2 km twice")
+    == `6: expected the end of the line, but found "twice"`
+  expect refusal(start.replace("waves", "wavs"))
+    .starts_with("3: expected waves, pace, pass, rest or")
+  expect refusal("pass Gate at 1 km").starts_with("1: expected one of junction")
+}
