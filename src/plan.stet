@@ -28,4 +28,7 @@ pub data Route {
   rests: List<Rest>,
 } where waves.size > 0 and fastest <= slowest
 
-pub data Plan { posts: List<Post>, routes: List<Route> }
+// A way between two posts that marshals can take, besides the routes.
+pub data Footpath { from: PostId, to: PostId, length: Metres }
+
+pub data Plan { posts: List<Post>, routes: List<Route>, paths: List<Footpath> }

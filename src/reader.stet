@@ -1,10 +1,10 @@
 // Reads a plan from its text. README.md describes the format.
 import unicode
 import ./line { Line, Mistake }
-import ./plan { Minutes, Pace, Pass, Plan, Post, PostId, Rest, Route }
+import ./plan { Footpath, Minutes, Pace, Pass, Plan, Post, PostId, Rest, Route }
 
 // The first word of a line that doesn't belong to the lines above it.
-type Entry = junction | route
+type Entry = junction | path | route
 
 // What has been read so far. Names are kept by their keys, so that case doesn't matter.
 type Reader {
@@ -13,6 +13,7 @@ type Reader {
   post_ids: Map<Text, PostId> = Map(),
   routes: List<Route> = [],
   route_names: Set<Text> = Set(),
+  paths: List<Footpath> = [],
 }
 
 pub fn read(text: Str) -> Plan {
@@ -28,7 +29,7 @@ pub fn read(text: Str) -> Plan {
     fail Mistake { line: none, message: "the plan has no routes" }
   }
 
-  Plan { posts: reader.posts, routes: reader.routes }
+  Plan { posts: reader.posts, routes: reader.routes, paths: reader.paths }
 }
 
 fn Reader.read_entry(edit self, take line: Line) {
@@ -37,6 +38,7 @@ fn Reader.read_entry(edit self, take line: Line) {
   line.keyword(entry.name)
   match entry {
     :junction => @read_post(line)
+    :path => @read_path(line)
     :route => @read_route(line)
   }
 }
@@ -62,6 +64,16 @@ fn Reader.read_post_id(self, edit line: Line) -> PostId {
   name = line.name()
   @post_ids.get(unicode.name_key(name))
     else fail line.mistake("no junction or crossing named \"{name}\" is listed above")
+}
+
+// path Bandstand to Pond 300 m
+fn Reader.read_path(edit self, take line: Line) {
+  from = @read_post_id(edit line)
+  line.keyword("to")
+  to = @read_post_id(edit line)
+  length = line.distance()
+  line.finish()
+  @paths.push(Footpath { from, to, length })
 }
 
 // Reads a route, with the lines below its heading that belong to it.
