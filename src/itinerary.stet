@@ -1,0 +1,93 @@
+// Follows one marshal through the day, from each post to the next.
+import ./minutes
+import ./plan { Metres, Pace, PostId }
+import ./spans { Instant, Span }
+
+// A shift, once its end and the distance from the shift before it have been worked out.
+pub data Booking { post: PostId, due: Instant, released: Instant, distance: Metres } where due >= 0
+
+// What comes of a booking. A marshal who's early waits until they're due, and one who's too late
+// for all of it leaves as they arrive.
+pub data Stay { booking: Booking, arrives: Instant, leaves: Instant }
+
+pub type Itinerary { pub readonly stays: List<Stay> }
+  // Nobody is in two places at once.
+  claim every later, stay in @stays {
+    stay.arrives <= stay.leaves
+      and every earlier in 0..later { @stays[earlier].leaves <= stay.arrives }
+  }
+
+// The bookings are taken in order. A marshal is on time for the first, and never leaves one early
+// to make the next.
+pub fn Itinerary.new(bookings: [Booking], pace: Pace) -> Itinerary {
+  claim result.stays.size == bookings.size
+  claim every at, stay in result.stays {
+    stay.booking == bookings[at]
+      and stay.leaves == max(stay.arrives, max(bookings[at].due, bookings[at].released))
+      and stay.arrives
+        == if at == 0 {
+          bookings[0].due
+        } else {
+          result.stays[at - 1].leaves + bookings[at].distance * pace
+        }
+  }
+
+  var stays = List<Stay>()
+  for booking in bookings {
+    arrives = if stays.last() is some(last) {
+      last.leaves + booking.distance * pace
+    } else {
+      booking.due
+    }
+
+    stays.push(Stay { booking, arrives, leaves: max(arrives, max(booking.due, booking.released)) })
+  }
+
+  Itinerary { stays }
+}
+
+// Returns the minutes by which the marshal is late, rounded up, or none if they're in time.
+pub fn Stay.minutes_late(self) -> Int? {
+  claim (result is none) == (@arrives <= @booking.due)
+  claim if result is some(late) {
+    (late - 1) * 60_000 < @arrives - @booking.due <= late * 60_000
+  }
+
+  if @arrives > @booking.due { minutes.round_up(@arrives - @booking.due) } else { none }
+}
+
+pub spec fn Stay.covers(self, post: PostId, instant: Int) -> Bool {
+  @booking.post == post and @arrives <= instant and @booking.due <= instant < @leaves
+}
+
+pub spec fn Itinerary.covers(self, post: PostId, instant: Int) -> Bool {
+  any stay in @stays { stay.covers(post, instant) }
+}
+
+// Returns the times when the marshal is on duty at a post.
+pub fn Itinerary.duty_at(self, post: PostId) -> List<Span> {
+  claim every instant: Int {
+    spans.headcount(result, instant) == Int(@covers(post, instant))
+  }
+
+  var duty = List<Span>()
+  for stay in @stays {
+    start = max(stay.arrives, stay.booking.due)
+    if stay.booking.post == post and start < stay.leaves {
+      duty.push(Span { start, end: stay.leaves })
+    }
+  }
+
+  duty
+}
+
+pub proof fn transit_covers_nothing(day: Itinerary, move: Int, post: PostId, instant: Int) {
+  require 1 <= move < day.stays.size
+  require day.stays[move - 1].leaves <= instant < day.stays[move].arrives
+  claim not day.covers(post, instant)
+}
+
+pub proof fn nobody_covers_two_posts(day: Itinerary, one: PostId, other: PostId, instant: Int) {
+  require one != other
+  claim not (day.covers(one, instant) and day.covers(other, instant))
+}
