@@ -31,4 +31,21 @@ pub data Route {
 // A way between two posts that marshals can take, besides the routes.
 pub data Footpath { from: PostId, to: PostId, length: Metres }
 
-pub data Plan { posts: List<Post>, routes: List<Route>, paths: List<Footpath> }
+// A shift ends at a set time, or once the day's last walker has left the post.
+pub type Until = time(Minutes) | clear
+
+pub data Shift { post: PostId, start: Minutes, until: Until }
+
+pub data Marshal {
+  name: Text,
+  is_junior: Bool,
+  pace: Pace?,          // between posts
+  shifts: List<Shift>,  // in any order
+}
+
+pub data Plan {
+  posts: List<Post>,
+  routes: List<Route>,
+  paths: List<Footpath>,
+  marshals: List<Marshal>,
+}

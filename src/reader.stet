@@ -1,10 +1,12 @@
 // Reads a plan from its text. README.md describes the format.
 import unicode
 import ./line { Line, Mistake }
-import ./plan { Footpath, Minutes, Pace, Pass, Plan, Post, PostId, Rest, Route }
+import ./plan {
+  Footpath, Marshal, Shift, Until, Minutes, Pace, Pass, Plan, Post, PostId, Rest, Route,
+}
 
 // The first word of a line that doesn't belong to the lines above it.
-type Entry = junction | path | route
+type Entry = junction | path | route | marshal | junior
 
 // What has been read so far. Names are kept by their keys, so that case doesn't matter.
 type Reader {
@@ -14,6 +16,8 @@ type Reader {
   routes: List<Route> = [],
   route_names: Set<Text> = Set(),
   paths: List<Footpath> = [],
+  marshals: List<Marshal> = [],
+  marshal_names: Set<Text> = Set(),
 }
 
 pub fn read(text: Str) -> Plan {
@@ -29,7 +33,12 @@ pub fn read(text: Str) -> Plan {
     fail Mistake { line: none, message: "the plan has no routes" }
   }
 
-  Plan { posts: reader.posts, routes: reader.routes, paths: reader.paths }
+  Plan {
+    posts: reader.posts,
+    routes: reader.routes,
+    paths: reader.paths,
+    marshals: reader.marshals,
+  }
 }
 
 fn Reader.read_entry(edit self, take line: Line) {
@@ -40,6 +49,8 @@ fn Reader.read_entry(edit self, take line: Line) {
     :junction => @read_post(line)
     :path => @read_path(line)
     :route => @read_route(line)
+    :marshal => @read_marshal(line, is_junior: false)
+    :junior => @read_marshal(line, is_junior: true)
   }
 }
 
@@ -108,7 +119,7 @@ fn Reader.read_route(edit self, take heading: Line) {
   @routes.push(Route { name, waves, fastest, slowest, passes, rests })
 }
 
-// Points to a misspelled line, before it's missed from the route that it was meant for.
+// Points to a misspelled line, before it's missed from the section that it was meant for.
 fn Reader.check_section_ends(self, keywords: Str) {
   line = @lines.first() else return
   if not Entry.all.any(entry => line.is_next(entry.name)) {
@@ -160,4 +171,55 @@ fn read_rest(take line: Line) -> Rest {
   line.finish()
   if shortest > longest { fail line.mistake("the shortest rest has to come first") }
   Rest { at, shortest, longest }
+}
+
+// Reads a marshal, with the lines below their name that belong to them.
+fn Reader.read_marshal(edit self, take heading: Line, is_junior: Bool) {
+  name = heading.name()
+  heading.finish()
+
+  // Somebody who was listed twice could be counted at two posts at once.
+  if not @marshal_names.add(unicode.name_key(name)) {
+    fail heading.mistake("there's already a marshal named \"{name}\"")
+  }
+
+  var shifts = List<Shift>()
+  var pace: Pace? = none
+  loop {
+    if @next_line("shift") is some(line) {
+      shifts.push(@read_shift(line))
+    } else if @next_line("pace") is some(line) {
+      if pace is not none { fail line.mistake("this marshal already has a pace") }
+      pace = read_marshal_pace(line)
+    } else {
+      break
+    }
+  }
+
+  @check_section_ends("shift, pace")
+  @marshals.push(Marshal { name, is_junior, pace, shifts })
+}
+
+// pace 12:00 per km
+fn read_marshal_pace(take line: Line) -> Pace {
+  pace = line.pace()
+  line.keyword("per")
+  line.keyword("km")
+  line.finish()
+  pace
+}
+
+// shift Bandstand from 09:00 until 10:30, or until clear
+fn Reader.read_shift(self, take line: Line) -> Shift {
+  post = @read_post_id(edit line)
+  line.keyword("from")
+  start = line.time()
+  line.keyword("until")
+  until: Until = if line.accept("clear") { :clear } else { :time(line.time()) }
+  line.finish()
+  if until is :time(end) and end <= start {
+    fail line.mistake("a shift has to end after it starts (after midnight, write 01:00 as 25:00)")
+  }
+
+  Shift { post, start, until }
 }

@@ -68,3 +68,32 @@ test "no word is ignored" {
     .starts_with("3: expected waves, pace, pass, rest or")
   expect refusal("pass Gate at 1 km").starts_with("1: expected one of junction")
 }
+
+test "marshals are read with their shifts" {
+  roster = """
+    marshal "Ann O'Neill"
+      shift Gate from 09:00 until 9:30
+      pace 4:30 per km
+      shift Gate from 10:00 until clear
+    junior Ben
+    """
+  shifts: List<Shift> = [
+    Shift { post: 0, start: 540, until: :time(570) },
+    Shift { post: 0, start: 600, until: :clear },
+  ]
+
+  expect read(start + roster).marshals == [
+    Marshal { name: "Ann O'Neill", is_junior: false, pace: 270, shifts },
+    Marshal { name: "Ben", is_junior: true, pace: none, shifts: [] },
+  ]
+}
+
+test "a roster that makes no sense is refused" {
+  ann = start + "marshal Ann\n"
+  expect refusal(ann + "junior ANN") == `7: there's already a marshal named "ANN"`
+  expect refusal(ann + "pace 9:00 per km\npace 8:00 per km") == "8: this marshal already has a pace"
+  expect refusal(ann + "shift Gate from 23:00 until " + each("23:00", "01:00"))
+    .starts_with("7: a shift has to end after")
+  expect refusal(ann + "shift Pond from 09:00 until clear").starts_with("7: no junction or")
+  expect refusal(ann + "pass Gate at 2 km").starts_with("7: expected shift, pace or")
+}
