@@ -2,7 +2,7 @@
 import unicode
 import ./line { Line, Mistake }
 import ./plan {
-  Footpath, Marshal, Shift, Until, Minutes, Pace, Pass, Plan, Post, PostId, Rest, Route,
+  Footpath, Marshal, Minutes, Pace, Pass, Plan, Post, PostId, Rest, Route, Shift, Until,
 }
 
 // The first word of a line that doesn't belong to the lines above it.
