@@ -1,6 +1,8 @@
 // The checks that are made of each post.
 import ./minutes { Period }
 import ./plan { Plan, PostId }
+import ./roster { Volunteer }
+import ./spans
 import ./walkers
 
 // Whether a walker can be at the post, on any pass of any route.
@@ -19,5 +21,47 @@ pub fn in_use(plan: Plan, post: PostId) -> List<Period> {
       == any instant in minute * 60_000..(minute + 1) * 60_000 { needs_cover(plan, post, instant) }
   }
 
-  minutes.short_of(walkers.windows(plan.routes, post), present: [], wanted: 1)
+  short_of(plan, volunteers: [], post: post, wanted: 1)
+}
+
+// How many of the volunteers are on duty at the post.
+pub spec fn staff(volunteers: [Volunteer], post: PostId, instant: Int) -> Int {
+  volunteers.count(volunteer => volunteer.day.covers(post, instant))
+}
+
+// Returns the minutes in which, at some instant, walkers can find fewer than `wanted` marshals.
+fn short_of(plan: Plan, volunteers: [Volunteer], post: PostId, wanted: Int) -> List<Period> {
+  claim every minute: Int {
+    minutes.lists(result, minute) == any instant in minute * 60_000..(minute + 1) * 60_000 {
+      needs_cover(plan, post, instant) and staff(volunteers, post, instant) < wanted
+    }
+  }
+
+  needed = walkers.windows(plan.routes, post)
+  prove every instant: Int {
+    spans.includes(needed, instant) == needs_cover(plan, post, instant)
+  }
+
+  minutes.short_of(needed, roster.on_duty(volunteers, post), wanted)
+}
+
+pub fn uncovered(plan: Plan, volunteers: [Volunteer], post: PostId) -> List<Period> {
+  claim every minute: Int {
+    minutes.lists(result, minute) == any instant in minute * 60_000..(minute + 1) * 60_000 {
+      needs_cover(plan, post, instant) and staff(volunteers, post, instant) == 0
+    }
+  }
+
+  // In a minute that isn't listed, every walker is met by somebody who has arrived and hasn't left.
+  claim every instant: Int {
+    if needs_cover(plan, post, instant) and not minutes.lists(result, instant.floor_div(60_000)) {
+      any volunteer in volunteers {
+        any stay in volunteer.day.stays {
+          stay.booking.post == post and stay.arrives <= instant < stay.leaves
+        }
+      }
+    }
+  }
+
+  short_of(plan, volunteers, post, wanted: 1)
 }

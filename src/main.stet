@@ -6,7 +6,8 @@ import io
 import system
 import ./line { Mistake }
 import ./reader
-import ./report
+import ./report { Report }
+import ./roster { BadMove }
 
 // Checks that a charity walk's marshals cover every post while walkers can be there.
 data Options {
@@ -15,12 +16,27 @@ data Options {
 
 Options is cli.Cli { plan as "PLAN" }
 
+const exit_problems_found = 1
 const exit_bad_input = 2
 const exit_output_lost = 3
 
 fn read_text(file: cli.FileOrDash) -> Text {
   io.reader_or_stdin(file.path()).read_all().into_text()
     else fail Mistake { line: none, message: "the plan isn't UTF-8 text" }
+}
+
+fn check(text: Str) -> Report {
+  plan = reader.read(text)
+  report.write(plan, roster.follow(plan))
+}
+
+fn bad_move_text(move: BadMove) -> Text {
+  trouble = match move.reason {
+    :no_way => "no route or path joins them"
+    :too_far => "they're 10,000 km or more apart"
+  }
+
+  "\"{move.marshal}\" has to go from \"{move.from}\" to \"{move.to}\", but {trouble}"
 }
 
 // Prints the message on standard error, with any control characters escaped, and returns the code.
@@ -30,17 +46,18 @@ fn report_error(exit_code: u8, message: Str) -> u8 {
 
 fn main() -> u8 {
   options = cli.read<Options>("marshal-check") catch e { return cli.report(e) }
-  plan = reader.read(read_text(options.plan)) catch e {
+  checked = check(read_text(options.plan)) catch e {
     return report_error(exit_bad_input, match e {
       Mistake { line: some(number), message } => "line {number}: {message}"
       Mistake { line: none, message } => message
+      BadMove(move) => bad_move_text(move)
       io.Error(failure) => "{failure}"
     })
   }
 
-  io.write_stdout(report.write(plan)) catch e {
+  io.write_stdout(checked.text) catch e {
     return report_error(exit_output_lost, "the report is incomplete: {e}")
   }
 
-  0
+  if checked.has_problems { exit_problems_found } else { 0 }
 }

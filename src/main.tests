@@ -45,6 +45,69 @@ test "each post's times are listed, with the routes that use it" with scenarios 
   })
 }
 
+test "a marshal who moves on in time leaves no gap" with scenarios {
+  roster_text = """
+    marshal Ann
+      pace 7:00 per km
+      shift Gate from 09:00 until 09:35
+      shift Gate from 09:35 until 09:36
+    marshal Bob
+      shift Pond from 09:30 until clear
+    marshal Cat
+      pace 7:15 per km
+      shift Pond from 09:00 until 09:30
+      shift Gate from 09:50 until clear
+    """
+  moves = """
+      Marshal  From  To    Distance  Leaves  Arrives  Due    Margin
+      Cat      Pond  Gate  2000 m    09:30   09:45    09:50  5 min spare
+
+    """
+  with_tool(() => {
+    run = run_command("-", input: walk + roster_text)
+    expect run.stdout.contains(moves + "\nUncovered periods: none\n")
+    expect run.stdout.ends_with("\nNo problems found.\n") and run.exit_code == 0
+  })
+}
+
+test "a marshal in transit covers nothing" with scenarios {
+  roster_text = """
+    marshal Ann
+      pace 5:05 per km
+      shift Gate from 09:00 until 09:35
+      shift Pond from 09:30 until clear
+      shift Gate from 10:30 until 10:50
+    """
+  expected = """
+    Moves between posts
+      Marshal  From  To    Distance  Leaves  Arrives  Due    Margin
+      Ann      Gate  Pond  2000 m    09:35   09:46    09:30  LATE by 16 min
+      Ann      Pond  Gate  2000 m    10:15   10:26    10:30  4 min spare
+
+    Uncovered periods
+      Post  Time         Length  Routes
+      Pond  09:30-09:46  16 min  Loop
+      Gate  09:50-10:30  40 min  Loop
+      Gate  10:50-10:55  5 min   Loop
+
+    """
+  with_tool(() => {
+    run = run_command("-", input: walk + roster_text)
+    expect run.stdout.contains(expected)
+    expect run.stdout.ends_with("\nProblems: 3 uncovered periods, 1 late arrival.\n")
+      and run.exit_code == 1
+  })
+}
+
+test "a move with no known way is refused" with scenarios {
+  more =
+    "junction Shed\nmarshal Ann\nshift Gate from 8:00 until 9:00\nshift Shed from 9:00 until clear"
+  with_tool(() => {
+    expect run_command("-", input: walk + more)
+      == refused(`"Ann" has to go from "Gate" to "Shed", but no route or path joins them`)
+  })
+}
+
 test "a plan that can't be read gets a message and no report" with scenarios {
   with_tool(() => {
     write_file("latin", [0xe9])

@@ -1,14 +1,39 @@
 // Lays out the results of the checks for the organizer.
 import unicode
 import ./cover
+import ./itinerary { Stay }
 import ./minutes { Period }
 import ./plan { Plan, PostId }
+import ./roster { Volunteer }
 import ./walkers
 
 type Row = List<Text>
 
-pub fn write(plan: Plan) -> Text {
-  section("Posts in use", ["Post", "Time", "Routes"], in_use_rows(plan))
+// A problem's row, with the minute at which it begins.
+type Finding { start: Int, row: Row }
+
+pub data Report { text: Text, has_problems: Bool }
+
+pub fn write(plan: Plan, volunteers: [Volunteer]) -> Report {
+  uncovered = uncovered_rows(plan, volunteers)
+  late_count =
+    volunteers.sum(volunteer => volunteer.day.stays.count(stay => stay.minutes_late() is not none))
+  problems = [(uncovered.size, "uncovered period"), (late_count, "late arrival")].filter_map(
+    ((count, noun)) => if count > 0 { count.with_noun(noun) } else { none }
+  )
+
+  parts: List<Text> = [
+    section("Posts in use", ["Post", "Time", "Routes"], in_use_rows(plan)),
+    section(
+      "Moves between posts",
+      ["Marshal", "From", "To", "Distance", "Leaves", "Arrives", "Due", "Margin"],
+      move_rows(plan, volunteers),
+    ),
+    section("Uncovered periods", ["Post", "Time", "Length", "Routes"], uncovered),
+    if problems.is_empty() { "No problems found.\n" } else { "Problems: {problems.join(", ")}.\n" },
+  ]
+
+  Report { text: parts.join("\n"), has_problems: not problems.is_empty() }
 }
 
 fn in_use_rows(plan: Plan) -> List<Row> {
@@ -24,6 +49,56 @@ fn in_use_rows(plan: Plan) -> List<Row> {
   rows
 }
 
+fn move_rows(plan: Plan, volunteers: [Volunteer]) -> List<Row> {
+  var rows = List<Row>()
+  for volunteer in volunteers {
+    stays = volunteer.day.stays
+    for next in 1..stays.size {
+      (from, to) = (stays[next - 1], stays[next])
+      if from.booking.post == to.booking.post and to.minutes_late() is none { continue }
+      rows.push([
+        volunteer.name,
+        plan.posts[from.booking.post].name,
+        plan.posts[to.booking.post].name,
+        "{to.booking.distance} m",
+        clock(minutes.round_up(from.leaves)),
+        clock(minutes.round_up(to.arrives)),
+        clock(minutes.round_down(to.booking.due)),
+        margin_text(to),
+      ])
+    }
+  }
+
+  rows
+}
+
+fn margin_text(stay: Stay) -> Text {
+  if stay.minutes_late() is some(late) { return "LATE by {late} min" }
+  "{minutes.round_down(stay.booking.due - stay.arrives)} min spare"
+}
+
+fn uncovered_rows(plan: Plan, volunteers: [Volunteer]) -> List<Row> {
+  var found = List<Finding>()
+  for id, post in plan.posts {
+    for period in cover.uncovered(plan, volunteers, id) {
+      found.push(finding(post.name, period, [route_names(plan, id, period)]))
+    }
+  }
+
+  earliest_first(found)
+}
+
+fn finding(subject: Text, period: Period, details: Row) -> Finding {
+  Finding {
+    start: period.start,
+    row: [subject, period_text(period), "{period.length()} min"] + details,
+  }
+}
+
+fn earliest_first(found: [Finding]) -> List<Row> {
+  found.sorted_by(finding => finding.start).map(finding => finding.row)
+}
+
 // Names the routes whose walkers can be at the post during the period.
 fn route_names(plan: Plan, post: PostId, period: Period) -> Text {
   plan.routes
@@ -36,6 +111,7 @@ fn route_names(plan: Plan, post: PostId, period: Period) -> Text {
 }
 
 fn section(title: Str, headings: Row, rows: [Row]) -> Text {
+  if rows.is_empty() { return "{title}: none\n" }
   var text = "{title}\n"
   for line in unicode.format_table([headings] + rows, []).lines() { text.add("  {line}\n") }
   text

@@ -25,8 +25,13 @@ route Loop
   pace 10:00 to 20:00 per km
   pass Gate at 1 km
 END
-expect_exit 0 "$PROGRAM" plan
+expect_exit 1 "$PROGRAM" plan
 expect_text out 'Gate  09:10-09:20  Loop'
+expect_text out 'Problems: 1 uncovered period.'
+
+printf 'marshal Ann\n  shift Gate from 09:10 until clear\n' >> plan
+expect_exit 0 "$PROGRAM" - < plan
+expect_text out 'No problems found.'
 
 expect_exit 2 "$PROGRAM" missing
 expect_text err 'no such file or folder'
