@@ -65,3 +65,32 @@ pub fn uncovered(plan: Plan, volunteers: [Volunteer], post: PostId) -> List<Peri
 
   short_of(plan, volunteers, post, wanted: 1)
 }
+
+// Returns the minutes in which a road crossing has too few marshals, including those with none.
+pub fn understaffed(plan: Plan, volunteers: [Volunteer], post: PostId) -> List<Period> {
+  require post < plan.posts.size
+  claim if plan.posts[post].kind is :junction { result.is_empty() }
+  claim if plan.posts[post].kind is :crossing(needs) {
+    every minute: Int {
+      minutes.lists(result, minute) == any instant in minute * 60_000..(minute + 1) * 60_000 {
+        needs_cover(plan, post, instant) and staff(volunteers, post, instant) < needs
+      }
+    }
+  }
+
+  match plan.posts[post].kind {
+    :junction => []
+    :crossing(needs) => short_of(plan, volunteers, post, wanted: needs)
+  }
+}
+
+// Returns the fewest marshals that walkers can find at the post, in a period when it's in use.
+pub fn fewest_present(plan: Plan, volunteers: [Volunteer], post: PostId, period: Period) -> Int {
+  present = roster.on_duty(volunteers, post)
+  within = period.span()
+  walkers.windows(plan.routes, post)
+      .filter(window => window.overlaps(within))
+      .map(window => spans.lowest_count(present, window.overlap(within)))
+      .min()
+    else panic("the post is in use in the period")
+}

@@ -99,6 +99,30 @@ test "a marshal in transit covers nothing" with scenarios {
   })
 }
 
+test "a crossing is understaffed whenever walkers can find too few marshals" with scenarios {
+  roster_text = """
+    marshal Ann
+      shift Gate from 09:00 until 10:50
+    marshal Bob
+      shift Gate from 09:15 until 09:40
+      shift Gate from 09:50 until 10:45
+    marshal Cat
+      shift Pond from 09:30 until clear
+    """
+  expected = """
+    Understaffed road crossings
+      Crossing  Time         Length  Marshals
+      Gate      09:10-09:15  5 min   as few as 1 of 2
+      Gate      10:45-10:55  10 min  as few as 0 of 2
+
+    """
+  with_tool(() => {
+    run = run_command("-", input: walk.replace("junction Gate", "crossing Gate") + roster_text)
+    expect run.stdout.contains(expected) and run.exit_code == 1
+    expect run.stdout.ends_with("\nProblems: 1 uncovered period, 2 understaffed periods.\n")
+  })
+}
+
 test "a move with no known way is refused" with scenarios {
   more =
     "junction Shed\nmarshal Ann\nshift Gate from 8:00 until 9:00\nshift Shed from 9:00 until clear"

@@ -20,8 +20,8 @@ pub fn round_up(time: Instant) -> Int {
 
 pub fn Period.length(self) -> Int { @end - @start }
 
-pub fn Period.overlaps(self, span: Span) -> Bool {
-  @start < round_up(span.end) and round_down(span.start) < @end
+pub fn Period.span(self) -> Span {
+  Span { start: @start * ms_per_minute, end: @end * ms_per_minute }
 }
 
 pub spec fn lists(periods: [Period], minute: Int) -> Bool {

@@ -12,7 +12,9 @@ pub type Minutes = Int where 0 <= it < 6000
 // A position in `Plan.posts`.
 pub type PostId = Size
 
-pub data Post { name: Text }
+pub type Headcount = Int where it >= 1
+pub type Kind = junction | crossing(needs: Headcount)
+pub data Post { name: Text, kind: Kind }
 
 // A route goes by a post, `at` this distance from its start.
 pub data Pass { post: PostId, at: Metres }

@@ -2,11 +2,14 @@
 import unicode
 import ./line { Line, Mistake }
 import ./plan {
-  Footpath, Marshal, Minutes, Pace, Pass, Plan, Post, PostId, Rest, Route, Shift, Until,
+  Footpath, Headcount, Kind, Marshal, Minutes, Pace, Pass, Plan, Post, PostId, Rest, Route, Shift,
+  Until,
 }
 
+const default_crossing_needs = 2
+
 // The first word of a line that doesn't belong to the lines above it.
-type Entry = junction | path | route | marshal | junior
+type Entry = junction | crossing | path | route | marshal | junior
 
 // What has been read so far. Names are kept by their keys, so that case doesn't matter.
 type Reader {
@@ -46,7 +49,8 @@ fn Reader.read_entry(edit self, take line: Line) {
     Entry.all.first_where(entry => line.is_next(entry.name)) else fail line.expected(entry_names())
   line.keyword(entry.name)
   match entry {
-    :junction => @read_post(line)
+    :junction => @read_post(line, is_crossing: false)
+    :crossing => @read_post(line, is_crossing: true)
     :path => @read_path(line)
     :route => @read_route(line)
     :marshal => @read_marshal(line, is_junior: false)
@@ -62,13 +66,19 @@ fn Reader.next_line(edit self, keyword: Str) -> Line? {
   if line.accept(keyword) { @lines.pop_front() } else { none }
 }
 
-fn Reader.read_post(edit self, take line: Line) {
+fn Reader.read_post(edit self, take line: Line, is_crossing: Bool) {
   name = line.name()
+  kind: Kind = if is_crossing { :crossing(read_needs(edit line)) } else { :junction }
   line.finish()
   key = unicode.name_key(name)
   if @post_ids.has(key) { fail line.mistake("there's already a post named \"{name}\"") }
   @post_ids[key] = @posts.size
-  @posts.push(Post { name })
+  @posts.push(Post { name, kind })
+}
+
+fn read_needs(edit line: Line) -> Headcount {
+  if not line.accept("needs") { return default_crossing_needs }
+  line.read("a number of marshals, 1 or more", word => Headcount.of(try word.to_int()))
 }
 
 fn Reader.read_post_id(self, edit line: Line) -> PostId {

@@ -97,3 +97,11 @@ test "a roster that makes no sense is refused" {
   expect refusal(ann + "shift Pond from 09:00 until clear").starts_with("7: no junction or")
   expect refusal(ann + "pass Gate at 2 km").starts_with("7: expected shift, pace or")
 }
+
+test "a crossing needs two marshals unless it says otherwise" {
+  posts = read(start + "crossing Lane\ncrossing Road needs 3").posts
+  expect posts.map(post => post.kind) == [:junction, :crossing(2), :crossing(3)]
+  expect refusal(start + "crossing Road needs " + each("0", "-1", "two", ""))
+    .starts_with("6: expected a number of marshals")
+  expect refusal(start + "junction Fork needs 2").starts_with("6: expected the end")
+}

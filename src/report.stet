@@ -16,11 +16,14 @@ pub data Report { text: Text, has_problems: Bool }
 
 pub fn write(plan: Plan, volunteers: [Volunteer]) -> Report {
   uncovered = uncovered_rows(plan, volunteers)
+  understaffed = understaffed_rows(plan, volunteers)
   late_count =
     volunteers.sum(volunteer => volunteer.day.stays.count(stay => stay.minutes_late() is not none))
-  problems = [(uncovered.size, "uncovered period"), (late_count, "late arrival")].filter_map(
-    ((count, noun)) => if count > 0 { count.with_noun(noun) } else { none }
-  )
+  problems = [
+    (uncovered.size, "uncovered period"),
+    (understaffed.size, "understaffed period"),
+    (late_count, "late arrival"),
+  ].filter_map(((count, noun)) => if count > 0 { count.with_noun(noun) } else { none })
 
   parts: List<Text> = [
     section("Posts in use", ["Post", "Time", "Routes"], in_use_rows(plan)),
@@ -30,6 +33,11 @@ pub fn write(plan: Plan, volunteers: [Volunteer]) -> Report {
       move_rows(plan, volunteers),
     ),
     section("Uncovered periods", ["Post", "Time", "Length", "Routes"], uncovered),
+    section(
+      "Understaffed road crossings",
+      ["Crossing", "Time", "Length", "Marshals"],
+      understaffed,
+    ),
     if problems.is_empty() { "No problems found.\n" } else { "Problems: {problems.join(", ")}.\n" },
   ]
 
@@ -88,6 +96,19 @@ fn uncovered_rows(plan: Plan, volunteers: [Volunteer]) -> List<Row> {
   earliest_first(found)
 }
 
+fn understaffed_rows(plan: Plan, volunteers: [Volunteer]) -> List<Row> {
+  var found = List<Finding>()
+  for id, post in plan.posts {
+    :crossing(needs) = post.kind else continue
+    for period in cover.understaffed(plan, volunteers, id) {
+      fewest = cover.fewest_present(plan, volunteers, id, period)
+      found.push(finding(post.name, period, ["as few as {fewest} of {needs}"]))
+    }
+  }
+
+  earliest_first(found)
+}
+
 fn finding(subject: Text, period: Period, details: Row) -> Finding {
   Finding {
     start: period.start,
@@ -102,11 +123,13 @@ fn earliest_first(found: [Finding]) -> List<Row> {
 // Names the routes whose walkers can be at the post during the period.
 fn route_names(plan: Plan, post: PostId, period: Period) -> Text {
   plan.routes
-    .filter_map(route => if walkers.route_windows(route, post).any(span => period.overlaps(span)) {
-      route.name
-    } else {
-      none
-    })
+    .filter_map(
+      route => if walkers.route_windows(route, post).any(span => span.overlaps(period.span())) {
+        route.name
+      } else {
+        none
+      }
+    )
     .join(", ")
 }
 

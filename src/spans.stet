@@ -10,6 +10,12 @@ pub data Span { start: Instant, end: Instant } where 0 <= start < end
 
 pub fn Span.overlaps(self, other: Span) -> Bool { @start < other.end and other.start < @end }
 
+pub fn Span.overlap(self, other: Span) -> Span {
+  require @overlaps(other)
+
+  Span { start: max(@start, other.start), end: min(@end, other.end) }
+}
+
 pub spec fn includes(spans: [Span], instant: Int) -> Bool {
   any span in spans { span.start <= instant < span.end }
 }
@@ -26,6 +32,17 @@ pub fn count_at(spans: [Span], instant: Instant) -> Size {
   claim result == headcount(spans, instant)
 
   spans.count(span => span.start <= instant < span.end)
+}
+
+// Returns the fewest spans that overlap at any instant of `within`.
+pub fn lowest_count(spans: [Span], within: Span) -> Size {
+  var lowest = count_at(spans, within.start)
+  for span in spans {
+    // The count only falls where a span ends.
+    if within.start < span.end < within.end { lowest = min(lowest, count_at(spans, span.end)) }
+  }
+
+  lowest
 }
 
 // Returns the first start or end after `now`, or `limit` if that comes sooner.

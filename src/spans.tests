@@ -13,3 +13,11 @@ test "nobody is missed while nobody is needed" {
 test "two are present only while their spans overlap" {
   expect shortages([span(0, 100)], [span(0, 60), span(40, 100)], 2) == [span(0, 40), span(60, 100)]
 }
+
+test "the lowest count looks only inside its span" {
+  present = [span(0, 60), span(40, 100), span(0, 100)]
+  expect lowest_count(present, span(40, 60)) == 3
+  expect lowest_count(present, span(40, 61)) == 2
+  expect lowest_count(present, span(39, 60)) == 2
+  expect lowest_count(present, span(90, 101)) == 0
+}
