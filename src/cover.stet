@@ -94,3 +94,30 @@ pub fn fewest_present(plan: Plan, volunteers: [Volunteer], post: PostId, period:
       .min()
     else panic("the post is in use in the period")
 }
+
+// Returns the minutes in which, at some instant, the junior is on duty at the post and no adult is.
+pub fn left_alone(junior: Volunteer, volunteers: [Volunteer], post: PostId) -> List<Period> {
+  claim every minute: Int {
+    minutes.lists(result, minute) == any instant in minute * 60_000..(minute + 1) * 60_000 {
+      junior.day.covers(post, instant) and not has_adult(volunteers, post, instant)
+    }
+  }
+
+  duty = junior.day.duty_at(post)
+  adults = roster.adults_on_duty(volunteers, post)
+  prove every instant: Int {
+    spans.includes(duty, instant) == junior.day.covers(post, instant)
+  }
+
+  prove every instant: Int {
+    (spans.headcount(adults, instant) < 1) == not has_adult(volunteers, post, instant)
+  }
+
+  minutes.short_of(duty, adults, wanted: 1)
+}
+
+pub spec fn has_adult(volunteers: [Volunteer], post: PostId, instant: Int) -> Bool {
+  any volunteer in volunteers {
+    not volunteer.is_junior and volunteer.day.covers(post, instant)
+  }
+}

@@ -123,6 +123,35 @@ test "a crossing is understaffed whenever walkers can find too few marshals" wit
   })
 }
 
+test "a junior is alone without an adult, whoever else is or isn't there" with scenarios {
+  roster_text = """
+    marshal Ann
+      shift Gate from 09:05 until 09:35
+      shift Pond from 10:15 until 10:30
+    junior Ben
+      shift Gate from 09:00 until clear
+    junior Cat
+      shift Gate from 09:30 until 09:40
+    junior Dee
+      shift Pond from 09:30 until 10:30
+    """
+  expected = """
+    Juniors left alone
+      Junior  Time         Length  Post
+      Ben     09:00-09:05  5 min   Gate
+      Dee     09:30-10:15  45 min  Pond
+      Ben     09:35-10:55  80 min  Gate
+      Cat     09:35-09:40  5 min   Gate
+
+    Problems: 4 unsupervised periods.
+
+    """
+  with_tool(() => {
+    run = run_command("-", input: walk + roster_text)
+    expect run.stdout.ends_with(expected) and run.exit_code == 1
+  })
+}
+
 test "a move with no known way is refused" with scenarios {
   more =
     "junction Shed\nmarshal Ann\nshift Gate from 8:00 until 9:00\nshift Shed from 9:00 until clear"

@@ -17,11 +17,13 @@ pub data Report { text: Text, has_problems: Bool }
 pub fn write(plan: Plan, volunteers: [Volunteer]) -> Report {
   uncovered = uncovered_rows(plan, volunteers)
   understaffed = understaffed_rows(plan, volunteers)
+  alone = alone_rows(plan, volunteers)
   late_count =
     volunteers.sum(volunteer => volunteer.day.stays.count(stay => stay.minutes_late() is not none))
   problems = [
     (uncovered.size, "uncovered period"),
     (understaffed.size, "understaffed period"),
+    (alone.size, "unsupervised period"),
     (late_count, "late arrival"),
   ].filter_map(((count, noun)) => if count > 0 { count.with_noun(noun) } else { none })
 
@@ -38,6 +40,7 @@ pub fn write(plan: Plan, volunteers: [Volunteer]) -> Report {
       ["Crossing", "Time", "Length", "Marshals"],
       understaffed,
     ),
+    section("Juniors left alone", ["Junior", "Time", "Length", "Post"], alone),
     if problems.is_empty() { "No problems found.\n" } else { "Problems: {problems.join(", ")}.\n" },
   ]
 
@@ -103,6 +106,20 @@ fn understaffed_rows(plan: Plan, volunteers: [Volunteer]) -> List<Row> {
     for period in cover.understaffed(plan, volunteers, id) {
       fewest = cover.fewest_present(plan, volunteers, id, period)
       found.push(finding(post.name, period, ["as few as {fewest} of {needs}"]))
+    }
+  }
+
+  earliest_first(found)
+}
+
+fn alone_rows(plan: Plan, volunteers: [Volunteer]) -> List<Row> {
+  var found = List<Finding>()
+  for volunteer in volunteers {
+    if not volunteer.is_junior { continue }
+    for post in Set.of(volunteer.day.stays.map(stay => stay.booking.post)) {
+      for period in cover.left_alone(volunteer, volunteers, post) {
+        found.push(finding(volunteer.name, period, [plan.posts[post].name]))
+      }
     }
   }
 

@@ -73,3 +73,18 @@ pub fn on_duty(volunteers: [Volunteer], post: PostId) -> List<Span> {
   for volunteer in volunteers { duty.append(volunteer.day.duty_at(post)) }
   duty
 }
+
+pub fn adults_on_duty(volunteers: [Volunteer], post: PostId) -> List<Span> {
+  claim every instant: Int {
+    spans.headcount(result, instant) == volunteers.count(
+      volunteer => not volunteer.is_junior and volunteer.day.covers(post, instant)
+    )
+  }
+
+  var duty = List<Span>()
+  for volunteer in volunteers {
+    if not volunteer.is_junior { duty.append(volunteer.day.duty_at(post)) }
+  }
+
+  duty
+}
