@@ -1,5 +1,6 @@
 // These tests run the real main on a simulated machine.
 import server/scenarios { CommandResult, run_command, start_command, write_file }
+import ./model
 
 // Walkers can be at Gate 09:10-09:35 and 09:50-10:55, and at Pond 09:30-10:15.
 const walk = """
@@ -180,4 +181,11 @@ test "a report that's lost has its own exit code" with scenarios {
     process.close_output()
     expect process.wait_for_exit(1m) == 3
   })
+}
+
+test "the whole report matches a slow model's" (seed: u64) {
+  world = model.World(seed)
+  checked = check(world.plan())
+  squeezed = checked.text.lines().map(row => row.words().list().join(" ")).join("\n")
+  expect (squeezed, checked.has_problems) == world.report()
 }

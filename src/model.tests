@@ -1,0 +1,284 @@
+// Makes up small walks, and works out their reports slowly, by looking at each post throughout the
+// day. It's written from SPEC.md and NOTES.md, and calls none of the program's code.
+import random
+
+const minute = 60_000
+const post_count = 3
+
+// Distances are in steps of 250 m and paces in steps of 20 s, so things happen on 5-second ticks,
+// or a millisecond after one where a wave leaves the start line.
+const tick = 5000
+
+// No made-up walk or roster lasts this many minutes.
+const day_length = 120
+
+data Course {
+  waves: List<Int>,
+  fastest: Int,
+  slowest: Int,
+  passes: List<(Int, Int)>,      // post, metres
+  rests: List<(Int, Int, Int)>,  // metres, shortest, longest
+}
+
+data Person { is_junior: Bool, pace: Int?, shifts: List<(Int, Int, Int?)> }  // post, from, until
+
+pub type World {
+  needs: List<Int>,  // 0 for a junction
+  paths: List<(Int, Int, Int)>,
+  courses: List<Course>,
+  people: List<Person>,
+}
+
+fn draw(edit rng: random.Rng, low: Int, high: Int) -> Int { low + rng.below(high - low + 1) }
+
+fn draw_course(edit rng: random.Rng) -> Course {
+  fastest = 20 * draw(edit rng, 6, 15)
+  var passes =
+    List.filled_by(draw(edit rng, 1, 4), _ => (draw(edit rng, 0, 2), 250 * draw(edit rng, 0, 8)))
+  passes.sort_by(pass => pass.1)
+  Course {
+    waves: List.filled_by(draw(edit rng, 1, 3), _ => draw(edit rng, 0, 15)),
+    fastest,
+    slowest: fastest + 20 * draw(edit rng, 0, 15),
+    passes,
+    rests: List.filled_by(
+      draw(edit rng, 0, 2),
+      _ => (250 * draw(edit rng, 0, 8), draw(edit rng, 0, 2), draw(edit rng, 2, 5)),
+    ),
+  }
+}
+
+fn draw_person(edit rng: random.Rng) -> Person {
+  var shifts = List<(Int, Int, Int?)>()
+  for _ in 0..draw(edit rng, 0, 3) {
+    from = draw(edit rng, 0, 30)
+    until: Int? = if rng.below(3) == 0 { none } else { from + draw(edit rng, 1, 15) }
+    shifts.push((draw(edit rng, 0, 2), from, until))
+  }
+
+  pace: Int? = if rng.below(2) == 0 { none } else { 20 * draw(edit rng, 3, 30) }
+  Person { is_junior: rng.below(3) == 0, pace, shifts }
+}
+
+pub fn World.new(seed: u64) -> World {
+  var rng = random.new(seed)
+  World {
+    needs: List.filled_by(post_count, _ => draw(edit rng, 0, 3)),
+    paths: [(0, 1, 250 * draw(edit rng, 0, 5)), (2, 1, 250 * draw(edit rng, 0, 5))],
+    courses: List.filled_by(draw(edit rng, 1, 3), _ => draw_course(edit rng)),
+    people: List.filled_by(draw(edit rng, 0, 7), _ => draw_person(edit rng)),
+  }
+}
+
+fn clock(n: Int) -> Text { "{(n / 60).zero_pad(2)}:{(n % 60).zero_pad(2)}" }
+
+pub fn World.plan(self) -> Text {
+  var text = ""
+  for post, needs in @needs {
+    text.add(if needs == 0 { "junction P{post}\n" } else { "crossing P{post} needs {needs}\n" })
+  }
+
+  for (from, to, metres) in @paths { text.add("path P{from} to P{to} {metres} m\n") }
+  for id, course in @courses {
+    text.add("route R{id}\nwaves {course.waves.map(wave => clock(wave)).join(" ")}\n")
+    text.add("pace {clock(course.fastest)} to {clock(course.slowest)} per km\n")
+    for (post, metres) in course.passes { text.add("pass P{post} at {metres} m\n") }
+    for (metres, low, high) in course.rests {
+      text.add("rest at {metres} m for {low} to {high} min\n")
+    }
+  }
+
+  for id, person in @people {
+    text.add(if person.is_junior { "junior M{id}\n" } else { "marshal M{id}\n" })
+    if person.pace is some(pace) { text.add("pace {clock(pace)} per km\n") }
+    for (post, from, until) in person.shifts {
+      text.add(
+        "shift P{post} from {clock(from)} until {until.map(end => clock(end)) else "clear"}\n"
+      )
+    }
+  }
+
+  text
+}
+
+// Walks the first and the last walker along the course, and returns their times at each pass.
+fn Course.visits(self, post: Int) -> List<(Int, Int)> {
+  var front = @waves.sorted()[0] * minute, back = @waves.sorted().reversed()[0] * minute
+  var visits = List<(Int, Int)>()
+  for metres in 0..=2000 by 250 {
+    arrival = front
+    for (at, low, high) in @rests {
+      if at == metres {
+        front += low * minute
+        back += high * minute
+      }
+    }
+
+    if @passes.has((post, metres)) { visits.push((arrival, max(back, arrival + 1))) }
+    front += 250 * @fastest
+    back += 250 * @slowest
+  }
+
+  visits
+}
+
+fn World.distance(self, from: Int, to: Int) -> Int {
+  var ways = copy @paths, best = [1_000_000; post_count]
+  for course in @courses {
+    for (a, a_at) in course.passes {
+      for (b, b_at) in course.passes { ways.push((a, b, (a_at - b_at).abs())) }
+    }
+  }
+
+  best[from] = 0
+  for _ in 0..post_count {
+    for (a, b, metres) in ways {
+      best[a] = min(best[a], best[b] + metres)
+      best[b] = min(best[b], best[a] + metres)
+    }
+  }
+
+  best[to]
+}
+
+data Duty { person: Int, post: Int, from: Int, until: Int }
+
+// Sends everyone round their shifts, and returns their duties and the rows for their moves.
+fn World.work(self) -> (List<Duty>, List<Text>) {
+  var duties = List<Duty>(), moves = List<Text>()
+  for id, person in @people {
+    pace = person.pace else @courses.map(course => course.slowest).sorted().reversed()[0]
+    var now = 0, place = 0
+    for index, (post, due, until) in person.shifts.sorted_by(shift => shift.1) {
+      if index > 0 {
+        left = now
+        metres = @distance(place, post)
+        now += metres * pace
+        arrives = (now + minute - 1) / minute
+        margin = if arrives > due {
+          "LATE by {arrives - due} min"
+        } else {
+          "{due - arrives} min spare"
+        }
+
+        times = "{clock((left + minute - 1) / minute)} {clock(arrives)} {clock(due)}"
+        if post != place or arrives > due {
+          moves.push("M{id} P{place} P{post} {metres} m {times} {margin}")
+        }
+      }
+
+      place = post
+      now = max(now, due * minute)
+      from = now
+      if until is some(end) {
+        now = max(now, end * minute)
+      } else {
+        for (_, last_walker) in @courses.flat_map(course => course.visits(post)) {
+          now = max(now, last_walker)
+        }
+      }
+
+      duties.push(Duty { person: id, post, from, until: now })
+    }
+  }
+
+  (duties, moves)
+}
+
+fn instants(from: Int, to: Int) -> List<Int> {
+  List.filled_by(2 * (to - from) * minute / tick, n => from * minute + n / 2 * tick + n % 2)
+}
+
+// Returns each run of minutes in which something is ever true.
+fn runs(is_true: fn(Int) -> Bool) -> List<(Int, Int)> {
+  var found = List<(Int, Int)>(), start = 0
+  for now in 0..=day_length {
+    if instants(now, now + 1).any(instant => is_true(instant)) { continue }
+    if start < now { found.push((start, now)) }
+    start = now + 1
+  }
+
+  found
+}
+
+fn is_during(visits: [(Int, Int)], instant: Int) -> Bool {
+  visits.any(((from, to)) => from <= instant < to)
+}
+
+fn World.routes_at(self, post: Int, from: Int, to: Int) -> Text {
+  var names = List<Text>()
+  for id, course in @courses {
+    visits = course.visits(post)
+    if instants(from, to).any(instant => is_during(visits, instant)) { names.push("R{id}") }
+  }
+
+  names.join(", ")
+}
+
+fn row(subject: Str, from: Int, to: Int, details: Str) -> (Int, Text) {
+  (from, "{subject} {clock(from)}-{clock(to)} {to - from} min {details}")
+}
+
+fn section(title: Str, headings: Str, rows: [Text]) -> Text {
+  if rows.is_empty() { "{title}: none\n\n" } else { "{title}\n{headings}\n{rows.join("\n")}\n\n" }
+}
+
+fn by_time(rows: [(Int, Text)]) -> List<Text> { rows.sorted_by(each => each.0).map(each => each.1) }
+
+// Returns the report, with single spaces between its columns, and whether it has any problems.
+pub fn World.report(self) -> (Text, Bool) {
+  (duties, moves) = @work()
+  var in_use = List<Text>()
+  var gaps = List<(Int, Text)>(), thin = List<(Int, Text)>(), alone = List<(Int, Text)>()
+  for post, needs in @needs {
+    visits = @courses.flat_map(course => course.visits(post))
+    staff = duties.filter(duty => duty.post == post).map(duty => (duty.from, duty.until))
+    if visits.is_empty() { in_use.push("P{post} never none") }
+    for (from, to) in runs(now => is_during(visits, now)) {
+      in_use.push("P{post} {clock(from)}-{clock(to)} {@routes_at(post, from, to)}")
+    }
+
+    for (from, to) in runs(now => is_during(visits, now) and not is_during(staff, now)) {
+      gaps.push(row("P{post}", from, to, @routes_at(post, from, to)))
+    }
+
+    for (from, to) in runs(now => is_during(visits, now) and count_during(staff, now) < needs) {
+      counts = instants(from, to)
+        .filter(now => is_during(visits, now))
+        .map(now => count_during(staff, now))
+      thin.push(row("P{post}", from, to, "as few as {counts.sorted()[0]} of {needs}"))
+    }
+  }
+
+  for id, person in @people {
+    if not person.is_junior { continue }
+    for post in Set.of(duties.filter(duty => duty.person == id).map(duty => duty.post)) {
+      here = duties.filter(duty => duty.post == post)
+      own = here.filter(duty => duty.person == id).map(duty => (duty.from, duty.until))
+      adults =
+        here.filter(duty => not @people[duty.person].is_junior).map(duty => (duty.from, duty.until))
+      for (from, to) in runs(now => is_during(own, now) and not is_during(adults, now)) {
+        alone.push(row("M{id}", from, to, "P{post}"))
+      }
+    }
+  }
+
+  var problems = List<Text>()
+  late = moves.count(move => move.contains("LATE"))
+  if gaps.size > 0 { problems.push(gaps.size.with_noun("uncovered period")) }
+  if thin.size > 0 { problems.push(thin.size.with_noun("understaffed period")) }
+  if alone.size > 0 { problems.push(alone.size.with_noun("unsupervised period")) }
+  if late > 0 { problems.push(late.with_noun("late arrival")) }
+
+  text = section("Posts in use", "Post Time Routes", in_use)
+    + section("Moves between posts", "Marshal From To Distance Leaves Arrives Due Margin", moves)
+    + section("Uncovered periods", "Post Time Length Routes", by_time(gaps))
+    + section("Understaffed road crossings", "Crossing Time Length Marshals", by_time(thin))
+    + section("Juniors left alone", "Junior Time Length Post", by_time(alone))
+    + if problems.is_empty() { "No problems found." } else { "Problems: {problems.join(", ")}." }
+  (text, problems.size > 0)
+}
+
+fn count_during(spans: [(Int, Int)], instant: Int) -> Int {
+  spans.count(((from, to)) => from <= instant < to)
+}
