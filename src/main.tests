@@ -15,12 +15,41 @@ const walk = """
 
   """
 
+const example_plan: [u8] = embed "../examples/park-walk.plan"
+const example_report: Str = embed "../examples/park-walk.report"
+
 fn with_tool(scene: fn()) {
   scenarios.run(main, autostart: false, files: [("walk", walk)], scene)
 }
 
 fn refused(message: Str) -> CommandResult {
   CommandResult { exit_code: 2, stderr: "marshal-check: {message}\n" }
+}
+
+test "the example has every kind of problem" with scenarios {
+  with_tool(() => {
+    write_file("example", example_plan)
+    expect run_command("example") == CommandResult { exit_code: 1, stdout: example_report }
+  })
+}
+
+test "the largest numbers are exact" {
+  plan_text = """
+    junction Near
+    crossing Far needs 9223372036854775807
+    route Epic
+      waves 00:00 99:59
+      pace 0:01 to 99:59 per km
+      pass Near at 0 m
+      rest at 0 m for 5999 to 5999 min
+      pass Far at 9999.999 km
+    marshal Ann
+      shift Far from 00:00 until clear
+      shift Near from 99:59 until clear
+    """
+  text = check(plan_text).text
+  expect text.contains("Far   102:45-16863:52  Epic")
+  expect text.contains("LATE by 2005666 min")
 }
 
 test "each post's times are listed, with the routes that use it" with scenarios {

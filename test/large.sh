@@ -1,0 +1,29 @@
+#!/bin/sh
+# Runs a walk that's far larger than any park's: 200 posts and 2,000 marshals, who each report to
+# the first post at dawn and then take an hour at their own. One of them comes seven minutes late.
+set -eu
+
+awk 'BEGIN {
+  for (post = 0; post < 200; post++) print "junction P" post
+  for (route = 0; route < 3; route++) {
+    print "route R" route
+    print "waves 09:00 11:00"
+    print "pace 9:07 to 20:11 per km"
+    for (post = 0; post < 200; post++) print "pass P" post " at " post * 25 " m"
+  }
+
+  for (post = 0; post < 200; post++) {
+    for (hour = 8; hour < 18; hour++) {
+      start = (post == 150 && hour == 10) ? ":07" : ":00"
+      print "marshal M" post "-" hour
+      print "shift P0 from 05:00 until 05:30"
+      print "shift P" post " from " hour start " until " hour + 1 ":00"
+    }
+  }
+}' > plan
+
+code=0
+"$PROGRAM" plan > out || code=$?
+test "$code" = 1
+grep -qF 'P150  10:00-10:07  7 min   R0, R1, R2' out
+test "$(tail -n 1 out)" = 'Problems: 1 uncovered period.'
