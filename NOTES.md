@@ -9,6 +9,8 @@ Where SPEC.md is silent, the program takes the answer given here.
 - **How long does a marshal take to change posts?** The spec gives no travel times, so they come
   from the shortest way along the routes and any paths that the plan adds. A marshal whose pace
   isn't given is as slow as the slowest walker.
+- **Who is "the last walker" at a post that's passed more than once?** The last of the day, on any
+  route. To move a marshal on after an earlier pass, give the shift an end time.
 - **How many marshals does a road crossing need?** Two, unless the plan says otherwise.
 - **Does a junior count as cover?** Yes, at junctions and crossings alike. Time without an adult is
   listed by itself.
@@ -25,3 +27,21 @@ Where SPEC.md is silent, the program takes the answer given here.
 5. Every minute in which a road crossing is in use with too few marshals is listed.
 6. Every minute in which a junior is on duty without an adult is listed.
 7. A plan that can't be understood is refused, and is never called covered.
+
+## Other rules
+- A rest stop at the same distance as a post keeps walkers at that post.
+- A pass that takes no time, as a single wave's at the start line does, is given a millisecond. So it
+  shows as one minute, and needs a marshal whose shift goes on past the wave's time.
+- One shift can end as another begins, with no gap.
+- A marshal works their shifts in order of starting time, and ties go in the order written. They're
+  on time for the first, and finish each before they set off for the next.
+- A marshal who arrives early counts only from the start of the shift.
+- A marshal goes to every post on their list, even if its shift will be over or its walkers gone.
+- A late arrival is a problem even if somebody else covers the post.
+- A crossing with nobody at it is listed as both uncovered and understaffed.
+- A post that's on no route is shown as never in use, which isn't a problem.
+- In the table of moves, times of leaving and arriving are rounded up, and spare time down.
+- A plan is refused, at its first mistake, if it has no routes, gives two posts, routes or volunteers
+  one name, or moves a marshal between posts that nothing joins.
+- Distances are whole metres below 10,000 km, a move included. Times and paces go up to 99:59, and
+  rests up to 5,999 minutes.
