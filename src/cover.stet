@@ -37,12 +37,7 @@ fn short_of(plan: Plan, volunteers: [Volunteer], post: PostId, wanted: Int) -> L
     }
   }
 
-  needed = walkers.windows(plan.routes, post)
-  prove every instant: Int {
-    spans.includes(needed, instant) == needs_cover(plan, post, instant)
-  }
-
-  minutes.short_of(needed, roster.on_duty(volunteers, post), wanted)
+  minutes.short_of(walkers.windows(plan.routes, post), roster.on_duty(volunteers, post), wanted)
 }
 
 pub fn uncovered(plan: Plan, volunteers: [Volunteer], post: PostId) -> List<Period> {

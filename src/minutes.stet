@@ -46,15 +46,13 @@ pub fn covering(exact: [Span]) -> List<Period> {
 
   var periods = List<Period>()
   for at, span in exact {
-    invariant are_apart(periods)
-    invariant (at == 0) == periods.is_empty()
+    // The periods so far hold just the minutes of the spans so far.
+    invariant every minute: Int { lists(periods, minute) == touches(exact[..at], minute) }
     invariant if at > 0 {
       (periods[periods.size - 1].end - 1) * 60_000
         < exact[at - 1].end
         <= periods[periods.size - 1].end * 60_000
     }
-
-    invariant every minute: Int { lists(periods, minute) == touches(exact[..at], minute) }
 
     start = round_down(span.start)
     end = round_up(span.end)

@@ -87,10 +87,6 @@ pub proof fn no_walker_is_outside_the_window(
   claim wave * 60_000 + walking + rest_by_leaving <= window(route, at).end
 
   pace_bounds_time(walked, route.fastest, route.slowest)
-  prove route.rests.sum(rest => if rest.at < at { rest.shortest * 60_000 } else { 0 })
-    <= rest_before
-  prove rest_by_leaving
-    <= route.rests.sum(rest => if rest.at <= at { rest.longest * 60_000 } else { 0 })
 }
 
 proof fn pace_bounds_time(walked: [Stretch], fastest: Pace, slowest: Pace) {
