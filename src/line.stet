@@ -60,6 +60,8 @@ pub fn Line.keyword(edit self, keyword: Str) {
 }
 
 pub fn Line.finish(self) {
+  claim succeeds == (@position == @words.size)
+
   if not @is_at_end() { fail @expected("the end of the line") }
 }
 

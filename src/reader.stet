@@ -23,14 +23,48 @@ type Reader {
   marshal_names: Set<Text> = Set(),
 }
 
+// Whether the line with this number was found to have no words left.
+spec fn is_finished(number: Int) -> Bool {
+  any Line.finish(line) returned _ { line.number == number }
+}
+
+spec fn is_waiting(lines: [Line], number: Int) -> Bool {
+  any line in lines { line.number == number }
+}
+
+// Whether each line that was waiting is still waiting, or has been finished.
+spec fn none_is_lost(before: [Line], after: [Line]) -> Bool {
+  every line in before { is_waiting(after, line.number) or is_finished(line.number) }
+}
+
+spec fn has_no_words(written: Str, number: Int) -> Bool {
+  Line(number, written) returns line and line.is_at_end()
+}
+
 pub fn read(text: Str) -> Plan {
+  // A plan is only accepted if every line that has words in it was read to its end.
+  claim if succeeds {
+    every index, written in text.lines() {
+      has_no_words(written, index + 1) or is_finished(index + 1)
+    }
+  }
+
   var reader = Reader { lines: Deque() }
   for index, written in text.lines() {
+    invariant every done in 0..index {
+      has_no_words(text.lines()[done], done + 1) or is_waiting(reader.lines.items(), done + 1)
+    }
+
     line = Line(index + 1, written)
     if not line.is_at_end() { reader.lines.push_back(line) }
   }
 
-  while reader.lines.pop_front() is some(line) { reader.read_entry(line) }
+  spec with_words = reader.lines.items()
+  while reader.lines.pop_front() is some(line) {
+    invariant none_is_lost(with_words, reader.lines.items())
+
+    reader.read_entry(line)
+  }
 
   if reader.routes.is_empty() {
     fail Mistake { line: none, message: "the plan has no routes" }
@@ -45,6 +79,10 @@ pub fn read(text: Str) -> Plan {
 }
 
 fn Reader.read_entry(edit self, take line: Line) {
+  claim if succeeds {
+    is_finished(old line.number) and none_is_lost(old @lines.items(), @lines.items())
+  }
+
   entry =
     Entry.all.first_where(entry => line.is_next(entry.name)) else fail line.expected(entry_names())
   line.keyword(entry.name)
@@ -67,6 +105,8 @@ fn Reader.next_line(edit self, keyword: Str) -> Line? {
 }
 
 fn Reader.read_post(edit self, take line: Line, is_crossing: Bool) {
+  claim if succeeds { is_finished(old line.number) }
+
   name = line.name()
   kind: Kind = if is_crossing { :crossing(read_needs(edit line)) } else { :junction }
   line.finish()
@@ -89,6 +129,8 @@ fn Reader.read_post_id(self, edit line: Line) -> PostId {
 
 // path Bandstand to Pond 300 m
 fn Reader.read_path(edit self, take line: Line) {
+  claim if succeeds { is_finished(old line.number) }
+
   from = @read_post_id(edit line)
   line.keyword("to")
   to = @read_post_id(edit line)
@@ -99,6 +141,10 @@ fn Reader.read_path(edit self, take line: Line) {
 
 // Reads a route, with the lines below its heading that belong to it.
 fn Reader.read_route(edit self, take heading: Line) {
+  claim if succeeds {
+    is_finished(old heading.number) and none_is_lost(old @lines.items(), @lines.items())
+  }
+
   name = heading.name()
   heading.finish()
   if not @route_names.add(unicode.name_key(name)) {
@@ -108,6 +154,8 @@ fn Reader.read_route(edit self, take heading: Line) {
   var waves = List<Minutes>(), passes = List<Pass>(), rests = List<Rest>()
   var paces: (Pace, Pace)? = none
   loop {
+    invariant none_is_lost(old @lines.items(), @lines.items())
+
     if @next_line("waves") is some(line) {
       waves.append(read_waves(line))
     } else if @next_line("pace") is some(line) {
@@ -139,13 +187,18 @@ fn Reader.check_section_ends(self, keywords: Str) {
 
 // waves 09:00 09:15
 fn read_waves(take line: Line) -> List<Minutes> {
+  claim if succeeds { is_finished(old line.number) }
+
   var waves: List<Minutes> = [line.time()]
   while not line.is_at_end() { waves.push(line.time()) }
+  line.finish()
   waves
 }
 
 // pace 10:00 to 18:30 per km
 fn read_paces(take line: Line) -> (Pace, Pace) {
+  claim if succeeds { is_finished(old line.number) }
+
   fastest = line.pace()
   line.keyword("to")
   slowest = line.pace()
@@ -158,6 +211,8 @@ fn read_paces(take line: Line) -> (Pace, Pace) {
 
 // pass Bandstand at 1.2 km
 fn Reader.read_pass(self, take line: Line, previous: Pass?) -> Pass {
+  claim if succeeds { is_finished(old line.number) }
+
   post = @read_post_id(edit line)
   line.keyword("at")
   at = line.distance()
@@ -171,6 +226,8 @@ fn Reader.read_pass(self, take line: Line, previous: Pass?) -> Pass {
 
 // rest at 2 km for 0 to 15 min
 fn read_rest(take line: Line) -> Rest {
+  claim if succeeds { is_finished(old line.number) }
+
   line.keyword("at")
   at = line.distance()
   line.keyword("for")
@@ -185,6 +242,10 @@ fn read_rest(take line: Line) -> Rest {
 
 // Reads a marshal, with the lines below their name that belong to them.
 fn Reader.read_marshal(edit self, take heading: Line, is_junior: Bool) {
+  claim if succeeds {
+    is_finished(old heading.number) and none_is_lost(old @lines.items(), @lines.items())
+  }
+
   name = heading.name()
   heading.finish()
 
@@ -196,6 +257,8 @@ fn Reader.read_marshal(edit self, take heading: Line, is_junior: Bool) {
   var shifts = List<Shift>()
   var pace: Pace? = none
   loop {
+    invariant none_is_lost(old @lines.items(), @lines.items())
+
     if @next_line("shift") is some(line) {
       shifts.push(@read_shift(line))
     } else if @next_line("pace") is some(line) {
@@ -212,6 +275,8 @@ fn Reader.read_marshal(edit self, take heading: Line, is_junior: Bool) {
 
 // pace 12:00 per km
 fn read_marshal_pace(take line: Line) -> Pace {
+  claim if succeeds { is_finished(old line.number) }
+
   pace = line.pace()
   line.keyword("per")
   line.keyword("km")
@@ -221,6 +286,8 @@ fn read_marshal_pace(take line: Line) -> Pace {
 
 // shift Bandstand from 09:00 until 10:30, or until clear
 fn Reader.read_shift(self, take line: Line) -> Shift {
+  claim if succeeds { is_finished(old line.number) }
+
   post = @read_post_id(edit line)
   line.keyword("from")
   start = line.time()

@@ -69,6 +69,46 @@ test "no word is ignored" {
   expect refusal("pass Gate at 1 km").starts_with("1: expected one of junction")
 }
 
+// A sound plan, with every form of every kind of line.
+const every_form = """
+  junction Gate
+  crossing Lane
+  crossing Road needs 3
+  path Gate to Road 300 m
+  route Loop
+  waves 09:00
+  pace 10:00 to 20:00 per km
+  pass Gate at 1 km
+  rest at 2 km for 0 to 15 min
+  marshal Ann
+  pace 9:00 per km
+  shift Gate from 09:00 until 10:00
+  shift Road from 10:30 until clear
+  junior Ben
+  """
+
+// Returns what's said of `every_form` when one of its lines has these words instead.
+fn refusal_with(index: Int, words: [Text]) -> Text {
+  var lines = every_form.lines().map(written => "{written}")
+  lines[index] = words.join(" ")
+  refusal(lines.join("\n"))
+}
+
+test "a stray or missing word is refused, on every kind of line" {
+  for index, written in every_form.lines() {
+    words = written.words().map(word => "{word}")
+    expect refusal_with(index, words) == "accepted"
+    expect refusal_with(index, words + ["oops"]).ends_with(`but found "oops"`)
+    for at in 0..=words.size {
+      expect refusal_with(index, words[..at] + ["oops"] + words[at..]).starts_with("{index + 1}: ")
+    }
+
+    for at in 0..words.size {
+      expect refusal_with(index, words[..at] + words[at + 1..]).starts_with("{index + 1}: ")
+    }
+  }
+}
+
 test "marshals are read with their shifts" {
   roster = """
     marshal "Ann O'Neill"
