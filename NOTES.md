@@ -43,5 +43,7 @@ Where SPEC.md is silent, the program takes the answer given here.
 - In the table of moves, times of leaving and arriving are rounded up, and spare time down.
 - A plan is refused, at its first mistake, if it has no routes, gives two posts, routes or volunteers
   one name, or moves a marshal between posts that nothing joins.
+- Only LF or CR LF ends a line. Any other line break, such as a lone CR, counts as a space, but does
+  end a comment.
 - Distances are whole metres below 10,000 km, a move included. Times and paces go up to 99:59, and
   rests up to 5,999 minutes.

@@ -15,8 +15,10 @@ pub fn Line.new(number: Int, text: Str) -> Line {
   var scanner = scan.new(text), words = List<Text>()
   loop {
     _ = scanner.eat_chars_while(c => c.is_space())
-    if scanner.is_at_end() or scanner.eat("#") { return Line { number, words } }
-    if scanner.eat("\"") {
+    if scanner.is_at_end() { return Line { number, words } }
+    if scanner.eat("#") {
+      _ = scanner.eat_chars_while(c => not is_line_break(c))
+    } else if scanner.eat("\"") {
       words.push(scanner.eat_until('"'))
       if not scanner.eat("\"") {
         fail Mistake { line: number, message: "a quote isn't closed" }
@@ -25,6 +27,12 @@ pub fn Line.new(number: Int, text: Str) -> Line {
       words.push(scanner.eat_chars_while(c => not c.is_space() and c != '#'))
     }
   }
+}
+
+// Pasted text can have these in place of a newline. A comment that ran past one would hide words
+// that the organizer sees on a line of their own.
+fn is_line_break(c: Char) -> Bool {
+  c is '\r' | '\u{b}' | '\u{c}' | '\u{85}' | '\u{2028}' | '\u{2029}'
 }
 
 pub fn Line.is_at_end(self) -> Bool { @position == @words.size }

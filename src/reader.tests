@@ -109,6 +109,15 @@ test "a stray or missing word is refused, on every kind of line" {
   }
 }
 
+test "a comment doesn't hide what an editor shows as the next line" {
+  hidden = "# the way back"
+    + each("\r", "\u{b}", "\u{c}", "\u{85}", "\u{2028}", "\u{2029}")
+    + "pass Gate at 2 km"
+  expect read(start + hidden).routes[0].passes.size == 2
+  expect refusal(start + "pass Gate at 1.5 km " + hidden)
+    == `6: expected the end of the line, but found "pass"`
+}
+
 test "marshals are read with their shifts" {
   roster = """
     marshal "Ann O'Neill"
