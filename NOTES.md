@@ -6,6 +6,9 @@ Where SPEC.md is silent, the program takes the answer given here.
 - **Does a post need cover in the lull between two waves of one route?** Yes. A pass lasts from the
   first wave's fastest walker to the last wave's slowest. Separate passes don't fill the time
   between them.
+- **Can a marshal leave at the very instant that the last walker does?** Yes. If that's 09:20 sharp,
+  the post is in use until 09:20, and a shift that ends then leaves no gap. The same goes at the
+  start line, as the last of several waves sets off.
 - **How long does a marshal take to change posts?** The spec gives no travel times, so they come
   from the shortest way along the routes and any paths that the plan adds. A marshal whose pace
   isn't given is as slow as the slowest walker.

@@ -1,16 +1,16 @@
 // The checks that are made of each post.
 import ./minutes { Period }
-import ./plan { Plan, PostId }
+import ./plan { Pass, Plan, PostId, Route }
 import ./roster { Volunteer }
-import ./spans
-import ./walkers
+import ./spans { Instant }
+import ./walkers { Walker }
 
 // Whether a walker can be at the post, on any pass of any route.
 pub spec fn needs_cover(plan: Plan, post: PostId, instant: Int) -> Bool {
   any route in plan.routes {
     any pass in route.passes {
       pass.post == post
-        and walkers.window(route, pass.at).start <= instant < walkers.window(route, pass.at).end
+        and walkers.opens(route, pass.at) <= instant < walkers.closes(route, pass.at)
     }
   }
 }
@@ -115,4 +115,46 @@ pub spec fn has_adult(volunteers: [Volunteer], post: PostId, instant: Int) -> Bo
   any volunteer in volunteers {
     not volunteer.is_junior and volunteer.day.covers(post, instant)
   }
+}
+
+// How many of the volunteers are at the post for a shift, counting those who are just leaving.
+pub spec fn in_sight(volunteers: [Volunteer], post: PostId, instant: Int) -> Int {
+  volunteers.count(volunteer => any stay in volunteer.day.stays {
+    stay.booking.post == post and max(stay.arrives, stay.booking.due) <= instant <= stay.leaves
+  })
+}
+
+// Follows one walker to a post, at any instant from their arrival up to and including their
+// departure.
+pub proof fn no_walker_is_missed(
+  plan: Plan,
+  volunteers: [Volunteer],
+  route: Route,
+  pass: Pass,
+  walker: Walker,
+  instant: Instant,
+) {
+  require plan.routes.has(route), route.passes.has(pass), pass.post < plan.posts.size
+  require walker.is_at(route, pass.at, instant)
+
+  // The post is said to be in use.
+  claim minutes.encloses(in_use(plan, pass.post), instant)
+
+  // They find a marshal there, or else the time is listed as uncovered.
+  claim in_sight(volunteers, pass.post, instant) >= 1
+    or minutes.encloses(uncovered(plan, volunteers, pass.post), instant)
+
+  // At a crossing they find enough marshals, or else the time is listed as understaffed.
+  claim if plan.posts[pass.post].kind is :crossing(needs) {
+    in_sight(volunteers, pass.post, instant) >= needs
+      or minutes.encloses(understaffed(plan, volunteers, pass.post), instant)
+  }
+
+  walkers.no_walker_is_outside_the_window(route, pass.at, walker)
+
+  // A window leaves out its end. Whoever is on duty for its last millisecond sees the last walker
+  // off.
+  spec checked = min(instant, walkers.closes(route, pass.at) - 1)
+  prove needs_cover(plan, pass.post, checked)
+  prove staff(volunteers, pass.post, checked) <= in_sight(volunteers, pass.post, instant)
 }

@@ -100,6 +100,21 @@ test "a marshal who moves on in time leaves no gap" with scenarios {
   })
 }
 
+test "a marshal can leave with the last walker, and no sooner" {
+  roster_text = """
+    marshal Ann
+      shift Gate from 09:10 until 10:55
+    marshal Bob
+      shift Pond from 09:30 until 10:15
+    """
+  expect not check(walk + roster_text).has_problems
+
+  // A metre further on, the last walker is 1.2 seconds later.
+  text = check(walk.replace("at 3 km", "at 3001 m") + roster_text).text
+  expect text.contains("Pond  10:15-10:16  1 min   Loop\n")
+  expect text.ends_with("\nProblems: 1 uncovered period.\n")
+}
+
 test "a marshal in transit covers nothing" with scenarios {
   roster_text = """
     marshal Ann

@@ -28,6 +28,11 @@ pub spec fn lists(periods: [Period], minute: Int) -> Bool {
   any period in periods { period.start <= minute < period.end }
 }
 
+// Whether the instant is within a period as it's printed, so that 09:10-09:20 includes 09:20 sharp.
+pub spec fn encloses(periods: [Period], instant: Int) -> Bool {
+  any period in periods { period.start * 60_000 <= instant <= period.end * 60_000 }
+}
+
 pub spec fn touches(exact: [Span], minute: Int) -> Bool {
   any span in exact {
     span.start < (minute + 1) * 60_000 and minute * 60_000 < span.end

@@ -15,9 +15,19 @@ spec fn latest_departure(route: Route, wave: Int, at: Int) -> Int {
     + route.rests.sum(rest => if rest.at <= at { rest.longest * 60_000 } else { 0 })
 }
 
+// The ends of a window, for claims, which can't otherwise tell that `window` doesn't overflow.
+pub spec fn opens(route: Route, at: Int) -> Int {
+  earliest_arrival(route, route.waves.min() else 0, at)
+}
+
+pub spec fn closes(route: Route, at: Int) -> Int {
+  max(latest_departure(route, route.waves.max() else 0, at), opens(route, at) + 1)
+}
+
 // Returns the time from the earliest arrival to the latest departure, at a distance along a route.
 // A rest stop at that very distance delays the departure, but not the arrival.
 pub fn window(route: Route, at: Metres) -> Span {
+  claim result.start == opens(route, at) and result.end == closes(route, at)
   claim every wave in route.waves {
     result.start <= earliest_arrival(route, wave, at)
       and latest_departure(route, wave, at) <= result.end
@@ -57,36 +67,58 @@ pub fn windows(routes: [Route], post: PostId) -> List<Span> {
     }
   }
 
+  claim every instant: Int {
+    spans.includes(result, instant) == any route in routes {
+      any pass in route.passes {
+        pass.post == post and opens(route, pass.at) <= instant < closes(route, pass.at)
+      }
+    }
+  }
+
   routes.flat_map(route => route_windows(route, post))
 }
 
-// The parts of one person's walk.
+// One person's walk, from the start of a route as far as some point on it.
+pub spec data Walker { wave: Minutes, walked: List<Stretch>, stops: List<Stop> }
 pub spec data Stretch { metres: Metres, pace: Pace }
 pub spec data Stop { rest: Rest, ms: Int }
 
-// Follows one walker, who joins any wave, changes pace as they like, and stays at each rest stop
-// for any time that's allowed. They reach and leave a point within its window.
-pub proof fn no_walker_is_outside_the_window(
-  route: Route,
-  at: Metres,
-  wave: Minutes,
-  walked: [Stretch],
-  stops: [Stop],
-) {
-  require route.waves.has(wave), walked.sum(stretch => stretch.metres) == at
-  require every stretch in walked { route.fastest <= stretch.pace <= route.slowest }
-  require stops.map(stop => stop.rest) == route.rests
-  require every stop in stops {
-    stop.rest.shortest * 60_000 <= stop.ms <= stop.rest.longest * 60_000
-  }
+// Whether the walker can be `at` this distance at this instant, which includes the instants when
+// they arrive and leave. They may join any wave, change pace as they like, and stay at each rest
+// stop for any time that's allowed.
+pub spec fn Walker.is_at(self, route: Route, at: Metres, instant: Int) -> Bool {
+  @follows(route, at) and @arrives(at) <= instant <= @leaves(at)
+}
 
-  spec walking = walked.sum(stretch => stretch.metres * stretch.pace)
-  spec rest_before = stops.sum(stop => if stop.rest.at < at { stop.ms } else { 0 })
-  spec rest_by_leaving = stops.sum(stop => if stop.rest.at <= at { stop.ms } else { 0 })
-  claim window(route, at).start <= wave * 60_000 + walking + rest_before
-  claim wave * 60_000 + walking + rest_by_leaving <= window(route, at).end
+pub spec fn Walker.follows(self, route: Route, at: Metres) -> Bool {
+  route.waves.has(@wave)
+    and @walked.sum(stretch => stretch.metres) == at
+    and (every stretch in @walked { route.fastest <= stretch.pace <= route.slowest })
+    and @stops.map(stop => stop.rest) == route.rests
+    and every stop in @stops {
+      stop.rest.shortest * 60_000 <= stop.ms <= stop.rest.longest * 60_000
+    }
+}
 
-  pace_bounds_time(walked, route.fastest, route.slowest)
+pub spec fn Walker.arrives(self, at: Metres) -> Int {
+  @wave * 60_000
+    + @walked.sum(stretch => stretch.metres * stretch.pace)
+    + @stops.sum(stop => if stop.rest.at < at { stop.ms } else { 0 })
+}
+
+pub spec fn Walker.leaves(self, at: Metres) -> Int {
+  @wave * 60_000
+    + @walked.sum(stretch => stretch.metres * stretch.pace)
+    + @stops.sum(stop => if stop.rest.at <= at { stop.ms } else { 0 })
+}
+
+// A walker reaches and leaves a point within its window. The last one leaves just as it ends.
+pub proof fn no_walker_is_outside_the_window(route: Route, at: Metres, walker: Walker) {
+  require walker.follows(route, at)
+  claim opens(route, at) <= walker.arrives(at)
+  claim walker.leaves(at) <= closes(route, at)
+
+  pace_bounds_time(walker.walked, route.fastest, route.slowest)
 }
 
 proof fn pace_bounds_time(walked: [Stretch], fastest: Pace, slowest: Pace) {
