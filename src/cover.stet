@@ -7,12 +7,7 @@ import ./walkers { Walker }
 
 // Whether a walker can be at the post, on any pass of any route.
 pub spec fn needs_cover(plan: Plan, post: PostId, instant: Int) -> Bool {
-  any route in plan.routes {
-    any pass in route.passes {
-      pass.post == post
-        and walkers.opens(route, pass.at) <= instant < walkers.closes(route, pass.at)
-    }
-  }
+  walkers.is_open(plan.routes, post, instant)
 }
 
 pub fn in_use(plan: Plan, post: PostId) -> List<Period> {

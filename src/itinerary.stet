@@ -17,20 +17,24 @@ pub type Itinerary { pub readonly stays: List<Stay> }
       and every earlier in 0..later { @stays[earlier].leaves <= stay.arrives }
   }
 
+// Whether each move takes just as long as it does at this pace, and each shift is seen to its end.
+pub spec fn Itinerary.is_walked_at(self, pace: Pace) -> Bool {
+  every at, stay in @stays {
+    stay.leaves == max(stay.arrives, max(stay.booking.due, stay.booking.released))
+      and stay.arrives
+        == if at == 0 {
+          stay.booking.due
+        } else {
+          @stays[at - 1].leaves + stay.booking.distance * pace
+        }
+  }
+}
+
 // The bookings are taken in order. A marshal is on time for the first, and never leaves one early
 // to make the next.
 pub fn Itinerary.new(bookings: [Booking], pace: Pace) -> Itinerary {
-  claim result.stays.size == bookings.size
-  claim every at, stay in result.stays {
-    stay.booking == bookings[at]
-      and stay.leaves == max(stay.arrives, max(bookings[at].due, bookings[at].released))
-      and stay.arrives
-        == if at == 0 {
-          bookings[0].due
-        } else {
-          result.stays[at - 1].leaves + bookings[at].distance * pace
-        }
-  }
+  claim result.stays.map(stay => stay.booking) == bookings
+  claim result.is_walked_at(pace)
 
   var stays = List<Stay>()
   for booking in bookings {

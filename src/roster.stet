@@ -12,7 +12,72 @@ pub data Volunteer { name: Text, is_junior: Bool, day: Itinerary }
 pub data BadMove { marshal: Text, from: Text, to: Text, reason: Reason }
 pub type Reason = no_way | too_far
 
+// Whether the volunteers are the plan's marshals, each of them once, working just their own shifts.
+pub spec fn is_roster_of(volunteers: [Volunteer], plan: Plan, park: Park) -> Bool {
+  volunteers.size == plan.marshals.size
+    and every at, volunteer in volunteers { is_marshal(volunteer, plan, park, plan.marshals[at]) }
+}
+
+pub spec fn is_marshal(volunteer: Volunteer, plan: Plan, park: Park, marshal: Marshal) -> Bool {
+  volunteer.name == marshal.name
+    and volunteer.is_junior == marshal.is_junior
+    and are_booked(
+      volunteer.day.stays.map(stay => stay.booking),
+      plan,
+      park,
+      working_order(marshal),
+    )
+    and any pace: Pace {
+      is_pace_of(pace, plan, marshal) and volunteer.day.is_walked_at(pace)
+    }
+}
+
+// A marshal goes at their own pace, or else at the slowest walker's.
+spec fn is_pace_of(pace: Pace, plan: Plan, marshal: Marshal) -> Bool {
+  if marshal.pace is some(own) { return pace == own }
+  plan.routes.any(route => route.slowest == pace)
+    and plan.routes.all(route => route.slowest <= pace)
+}
+
+// Whether there's a booking for each shift, with its own post and times, and with the distance from
+// the shift before it.
+spec fn are_booked(booked: [Booking], plan: Plan, park: Park, shifts: [Shift]) -> Bool {
+  booked.size == shifts.size and every at, shift in shifts {
+    booked[at].post == shift.post
+      and booked[at].due == shift.start * 60_000
+      and ends_at(plan, shift, booked[at].released)
+      and park.distance(shifts[max(at - 1, 0)].post, shift.post) is some(metres)
+      and booked[at].distance == metres
+  }
+}
+
+// Whether the shift ends at this instant: at its set time, or else just as the last walker leaves.
+spec fn ends_at(plan: Plan, shift: Shift, instant: Int) -> Bool {
+  if shift.until is :time(end) { return instant == end * 60_000 }
+  if not plan.routes.any(route => route.passes.any(pass => pass.post == shift.post)) {
+    return instant == shift.start * 60_000
+  }
+
+  walkers.is_open(plan.routes, shift.post, instant - 1) and every route in plan.routes {
+    every pass in route.passes {
+      pass.post != shift.post or walkers.closes(route, pass.at) <= instant
+    }
+  }
+}
+
+spec fn has_bad_move(park: Park, shifts: [Shift]) -> Bool {
+  any at, shift in shifts {
+    not (park.distance(shifts[max(at - 1, 0)].post, shift.post) is some(metres)
+      and 0 <= metres < 10_000_000)
+  }
+}
+
 pub fn follow(plan: Plan) -> List<Volunteer> {
+  claim if succeeds { is_roster_of(result, plan, Park(plan)) }
+  claim if fails {
+    any marshal in plan.marshals { has_bad_move(Park(plan), working_order(marshal)) }
+  }
+
   park = Park(plan)
   var volunteers = List<Volunteer>()
   for marshal in plan.marshals {
@@ -27,9 +92,24 @@ fn slowest_pace(plan: Plan) -> Pace {
   plan.routes.map(route => route.slowest).max() else panic("a plan has a route")
 }
 
+fn working_order(marshal: Marshal) -> List<Shift> {
+  // Each shift appears once, in order of starting time, and ties stay in the order written.
+  claim is_permutation(result, marshal.shifts)
+  claim every at in 1..result.size { result[at - 1].start <= result[at].start }
+  claim keeps_ties(result, marshal.shifts, (a, b) => a.start < b.start)
+
+  marshal.shifts.sorted_by(shift => shift.start)
+}
+
 fn bookings(plan: Plan, park: Park, marshal: Marshal) -> List<Booking> {
+  claim if succeeds { are_booked(result, plan, park, working_order(marshal)) }
+  claim if fails { has_bad_move(park, working_order(marshal)) }
+
   var booked = List<Booking>()
-  for shift in marshal.shifts.sorted_by(shift => shift.start) {
+  shifts = working_order(marshal)
+  for done, shift in shifts {
+    invariant are_booked(booked, plan, park, shifts[..done])
+
     from = booked.last()?.post else shift.post
     distance =
       park.distance(from, shift.post) else fail bad_move(plan, marshal, from, shift.post, :no_way)
@@ -49,6 +129,8 @@ fn bad_move(plan: Plan, marshal: Marshal, from: PostId, to: PostId, reason: Reas
 }
 
 fn release_time(plan: Plan, shift: Shift) -> Instant {
+  claim ends_at(plan, shift, result)
+
   // A marshal who stays until the post is clear doesn't leave before any walker.
   claim if shift.until is :clear {
     every span in walkers.windows(plan.routes, shift.post) { span.end <= result }
@@ -87,4 +169,20 @@ pub fn adults_on_duty(volunteers: [Volunteer], post: PostId) -> List<Span> {
   }
 
   duty
+}
+
+pub proof fn nobody_is_counted_outside_their_shifts(
+  plan: Plan,
+  park: Park,
+  marshal: Marshal,
+  volunteer: Volunteer,
+  post: PostId,
+  instant: Int,
+) {
+  require is_marshal(volunteer, plan, park, marshal), volunteer.day.covers(post, instant)
+  claim any shift in marshal.shifts {
+    shift.post == post
+      and shift.start * 60_000 <= instant
+      and if shift.until is :time(end) { instant < end * 60_000 }
+  }
 }

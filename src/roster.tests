@@ -42,6 +42,13 @@ test "shifts are worked in order of their start" {
   expect duty(shifts, 1) == [(0, 40)] and duty(shifts, 0) == [(80, 120)]
 }
 
+test "shifts that start together are worked in the order written" {
+  gate = "shift Gate from 09:00 until 09:50\n"
+  pond = "shift Pond from 09:00 until 09:05\n"
+  expect duty(gate + pond, 0) == [(0, 50)] and duty(gate + pond, 1) == []
+  expect duty(pond + gate, 0) == [(45, 50)] and duty(pond + gate, 1) == [(0, 5)]
+}
+
 test "a move that can't be timed isn't guessed at" {
   shifts = "shift Gate from 09:00 until 10:00\nshift Shed from 11:00 until 12:00\n"
   expect duty(shifts, 0) fails BadMove { marshal: "Ann", from: "Gate", to: "Shed", reason: :no_way }

@@ -53,6 +53,15 @@ pub fn route_windows(route: Route, post: PostId) -> List<Span> {
   route.passes.filter(pass => pass.post == post).map(pass => window(route, pass.at))
 }
 
+// Whether the instant is in the window of any pass of the post, on any route.
+pub spec fn is_open(routes: [Route], post: PostId, instant: Int) -> Bool {
+  any route in routes {
+    any pass in route.passes {
+      pass.post == post and opens(route, pass.at) <= instant < closes(route, pass.at)
+    }
+  }
+}
+
 // Returns the window of every pass of a post, on every route.
 pub fn windows(routes: [Route], post: PostId) -> List<Span> {
   claim every route in routes {
@@ -68,11 +77,7 @@ pub fn windows(routes: [Route], post: PostId) -> List<Span> {
   }
 
   claim every instant: Int {
-    spans.includes(result, instant) == any route in routes {
-      any pass in route.passes {
-        pass.post == post and opens(route, pass.at) <= instant < closes(route, pass.at)
-      }
-    }
+    spans.includes(result, instant) == is_open(routes, post, instant)
   }
 
   routes.flat_map(route => route_windows(route, post))
