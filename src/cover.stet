@@ -24,8 +24,16 @@ pub spec fn staff(volunteers: [Volunteer], post: PostId, instant: Int) -> Int {
   volunteers.count(volunteer => volunteer.day.covers(post, instant))
 }
 
+// Whether walkers always find at least `wanted` marshals at the post.
+pub spec fn is_staffed(plan: Plan, volunteers: [Volunteer], post: PostId, wanted: Int) -> Bool {
+  every instant: Int {
+    if needs_cover(plan, post, instant) { staff(volunteers, post, instant) >= wanted }
+  }
+}
+
 // Returns the minutes in which, at some instant, walkers can find fewer than `wanted` marshals.
 fn short_of(plan: Plan, volunteers: [Volunteer], post: PostId, wanted: Int) -> List<Period> {
+  claim result.is_empty() == is_staffed(plan, volunteers, post, wanted)
   claim every minute: Int {
     minutes.lists(result, minute) == any instant in minute * 60_000..(minute + 1) * 60_000 {
       needs_cover(plan, post, instant) and staff(volunteers, post, instant) < wanted
@@ -36,6 +44,7 @@ fn short_of(plan: Plan, volunteers: [Volunteer], post: PostId, wanted: Int) -> L
 }
 
 pub fn uncovered(plan: Plan, volunteers: [Volunteer], post: PostId) -> List<Period> {
+  claim result.is_empty() == is_staffed(plan, volunteers, post, 1)
   claim every minute: Int {
     minutes.lists(result, minute) == any instant in minute * 60_000..(minute + 1) * 60_000 {
       needs_cover(plan, post, instant) and staff(volunteers, post, instant) == 0
@@ -60,6 +69,10 @@ pub fn uncovered(plan: Plan, volunteers: [Volunteer], post: PostId) -> List<Peri
 pub fn understaffed(plan: Plan, volunteers: [Volunteer], post: PostId) -> List<Period> {
   require post < plan.posts.size
   claim if plan.posts[post].kind is :junction { result.is_empty() }
+  claim if plan.posts[post].kind is :crossing(needs) {
+    result.is_empty() == is_staffed(plan, volunteers, post, needs)
+  }
+
   claim if plan.posts[post].kind is :crossing(needs) {
     every minute: Int {
       minutes.lists(result, minute) == any instant in minute * 60_000..(minute + 1) * 60_000 {
@@ -87,6 +100,7 @@ pub fn fewest_present(plan: Plan, volunteers: [Volunteer], post: PostId, period:
 
 // Returns the minutes in which, at some instant, the junior is on duty at the post and no adult is.
 pub fn left_alone(junior: Volunteer, volunteers: [Volunteer], post: PostId) -> List<Period> {
+  claim result.is_empty() == is_supervised(junior, volunteers, post)
   claim every minute: Int {
     minutes.lists(result, minute) == any instant in minute * 60_000..(minute + 1) * 60_000 {
       junior.day.covers(post, instant) and not has_adult(volunteers, post, instant)
@@ -109,6 +123,46 @@ pub fn left_alone(junior: Volunteer, volunteers: [Volunteer], post: PostId) -> L
 pub spec fn has_adult(volunteers: [Volunteer], post: PostId, instant: Int) -> Bool {
   any volunteer in volunteers {
     not volunteer.is_junior and volunteer.day.covers(post, instant)
+  }
+}
+
+pub spec fn is_supervised(junior: Volunteer, volunteers: [Volunteer], post: PostId) -> Bool {
+  every instant: Int {
+    if junior.day.covers(post, instant) { has_adult(volunteers, post, instant) }
+  }
+}
+
+pub spec fn is_always_supervised(junior: Volunteer, volunteers: [Volunteer]) -> Bool {
+  every post: PostId { is_supervised(junior, volunteers, post) }
+}
+
+// The verdict, in SPEC.md's terms and with no rounding.
+pub spec fn is_all_well(plan: Plan, volunteers: [Volunteer]) -> Bool {
+  are_posts_covered(plan, volunteers)
+    and are_crossings_staffed(plan, volunteers)
+    and are_juniors_supervised(volunteers)
+    and are_all_in_time(volunteers)
+}
+
+pub spec fn are_posts_covered(plan: Plan, volunteers: [Volunteer]) -> Bool {
+  every post in 0..plan.posts.size { is_staffed(plan, volunteers, post, 1) }
+}
+
+pub spec fn are_crossings_staffed(plan: Plan, volunteers: [Volunteer]) -> Bool {
+  every id, post in plan.posts {
+    if post.kind is :crossing(needs) { is_staffed(plan, volunteers, id, needs) }
+  }
+}
+
+pub spec fn are_juniors_supervised(volunteers: [Volunteer]) -> Bool {
+  every volunteer in volunteers {
+    if volunteer.is_junior { is_always_supervised(volunteer, volunteers) }
+  }
+}
+
+pub spec fn are_all_in_time(volunteers: [Volunteer]) -> Bool {
+  every volunteer in volunteers {
+    every stay in volunteer.day.stays { stay.arrives <= stay.booking.due }
   }
 }
 

@@ -197,6 +197,29 @@ test "a junior is alone without an adult, whoever else is or isn't there" with s
   })
 }
 
+test "any one problem is enough for exit code 1" with scenarios {
+  covered = walk + """
+    marshal Ann
+      shift Gate from 09:00 until clear
+    marshal Bob
+      shift Pond from 09:30 until clear
+
+    """
+  late = "marshal Cat\nshift Gate from 09:00 until 09:30\nshift Pond from 10:09 until clear"
+  (plan_text, last_line, exit_code) = each(
+    (covered, "No problems found.", 0),
+    (covered.replace("from 09:30", "from 09:31"), "Problems: 1 uncovered period.", 1),
+    (covered.replace("junction Pond", "crossing Pond"), "Problems: 1 understaffed period.", 1),
+    (covered.replace("marshal Bob", "junior Bob"), "Problems: 1 unsupervised period.", 1),
+    (covered + late, "Problems: 1 late arrival.", 1),
+    (covered + late.replace("10:09", "10:10"), "No problems found.", 0),
+  )
+  with_tool(() => {
+    run = run_command("-", input: plan_text)
+    expect run.stdout.ends_with("\n{last_line}\n") and run.exit_code == exit_code
+  })
+}
+
 test "a move with no known way is refused" with scenarios {
   more =
     "junction Shed\nmarshal Ann\nshift Gate from 8:00 until 9:00\nshift Shed from 9:00 until clear"

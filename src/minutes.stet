@@ -74,6 +74,7 @@ pub fn covering(exact: [Span]) -> List<Period> {
 // Returns the minutes in which, at some instant of `needed`, fewer than `wanted` are present.
 pub fn short_of(needed: [Span], present: [Span], wanted: Int) -> List<Period> {
   claim are_apart(result)
+  claim result.is_empty() == every instant: Int { not is_short(needed, present, wanted, instant) }
 
   // A gap is never understated.
   claim every instant: Int {

@@ -15,16 +15,22 @@ type Finding { start: Int, row: Row }
 pub data Report { text: Text, has_problems: Bool }
 
 pub fn write(plan: Plan, volunteers: [Volunteer]) -> Report {
+  claim result.has_problems == not cover.is_all_well(plan, volunteers)
+  claim any verdict(_) returned last_line {
+    result.text.ends_with(last_line)
+      and last_line.starts_with(
+        if result.has_problems { "Problems: " } else { "No problems found." }
+      )
+  }
+
   uncovered = uncovered_rows(plan, volunteers)
   understaffed = understaffed_rows(plan, volunteers)
   alone = alone_rows(plan, volunteers)
-  late_count =
-    volunteers.sum(volunteer => volunteer.day.stays.count(stay => stay.minutes_late() is not none))
   problems = [
     (uncovered.size, "uncovered period"),
     (understaffed.size, "understaffed period"),
     (alone.size, "unsupervised period"),
-    (late_count, "late arrival"),
+    (count_late(volunteers), "late arrival"),
   ].filter_map(((count, noun)) => if count > 0 { count.with_noun(noun) } else { none })
 
   parts: List<Text> = [
@@ -41,10 +47,20 @@ pub fn write(plan: Plan, volunteers: [Volunteer]) -> Report {
       understaffed,
     ),
     section("Juniors left alone", ["Junior", "Time", "Length", "Post"], alone),
-    if problems.is_empty() { "No problems found.\n" } else { "Problems: {problems.join(", ")}.\n" },
+    verdict(problems),
   ]
 
   Report { text: parts.join("\n"), has_problems: not problems.is_empty() }
+}
+
+fn verdict(problems: [Text]) -> Text {
+  if problems.is_empty() { "No problems found.\n" } else { "Problems: {problems.join(", ")}.\n" }
+}
+
+fn count_late(volunteers: [Volunteer]) -> Int {
+  claim result >= 0 and (result == 0) == cover.are_all_in_time(volunteers)
+
+  volunteers.sum(volunteer => volunteer.day.stays.count(stay => stay.minutes_late() is not none))
 }
 
 fn in_use_rows(plan: Plan) -> List<Row> {
@@ -89,9 +105,17 @@ fn margin_text(stay: Stay) -> Text {
 }
 
 fn uncovered_rows(plan: Plan, volunteers: [Volunteer]) -> List<Row> {
+  claim result.is_empty() == cover.are_posts_covered(plan, volunteers)
+
   var found = List<Finding>()
   for id, post in plan.posts {
-    for period in cover.uncovered(plan, volunteers, id) {
+    invariant found.is_empty()
+      == every done in 0..id { cover.is_staffed(plan, volunteers, done, 1) }
+
+    spec before = found.size
+    for at, period in cover.uncovered(plan, volunteers, id) {
+      invariant found.size == before + at
+
       found.push(finding(post.name, period, [route_names(plan, id, period)]))
     }
   }
@@ -100,6 +124,8 @@ fn uncovered_rows(plan: Plan, volunteers: [Volunteer]) -> List<Row> {
 }
 
 fn understaffed_rows(plan: Plan, volunteers: [Volunteer]) -> List<Row> {
+  claim result.is_empty() == cover.are_crossings_staffed(plan, volunteers)
+
   var found = List<Finding>()
   for id, post in plan.posts {
     :crossing(needs) = post.kind else continue
@@ -113,17 +139,32 @@ fn understaffed_rows(plan: Plan, volunteers: [Volunteer]) -> List<Row> {
 }
 
 fn alone_rows(plan: Plan, volunteers: [Volunteer]) -> List<Row> {
+  claim result.is_empty() == cover.are_juniors_supervised(volunteers)
+
   var found = List<Finding>()
-  for volunteer in volunteers {
-    if not volunteer.is_junior { continue }
-    for post in Set.of(volunteer.day.stays.map(stay => stay.booking.post)) {
-      for period in cover.left_alone(volunteer, volunteers, post) {
-        found.push(finding(volunteer.name, period, [plan.posts[post].name]))
-      }
+  for at, volunteer in volunteers {
+    invariant found.is_empty() == every done in volunteers[..at] {
+      if done.is_junior { cover.is_always_supervised(done, volunteers) }
     }
+
+    if volunteer.is_junior { found.append(times_alone(plan, volunteers, volunteer)) }
   }
 
   earliest_first(found)
+}
+
+fn times_alone(plan: Plan, volunteers: [Volunteer], junior: Volunteer) -> List<Finding> {
+  claim result.is_empty() == cover.is_always_supervised(junior, volunteers)
+
+  var found = List<Finding>()
+  for post in Set.of(junior.day.stays.map(stay => stay.booking.post)) {
+    found.append(
+      cover.left_alone(junior, volunteers, post)
+        .map(period => finding(junior.name, period, [plan.posts[post].name]))
+    )
+  }
+
+  found
 }
 
 fn finding(subject: Text, period: Period, details: Row) -> Finding {
