@@ -4,6 +4,7 @@
 import cli
 import io
 import system
+import ./cover
 import ./line { Mistake }
 import ./reader
 import ./report { Report }
@@ -26,6 +27,13 @@ fn read_text(file: cli.FileOrDash) -> Text {
 }
 
 fn check(text: Str) -> Report {
+  claim succeeds == (reader.read(text) returns plan and roster.follow(plan) succeeds)
+  claim if succeeds {
+    reader.read(text) returns plan
+      and roster.follow(plan) returns volunteers
+      and result.has_problems == not cover.is_all_well(plan, volunteers)
+  }
+
   plan = reader.read(text)
   report.write(plan, roster.follow(plan))
 }
@@ -45,6 +53,21 @@ fn report_error(exit_code: u8, message: Str) -> u8 {
 }
 
 fn main() -> u8 {
+  // The only report that's printed is the one for the plan that was given.
+  claim before io.write_stdout(printed) {
+    any read_text(_) returned given {
+      any check(text) returned checked { text == given and printed == checked.text }
+    }
+  }
+
+  // Once the command line is understood, a plan that can't be checked exits with 2.
+  claim cli.read failed _ or check returned _ or result == 2
+
+  // Any other exits with 3 if its report is lost, and otherwise with its verdict.
+  claim every check(_) returned checked {
+    result == if not io.write_stdout returned _ { 3 } else if checked.has_problems { 1 } else { 0 }
+  }
+
   options = cli.read<Options>("marshal-check") catch e { return cli.report(e) }
   checked = check(read_text(options.plan)) catch e {
     return report_error(exit_bad_input, match e {
