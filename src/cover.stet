@@ -31,13 +31,24 @@ pub spec fn is_staffed(plan: Plan, volunteers: [Volunteer], post: PostId, wanted
   }
 }
 
+// Whether walkers can find fewer than `wanted` marshals at the post, at some instant of the minute.
+pub spec fn is_short_in(
+  plan: Plan,
+  volunteers: [Volunteer],
+  post: PostId,
+  wanted: Int,
+  minute: Int,
+) -> Bool {
+  any instant in minute * 60_000..(minute + 1) * 60_000 {
+    needs_cover(plan, post, instant) and staff(volunteers, post, instant) < wanted
+  }
+}
+
 // Returns the minutes in which, at some instant, walkers can find fewer than `wanted` marshals.
 fn short_of(plan: Plan, volunteers: [Volunteer], post: PostId, wanted: Int) -> List<Period> {
   claim result.is_empty() == is_staffed(plan, volunteers, post, wanted)
   claim every minute: Int {
-    minutes.lists(result, minute) == any instant in minute * 60_000..(minute + 1) * 60_000 {
-      needs_cover(plan, post, instant) and staff(volunteers, post, instant) < wanted
-    }
+    minutes.lists(result, minute) == is_short_in(plan, volunteers, post, wanted, minute)
   }
 
   minutes.short_of(walkers.windows(plan.routes, post), roster.on_duty(volunteers, post), wanted)
@@ -46,9 +57,7 @@ fn short_of(plan: Plan, volunteers: [Volunteer], post: PostId, wanted: Int) -> L
 pub fn uncovered(plan: Plan, volunteers: [Volunteer], post: PostId) -> List<Period> {
   claim result.is_empty() == is_staffed(plan, volunteers, post, 1)
   claim every minute: Int {
-    minutes.lists(result, minute) == any instant in minute * 60_000..(minute + 1) * 60_000 {
-      needs_cover(plan, post, instant) and staff(volunteers, post, instant) == 0
-    }
+    minutes.lists(result, minute) == is_short_in(plan, volunteers, post, 1, minute)
   }
 
   // In a minute that isn't listed, every walker is met by somebody who has arrived and hasn't left.
@@ -75,9 +84,7 @@ pub fn understaffed(plan: Plan, volunteers: [Volunteer], post: PostId) -> List<P
 
   claim if plan.posts[post].kind is :crossing(needs) {
     every minute: Int {
-      minutes.lists(result, minute) == any instant in minute * 60_000..(minute + 1) * 60_000 {
-        needs_cover(plan, post, instant) and staff(volunteers, post, instant) < needs
-      }
+      minutes.lists(result, minute) == is_short_in(plan, volunteers, post, needs, minute)
     }
   }
 
@@ -102,9 +109,7 @@ pub fn fewest_present(plan: Plan, volunteers: [Volunteer], post: PostId, period:
 pub fn left_alone(junior: Volunteer, volunteers: [Volunteer], post: PostId) -> List<Period> {
   claim result.is_empty() == is_supervised(junior, volunteers, post)
   claim every minute: Int {
-    minutes.lists(result, minute) == any instant in minute * 60_000..(minute + 1) * 60_000 {
-      junior.day.covers(post, instant) and not has_adult(volunteers, post, instant)
-    }
+    minutes.lists(result, minute) == is_alone_at(junior, volunteers, post, minute)
   }
 
   duty = junior.day.duty_at(post)
@@ -123,6 +128,22 @@ pub fn left_alone(junior: Volunteer, volunteers: [Volunteer], post: PostId) -> L
 pub spec fn has_adult(volunteers: [Volunteer], post: PostId, instant: Int) -> Bool {
   any volunteer in volunteers {
     not volunteer.is_junior and volunteer.day.covers(post, instant)
+  }
+}
+
+// Whether the junior is on duty anywhere without an adult, at some instant of the minute.
+pub spec fn is_alone_in(junior: Volunteer, volunteers: [Volunteer], minute: Int) -> Bool {
+  any post: PostId { is_alone_at(junior, volunteers, post, minute) }
+}
+
+pub spec fn is_alone_at(
+  junior: Volunteer,
+  volunteers: [Volunteer],
+  post: PostId,
+  minute: Int,
+) -> Bool {
+  any instant in minute * 60_000..(minute + 1) * 60_000 {
+    junior.day.covers(post, instant) and not has_adult(volunteers, post, instant)
   }
 }
 

@@ -3,14 +3,20 @@ import unicode
 import ./cover
 import ./itinerary { Stay }
 import ./minutes { Period }
-import ./plan { Plan, PostId }
+import ./plan { Plan, Post, PostId }
 import ./roster { Volunteer }
 import ./walkers
 
 type Row = List<Text>
 
-// A problem's row, with the minute at which it begins.
-type Finding { start: Int, row: Row }
+// A time when there's a problem with a post or a junior, who is its subject.
+type Finding { subject: Text, period: Period, detail: Text }
+
+spec fn Finding.has_minute(self, minute: Int) -> Bool { @period.start <= minute < @period.end }
+
+spec fn lists(found: [Finding], subject: Text, minute: Int) -> Bool {
+  any finding in found { finding.subject == subject and finding.has_minute(minute) }
+}
 
 pub data Report { text: Text, has_problems: Bool }
 
@@ -23,9 +29,9 @@ pub fn write(plan: Plan, volunteers: [Volunteer]) -> Report {
       )
   }
 
-  uncovered = uncovered_rows(plan, volunteers)
-  understaffed = understaffed_rows(plan, volunteers)
-  alone = alone_rows(plan, volunteers)
+  uncovered = find_uncovered(plan, volunteers)
+  understaffed = find_understaffed(plan, volunteers)
+  alone = find_alone(plan, volunteers)
   problems = [
     (uncovered.size, "uncovered period"),
     (understaffed.size, "understaffed period"),
@@ -40,13 +46,13 @@ pub fn write(plan: Plan, volunteers: [Volunteer]) -> Report {
       ["Marshal", "From", "To", "Distance", "Leaves", "Arrives", "Due", "Margin"],
       move_rows(plan, volunteers),
     ),
-    section("Uncovered periods", ["Post", "Time", "Length", "Routes"], uncovered),
+    section("Uncovered periods", ["Post", "Time", "Length", "Routes"], earliest_first(uncovered)),
     section(
       "Understaffed road crossings",
       ["Crossing", "Time", "Length", "Marshals"],
-      understaffed,
+      earliest_first(understaffed),
     ),
-    section("Juniors left alone", ["Junior", "Time", "Length", "Post"], alone),
+    section("Juniors left alone", ["Junior", "Time", "Length", "Post"], earliest_first(alone)),
     verdict(problems),
   ]
 
@@ -104,42 +110,90 @@ fn margin_text(stay: Stay) -> Text {
   "{minutes.round_down(stay.booking.due - stay.arrives)} min spare"
 }
 
-fn uncovered_rows(plan: Plan, volunteers: [Volunteer]) -> List<Row> {
+// Whether each post's uncovered minutes are listed under its name, and no others are.
+spec fn lists_uncovered(
+  found: [Finding],
+  posts: [Post],
+  plan: Plan,
+  volunteers: [Volunteer],
+) -> Bool {
+  every name: Text {
+    every minute: Int {
+      lists(found, name, minute) == any id, post in posts {
+        post.name == name and cover.is_short_in(plan, volunteers, id, 1, minute)
+      }
+    }
+  }
+}
+
+fn find_uncovered(plan: Plan, volunteers: [Volunteer]) -> List<Finding> {
   claim result.is_empty() == cover.are_posts_covered(plan, volunteers)
+  claim lists_uncovered(result, plan.posts, plan, volunteers)
 
   var found = List<Finding>()
   for id, post in plan.posts {
     invariant found.is_empty()
       == every done in 0..id { cover.is_staffed(plan, volunteers, done, 1) }
+    invariant lists_uncovered(found, plan.posts[..id], plan, volunteers)
 
-    spec before = found.size
-    for at, period in cover.uncovered(plan, volunteers, id) {
-      invariant found.size == before + at
-
-      found.push(finding(post.name, period, [route_names(plan, id, period)]))
-    }
+    found.append(cover.uncovered(plan, volunteers, id)
+      .map(period => Finding { subject: post.name, period, detail: route_names(plan, id, period) }))
   }
 
-  earliest_first(found)
+  found
 }
 
-fn understaffed_rows(plan: Plan, volunteers: [Volunteer]) -> List<Row> {
+// Whether each crossing's understaffed minutes are listed under its name, and no others are.
+spec fn lists_understaffed(
+  found: [Finding],
+  posts: [Post],
+  plan: Plan,
+  volunteers: [Volunteer],
+) -> Bool {
+  every name: Text {
+    every minute: Int {
+      lists(found, name, minute) == any id, post in posts {
+        post.name == name
+          and post.kind is :crossing(needs)
+          and cover.is_short_in(plan, volunteers, id, needs, minute)
+      }
+    }
+  }
+}
+
+fn find_understaffed(plan: Plan, volunteers: [Volunteer]) -> List<Finding> {
   claim result.is_empty() == cover.are_crossings_staffed(plan, volunteers)
+  claim lists_understaffed(result, plan.posts, plan, volunteers)
 
   var found = List<Finding>()
   for id, post in plan.posts {
+    invariant lists_understaffed(found, plan.posts[..id], plan, volunteers)
+
     :crossing(needs) = post.kind else continue
-    for period in cover.understaffed(plan, volunteers, id) {
+    found.append(cover.understaffed(plan, volunteers, id).map(period => {
       fewest = cover.fewest_present(plan, volunteers, id, period)
-      found.push(finding(post.name, period, ["as few as {fewest} of {needs}"]))
-    }
+      Finding { subject: post.name, period, detail: "as few as {fewest} of {needs}" }
+    }))
   }
 
-  earliest_first(found)
+  found
 }
 
-fn alone_rows(plan: Plan, volunteers: [Volunteer]) -> List<Row> {
+// Whether the minutes that each junior among `people` spends alone are listed under their name, and
+// no others are.
+spec fn lists_alone(found: [Finding], people: [Volunteer], volunteers: [Volunteer]) -> Bool {
+  every name: Text {
+    every minute: Int {
+      lists(found, name, minute) == any person in people {
+        person.name == name and person.is_junior and cover.is_alone_in(person, volunteers, minute)
+      }
+    }
+  }
+}
+
+fn find_alone(plan: Plan, volunteers: [Volunteer]) -> List<Finding> {
   claim result.is_empty() == cover.are_juniors_supervised(volunteers)
+  claim lists_alone(result, volunteers, volunteers)
 
   var found = List<Finding>()
   for at, volunteer in volunteers {
@@ -147,35 +201,49 @@ fn alone_rows(plan: Plan, volunteers: [Volunteer]) -> List<Row> {
       if done.is_junior { cover.is_always_supervised(done, volunteers) }
     }
 
+    invariant lists_alone(found, volunteers[..at], volunteers)
+
     if volunteer.is_junior { found.append(times_alone(plan, volunteers, volunteer)) }
-  }
-
-  earliest_first(found)
-}
-
-fn times_alone(plan: Plan, volunteers: [Volunteer], junior: Volunteer) -> List<Finding> {
-  claim result.is_empty() == cover.is_always_supervised(junior, volunteers)
-
-  var found = List<Finding>()
-  for post in Set.of(junior.day.stays.map(stay => stay.booking.post)) {
-    found.append(
-      cover.left_alone(junior, volunteers, post)
-        .map(period => finding(junior.name, period, [plan.posts[post].name]))
-    )
   }
 
   found
 }
 
-fn finding(subject: Text, period: Period, details: Row) -> Finding {
-  Finding {
-    start: period.start,
-    row: [subject, period_text(period), "{period.length()} min"] + details,
+fn times_alone(plan: Plan, volunteers: [Volunteer], junior: Volunteer) -> List<Finding> {
+  claim result.is_empty() == cover.is_always_supervised(junior, volunteers)
+  claim every name: Text {
+    every minute: Int {
+      lists(result, name, minute)
+        == (junior.name == name and cover.is_alone_in(junior, volunteers, minute))
+    }
   }
+
+  var found = List<Finding>()
+  posts = Set.of(junior.day.stays.map(stay => stay.booking.post)).keys()
+  for at, post in posts {
+    invariant found.is_empty()
+      == every done in posts[..at] { cover.is_supervised(junior, volunteers, done) }
+    invariant every finding in found { finding.subject == junior.name }
+    invariant every minute: Int {
+      lists(found, junior.name, minute)
+        == any done in posts[..at] { cover.is_alone_at(junior, volunteers, done, minute) }
+    }
+
+    found.append(cover.left_alone(junior, volunteers, post)
+      .map(period => Finding { subject: junior.name, period, detail: plan.posts[post].name }))
+  }
+
+  found
+}
+
+fn Finding.row(self) -> Row {
+  [@subject, period_text(@period), "{@period.length()} min", @detail]
 }
 
 fn earliest_first(found: [Finding]) -> List<Row> {
-  found.sorted_by(finding => finding.start).map(finding => finding.row)
+  claim is_permutation(result, found.map(finding => finding.row()))
+
+  found.sorted_by(finding => finding.period.start).map(finding => finding.row())
 }
 
 // Names the routes whose walkers can be at the post during the period.
