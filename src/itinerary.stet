@@ -11,6 +11,8 @@ pub data Booking { post: PostId, due: Instant, released: Instant, distance: Metr
 pub data Stay { booking: Booking, arrives: Instant, leaves: Instant }
 
 pub type Itinerary { pub readonly stays: List<Stay> }
+  // Nobody is late for their first shift.
+  claim @stays.size == 0 or @stays[0].arrives == @stays[0].booking.due
   // Nobody is in two places at once.
   claim every later, stay in @stays {
     stay.arrives <= stay.leaves

@@ -11,6 +11,13 @@ type Row = List<Text>
 
 pub data Report { text: Text, has_problems: Bool }
 
+// Whether the text has a section with this title, which was made from just these rows.
+spec fn shows(text: Str, title: Str, rows: [Row]) -> Bool {
+  any section(heading, _, laid_out) returned part {
+    heading == title and laid_out == rows and text.contains(part)
+  }
+}
+
 pub fn write(plan: Plan, volunteers: [Volunteer]) -> Report {
   claim result.has_problems == not cover.is_all_well(plan, volunteers)
   claim any verdict(_) returned last_line {
@@ -19,6 +26,20 @@ pub fn write(plan: Plan, volunteers: [Volunteer]) -> Report {
         if result.has_problems { "Problems: " } else { "No problems found." }
       )
   }
+
+  claim shows(result.text, "Posts in use", in_use_rows(plan))
+  claim shows(result.text, "Moves between posts", move_rows(plan, volunteers))
+  claim shows(
+    result.text,
+    "Uncovered periods",
+    earliest_first(findings.uncovered(plan, volunteers)),
+  )
+  claim shows(
+    result.text,
+    "Understaffed road crossings",
+    earliest_first(findings.understaffed(plan, volunteers)),
+  )
+  claim shows(result.text, "Juniors left alone", earliest_first(findings.alone(plan, volunteers)))
 
   uncovered = findings.uncovered(plan, volunteers)
   understaffed = findings.understaffed(plan, volunteers)
@@ -47,7 +68,14 @@ pub fn write(plan: Plan, volunteers: [Volunteer]) -> Report {
     verdict(problems),
   ]
 
+  proof join_keeps_parts(parts, "\n")
   Report { text: parts.join("\n"), has_problems: not problems.is_empty() }
+}
+
+proof fn join_keeps_parts(parts: [Text], separator: Str) {
+  claim every part in parts { parts.join(separator).contains(part) }
+
+  if parts.size > 1 { join_keeps_parts(parts[..parts.size - 1], separator) }
 }
 
 fn verdict(problems: [Text]) -> Text {
@@ -55,6 +83,14 @@ fn verdict(problems: [Text]) -> Text {
 }
 
 fn in_use_rows(plan: Plan) -> List<Row> {
+  claim every id, post in plan.posts {
+    every period in cover.in_use(plan, id) {
+      any row in result {
+        row is [name, time, _] and name == post.name and time == period_text(period)
+      }
+    }
+  }
+
   var rows = List<Row>()
   for id, post in plan.posts {
     periods = cover.in_use(plan, id)
@@ -67,24 +103,48 @@ fn in_use_rows(plan: Plan) -> List<Row> {
   rows
 }
 
+// Whether, if the volunteer is late for this stay, a row says who is late, where, and by how much.
+spec fn lists_if_late(rows: [Row], plan: Plan, volunteer: Volunteer, stay: Stay) -> Bool {
+  late = (stay.arrives - stay.booking.due).ceil_div(60_000)
+  late <= 0 or any row in rows {
+    row is [name, _, to, _, _, _, _, margin]
+      and name == volunteer.name
+      and plan.posts.get(stay.booking.post) is some(post)
+      and to == post.name
+      and margin == "LATE by {late} min"
+  }
+}
+
 fn move_rows(plan: Plan, volunteers: [Volunteer]) -> List<Row> {
+  claim every volunteer in volunteers {
+    every stay in volunteer.day.stays { lists_if_late(result, plan, volunteer, stay) }
+  }
+
+  volunteers.flat_map(volunteer => moves_of(plan, volunteer))
+}
+
+fn moves_of(plan: Plan, volunteer: Volunteer) -> List<Row> {
+  claim every stay in volunteer.day.stays { lists_if_late(result, plan, volunteer, stay) }
+
   var rows = List<Row>()
-  for volunteer in volunteers {
-    stays = volunteer.day.stays
-    for next in 1..stays.size {
-      (from, to) = (stays[next - 1], stays[next])
-      if from.booking.post == to.booking.post and to.minutes_late() is none { continue }
-      rows.push([
-        volunteer.name,
-        plan.posts[from.booking.post].name,
-        plan.posts[to.booking.post].name,
-        "{to.booking.distance} m",
-        clock(minutes.round_up(from.leaves)),
-        clock(minutes.round_up(to.arrives)),
-        clock(minutes.round_down(to.booking.due)),
-        margin_text(to),
-      ])
+  stays = volunteer.day.stays
+  for next in 1..stays.size {
+    invariant every done in 0..min(next, stays.size) {
+      lists_if_late(rows, plan, volunteer, stays[done])
     }
+
+    (from, to) = (stays[next - 1], stays[next])
+    if from.booking.post == to.booking.post and to.minutes_late() is none { continue }
+    rows.push([
+      volunteer.name,
+      plan.posts[from.booking.post].name,
+      plan.posts[to.booking.post].name,
+      "{to.booking.distance} m",
+      clock(minutes.round_up(from.leaves)),
+      clock(minutes.round_up(to.arrives)),
+      clock(minutes.round_down(to.booking.due)),
+      margin_text(to),
+    ])
   }
 
   rows
