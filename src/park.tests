@@ -1,3 +1,5 @@
+import random
+import ./plan { Pass, Post, Route }
 import ./reader
 
 const two_routes = """
@@ -34,4 +36,76 @@ test "a path is taken only if it's shorter" {
     Park(reader.read(two_routes + "path B to A 0.8 km\npath Island to D 5 m\npath D to B 30 m"))
   expect park.distance(0, 1) == 270
   expect park.distance(0, 4) == 245
+}
+
+const post_count = 12
+
+// Makes up a park in which a way can have many legs, and some posts are often cut off.
+fn made_up_plan(seed: u64) -> Plan {
+  var rng = random.new(seed)
+  routes = List.filled_by(rng.below(6), _ => {
+    passes = List.filled_by(1 + rng.below(7), _ => Pass {
+      post: rng.below(post_count),
+      at: rng.below(5000),
+    })
+
+    Route {
+      name: "",
+      waves: [0],
+      fastest: 1,
+      slowest: 1,
+      passes: passes.sorted_by(pass => pass.at),
+      rests: [],
+    }
+  })
+
+  paths = List.filled_by(rng.below(6), _ => Footpath {
+    from: rng.below(post_count),
+    to: rng.below(post_count),
+    length: rng.below(2000),
+  })
+
+  Plan {
+    posts: List.filled(post_count, Post { name: "", kind: :junction }),
+    routes,
+    paths,
+    marshals: [],
+  }
+}
+
+// Works out the distance between each pair of posts, by trying every post as a stop on the way.
+fn slow_distances(plan: Plan) -> Map<(Int, Int), Int> {
+  var ways = plan.paths.map(path => (Int(path.from), Int(path.to), Int(path.length)))
+  for post in 0..post_count { ways.push((post, post, 0)) }
+  for route in plan.routes {
+    for a in route.passes {
+      for b in route.passes { ways.push((a.post, b.post, (a.at - b.at).abs())) }
+    }
+  }
+
+  var best = Map<(Int, Int), Int>()
+  for (a, b, metres) in ways {
+    for ends in [(a, b), (b, a)] { best[ends] = min(metres, best.get(ends) else metres) }
+  }
+
+  for stop in 0..post_count {
+    for from in 0..post_count {
+      for to in 0..post_count {
+        there = best.get((from, stop)) else continue
+        onward = best.get((stop, to)) else continue
+        best[(from, to)] = min(there + onward, best.get((from, to)) else (there + onward))
+      }
+    }
+  }
+
+  best
+}
+
+test "every distance matches a slow search's" (seed: u64) {
+  plan = made_up_plan(seed)
+  park = Park(plan)
+  best = slow_distances(plan)
+  for from in 0..post_count {
+    for to in 0..post_count { expect park.distance(from, to) == best.get((from, to)) }
+  }
 }
