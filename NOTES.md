@@ -45,7 +45,9 @@ Where SPEC.md is silent, the program takes the answer given here.
 - A post that's on no route is shown as never in use, which isn't a problem.
 - In the table of moves, times of leaving and arriving are rounded up, and spare time down.
 - A plan is refused, at its first mistake, if it has no routes, gives two posts, routes or volunteers
-  one name, or moves a marshal between posts that nothing joins.
+  one name, or moves a marshal between posts that nothing joins. Quotes are checked first, so one
+  that isn't closed is reported ahead of any other mistake.
+- Names that differ only in capitals, or in how many spaces are between their words, are one name.
 - Only LF or CR LF ends a line. Any other line break, such as a lone CR, counts as a space, but does
   end a comment.
 - Distances are whole metres below 10,000 km, a move included. Times and paces go up to 99:59, and

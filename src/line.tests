@@ -34,6 +34,14 @@ test "a distance is never rounded or given a unit by guessing" {
   ) fails Mistake { .. }
 }
 
+test "a number that's too large is refused, and not cut down" {
+  expect distance("9999999 m") == 9_999_999
+  expect distance(each("10000000 m", "18446744073709551617 m")) fails Mistake { .. }
+  var line = Line(1, "5999 " + each("6000", "18446744073709551617"))
+  expect line.minutes() == 5999
+  expect line.minutes() fails Mistake { .. }
+}
+
 test "a pace can't be zero" {
   var line = Line(7, "0:00")
   expect line.pace() fails Mistake {

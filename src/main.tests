@@ -220,12 +220,14 @@ test "any one problem is enough for exit code 1" with scenarios {
   })
 }
 
-test "a move with no known way is refused" with scenarios {
+test "a move that can't be timed is refused" with scenarios {
   more =
     "junction Shed\nmarshal Ann\nshift Gate from 8:00 until 9:00\nshift Shed from 9:00 until clear"
   with_tool(() => {
     expect run_command("-", input: walk + more)
       == refused(`"Ann" has to go from "Gate" to "Shed", but no route or path joins them`)
+    expect run_command("-", input: walk + more + "\npath Pond to Shed 9998 km")
+      == refused(`"Ann" has to go from "Gate" to "Shed", but they're 10,000 km or more apart`)
   })
 }
 

@@ -11,7 +11,7 @@ const default_crossing_needs = 2
 // The first word of a line that doesn't belong to the lines above it.
 type Entry = junction | crossing | path | route | marshal | junior
 
-// What has been read so far. Names are kept by their keys, so that case doesn't matter.
+// What has been read so far. Names are kept by their keys, so that case and spacing don't matter.
 type Reader {
   lines: Deque<Line>,  // those that are left, without the blank ones
   posts: List<Post> = [],
@@ -96,6 +96,8 @@ fn Reader.read_entry(edit self, take line: Line) {
   }
 }
 
+fn name_key(name: Str) -> Text { unicode.name_key(name).words().list().join(" ") }
+
 fn entry_names() -> Text { "one of " + Entry.all.map(entry => entry.name).join(", ") }
 
 // Takes the next line if it begins with the keyword, and steps over that word.
@@ -110,7 +112,7 @@ fn Reader.read_post(edit self, take line: Line, is_crossing: Bool) {
   name = line.name()
   kind: Kind = if is_crossing { :crossing(read_needs(edit line)) } else { :junction }
   line.finish()
-  key = unicode.name_key(name)
+  key = name_key(name)
   if @post_ids.has(key) { fail line.mistake("there's already a post named \"{name}\"") }
   @post_ids[key] = @posts.size
   @posts.push(Post { name, kind })
@@ -123,7 +125,7 @@ fn read_needs(edit line: Line) -> Headcount {
 
 fn Reader.read_post_id(self, edit line: Line) -> PostId {
   name = line.name()
-  @post_ids.get(unicode.name_key(name))
+  @post_ids.get(name_key(name))
     else fail line.mistake("no junction or crossing named \"{name}\" is listed above")
 }
 
@@ -147,7 +149,7 @@ fn Reader.read_route(edit self, take heading: Line) {
 
   name = heading.name()
   heading.finish()
-  if not @route_names.add(unicode.name_key(name)) {
+  if not @route_names.add(name_key(name)) {
     fail heading.mistake("there's already a route named \"{name}\"")
   }
 
@@ -250,7 +252,7 @@ fn Reader.read_marshal(edit self, take heading: Line, is_junior: Bool) {
   heading.finish()
 
   // Somebody who was listed twice could be counted at two posts at once.
-  if not @marshal_names.add(unicode.name_key(name)) {
+  if not @marshal_names.add(name_key(name)) {
     fail heading.mistake("there's already a marshal named \"{name}\"")
   }
 

@@ -57,6 +57,7 @@ test "numbers that contradict each other are refused" {
   expect refusal(start + "pace 9:00 to 9:00 per km") == "6: this route already has a pace"
   expect refusal(start + "rest at 1 km for 5 to 4 min") == "6: the shortest rest has to come first"
   expect refusal(start + "pass Gate at 999 m").starts_with("6: passes go in walking order")
+  expect refusal(start + "pass Gate at 3 km\npass Gate at 2 km").starts_with("7: passes go in")
 }
 
 test "no word is ignored" {
@@ -109,6 +110,20 @@ test "a stray or missing word is refused, on every kind of line" {
   }
 }
 
+test "a wrong word is refused, unless it's a new name" {
+  for index, written in every_form.lines() {
+    words = written.words().map(word => "{word}")
+    for at in 0..words.size {
+      if at == 1 and words[0] is "junction" | "crossing" | "route" | "marshal" | "junior" {
+        continue
+      }
+
+      message = refusal_with(index, words[..at] + ["oops"] + words[at + 1..])
+      expect message.starts_with("{index + 1}: ") and message.contains(`"oops"`)
+    }
+  }
+}
+
 test "a comment doesn't hide what an editor shows as the next line" {
   hidden = "# the way back"
     + each("\r", "\u{b}", "\u{c}", "\u{85}", "\u{2028}", "\u{2029}")
@@ -145,6 +160,12 @@ test "a roster that makes no sense is refused" {
     .starts_with("7: a shift has to end after")
   expect refusal(ann + "shift Pond from 09:00 until clear").starts_with("7: no junction or")
   expect refusal(ann + "pass Gate at 2 km").starts_with("7: expected shift, pace or")
+}
+
+test "one person can't be listed twice by spelling their name another way" {
+  again = each("ZOË HALL", "Zoe\u{308} Hall", " Zoë Hall\u{a0}", "Zoë  Hall")
+  expect refusal(start + "marshal \"Zoë Hall\"\nmarshal \"{again}\"")
+    .starts_with("7: there's already a marshal named")
 }
 
 test "a crossing needs two marshals unless it says otherwise" {
