@@ -50,19 +50,37 @@ Times are on the 24-hour clock, and go on counting after midnight, so 01:30 the 
 25:30. Distances are in `km` or `m`. Indentation and capitals don't matter.
 
 ## What's proved
-For any plan, once it has been read:
+`stet prove --list-claims` has the exact claims. They cover every run that doesn't crash.
 
-- A walker in any wave, at any mix of allowed paces and rests, reaches and leaves a post within the
-  time worked out for that pass, and every pass of every route is counted.
-- A minute is found to be uncovered exactly if, at some instant in it, the post is in use and nobody
-  is on duty there. The same goes for too few marshals at a crossing, and for a junior on duty
-  without an adult.
-- A marshal in transit covers nothing, and nobody counts twice or at two posts at once.
-- Given a marshal's shifts in order, their pace and the distances between their posts, each arrival
-  time is exact, and lateness is rounded up to the next minute.
+- **Reading.** A plan is accepted only if every line was read to its end, with no words left over.
+
+The rest hold for any plan, as it was read:
+
+- **Walkers.** Take a walker in any wave of any route, at any mix of allowed paces and rests. From
+  the instant they reach a post up to and including the instant they leave, it's listed as in use.
+  They find a marshal there, and enough marshals at a crossing, or else that time is listed. Here
+  09:10-09:20 includes 09:20 sharp, and a marshal who leaves at that same instant counts.
+- **Volunteers.** Each is in the results once, and a junior stays a junior. They work each of their
+  shifts once, in order and with its own times, and are never counted outside them. Each move is
+  timed exactly, at the right pace, over the distance that was found between its two posts.
+- **Transit.** A marshal in transit covers nothing, and nobody counts twice or at two posts at once.
+- **Gaps.** A minute is listed as uncovered under a post's name exactly if, at some instant in it,
+  the post is in use and nobody is on duty there. The same goes for too few marshals at each
+  crossing, and for each junior on duty without an adult.
+- **Lateness.** Every late arrival has a row with the marshal, the post and the minutes, rounded up.
+- **The verdict.** The report ends with "No problems found." and the exit code is 0 exactly if none
+  of those four problems occurs. Otherwise it ends with "Problems:" and the code is 1. A plan that's
+  refused gets no report and exits with 2, and a lost report exits with 3.
+
+"Listed" means that a row is passed to the right section, and that this section is in the report.
+Turning a period into a row's words, and rows into a table, is only tested.
 
 ## What's only tested
-Reading the plan and refusing a bad one, putting shifts in order and working out their times, choosing
-a marshal's pace and shortest way, the "as few as" figure, and gathering every post's and junior's
-results into the report and the exit code. Whole reports for generated walks are compared with those
-of a slow, separate model. Overflow and indexes are checked at run time.
+- **What a plan's words mean,** and which plans are refused. Every form of line is tried with a word
+  added, left out and replaced.
+- **The shortest way between two posts.** It's compared with a slow search, in generated parks.
+- **The report's wording:** its times, lengths and layout, the routes' names, the post where a junior
+  is alone, the "as few as" figure, the rest of the table of moves, and the counts in the last line.
+  Whole reports for generated walks are compared with those of a slow, separate model.
+
+Overflow and indexes are checked at run time.
