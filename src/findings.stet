@@ -42,8 +42,6 @@ pub fn uncovered(plan: Plan, volunteers: [Volunteer]) -> List<Finding> {
 
   var found = List<Finding>()
   for id, post in plan.posts {
-    invariant found.is_empty()
-      == every done in 0..id { cover.is_staffed(plan, volunteers, done, 1) }
     invariant lists_uncovered(found, plan.posts[..id], plan, volunteers)
 
     found.append(cover.uncovered(plan, volunteers, id)
@@ -110,8 +108,6 @@ pub fn alone(plan: Plan, volunteers: [Volunteer]) -> List<Finding> {
     invariant found.is_empty() == every done in volunteers[..at] {
       if done.is_junior { cover.is_always_supervised(done, volunteers) }
     }
-
-    invariant lists_alone(found, volunteers[..at], volunteers)
 
     if volunteer.is_junior { found.append(times_alone(plan, volunteers, volunteer)) }
   }

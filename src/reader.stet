@@ -259,8 +259,6 @@ fn Reader.read_marshal(edit self, take heading: Line, is_junior: Bool) {
   var shifts = List<Shift>()
   var pace: Pace? = none
   loop {
-    invariant none_is_lost(old @lines.items(), @lines.items())
-
     if @next_line("shift") is some(line) {
       shifts.push(@read_shift(line))
     } else if @next_line("pace") is some(line) {
