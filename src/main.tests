@@ -168,6 +168,23 @@ test "a crossing is understaffed whenever walkers can find too few marshals" wit
   })
 }
 
+test "a marshal whose name was pasted in again doesn't staff a crossing twice" with scenarios {
+  pasted = each("Ann\u{a0}Lee", "Ann Lee\u{200b}", "\u{200e}Ann Lee")
+  roster_text = """
+    marshal "Ann Lee"
+      shift Gate from 09:00 until clear
+    marshal "{pasted}"
+      shift Gate from 09:00 until clear
+    marshal Bob
+      shift Pond from 09:30 until clear
+    """
+  with_tool(() => {
+    run = run_command("-", input: walk.replace("junction Gate", "crossing Gate") + roster_text)
+    expect run.exit_code == 2 and run.stdout == ""
+    expect run.stderr.starts_with("marshal-check: line 11: there's already a marshal named")
+  })
+}
+
 test "a junior is alone without an adult, whoever else is or isn't there" with scenarios {
   roster_text = """
     marshal Ann
