@@ -1,3 +1,5 @@
+import random
+
 // A sound plan, which the tests add a sixth line to.
 const start = """
   junction Gate
@@ -166,6 +168,55 @@ test "one person can't be listed twice by spelling their name another way" {
   again = each("ZOË HALL", "Zoe\u{308} Hall", " Zoë Hall\u{a0}", "Zoë  Hall")
   expect refusal(start + "marshal \"Zoë Hall\"\nmarshal \"{again}\"")
     .starts_with("7: there's already a marshal named")
+}
+
+// Every space that can be inside a line. Unicode has none after U+3000.
+const spaces: List<Char> = chars_where(0x3000, c => c.is_space() and c != '\n')
+
+// Unicode's invisible characters, leaving out the thousands of tags after U+FFFF.
+const invisibles: List<Char> = chars_where(0xffff, c => unicode.is_default_ignorable(c))
+
+fn chars_where(last: Int, is_wanted: fn(Char) -> Bool) -> List<Char> {
+  List.filled_by(last + 1, code => u32(code)).filter_map(code => Char.of(code)).filter(is_wanted)
+}
+
+fn push_some(edit rng: random.Rng, edit text: Text, choices: [Char]) {
+  for _ in 0..=rng.below(2) { text.push_char(choices[rng.below(choices.size)]) }
+}
+
+// Types the name another way, which a person would still read as the same name.
+fn retyped(edit rng: random.Rng, name: Str) -> Text {
+  form = if rng.below(2) == 0 { unicode.nfc(name) } else { unicode.nfd(name) }
+  var text = ""
+  for c in " {form} ".chars {
+    if rng.below(4) == 0 { push_some(edit rng, edit text, invisibles) }
+    if c == ' ' {
+      push_some(edit rng, edit text, spaces)
+    } else {
+      text.push_char(if rng.below(2) == 0 { unicode.upper_char(c) } else { c })
+    }
+  }
+
+  text
+}
+
+test "names are the same just if they read the same, however they're typed" (seed: u64) {
+  var rng = random.new(seed)
+  name = retyped(edit rng, "Zoë de Hall")
+  same = retyped(edit rng, "Zoë de Hall")
+  other = retyped(edit rng, each("Zoe de Hall", "Zoë deHall", "Zoë de Hall 2"))
+  for (keyword, below) in [
+    ("junction", ""),
+    ("junior", ""),
+    ("route", "waves 09:00\npace 9:00 to 9:00 per km\npass Gate at 1 km\n"),
+  ] {
+    first = "{start}{keyword} \"{name}\"\n{below}"
+    expect refusal("{first}{keyword} \"{same}\"\n{below}").contains("there's already a")
+    expect refusal("{first}{keyword} \"{other}\"\n{below}") == "accepted"
+  }
+
+  expect read("{start}junction \"{name}\"\npath Gate to \"{same}\" 5 m").paths
+    == [Footpath { from: 0, to: 1, length: 5 }]
 }
 
 test "a crossing needs two marshals unless it says otherwise" {
