@@ -47,7 +47,8 @@ Where SPEC.md is silent, the program takes the answer given here.
 - A plan is refused, at its first mistake, if it has no routes, gives two posts, routes or volunteers
   one name, or moves a marshal between posts that nothing joins. Quotes are checked first, so one
   that isn't closed is reported ahead of any other mistake.
-- Names that differ only in capitals, or in how many spaces are between their words, are one name.
+- Names are one name if they differ only in capitals, in the number or kind of spaces between their
+  words, or in invisible characters. Capitals pair as in English, so Turkish İ isn't i, nor I ı.
 - Only LF or CR LF ends a line. Any other line break, such as a lone CR, counts as a space, but does
   end a comment.
 - Distances are whole metres below 10,000 km, a move included. Times and paces go up to 99:59, and

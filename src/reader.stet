@@ -96,7 +96,15 @@ fn Reader.read_entry(edit self, take line: Line) {
   }
 }
 
-fn name_key(name: Str) -> Text { unicode.name_key(name).words().list().join(" ") }
+// Pasted names can have no-break spaces and invisible marks, which the organizer can't see.
+fn name_key(name: Str) -> Text {
+  var visible = ""
+  for c in name.chars {
+    if not unicode.is_default_ignorable(c) { visible.push_char(c) }
+  }
+
+  unicode.words(unicode.name_key(visible)).join(" ")
+}
 
 fn entry_names() -> Text { "one of " + Entry.all.map(entry => entry.name).join(", ") }
 
