@@ -115,6 +115,25 @@ test "a marshal can leave with the last walker, and no sooner" {
   expect text.ends_with("\nProblems: 1 uncovered period.\n")
 }
 
+test "the last wave needs a marshal to see it off, whether or not others went before" {
+  waves = each("09:30", "09:00 09:30")
+  plan_text = """
+    junction Start
+    route Loop
+      waves {waves}
+      pace 10:00 to 20:00 per km
+      pass Start at 0 km
+    marshal Ann
+      shift Start from 08:45 until 09:30
+    """
+  text = check(plan_text).text
+  expect text.ends_with("\nProblems: 1 uncovered period.\n")
+  expect text.contains("Start  09:30-09:31  1 min   Loop\n")
+  expect not check(
+    plan_text.replace("until 09:30", each("until 09:31", "until clear"))
+  ).has_problems
+}
+
 test "a marshal in transit covers nothing" with scenarios {
   roster_text = """
     marshal Ann
