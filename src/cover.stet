@@ -1,6 +1,6 @@
 // The checks that are made of each post.
 import ./minutes { Period }
-import ./plan { Pass, Plan, PostId, Route }
+import ./plan { Minutes, Pass, Plan, PostId, Route }
 import ./roster { Volunteer }
 import ./spans { Instant }
 import ./walkers { Walker }
@@ -227,4 +227,27 @@ pub proof fn no_walker_is_missed(
   spec checked = min(instant, walkers.closes(route, pass.at) - 1)
   prove needs_cover(plan, pass.post, checked)
   prove staff(volunteers, pass.post, checked) <= in_sight(volunteers, pass.post, instant)
+}
+
+// As the front of any wave reaches a post, a marshal is on duty there, or else that minute is
+// listed. One whose shift ends at that instant doesn't count, since they'd see none of the wave.
+pub proof fn no_wave_is_missed(
+  plan: Plan,
+  volunteers: [Volunteer],
+  route: Route,
+  pass: Pass,
+  wave: Minutes,
+) {
+  require plan.routes.has(route), route.passes.has(pass), pass.post < plan.posts.size
+  require route.waves.has(wave)
+
+  spec instant = walkers.earliest_arrival(route, wave, pass.at)
+  claim staff(volunteers, pass.post, instant) >= 1
+    or minutes.lists(uncovered(plan, volunteers, pass.post), instant.floor_div(60_000))
+  claim if plan.posts[pass.post].kind is :crossing(needs) {
+    staff(volunteers, pass.post, instant) >= needs
+      or minutes.lists(understaffed(plan, volunteers, pass.post), instant.floor_div(60_000))
+  }
+
+  prove needs_cover(plan, pass.post, instant)
 }

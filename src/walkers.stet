@@ -3,7 +3,7 @@ import ./minutes { ms_per_minute }
 import ./plan { Metres, Minutes, Pace, PostId, Rest, Route }
 import ./spans { Span }
 
-spec fn earliest_arrival(route: Route, wave: Int, at: Int) -> Int {
+pub spec fn earliest_arrival(route: Route, wave: Int, at: Int) -> Int {
   wave * 60_000
     + at * route.fastest
     + route.rests.sum(rest => if rest.at < at { rest.shortest * 60_000 } else { 0 })
@@ -29,7 +29,7 @@ pub spec fn closes(route: Route, at: Int) -> Int {
 pub fn window(route: Route, at: Metres) -> Span {
   claim result.start == opens(route, at) and result.end == closes(route, at)
   claim every wave in route.waves {
-    result.start <= earliest_arrival(route, wave, at)
+    result.start <= earliest_arrival(route, wave, at) < result.end
       and latest_departure(route, wave, at) <= result.end
   }
 
