@@ -7,8 +7,12 @@ Where SPEC.md is silent, the program takes the answer given here.
   first wave's fastest walker to the last wave's slowest. Separate passes don't fill the time
   between them.
 - **Can a marshal leave at the very instant that the last walker does?** Yes. If that's 09:20 sharp,
-  the post is in use until 09:20, and a shift that ends then leaves no gap. The same goes at the
-  start line, as the last of several waves sets off.
+  the post is in use until 09:20, and a shift that ends then leaves no gap.
+- **Can a marshal leave at the very instant that a whole wave goes by?** No. A wave takes no time to
+  pass the start line, or any post if its route has one fixed pace, so it's given a millisecond. If
+  the last wave is at 09:30, the start is in use until 09:31, and a shift that ends at 09:30 leaves a
+  gap. A marshal who stays until it's clear, with no time to spare for their next post, is late by a
+  minute.
 - **How long does a marshal take to change posts?** The spec gives no travel times, so they come
   from the shortest way along the routes and any paths that the plan adds. A marshal whose pace
   isn't given is as slow as the slowest walker.
@@ -33,8 +37,6 @@ Where SPEC.md is silent, the program takes the answer given here.
 
 ## Other rules
 - A rest stop at the same distance as a post keeps walkers at that post.
-- A pass that takes no time, as a single wave's at the start line does, is given a millisecond. So it
-  shows as one minute, and needs a marshal whose shift goes on past the wave's time.
 - One shift can end as another begins, with no gap.
 - A marshal works their shifts in order of starting time, and ties go in the order written. They're
   on time for the first, and finish each before they set off for the next.

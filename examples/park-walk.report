@@ -1,7 +1,7 @@
 Posts in use
   Post       Time         Routes
-  Start      09:00-09:10  Challenge
-  Start      09:20-09:30  Classic
+  Start      09:00-09:11  Challenge
+  Start      09:20-09:31  Classic
   Start      09:45-09:46  Family
   Start      10:10-11:40  Challenge, Classic, Family
   Bandstand  09:07-09:22  Challenge

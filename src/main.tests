@@ -134,6 +134,23 @@ test "the last wave needs a marshal to see it off, whether or not others went be
   ).has_problems
 }
 
+test "a marshal who sees a wave off leaves just after its time" {
+  plan_text = """
+    junction Start
+    junction Shed
+    path Start to Shed 1 km
+    route Loop
+      waves {each("09:30", "09:00 09:30")}
+      pace 10:00 to 20:00 per km
+      pass Start at 0 km
+    marshal Ann
+      shift Start from 08:45 until clear
+      shift Shed from 09:50 until 10:00
+    """
+  expect check(plan_text).text.contains("09:31   09:51    09:50  LATE by 1 min\n")
+  expect not check(plan_text.replace("from 09:50", "from 09:51")).has_problems
+}
+
 test "a marshal in transit covers nothing" with scenarios {
   roster_text = """
     marshal Ann

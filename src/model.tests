@@ -101,9 +101,21 @@ pub fn World.plan(self) -> Text {
   text
 }
 
-// Walks the first and the last walker along the course, and returns their times at each pass.
+// Returns the times of each pass, from the first of any wave's walkers to the last.
 fn Course.visits(self, post: Int) -> List<(Int, Int)> {
-  var front = @waves.sorted()[0] * minute, back = @waves.sorted().reversed()[0] * minute
+  var visits = @wave_visits(@waves[0], post)
+  for wave in @waves {
+    for pass, (from, to) in @wave_visits(wave, post) {
+      visits[pass] = (min(visits[pass].0, from), max(visits[pass].1, to))
+    }
+  }
+
+  visits
+}
+
+// Walks a wave's first and last walker along the course, and returns their times at each pass.
+fn Course.wave_visits(self, wave: Int, post: Int) -> List<(Int, Int)> {
+  var front = wave * minute, back = wave * minute
   var visits = List<(Int, Int)>()
   for metres in 0..=2000 by 250 {
     arrival = front

@@ -21,7 +21,8 @@ pub spec fn opens(route: Route, at: Int) -> Int {
 }
 
 pub spec fn closes(route: Route, at: Int) -> Int {
-  max(latest_departure(route, route.waves.max() else 0, at), opens(route, at) + 1)
+  last_wave = route.waves.max() else 0
+  max(latest_departure(route, last_wave, at), earliest_arrival(route, last_wave, at) + 1)
 }
 
 // Returns the time from the earliest arrival to the latest departure, at a distance along a route.
@@ -34,18 +35,19 @@ pub fn window(route: Route, at: Metres) -> Span {
   }
 
   claim any wave in route.waves { result.start == earliest_arrival(route, wave, at) }
-  claim result.end == result.start + 1
-    or any wave in route.waves { result.end == latest_departure(route, wave, at) }
+  claim any wave in route.waves {
+    result.end == max(latest_departure(route, wave, at), earliest_arrival(route, wave, at) + 1)
+  }
 
   first_wave = route.waves.min() else panic("a route has a wave")
   last_wave = route.waves.max() else panic("a route has a wave")
   least_rest = route.rests.sum(rest => if rest.at < at { rest.shortest * ms_per_minute } else { 0 })
   most_rest = route.rests.sum(rest => if rest.at <= at { rest.longest * ms_per_minute } else { 0 })
-  arrival = first_wave * ms_per_minute + at * route.fastest + least_rest
-  departure = last_wave * ms_per_minute + at * route.slowest + most_rest
+  quickest = at * route.fastest + least_rest
 
-  // A single wave leaves the start line in no time at all, and still needs a marshal.
-  Span { start: arrival, end: max(departure, arrival + 1) }
+  // A wave leaves the start line in no time at all, and still needs a marshal.
+  longest = max(at * route.slowest + most_rest, quickest + 1)
+  Span { start: first_wave * ms_per_minute + quickest, end: last_wave * ms_per_minute + longest }
 }
 
 // Returns the window of each of the route's passes of a post.

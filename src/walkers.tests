@@ -8,7 +8,6 @@ fn route(rests: [Rest] = [], passes: [Pass] = []) -> Route {
 }
 
 test "a window runs from the first wave's fastest walker to the last wave's slowest" {
-  expect window(route(), 0) == span(100, 130)
   expect window(route(), 1500) == span(115, 160)
   expect window(route(), 1) == Span { start: 6_000_600, end: 7_801_200 }
 }
@@ -20,7 +19,10 @@ test "a rest delays the posts after it, and the departure from its own" {
   expect window(resting, 3000) == span(135, 205)
 }
 
-test "a single wave needs a marshal at the start line" {
+test "a wave that passes in no time still needs a marshal" {
+  expect window(route(), 0) == Span { start: 6_000_000, end: 7_800_001 }
+  expect window(Route { ..route(), slowest: 600 }, 1000)
+    == Span { start: 6_600_000, end: 8_400_001 }
   expect window(Route { ..route(), waves: [100] }, 0) == Span { start: 6_000_000, end: 6_000_001 }
 }
 
@@ -31,6 +33,7 @@ test "every pass of every route has a window" {
     Pass { post: 0, at: 3000 },
   ])
   short = route(passes: [Pass { post: 0, at: 0 }])
-  expect windows([out_and_back, short], 0) == [span(110, 150), span(130, 190), span(100, 130)]
+  expect windows([out_and_back, short], 0)
+    == [span(110, 150), span(130, 190), Span { start: 6_000_000, end: 7_800_001 }]
   expect windows([out_and_back, short], 2) == []
 }
