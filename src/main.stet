@@ -31,6 +31,7 @@ fn check(text: Str) -> Report {
   claim if succeeds {
     reader.read(text) returns plan
       and roster.follow(plan) returns volunteers
+      and result == report.write(plan, volunteers)
       and result.has_problems == not cover.is_all_well(plan, volunteers)
   }
 
@@ -60,10 +61,15 @@ fn main() -> u8 {
     }
   }
 
-  // Once the command line is understood, a plan that can't be checked exits with 2.
+  // Once the command line is understood, the plan is read, and if it can be read, it's checked.
+  claim cli.read failed _ or read_text called
+  claim after read_text(_) returned given { check(given) called }
+
+  // A plan that can't be checked exits with 2.
   claim cli.read failed _ or check returned _ or result == 2
 
   // Any other exits with 3 if its report is lost, and otherwise with its verdict.
+  claim after check(_) returned _ { io.write_stdout called }
   claim every check(_) returned checked {
     result == if not io.write_stdout returned _ { 3 } else if checked.has_problems { 1 } else { 0 }
   }
