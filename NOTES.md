@@ -3,6 +3,11 @@
 ## Open questions
 Where SPEC.md is silent, the program takes the answer given here.
 
+- **Should a shift that starts many hours before the walk be refused?** No, times are taken as
+  written. So `from 1:15 until clear`, meant as 13:15, or `from 00:30`, meant as 24:30, puts the
+  marshal on duty all day, and can hide a real gap. Refusing it needs a limit from the owner.
+- **Should names that are nearly alike be refused?** No. `O'Neill` and `O’Neill` are two people, as
+  are `Ann` and `“Ann”`, so somebody who's listed both ways counts twice at a crossing.
 - **Does a post need cover in the lull between two waves of one route?** Yes. A pass lasts from the
   first wave's fastest walker to the last wave's slowest. Separate passes don't fill the time
   between them.
@@ -26,7 +31,7 @@ Where SPEC.md is silent, the program takes the answer given here.
 
 ## Rules that must always hold
 1. No walker is ever at a post outside the times that it's said to be in use, on any pass of any
-   route.
+   route. Adding a wave never takes away a need for cover.
 2. If walkers can be at a post with no marshal, even for a moment, that whole minute is listed. No
    other minute is.
 3. A marshal in transit covers nothing, and nobody is counted in two places at once.
@@ -40,6 +45,7 @@ Where SPEC.md is silent, the program takes the answer given here.
 - One shift can end as another begins, with no gap.
 - A marshal works their shifts in order of starting time, and ties go in the order written. They're
   on time for the first, and finish each before they set off for the next.
+- If two of a marshal's shifts overlap, they're late for the second, even at the same post.
 - A marshal who arrives early counts only from the start of the shift.
 - A marshal goes to every post on their list, even if its shift will be over or its walkers gone.
 - A late arrival is a problem even if somebody else covers the post.

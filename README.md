@@ -47,7 +47,8 @@ The exit code is 0 if there are no problems, 1 if there are some, 2 if the plan 
 | `shift` | `until clear` means until the day's last walker has left that post. |
 
 Times are on the 24-hour clock, and go on counting after midnight, so 01:30 the next morning is
-25:30. Distances are in `km` or `m`. Indentation and capitals don't matter.
+25:30. Take care with this, since a shift from `1:15` starts at night and not after lunch. Distances
+are in `km` or `m`. Indentation and capitals don't matter.
 
 ## What's proved
 `stet prove --list-claims` has the exact claims. They cover every run that doesn't crash.
@@ -60,6 +61,8 @@ The rest hold for any plan, as it was read:
   the instant they reach a post up to and including the instant they leave, it's listed as in use.
   They find a marshal there, and enough marshals at a crossing, or else that time is listed. Here
   09:10-09:20 includes 09:20 sharp, and a marshal who leaves at that same instant counts.
+- **Waves.** As the front of any wave reaches a post, the start line included, a marshal is on duty
+  there, and enough at a crossing, or else that minute is listed. One who's leaving doesn't count.
 - **Volunteers.** Each is in the results once, and a junior stays a junior. They work each of their
   shifts once, in order and with its own times, and are never counted outside them. Each move is
   timed exactly, at the right pace, over the distance that was found between its two posts.
@@ -76,8 +79,10 @@ The rest hold for any plan, as it was read:
 Turning a period into a row's words, and rows into a table, is only tested.
 
 ## What's only tested
-- **What a plan's words mean,** and which plans are refused. Every form of line is tried with a word
-  added, left out and replaced.
+- **How a line is split into words, what they mean,** and which plans are refused. Every form of line
+  is tried with a word added, left out and replaced.
+- **That nobody is listed twice.** The proofs take each entry as a different person. Names are tried
+  with other capitals, spaces and invisible characters.
 - **The shortest way between two posts.** It's compared with a slow search, in generated parks.
 - **The report's wording:** its times, lengths and layout, the routes' names, the post where a junior
   is alone, the "as few as" figure, the rest of the table of moves, and the counts in the last line.
