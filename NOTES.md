@@ -27,7 +27,8 @@ Where SPEC.md is silent, the program takes the answer given here.
 - **Does a junior count as cover?** Yes, at junctions and crossings alike. Time without an adult is
   listed by itself.
 - **When is a junior alone?** Whenever they're on duty with no adult on duty at the same post, even
-  if another junior is there or no walkers are. Their time between shifts isn't checked.
+  if another junior is there or no walkers are. Their time between shifts isn't checked, so a junior
+  who walks to the next post alone, or waits there for hours, isn't listed.
 
 ## Rules that must always hold
 1. No walker is ever at a post outside the times that it's said to be in use, on any pass of any
