@@ -204,6 +204,67 @@ test "a crossing is understaffed whenever walkers can find too few marshals" wit
   })
 }
 
+test "an afternoon shift that's written as 1:15 doesn't hide a gap" with scenarios {
+  plan_text = """
+    crossing Road needs 2
+    route Long
+      waves 12:00
+      pace 10:00 to 20:00 per km
+      pass Road at 4.000 km
+    marshal Ann
+      shift Road from 12:30 until clear
+    marshal Bob
+      shift Road from 1:15 until clear
+    """
+  with_tool(() => {
+    expect run_command("-", input: plan_text) == refused(
+      "line 9: this shift starts more than three hours before the first wave "
+        + "(times are on the 24-hour clock, so write 1:15 pm as 13:15)"
+    )
+  })
+}
+
+test "a shift can start exactly three hours before the earliest wave of any route" with scenarios {
+  plan_text = """
+    crossing Road needs 2
+    route Short
+      waves 12:30
+      pace 10:00 to 20:00 per km
+      pass Road at 1.000 km
+    route Long
+      waves 12:10 12:00
+      pace 10:00 to 20:00 per km
+      pass Road at 4.000 km
+    marshal Ann
+      shift Road from 09:00 until clear
+    marshal Bob
+      shift Road from 13:15 until clear
+    """
+  expected = """
+    Posts in use
+      Post  Time         Routes
+      Road  12:40-13:30  Short, Long
+
+    Moves between posts: none
+
+    Uncovered periods: none
+
+    Understaffed road crossings
+      Crossing  Time         Length  Marshals
+      Road      12:40-13:15  35 min  as few as 1 of 2
+
+    Juniors left alone: none
+
+    Problems: 1 understaffed period.
+
+    """
+  with_tool(() => {
+    expect run_command("-", input: plan_text) == CommandResult { exit_code: 1, stdout: expected }
+    run = run_command("-", input: plan_text.replace("09:00", "08:59"))
+    expect run.exit_code == 2 and run.stderr.starts_with("marshal-check: line 11: this shift")
+  })
+}
+
 test "a marshal whose name was pasted in again doesn't staff a crossing twice" with scenarios {
   pasted = each("Ann\u{a0}Lee", "Ann Lee\u{200b}", "\u{200e}Ann Lee")
   roster_text = """
