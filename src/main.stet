@@ -6,6 +6,7 @@ import io
 import system
 import ./cover
 import ./line { Mistake }
+import ./plan { is_too_early }
 import ./reader
 import ./report { Report }
 import ./roster { BadMove }
@@ -33,6 +34,13 @@ fn check(text: Str) -> Report {
       and roster.follow(plan) returns volunteers
       and result == report.write(plan, volunteers)
       and result.has_problems == not cover.is_all_well(plan, volunteers)
+  }
+
+  // Nobody is counted as cover from more than three hours before the walk.
+  claim if reader.read(text) returns plan and roster.follow(plan) returns volunteers {
+    every volunteer in volunteers {
+      every stay in volunteer.day.stays { not is_too_early(plan.routes, stay.booking.due) }
+    }
   }
 
   plan = reader.read(text)

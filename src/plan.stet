@@ -51,3 +51,10 @@ pub data Plan {
   paths: List<Footpath>,
   marshals: List<Marshal>,
 }
+
+// Whether the instant is more than three hours before every wave of every route.
+pub spec fn is_too_early(routes: [Route], instant: Int) -> Bool {
+  every route in routes {
+    every wave in route.waves { wave * 60_000 - instant > 3 * 3_600_000 }
+  }
+}

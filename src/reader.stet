@@ -3,7 +3,7 @@ import unicode
 import ./line { Line, Mistake }
 import ./plan {
   Footpath, Headcount, Kind, Marshal, Minutes, Pace, Pass, Plan, Post, PostId, Rest, Route, Shift,
-  Until,
+  Until, is_too_early,
 }
 
 const default_crossing_needs = 2
@@ -46,6 +46,12 @@ pub fn read(text: Str) -> Plan {
   claim if succeeds {
     every index, written in text.lines() {
       has_no_words(written, index + 1) or is_finished(index + 1)
+    }
+  }
+
+  claim if succeeds {
+    every marshal in result.marshals {
+      every shift in marshal.shifts { not is_too_early(result.routes, shift.start * 60_000) }
     }
   }
 

@@ -164,6 +164,41 @@ test "a roster that makes no sense is refused" {
   expect refusal(ann + "pass Gate at 2 km").starts_with("7: expected shift, pace or")
 }
 
+fn clock(minute: Int) -> Text { "{minute / 60}:{(minute % 60).zero_pad(2)}" }
+
+test "the first shift that's over three hours early is refused, in any layout" (seed: u64) {
+  var rng = random.new(seed), lines: List<Text> = ["junction Gate"]
+  var waves = List<Int>(), shifts = List<(Int, Int)>()  // line, start
+  var keywords = ["route", "route", "route", "marshal", "marshal", "junior"]
+  rng.shuffle(edit keywords)
+  base = rng.below(5600)
+  for id, keyword in keywords {
+    lines.push("{keyword} N{id}")
+    if keyword == "route" {
+      lines.append(["pace 9:00 to 9:00 per km", "pass Gate at 1 km"])
+    }
+
+    for _ in 0..=rng.below(2) {
+      if keyword == "route" {
+        wave = base + 180 + rng.below(12)
+        lines.push("waves {clock(wave)}")
+        waves.push(wave)
+      } else {
+        from = if rng.below(20) == 0 { rng.below(6000) } else { base + rng.below(12) }
+        lines.push("shift Gate from {clock(from)} until clear")
+        shifts.push((lines.size, from))
+      }
+    }
+  }
+
+  answer = refusal(lines.join("\n"))
+  if shifts.first_where(shift => waves.all(wave => wave - shift.1 > 180)) is some(early) {
+    expect answer.starts_with("{early.0}: ") and answer.contains("24-hour clock")
+  } else {
+    expect answer == "accepted"
+  }
+}
+
 test "one person can't be listed twice by spelling their name another way" {
   again = each("ZOË HALL", "Zoe\u{308} Hall", " Zoë Hall\u{a0}", "Zoë  Hall")
   expect refusal(start + "marshal \"Zoë Hall\"\nmarshal \"{again}\"")
