@@ -3,9 +3,6 @@
 ## Open questions
 Where SPEC.md is silent, the program takes the answer given here.
 
-- **Should a shift that starts many hours before the walk be refused?** No, times are taken as
-  written. So `from 1:15 until clear`, meant as 13:15, or `from 00:30`, meant as 24:30, puts the
-  marshal on duty all day, and can hide a real gap. Refusing it needs a limit from the owner.
 - **Should names that are nearly alike be refused?** No. `O'Neill` and `O’Neill` are two people, as
   are `Ann` and `“Ann”`, so somebody who's listed both ways counts twice at a crossing.
 - **Does a post need cover in the lull between two waves of one route?** Yes. A pass lasts from the
@@ -40,6 +37,7 @@ Where SPEC.md is silent, the program takes the answer given here.
 5. Every minute in which a road crossing is in use with too few marshals is listed.
 6. Every minute in which a junior is on duty without an adult is listed.
 7. A plan that can't be understood is refused, and is never called covered.
+8. No shift that starts more than three hours before the first wave is ever counted as cover.
 
 ## Other rules
 - A rest stop at the same distance as a post keeps walkers at that post.
@@ -55,7 +53,8 @@ Where SPEC.md is silent, the program takes the answer given here.
 - In the table of moves, times of leaving and arriving are rounded up, and spare time down.
 - A plan is refused, at its first mistake, if it has no routes, gives two posts, routes or volunteers
   one name, or moves a marshal between posts that nothing joins. Quotes are checked first, so one
-  that isn't closed is reported ahead of any other mistake.
+  that isn't closed is reported ahead of any other mistake. Shifts that start too early are looked
+  for once the whole plan is read, and before moves are timed. The first one written is reported.
 - Names are one name if they differ only in capitals, in the number or kind of spaces between their
   words, or in invisible characters. Capitals pair as in English, so Turkish İ isn't i, nor I ı.
 - Only LF or CR LF ends a line. Any other line break, such as a lone CR, counts as a space, but does

@@ -47,13 +47,18 @@ The exit code is 0 if there are no problems, 1 if there are some, 2 if the plan 
 | `shift` | `until clear` means until the day's last walker has left that post. |
 
 Times are on the 24-hour clock, and go on counting after midnight, so 01:30 the next morning is
-25:30. Take care with this, since a shift from `1:15` starts at night and not after lunch. Distances
-are in `km` or `m`. Indentation and capitals don't matter.
+25:30. A shift from `1:15` starts at night and not after lunch, so a plan is refused if any shift
+starts more than three hours before the earliest wave of any route. A mistyped time within those
+three hours, or later, isn't caught.
+
+Distances are in `km` or `m`. Indentation and capitals don't matter.
 
 ## What's proved
 `stet prove --list-claims` has the exact claims. They cover every run that doesn't crash.
 
 - **Reading.** A plan is accepted only if every line was read to its end, with no words left over.
+- **Early shifts.** No plan is accepted with a shift that starts more than three hours before the
+  earliest wave, so none is ever counted as cover.
 
 The rest hold for any plan, as it was read:
 
@@ -80,7 +85,8 @@ Turning a period into a row's words, and rows into a table, is only tested.
 
 ## What's only tested
 - **How a line is split into words, what they mean,** and which plans are refused. Every form of line
-  is tried with a word added, left out and replaced.
+  is tried with a word added, left out and replaced. Which early shift's line is given is tried with
+  routes and rosters in any order.
 - **That nobody is listed twice.** The proofs take each entry as a different person. Names are tried
   with other capitals, spaces and invisible characters.
 - **The shortest way between two posts.** It's compared with a slow search, in generated parks.

@@ -36,7 +36,8 @@ pub data Footpath { from: PostId, to: PostId, length: Metres }
 // A shift ends at a set time, or once the day's last walker has left the post.
 pub type Until = time(Minutes) | clear
 
-pub data Shift { post: PostId, start: Minutes, until: Until }
+// `line` is where the shift is written in the plan.
+pub data Shift { line: Int, post: PostId, start: Minutes, until: Until }
 
 pub data Marshal {
   name: Text,

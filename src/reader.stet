@@ -7,6 +7,7 @@ import ./plan {
 }
 
 const default_crossing_needs = 2
+const max_minutes_before_first_wave = 180
 
 // The first word of a line that doesn't belong to the lines above it.
 type Entry = junction | crossing | path | route | marshal | junior
@@ -76,11 +77,32 @@ pub fn read(text: Str) -> Plan {
     fail Mistake { line: none, message: "the plan has no routes" }
   }
 
+  check_starts(reader.routes, reader.marshals)
   Plan {
     posts: reader.posts,
     routes: reader.routes,
     paths: reader.paths,
     marshals: reader.marshals,
+  }
+}
+
+// A shift from 1:15 that was meant for after lunch would count as cover all morning.
+fn check_starts(routes: [Route], marshals: [Marshal]) {
+  claim succeeds == every marshal in marshals {
+    every shift in marshal.shifts { not is_too_early(routes, shift.start * 60_000) }
+  }
+
+  first_wave = routes.flat_map(route => route.waves).min() else panic("a plan has a wave")
+  for marshal in marshals {
+    for shift in marshal.shifts {
+      if first_wave - shift.start > max_minutes_before_first_wave {
+        fail Mistake {
+          line: shift.line,
+          message: "this shift starts more than three hours before the first wave "
+            + "(times are on the 24-hour clock, so write 1:15 pm as 13:15)",
+        }
+      }
+    }
   }
 }
 
@@ -312,5 +334,5 @@ fn Reader.read_shift(self, take line: Line) -> Shift {
     fail line.mistake("a shift has to end after it starts (after midnight, write 01:00 as 25:00)")
   }
 
-  Shift { post, start, until }
+  Shift { line: line.number, post, start, until }
 }

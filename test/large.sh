@@ -16,7 +16,7 @@ awk 'BEGIN {
     for (hour = 8; hour < 18; hour++) {
       start = (post == 150 && hour == 10) ? ":07" : ":00"
       print "marshal M" post "-" hour
-      print "shift P0 from 05:00 until 05:30"
+      print "shift P0 from 06:00 until 06:15"
       print "shift P" post " from " hour start " until " hour + 1 ":00"
     }
   }
