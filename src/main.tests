@@ -311,6 +311,186 @@ test "a junior is alone without an adult, whoever else is or isn't there" with s
   })
 }
 
+test "a junior who moves on and waits without an adult is alone" with scenarios {
+  plan_text = """
+    junction Gate
+    junction Pond
+    route Long
+      waves 09:00
+      pace 10:00 to 20:00 per km
+      pass Gate at 1.000 km
+      pass Pond at 2.000 km
+    marshal Ann
+      shift Gate from 09:00 until clear
+    marshal Bob
+      shift Pond from 09:15 until clear
+    marshal Di
+      shift Pond from 12:00 until 12:30
+    junior Cy
+      shift Gate from 09:00 until clear
+      shift Pond from 12:00 until 12:30
+    """
+  expected = """
+    Posts in use
+      Post  Time         Routes
+      Gate  09:10-09:20  Long
+      Pond  09:20-09:40  Long
+
+    Moves between posts
+      Marshal  From  To    Distance  Leaves  Arrives  Due    Margin
+      Cy       Gate  Pond  1000 m    09:20   09:40    12:00  140 min spare
+
+    Uncovered periods: none
+
+    Understaffed road crossings: none
+
+    Juniors left alone
+      Junior  Time         Length   Post
+      Cy      09:20-09:40  20 min   Gate to Pond
+      Cy      09:40-12:00  140 min  Pond
+
+    Problems: 2 unsupervised periods.
+
+    """
+  with_tool(() => {
+    expect run_command("-", input: plan_text) == CommandResult { exit_code: 1, stdout: expected }
+  })
+}
+
+// It takes 8.6 minutes to go from Gate to Pond at the slowest walker's pace.
+const short_hop = """
+  junction Gate
+  junction Pond
+  path Gate to Pond 430 m
+  route Long
+    waves 09:00
+    pace 10:00 to 20:00 per km
+    pass Gate at 1.000 km
+    pass Pond at 6.000 km
+
+  """
+
+test "a junior who moves on and waits with an adult isn't alone" with scenarios {
+  roster_text = """
+    marshal Ann
+      shift Gate from 09:00 until clear
+      shift Pond from 09:50 until clear
+    junior Cy
+      shift Gate from 09:00 until clear
+      shift Pond from 09:50 until clear
+    """
+  expected = """
+    Posts in use
+      Post  Time         Routes
+      Gate  09:10-09:20  Long
+      Pond  10:00-11:00  Long
+
+    Moves between posts
+      Marshal  From  To    Distance  Leaves  Arrives  Due    Margin
+      Ann      Gate  Pond  430 m     09:20   09:29    09:50  21 min spare
+      Cy       Gate  Pond  430 m     09:20   09:29    09:50  21 min spare
+
+    Uncovered periods: none
+
+    Understaffed road crossings: none
+
+    Juniors left alone: none
+
+    No problems found.
+
+    """
+  with_tool(() => {
+    expect run_command("-", input: short_hop + roster_text)
+      == CommandResult { exit_code: 0, stdout: expected }
+  })
+}
+
+test "an adult who goes faster, or is still waiting, leaves a junior alone" with scenarios {
+  roster_text = """
+    marshal Ann
+      pace 10:00 per km
+      shift Gate from 09:00 until clear
+      shift Pond from 09:55 until clear
+    junior Cy
+      shift Gate from 09:00 until clear
+      shift Pond from 09:50 until clear
+    """
+  expected = """
+    Posts in use
+      Post  Time         Routes
+      Gate  09:10-09:20  Long
+      Pond  10:00-11:00  Long
+
+    Moves between posts
+      Marshal  From  To    Distance  Leaves  Arrives  Due    Margin
+      Ann      Gate  Pond  430 m     09:20   09:25    09:55  30 min spare
+      Cy       Gate  Pond  430 m     09:20   09:29    09:50  21 min spare
+
+    Uncovered periods: none
+
+    Understaffed road crossings: none
+
+    Juniors left alone
+      Junior  Time         Length  Post
+      Cy      09:20-09:29  9 min   Gate to Pond
+      Cy      09:50-09:55  5 min   Pond
+
+    Problems: 2 unsupervised periods.
+
+    """
+  with_tool(() => {
+    expect run_command("-", input: short_hop + roster_text)
+      == CommandResult { exit_code: 1, stdout: expected }
+  })
+}
+
+test "a junior's minutes at one post run together, and a move has its own row" with scenarios {
+  roster_text = """
+    marshal Ann
+      shift Gate from 09:00 until 09:25
+    marshal Bob
+      shift Pond from 10:00 until clear
+    junior Cy
+      shift Gate from 09:00 until 09:30
+      shift Pond from 09:50 until 10:30
+    junior Eve
+      shift Gate from 09:00 until 09:30
+      shift Pond from 10:00 until 10:15
+      shift Pond from 10:45 until clear
+    """
+  expected = """
+    Posts in use
+      Post  Time         Routes
+      Gate  09:10-09:20  Long
+      Pond  10:00-11:00  Long
+
+    Moves between posts
+      Marshal  From  To    Distance  Leaves  Arrives  Due    Margin
+      Cy       Gate  Pond  430 m     09:30   09:39    09:50  11 min spare
+      Eve      Gate  Pond  430 m     09:30   09:39    10:00  21 min spare
+
+    Uncovered periods: none
+
+    Understaffed road crossings: none
+
+    Juniors left alone
+      Junior  Time         Length  Post
+      Cy      09:25-09:30  5 min   Gate
+      Eve     09:25-09:30  5 min   Gate
+      Cy      09:30-09:39  9 min   Gate to Pond
+      Eve     09:30-09:39  9 min   Gate to Pond
+      Cy      09:38-10:00  22 min  Pond
+      Eve     09:38-10:00  22 min  Pond
+
+    Problems: 6 unsupervised periods.
+
+    """
+  with_tool(() => {
+    expect run_command("-", input: short_hop + roster_text)
+      == CommandResult { exit_code: 1, stdout: expected }
+  })
+}
+
 test "any one problem is enough for exit code 1" with scenarios {
   covered = walk + """
     marshal Ann
