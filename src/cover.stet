@@ -1,4 +1,5 @@
 // The checks that are made of each post.
+import ./itinerary { Move }
 import ./minutes { Period }
 import ./plan { Minutes, Pass, Plan, PostId, Route }
 import ./roster { Volunteer }
@@ -131,9 +132,34 @@ pub spec fn has_adult(volunteers: [Volunteer], post: PostId, instant: Int) -> Bo
   }
 }
 
-// Whether the junior is on duty anywhere without an adult, at some instant of the minute.
+pub spec fn has_waiting_adult(volunteers: [Volunteer], post: PostId, instant: Int) -> Bool {
+  any volunteer in volunteers {
+    not volunteer.is_junior and volunteer.day.waits(post, instant)
+  }
+}
+
+// An adult on duty looks after any junior at the post. One who's waiting only looks after a junior
+// who's waiting too.
+pub spec fn lacks_adult(
+  junior: Volunteer,
+  volunteers: [Volunteer],
+  post: PostId,
+  instant: Int,
+) -> Bool {
+  not has_adult(volunteers, post, instant)
+    and (junior.day.covers(post, instant)
+      or (junior.day.waits(post, instant) and not has_waiting_adult(volunteers, post, instant)))
+}
+
+pub spec fn moves_alone(junior: Volunteer, volunteers: [Volunteer], move: Move) -> Bool {
+  junior.day.makes(move)
+    and not any volunteer in volunteers { not volunteer.is_junior and volunteer.day.makes(move) }
+}
+
+// Whether the junior is anywhere without an adult, at some instant of the minute.
 pub spec fn is_alone_in(junior: Volunteer, volunteers: [Volunteer], minute: Int) -> Bool {
-  any post: PostId { is_alone_at(junior, volunteers, post, minute) }
+  (any post: PostId { is_alone_at(junior, volunteers, post, minute) })
+    or is_alone_on_the_way(junior, volunteers, minute)
 }
 
 pub spec fn is_alone_at(
@@ -143,18 +169,25 @@ pub spec fn is_alone_at(
   minute: Int,
 ) -> Bool {
   any instant in minute * 60_000..(minute + 1) * 60_000 {
-    junior.day.covers(post, instant) and not has_adult(volunteers, post, instant)
+    lacks_adult(junior, volunteers, post, instant)
+  }
+}
+
+pub spec fn is_alone_on_the_way(junior: Volunteer, volunteers: [Volunteer], minute: Int) -> Bool {
+  any move: Move {
+    moves_alone(junior, volunteers, move)
+      and move.time.start < (minute + 1) * 60_000
+      and minute * 60_000 < move.time.end
   }
 }
 
 pub spec fn is_supervised(junior: Volunteer, volunteers: [Volunteer], post: PostId) -> Bool {
-  every instant: Int {
-    if junior.day.covers(post, instant) { has_adult(volunteers, post, instant) }
-  }
+  every instant: Int { not lacks_adult(junior, volunteers, post, instant) }
 }
 
 pub spec fn is_always_supervised(junior: Volunteer, volunteers: [Volunteer]) -> Bool {
-  every post: PostId { is_supervised(junior, volunteers, post) }
+  (every post: PostId { is_supervised(junior, volunteers, post) })
+    and every move: Move { not moves_alone(junior, volunteers, move) }
 }
 
 // The verdict, in SPEC.md's terms and with no rounding.

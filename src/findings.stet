@@ -1,5 +1,6 @@
 // Gathers the problems of every post and every volunteer.
 import ./cover
+import ./itinerary { Itinerary, Move }
 import ./minutes { Period }
 import ./plan { Plan, Post, PostId }
 import ./roster { Volunteer }
@@ -140,6 +141,36 @@ fn times_alone(plan: Plan, volunteers: [Volunteer], junior: Volunteer) -> List<F
   }
 
   found
+}
+
+// Whether the two are at one post, or side by side between posts.
+spec fn are_together(one: Itinerary, other: Itinerary, instant: Int) -> Bool {
+  (any own in one.stays {
+    any theirs in other.stays {
+      own.booking.post == theirs.booking.post
+        and max(own.arrives, theirs.arrives) <= instant < min(own.leaves, theirs.leaves)
+    }
+  })
+    or any move: Move {
+      one.makes(move) and other.makes(move) and move.time.start <= instant < move.time.end
+    }
+}
+
+// Whatever a junior is doing at any instant of their day, an adult is with them, or else that
+// minute is listed.
+pub proof fn no_junior_is_missed(
+  plan: Plan,
+  volunteers: [Volunteer],
+  junior: Volunteer,
+  instant: Int,
+) {
+  require volunteers.has(junior), junior.is_junior, junior.day.includes(instant)
+  claim lists(alone(plan, volunteers), junior.name, instant.floor_div(60_000))
+    or any adult in volunteers {
+      not adult.is_junior and are_together(junior.day, adult.day, instant)
+    }
+
+  itinerary.day_has_no_holes(junior.day, instant)
 }
 
 // Names the routes whose walkers can be at the post during the period.

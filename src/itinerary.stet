@@ -10,12 +10,15 @@ pub data Booking { post: PostId, due: Instant, released: Instant, distance: Metr
 // for all of it leaves as they arrive.
 pub data Stay { booking: Booking, arrives: Instant, leaves: Instant }
 
+// The way from one stay to the next, if it takes any time.
+pub data Move { from: PostId, to: PostId, time: Span }
+
 pub type Itinerary { pub readonly stays: List<Stay> }
   // Nobody is late for their first shift.
   claim @stays.size == 0 or @stays[0].arrives == @stays[0].booking.due
   // Nobody is in two places at once.
   claim every later, stay in @stays {
-    stay.arrives <= stay.leaves
+    max(stay.arrives, stay.booking.due) <= stay.leaves
       and every earlier in 0..later { @stays[earlier].leaves <= stay.arrives }
   }
 
@@ -85,6 +88,40 @@ pub fn Itinerary.duty_at(self, post: PostId) -> List<Span> {
   }
 
   duty
+}
+
+pub spec fn Itinerary.waits(self, post: PostId, instant: Int) -> Bool {
+  any stay in @stays {
+    stay.booking.post == post and stay.arrives <= instant < stay.booking.due
+  }
+}
+
+pub spec fn Itinerary.makes(self, move: Move) -> Bool {
+  any next in 1..@stays.size {
+    move.from == @stays[next - 1].booking.post
+      and move.to == @stays[next].booking.post
+      and move.time.start == @stays[next - 1].leaves
+      and move.time.end == @stays[next].arrives
+  }
+}
+
+// Whether the instant is between the start of the first shift and leaving the last post.
+pub spec fn Itinerary.includes(self, instant: Int) -> Bool {
+  @stays.size > 0 and @stays[0].booking.due <= instant < @stays[@stays.size - 1].leaves
+}
+
+// A marshal is on duty, waiting or moving for the whole of their day, and at no other time.
+pub proof fn day_has_no_holes(day: Itinerary, instant: Int) {
+  claim day.includes(instant)
+    == ((any post: PostId { day.covers(post, instant) or day.waits(post, instant) })
+      or any move: Move {
+        day.makes(move) and move.time.start <= instant < move.time.end
+      })
+}
+
+pub proof fn waiting_covers_nothing(day: Itinerary, here: PostId, post: PostId, instant: Int) {
+  require day.waits(here, instant)
+  claim not day.covers(post, instant)
 }
 
 pub proof fn transit_covers_nothing(day: Itinerary, move: Int, post: PostId, instant: Int) {

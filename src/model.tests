@@ -60,13 +60,44 @@ fn draw_person(edit rng: random.Rng) -> Person {
   Person { is_junior: rng.below(3) == 0, pace, shifts }
 }
 
+// Somebody who goes round with a partner, though a shift or their pace may not be quite the same.
+fn draw_companion(edit rng: random.Rng, partner: Person) -> Person {
+  other = draw_person(edit rng)
+  var shifts = copy partner.shifts
+  for edit shift in shifts {
+    match rng.below(8) {
+      0 => shift.0 = draw(edit rng, 0, 2)
+      1 => shift.1 = draw(edit rng, 0, shift.1)
+      2 => shift.2 = shift.1 + draw(edit rng, 1, 15)
+      else => {}
+    }
+  }
+
+  Person { ..other, pace: if rng.below(4) == 0 { other.pace } else { partner.pace }, shifts }
+}
+
+fn draw_people(edit rng: random.Rng) -> List<Person> {
+  var people = List<Person>()
+  for _ in 0..draw(edit rng, 0, 7) {
+    person = if people.last() is some(partner) and rng.below(3) == 0 {
+      draw_companion(edit rng, partner)
+    } else {
+      draw_person(edit rng)
+    }
+
+    people.push(person)
+  }
+
+  people
+}
+
 pub fn World.new(seed: u64) -> World {
   var rng = random.new(seed)
   World {
     needs: List.filled_by(post_count, _ => draw(edit rng, 0, 3)),
     paths: [(0, 1, 250 * draw(edit rng, 0, 5)), (2, 1, 250 * draw(edit rng, 0, 5))],
     courses: List.filled_by(draw(edit rng, 1, 3), _ => draw_course(edit rng)),
-    people: List.filled_by(draw(edit rng, 0, 7), _ => draw_person(edit rng)),
+    people: draw_people(edit rng),
   }
 }
 
@@ -153,7 +184,8 @@ fn World.distance(self, from: Int, to: Int) -> Int {
   best[to]
 }
 
-data Duty { person: Int, post: Int, from: Int, until: Int }
+// `way` is where they came from and when they set off, unless this is their first shift.
+data Duty { person: Int, post: Int, way: (Int, Int)?, arrived: Int, from: Int, until: Int }
 
 // Sends everyone round their shifts, and returns their duties and the rows for their moves.
 fn World.work(self) -> (List<Duty>, List<Text>) {
@@ -162,6 +194,7 @@ fn World.work(self) -> (List<Duty>, List<Text>) {
     pace = person.pace else @courses.map(course => course.slowest).sorted().reversed()[0]
     var now = 0, place = 0
     for index, (post, due, until) in person.shifts.sorted_by(shift => shift.1) {
+      way: (Int, Int)? = if index > 0 { (place, now) } else { none }
       if index > 0 {
         left = now
         metres = @distance(place, post)
@@ -180,6 +213,7 @@ fn World.work(self) -> (List<Duty>, List<Text>) {
       }
 
       place = post
+      arrived = if index > 0 { now } else { due * minute }
       now = max(now, due * minute)
       from = now
       if until is some(end) {
@@ -190,7 +224,7 @@ fn World.work(self) -> (List<Duty>, List<Text>) {
         }
       }
 
-      duties.push(Duty { person: id, post, from, until: now })
+      duties.push(Duty { person: id, post, way, arrived, from, until: now })
     }
   }
 
@@ -237,6 +271,40 @@ fn section(title: Str, headings: Str, rows: [Text]) -> Text {
 
 fn by_time(rows: [(Int, Text)]) -> List<Text> { rows.sorted_by(each => each.0).map(each => each.1) }
 
+fn Duty.is_on(self, now: Int) -> Bool { @from <= now < @until }
+
+fn Duty.is_waiting(self, now: Int) -> Bool { @arrived <= now < @from }
+
+// Returns a junior's rows for each post, and then for each move.
+fn alone_rows(name: Str, own: [Duty], adults: [Duty]) -> List<(Int, Text)> {
+  var rows = List<(Int, Text)>()
+  for post in Set.of(own.map(duty => duty.post)) {
+    (here, others) =
+      (own.filter(duty => duty.post == post), adults.filter(duty => duty.post == post))
+    times = runs(now => if here.any(duty => duty.is_on(now)) {
+      not others.any(duty => duty.is_on(now))
+    } else {
+      here.any(duty => duty.is_waiting(now))
+        and not others.any(duty => duty.is_on(now) or duty.is_waiting(now))
+    })
+
+    for (from, to) in times { rows.push(row(name, from, to, "P{post}")) }
+  }
+
+  for duty in own {
+    (place, left) = duty.way else continue
+    is_escorted = adults.any(
+      adult => adult.way == duty.way and adult.post == duty.post and adult.arrived == duty.arrived
+    )
+    if is_escorted { continue }
+    for (from, to) in runs(now => left <= now < duty.arrived) {
+      rows.push(row(name, from, to, "P{place} to P{duty.post}"))
+    }
+  }
+
+  rows
+}
+
 // Returns the report, with single spaces between its columns, and whether it has any problems.
 pub fn World.report(self) -> (Text, Bool) {
   (duties, moves) = @work()
@@ -262,16 +330,10 @@ pub fn World.report(self) -> (Text, Bool) {
     }
   }
 
+  adult_duties = duties.filter(duty => not @people[duty.person].is_junior)
   for id, person in @people {
-    if not person.is_junior { continue }
-    for post in Set.of(duties.filter(duty => duty.person == id).map(duty => duty.post)) {
-      here = duties.filter(duty => duty.post == post)
-      own = here.filter(duty => duty.person == id).map(duty => (duty.from, duty.until))
-      adults =
-        here.filter(duty => not @people[duty.person].is_junior).map(duty => (duty.from, duty.until))
-      for (from, to) in runs(now => is_during(own, now) and not is_during(adults, now)) {
-        alone.push(row("M{id}", from, to, "P{post}"))
-      }
+    if person.is_junior {
+      alone.append(alone_rows("M{id}", duties.filter(duty => duty.person == id), adult_duties))
     }
   }
 
