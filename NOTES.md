@@ -23,19 +23,19 @@ Where SPEC.md is silent, the program takes the answer given here.
 - **How many marshals does a road crossing need?** Two, unless the plan says otherwise.
 - **Does a junior count as cover?** Yes, at junctions and crossings alike. Time without an adult is
   listed by itself.
-- **When is a junior alone?** Whenever they're on duty with no adult on duty at the same post, even
-  if another junior is there or no walkers are. Their time between shifts isn't checked, so a junior
-  who walks to the next post alone, or waits there for hours, isn't listed.
+- **Does an adult go with a junior if only one of them has a shift on the way?** No. Moves are
+  compared one at a time, from each shift to the next, even where a shift is over before they arrive.
 
 ## Rules that must always hold
 1. No walker is ever at a post outside the times that it's said to be in use, on any pass of any
    route. Adding a wave never takes away a need for cover.
 2. If walkers can be at a post with no marshal, even for a moment, that whole minute is listed. No
    other minute is.
-3. A marshal in transit covers nothing, and nobody is counted in two places at once.
+3. A marshal who's waiting or in transit covers nothing, and nobody is counted in two places at once.
 4. A marshal who can't reach a post in time is listed, and never as less late than they are.
 5. Every minute in which a road crossing is in use with too few marshals is listed.
-6. Every minute in which a junior is on duty without an adult is listed.
+6. From a junior's first shift to the end of their last, every minute in which they're without an
+   adult is listed, and no other.
 7. A plan that can't be understood is refused, and is never called covered.
 8. No shift that starts more than three hours before the first wave is ever counted as cover.
 
@@ -49,6 +49,12 @@ Where SPEC.md is silent, the program takes the answer given here.
 - A marshal goes to every post on their list, even if its shift will be over or its walkers gone.
 - A late arrival is a problem even if somebody else covers the post.
 - A crossing with nobody at it is listed as both uncovered and understaffed.
+- A junior needs an adult even if another junior is there, or no walkers are. They're checked until
+  they leave their last post, even if its shift is over before they get there.
+- A junior's minutes alone at one post run together if they touch, whether waiting or on duty. Each
+  move has its own row, so a minute can be in two. Each row counts as an unsupervised period.
+- Juniors' rows are in order of starting minute, and then of the juniors as written. Where one
+  junior's rows tie, posts come first, in the order first visited, and then moves, in the order made.
 - A post that's on no route is shown as never in use, which isn't a problem.
 - In the table of moves, times of leaving and arriving are rounded up, and spare time down.
 - A plan is refused, at its first mistake, if it has no routes, gives two posts, routes or volunteers

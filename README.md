@@ -53,6 +53,19 @@ three hours, or later, isn't caught.
 
 Distances are in `km` or `m`. Indentation and capitals don't matter.
 
+## Juniors
+A junior is checked from the start of their first shift until they leave their last post. Everyone
+sets off as soon as a shift is over, and waits at the next post.
+
+| A junior who is | Needs an adult who |
+|-|-|
+| On duty | Is on duty at that post. |
+| Waiting for a shift | Is on duty or waiting at that post. An adult is nowhere before their first shift or after their last. |
+| Moving | Goes between the same two posts, leaving and arriving at the same instants. Otherwise the whole move is listed, as `Gate to Pond`. A move that takes no time needs nobody. |
+
+So a pair who walk together need the same pace. A plan can't tell if a junior goes home between
+shifts, so that time is checked as a wait at their next post.
+
 ## What's proved
 `stet prove --list-claims` has the exact claims. They cover every run that doesn't crash.
 
@@ -71,10 +84,14 @@ The rest hold for any plan, as it was read:
 - **Volunteers.** Each is in the results once, and a junior stays a junior. They work each of their
   shifts once, in order and with its own times, and are never counted outside them. Each move is
   timed exactly, at the right pace, over the distance that was found between its two posts.
-- **Transit.** A marshal in transit covers nothing, and nobody counts twice or at two posts at once.
+- **Transit.** A marshal who's waiting or in transit covers nothing, and nobody counts twice or at
+  two posts at once.
 - **Gaps.** A minute is listed as uncovered under a post's name exactly if, at some instant in it,
   the post is in use and nobody is on duty there. The same goes for too few marshals at each
-  crossing, and for each junior on duty without an adult.
+  crossing.
+- **Juniors.** A minute is listed under a junior's name exactly if, at some instant in it, they're on
+  duty, waiting or moving without the adult that they need. Those three make up their whole day, so
+  at every instant of it an adult is in the same place, or else that minute is listed.
 - **Lateness.** Every late arrival has a row with the marshal, the post and the minutes, rounded up.
 - **The verdict.** The report ends with "No problems found." and the exit code is 0 exactly if none
   of those four problems occurs. Otherwise it ends with "Problems:" and the code is 1. A plan that's
@@ -90,8 +107,9 @@ Turning a period into a row's words, and rows into a table, is only tested.
 - **That nobody is listed twice.** The proofs take each entry as a different person. Names are tried
   with other capitals, spaces and invisible characters.
 - **The shortest way between two posts.** It's compared with a slow search, in generated parks.
-- **The report's wording:** its times, lengths and layout, the routes' names, the post where a junior
-  is alone, the "as few as" figure, the rest of the table of moves, and the counts in the last line.
-  Whole reports for generated walks are compared with those of a slow, separate model.
+- **The report's wording:** its times, lengths and layout, the routes' names, the post or move where a
+  junior is alone, how minutes are grouped into rows, the order of the rows, the "as few as" figure,
+  the rest of the table of moves, and the counts in the last line. Whole reports for generated walks
+  are compared with those of a slow, separate model.
 
 Overflow and indexes are checked at run time.

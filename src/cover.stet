@@ -3,7 +3,7 @@ import ./itinerary { Move }
 import ./minutes { Period }
 import ./plan { Minutes, Pass, Plan, PostId, Route }
 import ./roster { Volunteer }
-import ./spans { Instant }
+import ./spans { Instant, Span }
 import ./walkers { Walker }
 
 // Whether a walker can be at the post, on any pass of any route.
@@ -106,15 +106,30 @@ pub fn fewest_present(plan: Plan, volunteers: [Volunteer], post: PostId, period:
     else panic("the post is in use in the period")
 }
 
-// Returns the minutes in which, at some instant, the junior is on duty at the post and no adult is.
+// Returns the minutes in which, at some instant, the junior is at the post without an adult.
 pub fn left_alone(junior: Volunteer, volunteers: [Volunteer], post: PostId) -> List<Period> {
   claim result.is_empty() == is_supervised(junior, volunteers, post)
   claim every minute: Int {
     minutes.lists(result, minute) == is_alone_at(junior, volunteers, post, minute)
   }
 
+  exact = spans_alone(junior, volunteers, post)
+  prove every instant: Int {
+    minutes.is_short(exact, [], 1, instant) == lacks_adult(junior, volunteers, post, instant)
+  }
+
+  minutes.short_of(exact, [], wanted: 1)
+}
+
+// Returns the exact times, first those on duty and then those spent waiting.
+fn spans_alone(junior: Volunteer, volunteers: [Volunteer], post: PostId) -> List<Span> {
+  claim every instant: Int {
+    spans.includes(result, instant) == lacks_adult(junior, volunteers, post, instant)
+  }
+
   duty = junior.day.duty_at(post)
   adults = roster.adults_on_duty(volunteers, post)
+  company = adults + roster.adults_waiting(volunteers, post)
   prove every instant: Int {
     spans.includes(duty, instant) == junior.day.covers(post, instant)
   }
@@ -123,7 +138,21 @@ pub fn left_alone(junior: Volunteer, volunteers: [Volunteer], post: PostId) -> L
     (spans.headcount(adults, instant) < 1) == not has_adult(volunteers, post, instant)
   }
 
-  minutes.short_of(duty, adults, wanted: 1)
+  prove every instant: Int {
+    (spans.headcount(company, instant) < 1)
+      == not (has_adult(volunteers, post, instant) or has_waiting_adult(volunteers, post, instant))
+  }
+
+  spans.shortages(duty, adults, wanted: 1)
+    + spans.shortages(junior.day.waiting_at(post), company, wanted: 1)
+}
+
+// Returns the junior's moves that no adult makes with them, in order.
+pub fn lone_moves(junior: Volunteer, volunteers: [Volunteer]) -> List<Move> {
+  claim every move: Move { result.has(move) == moves_alone(junior, volunteers, move) }
+
+  escorted = roster.adults_moves(volunteers)
+  junior.day.moves().filter(move => not escorted.has(move))
 }
 
 pub spec fn has_adult(volunteers: [Volunteer], post: PostId, instant: Int) -> Bool {

@@ -125,6 +125,18 @@ fn times_alone(plan: Plan, volunteers: [Volunteer], junior: Volunteer) -> List<F
     }
   }
 
+  // The report keeps this order for rows that start in the same minute.
+  alone_at_posts(plan, volunteers, junior) + alone_on_the_way(plan, volunteers, junior)
+}
+
+fn alone_at_posts(plan: Plan, volunteers: [Volunteer], junior: Volunteer) -> List<Finding> {
+  claim result.is_empty() == every post: PostId { cover.is_supervised(junior, volunteers, post) }
+  claim every finding in result { finding.subject == junior.name }
+  claim every minute: Int {
+    lists(result, junior.name, minute)
+      == any post: PostId { cover.is_alone_at(junior, volunteers, post, minute) }
+  }
+
   var found = List<Finding>()
   posts = Set.of(junior.day.stays.map(stay => stay.booking.post)).keys()
   for at, post in posts {
@@ -141,6 +153,20 @@ fn times_alone(plan: Plan, volunteers: [Volunteer], junior: Volunteer) -> List<F
   }
 
   found
+}
+
+fn alone_on_the_way(plan: Plan, volunteers: [Volunteer], junior: Volunteer) -> List<Finding> {
+  claim result.is_empty() == every move: Move { not cover.moves_alone(junior, volunteers, move) }
+  claim every finding in result { finding.subject == junior.name }
+  claim every minute: Int {
+    lists(result, junior.name, minute) == cover.is_alone_on_the_way(junior, volunteers, minute)
+  }
+
+  cover.lone_moves(junior, volunteers).map(move => Finding {
+    subject: junior.name,
+    period: minutes.round_out(move.time),
+    detail: "{plan.posts[move.from].name} to {plan.posts[move.to].name}",
+  })
 }
 
 // Whether the two are at one post, or side by side between posts.
@@ -165,12 +191,19 @@ pub proof fn no_junior_is_missed(
   instant: Int,
 ) {
   require volunteers.has(junior), junior.is_junior, junior.day.includes(instant)
-  claim lists(alone(plan, volunteers), junior.name, instant.floor_div(60_000))
-    or any adult in volunteers {
+  claim if alone(plan, volunteers) returns found {
+    lists(found, junior.name, instant.floor_div(60_000)) or any adult in volunteers {
       not adult.is_junior and are_together(junior.day, adult.day, instant)
     }
+  }
 
   itinerary.day_has_no_holes(junior.day, instant)
+  if not cover.is_alone_in(junior, volunteers, instant.floor_div(60_000)) {
+    prove every post: PostId { not cover.lacks_adult(junior, volunteers, post, instant) }
+    prove any adult in volunteers {
+      not adult.is_junior and are_together(junior.day, adult.day, instant)
+    }
+  }
 }
 
 // Names the routes whose walkers can be at the post during the period.

@@ -96,6 +96,20 @@ pub spec fn Itinerary.waits(self, post: PostId, instant: Int) -> Bool {
   }
 }
 
+// Returns the times when the marshal is at a post, but their shift there hasn't started.
+pub fn Itinerary.waiting_at(self, post: PostId) -> List<Span> {
+  claim every instant: Int { spans.includes(result, instant) == @waits(post, instant) }
+
+  var waiting = List<Span>()
+  for stay in @stays {
+    if stay.booking.post == post and stay.arrives < stay.booking.due {
+      waiting.push(Span { start: stay.arrives, end: stay.booking.due })
+    }
+  }
+
+  waiting
+}
+
 pub spec fn Itinerary.makes(self, move: Move) -> Bool {
   any next in 1..@stays.size {
     move.from == @stays[next - 1].booking.post
@@ -103,6 +117,22 @@ pub spec fn Itinerary.makes(self, move: Move) -> Bool {
       and move.time.start == @stays[next - 1].leaves
       and move.time.end == @stays[next].arrives
   }
+}
+
+// Returns the moves in the order that they're made.
+pub fn Itinerary.moves(self) -> List<Move> {
+  claim every move: Move { result.has(move) == @makes(move) }
+
+  var moves = List<Move>()
+  for next in 1..@stays.size {
+    (from, to) = (@stays[next - 1], @stays[next])
+    if from.leaves < to.arrives {
+      time = Span { start: from.leaves, end: to.arrives }
+      moves.push(Move { from: from.booking.post, to: to.booking.post, time })
+    }
+  }
+
+  moves
 }
 
 // Whether the instant is between the start of the first shift and leaving the last post.
@@ -117,6 +147,18 @@ pub proof fn day_has_no_holes(day: Itinerary, instant: Int) {
       or any move: Move {
         day.makes(move) and move.time.start <= instant < move.time.end
       })
+
+  if day.includes(instant) {
+    spec at = day.stays.find_where(stay => instant < stay.leaves) else 0
+    spec stay = day.stays[at]
+    if instant < stay.arrives {
+      spec from = day.stays[at - 1]
+      spec time = Span { start: from.leaves, end: stay.arrives }
+      prove day.makes(Move { from: from.booking.post, to: stay.booking.post, time })
+    } else {
+      prove day.covers(stay.booking.post, instant) or day.waits(stay.booking.post, instant)
+    }
+  }
 }
 
 pub proof fn waiting_covers_nothing(day: Itinerary, here: PostId, post: PostId, instant: Int) {

@@ -491,6 +491,49 @@ test "a junior's minutes at one post run together, and a move has its own row" w
   })
 }
 
+test "a junior's rows that start together have posts first, and then moves as they're made" {
+  roster_text = """
+    junction Shed
+    path Gate to Shed 10 m
+    junior Cy
+      shift Gate from 09:00 until 09:30
+      shift Shed from 09:10 until 09:20
+      shift Gate from 09:40 until 09:45
+      shift Shed from 09:41 until 09:42
+      shift Gate from 09:42 until 09:43
+    marshal Ann
+      shift Gate from 09:00 until 09:30
+    """
+  expected = """
+      Cy      09:30-09:45  15 min  Gate
+      Cy      09:30-09:31  1 min   Gate to Shed
+      Cy      09:30-09:31  1 min   Shed to Gate
+      Cy      09:45-09:46  1 min   Gate to Shed
+      Cy      09:45-09:46  1 min   Shed to Gate
+
+    """
+  expect check(short_hop + roster_text).text.contains("Post\n{expected}\nProblems: ")
+}
+
+test "a move that takes no time needs no adult, but a wait at the same post does" {
+  roster_text = """
+    junction Shed
+    path Gate to Shed 0 m
+    junior Cy
+      shift Gate from 09:00 until 09:30
+      shift Shed from 09:30 until 09:40
+      shift Shed from 09:50 until 10:00
+    marshal Ann
+      shift Gate from 09:00 until 09:30
+    marshal Bob
+      shift Shed from 09:30 until 09:42
+    marshal Di
+      shift Shed from 09:47 until 10:00
+    """
+  expect check(short_hop + roster_text).text
+    .contains("Post\n  Cy      09:42-09:47  5 min   Shed\n\n")
+}
+
 test "any one problem is enough for exit code 1" with scenarios {
   covered = walk + """
     marshal Ann

@@ -18,6 +18,11 @@ pub fn round_up(time: Instant) -> Int {
   time.ceil_div(ms_per_minute)
 }
 
+// Returns the minutes that the span touches.
+pub fn round_out(span: Span) -> Period {
+  Period { start: round_down(span.start), end: round_up(span.end) }
+}
+
 pub fn Period.length(self) -> Int { @end - @start }
 
 pub fn Period.span(self) -> Span {

@@ -1,5 +1,5 @@
 // Works out where the roster really puts each marshal, once they've had to walk between posts.
-import ./itinerary { Booking, Itinerary }
+import ./itinerary { Booking, Itinerary, Move }
 import ./minutes { ms_per_minute }
 import ./park { Park }
 import ./plan { Marshal, Metres, Pace, Plan, PostId, Shift }
@@ -169,6 +169,35 @@ pub fn adults_on_duty(volunteers: [Volunteer], post: PostId) -> List<Span> {
   }
 
   duty
+}
+
+pub fn adults_waiting(volunteers: [Volunteer], post: PostId) -> List<Span> {
+  claim every instant: Int {
+    spans.includes(result, instant) == any volunteer in volunteers {
+      not volunteer.is_junior and volunteer.day.waits(post, instant)
+    }
+  }
+
+  var waiting = List<Span>()
+  for volunteer in volunteers {
+    if not volunteer.is_junior { waiting.append(volunteer.day.waiting_at(post)) }
+  }
+
+  waiting
+}
+
+pub fn adults_moves(volunteers: [Volunteer]) -> List<Move> {
+  claim every move: Move {
+    result.has(move)
+      == any volunteer in volunteers { not volunteer.is_junior and volunteer.day.makes(move) }
+  }
+
+  var moves = List<Move>()
+  for volunteer in volunteers {
+    if not volunteer.is_junior { moves.append(volunteer.day.moves()) }
+  }
+
+  moves
 }
 
 pub proof fn nobody_is_counted_outside_their_shifts(
