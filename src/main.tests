@@ -282,6 +282,57 @@ test "a marshal whose name was pasted in again doesn't staff a crossing twice" w
   })
 }
 
+test "a marshal whose apostrophe is curly the second time doesn't count twice" with scenarios {
+  plan_text = """
+    crossing Road needs 2
+    route Long
+      waves 12:00
+      pace 10:00 to 20:00 per km
+      pass Road at 4.000 km
+    marshal O'Neill
+      shift Road from 12:30 until clear
+    marshal O’Neill
+      shift Road from 12:30 until clear
+    """
+  with_tool(() => {
+    expect run_command("-", input: plan_text)
+      == refused(`line 8: there's already a marshal named "O’Neill"`)
+  })
+}
+
+test "a post is found with any apostrophe or none, and is spelled as declared" with scenarios {
+  plan_text = """
+    crossing "King's Road" needs 2
+    route Long
+      waves 12:00
+      pace 10:00 to 20:00 per km
+      pass "King's Road" at 4.000 km
+    marshal Ann
+      shift "King’s Road" from 12:30 until clear
+    marshal Anne
+      shift "Kings Road" from 12:30 until clear
+    """
+  expected = """
+    Posts in use
+      Post         Time         Routes
+      King's Road  12:40-13:20  Long
+
+    Moves between posts: none
+
+    Uncovered periods: none
+
+    Understaffed road crossings: none
+
+    Juniors left alone: none
+
+    No problems found.
+
+    """
+  with_tool(() => {
+    expect run_command("-", input: plan_text) == CommandResult { exit_code: 0, stdout: expected }
+  })
+}
+
 test "a junior is alone without an adult, whoever else is or isn't there" with scenarios {
   roster_text = """
     marshal Ann
