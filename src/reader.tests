@@ -211,6 +211,8 @@ const spaces: List<Char> = chars_where(0x3000, c => c.is_space() and c != '\n')
 // Unicode's invisible characters, leaving out the thousands of tags after U+FFFF.
 const invisibles: List<Char> = chars_where(0xffff, c => unicode.is_default_ignorable(c))
 
+const quote_marks: List<Char> = "'‘’“”".char_list()
+
 fn chars_where(last: Int, is_wanted: fn(Char) -> Bool) -> List<Char> {
   List.filled_by(last + 1, code => u32(code)).filter_map(code => Char.of(code)).filter(is_wanted)
 }
@@ -225,6 +227,7 @@ fn retyped(edit rng: random.Rng, name: Str) -> Text {
   var text = ""
   for c in " {form} ".chars {
     if rng.below(4) == 0 { push_some(edit rng, edit text, invisibles) }
+    if rng.below(8) == 0 { push_some(edit rng, edit text, quote_marks) }
     if c == ' ' {
       push_some(edit rng, edit text, spaces)
     } else {
@@ -239,7 +242,18 @@ test "names are the same just if they read the same, however they're typed" (see
   var rng = random.new(seed)
   name = retyped(edit rng, "Zoë de Hall")
   same = retyped(edit rng, "Zoë de Hall")
-  other = retyped(edit rng, each("Zoe de Hall", "Zoë deHall", "Zoë de Hall 2"))
+  other = retyped(
+    edit rng,
+    each(
+      "Zoe de Hall",
+      "Zoë deHall",
+      "Zoë de Hall 2",
+      "Zoë de-Hall",
+      "Zoë d`e Hall",
+      "Zoë dʼe Hall",
+      "„Zoë de Hall",
+    ),
+  )
   for (keyword, below) in [
     ("junction", ""),
     ("junior", ""),
@@ -252,6 +266,10 @@ test "names are the same just if they read the same, however they're typed" (see
 
   expect read("{start}junction \"{name}\"\npath Gate to \"{same}\" 5 m").paths
     == [Footpath { from: 0, to: 1, length: 5 }]
+}
+
+test "curly quotes don't join words into one name" {
+  expect refusal(start + "marshal “Ann Lee”") == `6: expected the end of the line, but found "Lee”"`
 }
 
 test "a crossing needs two marshals unless it says otherwise" {
