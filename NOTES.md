@@ -3,8 +3,6 @@
 ## Open questions
 Where SPEC.md is silent, the program takes the answer given here.
 
-- **Should names that are nearly alike be refused?** No. `O'Neill` and `O’Neill` are two people, as
-  are `Ann` and `“Ann”`, so somebody who's listed both ways counts twice at a crossing.
 - **Does a post need cover in the lull between two waves of one route?** Yes. A pass lasts from the
   first wave's fastest walker to the last wave's slowest. Separate passes don't fill the time
   between them.
@@ -61,8 +59,7 @@ Where SPEC.md is silent, the program takes the answer given here.
   one name, or moves a marshal between posts that nothing joins. Quotes are checked first, so one
   that isn't closed is reported ahead of any other mistake. Shifts that start too early are looked
   for once the whole plan is read, and before moves are timed. The first one written is reported.
-- Names are one name if they differ only in capitals, in the number or kind of spaces between their
-  words, or in invisible characters. Capitals pair as in English, so Turkish İ isn't i, nor I ı.
+- In names, capitals pair as in English, so Turkish İ isn't i, nor I ı.
 - Only LF or CR LF ends a line. Any other line break, such as a lone CR, counts as a space, but does
   end a comment.
 - Distances are whole metres below 10,000 km, a move included. Times and paces go up to 99:59, and

@@ -53,6 +53,12 @@ three hours, or later, isn't caught.
 
 Distances are in `km` or `m`. Indentation and capitals don't matter.
 
+Two names are the same if they differ only in capitals, in the number or kind of spaces between their
+words, in invisible characters, or in these five marks: `'` `‘` `’` `“` `”`. So a shift at
+`"Kings Road"` finds `"King's Road"`, and a plan that lists both `O'Neill` and `O’Neill` is refused.
+No other near match is looked for, so somebody who's listed as `Ann` and as `Anne` counts twice.
+Reports spell a name as it was declared. Only straight double quotes join words into one name.
+
 ## Juniors
 A junior is checked from the start of their first shift until they leave their last post. Everyone
 sets off as soon as a shift is over, and waits at the next post.
@@ -105,7 +111,7 @@ Turning a period into a row's words, and rows into a table, is only tested.
   is tried with a word added, left out and replaced. Which early shift's line is given is tried with
   routes and rosters in any order.
 - **That nobody is listed twice.** The proofs take each entry as a different person. Names are tried
-  with other capitals, spaces and invisible characters.
+  with other capitals, spaces, invisible characters and quote marks.
 - **The shortest way between two posts.** It's compared with a slow search, in generated parks.
 - **The report's wording:** its times, lengths and layout, the routes' names, the post or move where a
   junior is alone, how minutes are grouped into rows, the order of the rows, the "as few as" figure,

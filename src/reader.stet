@@ -12,7 +12,8 @@ const max_minutes_before_first_wave = 180
 // The first word of a line that doesn't belong to the lines above it.
 type Entry = junction | crossing | path | route | marshal | junior
 
-// What has been read so far. Names are kept by their keys, so that case and spacing don't matter.
+// What has been read so far. Names are kept by their keys, so that case, spacing and quote marks
+// don't matter.
 type Reader {
   lines: Deque<Line>,  // those that are left, without the blank ones
   posts: List<Post> = [],
@@ -124,15 +125,18 @@ fn Reader.read_entry(edit self, take line: Line) {
   }
 }
 
-// Pasted names can have no-break spaces and invisible marks, which the organizer can't see.
+// Pasted names can have no-break spaces and invisible marks, which the organizer can't see, and
+// editors curl quotes without being asked.
 fn name_key(name: Str) -> Text {
-  var visible = ""
+  var kept = ""
   for c in name.chars {
-    if not unicode.is_default_ignorable(c) { visible.push_char(c) }
+    if not (unicode.is_default_ignorable(c) or is_quote_mark(c)) { kept.push_char(c) }
   }
 
-  unicode.words(unicode.name_key(visible)).join(" ")
+  unicode.words(unicode.name_key(kept)).join(" ")
 }
+
+fn is_quote_mark(c: Char) -> Bool { c is '\'' | '‘' | '’' | '“' | '”' }
 
 fn entry_names() -> Text { "one of " + Entry.all.map(entry => entry.name).join(", ") }
 
