@@ -6,13 +6,6 @@ Where SPEC.md is silent, the program takes the answer given here.
 - **Does a post need cover in the lull between two waves of one route?** Yes. A pass lasts from the
   first wave's fastest walker to the last wave's slowest. Separate passes don't fill the time
   between them.
-- **Can a marshal leave at the very instant that the last walker does?** Yes. If that's 09:20 sharp,
-  the post is in use until 09:20, and a shift that ends then leaves no gap.
-- **Can a marshal leave at the very instant that a whole wave goes by?** No. A wave takes no time to
-  pass the start line, or any post if its route has one fixed pace, so it's given a millisecond. If
-  the last wave is at 09:30, the start is in use until 09:31, and a shift that ends at 09:30 leaves a
-  gap. A marshal who stays until it's clear, with no time to spare for their next post, is late by a
-  minute.
 - **How long does a marshal take to change posts?** The spec gives no travel times, so they come
   from the shortest way along the routes and any paths that the plan adds. A marshal whose pace
   isn't given is as slow as the slowest walker.
@@ -39,6 +32,13 @@ Where SPEC.md is silent, the program takes the answer given here.
 
 ## Other rules
 - A rest stop at the same distance as a post keeps walkers at that post.
+- A marshal can leave at the very instant that the last walker does. If that's 09:20 sharp, the post
+  is in use until 09:20, and a shift that ends then leaves no gap.
+- A marshal can't leave at the very instant that a whole wave goes by. A wave takes no time to pass
+  the start line, or any post if its route has one fixed pace, so it's given a millisecond. If the
+  last wave is at 09:30, the start is in use until 09:31, and a shift that ends at 09:30 leaves a
+  gap. A marshal who stays until it's clear, with no time to spare for their next post, is late by a
+  minute.
 - One shift can end as another begins, with no gap.
 - A marshal works their shifts in order of starting time, and ties go in the order written. They're
   on time for the first, and finish each before they set off for the next.

@@ -151,6 +151,19 @@ test "a marshal who sees a wave off leaves just after its time" {
   expect not check(plan_text.replace("from 09:50", "from 09:51")).has_problems
 }
 
+test "overlapping shifts are a late arrival, even at one post" {
+  roster_text = """
+    marshal Ann
+      shift Gate from 09:00 until 10:00
+      shift Gate from 09:45 until clear
+    marshal Bob
+      shift Pond from 09:30 until clear
+    """
+  text = check(walk + roster_text).text
+  expect text.contains("Gate  Gate  0 m       10:00   10:00    09:45  LATE by 15 min\n")
+  expect text.ends_with("\nProblems: 1 late arrival.\n")
+}
+
 test "a marshal in transit covers nothing" with scenarios {
   roster_text = """
     marshal Ann
