@@ -76,11 +76,11 @@ shifts, so that time is checked as a wait at their next post.
 `stet prove --list-claims` has the exact claims. They cover every run that doesn't crash.
 
 - **Reading.** A plan is accepted only if every line was read to its end, with no words left over.
-- **Early shifts.** No plan is accepted with a shift that starts more than three hours before the
-  earliest wave, so none is ever counted as cover.
 
 The rest hold for any plan, as it was read:
 
+- **Early shifts.** No plan is accepted with a shift that starts more than three hours before the
+  earliest wave, so none is ever counted as cover.
 - **Walkers.** Take a walker in any wave of any route, at any mix of allowed paces and rests. From
   the instant they reach a post up to and including the instant they leave, it's listed as in use.
   They find a marshal there, and enough marshals at a crossing, or else that time is listed. Here

@@ -113,12 +113,7 @@ pub fn left_alone(junior: Volunteer, volunteers: [Volunteer], post: PostId) -> L
     minutes.lists(result, minute) == is_alone_at(junior, volunteers, post, minute)
   }
 
-  exact = spans_alone(junior, volunteers, post)
-  prove every instant: Int {
-    minutes.is_short(exact, [], 1, instant) == lacks_adult(junior, volunteers, post, instant)
-  }
-
-  minutes.short_of(exact, [], wanted: 1)
+  minutes.short_of(spans_alone(junior, volunteers, post), [], wanted: 1)
 }
 
 // Returns the exact times, first those on duty and then those spent waiting.
@@ -127,23 +122,9 @@ fn spans_alone(junior: Volunteer, volunteers: [Volunteer], post: PostId) -> List
     spans.includes(result, instant) == lacks_adult(junior, volunteers, post, instant)
   }
 
-  duty = junior.day.duty_at(post)
   adults = roster.adults_on_duty(volunteers, post)
   company = adults + roster.adults_waiting(volunteers, post)
-  prove every instant: Int {
-    spans.includes(duty, instant) == junior.day.covers(post, instant)
-  }
-
-  prove every instant: Int {
-    (spans.headcount(adults, instant) < 1) == not has_adult(volunteers, post, instant)
-  }
-
-  prove every instant: Int {
-    (spans.headcount(company, instant) < 1)
-      == not (has_adult(volunteers, post, instant) or has_waiting_adult(volunteers, post, instant))
-  }
-
-  spans.shortages(duty, adults, wanted: 1)
+  spans.shortages(junior.day.duty_at(post), adults, wanted: 1)
     + spans.shortages(junior.day.waiting_at(post), company, wanted: 1)
 }
 

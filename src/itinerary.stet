@@ -155,8 +155,6 @@ pub proof fn day_has_no_holes(day: Itinerary, instant: Int) {
       spec from = day.stays[at - 1]
       spec time = Span { start: from.leaves, end: stay.arrives }
       prove day.makes(Move { from: from.booking.post, to: stay.booking.post, time })
-    } else {
-      prove day.covers(stay.booking.post, instant) or day.waits(stay.booking.post, instant)
     }
   }
 }
