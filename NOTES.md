@@ -15,14 +15,16 @@ Where SPEC.md is silent, the program takes the answer given here.
 - **Does a junior count as cover?** Yes, at junctions and crossings alike. Time without an adult is
   listed by itself.
 - **Does an adult go with a junior if only one of them has a shift on the way?** No. Moves are
-  compared one at a time, from each shift to the next, even where a shift is over before they arrive.
+  compared one at a time, from each shift to the next, even where a shift is over before they
+  arrive.
 
 ## Rules that must always hold
 1. No walker is ever at a post outside the times that it's said to be in use, on any pass of any
    route. Adding a wave never takes away a need for cover.
 2. If walkers can be at a post with no marshal, even for a moment, that whole minute is listed. No
    other minute is.
-3. A marshal who's waiting or in transit covers nothing, and nobody is counted in two places at once.
+3. A marshal who's waiting or in transit covers nothing, and nobody is counted in two places at
+   once.
 4. A marshal who can't reach a post in time is listed, and never as less late than they are.
 5. Every minute in which a road crossing is in use with too few marshals is listed.
 6. From a junior's first shift to the end of their last, every minute in which they're without an
@@ -52,13 +54,15 @@ Where SPEC.md is silent, the program takes the answer given here.
 - A junior's minutes alone at one post run together if they touch, whether waiting or on duty. Each
   move has its own row, so a minute can be in two. Each row counts as an unsupervised period.
 - Juniors' rows are in order of starting minute, and then of the juniors as written. Where one
-  junior's rows tie, posts come first, in the order first visited, and then moves, in the order made.
+  junior's rows tie, posts come first, in the order first visited, and then moves, in the order
+  made.
 - A post that's on no route is shown as never in use, which isn't a problem.
 - In the table of moves, times of leaving and arriving are rounded up, and spare time down.
-- A plan is refused, at its first mistake, if it has no routes, gives two posts, routes or volunteers
-  one name, or moves a marshal between posts that nothing joins. Quotes are checked first, so one
-  that isn't closed is reported ahead of any other mistake. Shifts that start too early are looked
-  for once the whole plan is read, and before moves are timed. The first one written is reported.
+- A plan is refused, at its first mistake, if it has no routes, gives two posts, routes or
+  volunteers one name, or moves a marshal between posts that nothing joins. Quotes are checked
+  first, so one that isn't closed is reported ahead of any other mistake. Shifts that start too
+  early are looked for once the whole plan is read, and before moves are timed. The first one
+  written is reported.
 - In names, capitals pair as in English, so Turkish İ isn't i, nor I ı.
 - Only LF or CR LF ends a line. Any other line break, such as a lone CR, counts as a space, but does
   end a comment.

@@ -53,8 +53,8 @@ three hours, or later, isn't caught.
 
 Distances are in `km` or `m`. Indentation and capitals don't matter.
 
-Two names are the same if they differ only in capitals, in the number or kind of spaces between their
-words, in invisible characters, or in these five marks: `'` `‘` `’` `“` `”`. So a shift at
+Two names are the same if they differ only in capitals, in the number or kind of spaces between
+their words, in invisible characters, or in these five marks: `'` `‘` `’` `“` `”`. So a shift at
 `"Kings Road"` finds `"King's Road"`, and a plan that lists both `O'Neill` and `O’Neill` is refused.
 No other near match is looked for, so somebody who's listed as `Ann` and as `Anne` counts twice.
 Reports spell a name as it was declared. Only straight double quotes join words into one name.
@@ -95,9 +95,9 @@ The rest hold for any plan, as it was read:
 - **Gaps.** A minute is listed as uncovered under a post's name exactly if, at some instant in it,
   the post is in use and nobody is on duty there. The same goes for too few marshals at each
   crossing.
-- **Juniors.** A minute is listed under a junior's name exactly if, at some instant in it, they're on
-  duty, waiting or moving without the adult that they need. Those three make up their whole day, so
-  at every instant of it an adult is in the same place, or else that minute is listed.
+- **Juniors.** A minute is listed under a junior's name exactly if, at some instant in it, they're
+  on duty, waiting or moving without the adult that they need. Those three make up their whole day,
+  so at every instant of it an adult is in the same place, or else that minute is listed.
 - **Lateness.** Every late arrival has a row with the marshal, the post and the minutes, rounded up.
 - **The verdict.** The report ends with "No problems found." and the exit code is 0 exactly if none
   of those four problems occurs. Otherwise it ends with "Problems:" and the code is 1. A plan that's
@@ -107,15 +107,15 @@ The rest hold for any plan, as it was read:
 Turning a period into a row's words, and rows into a table, is only tested.
 
 ## What's only tested
-- **How a line is split into words, what they mean,** and which plans are refused. Every form of line
-  is tried with a word added, left out and replaced. Which early shift's line is given is tried with
-  routes and rosters in any order.
+- **How a line is split into words, what they mean,** and which plans are refused. Every form of
+  line is tried with a word added, left out and replaced. Which early shift's line is given is tried
+  with routes and rosters in any order.
 - **That nobody is listed twice.** The proofs take each entry as a different person. Names are tried
   with other capitals, spaces, invisible characters and quote marks.
 - **The shortest way between two posts.** It's compared with a slow search, in generated parks.
-- **The report's wording:** its times, lengths and layout, the routes' names, the post or move where a
-  junior is alone, how minutes are grouped into rows, the order of the rows, the "as few as" figure,
-  the rest of the table of moves, and the counts in the last line. Whole reports for generated walks
-  are compared with those of a slow, separate model.
+- **The report's wording:** its times, lengths and layout, the routes' names, the post or move where
+  a junior is alone, how minutes are grouped into rows, the order of the rows, the "as few as"
+  figure, the rest of the table of moves, and the counts in the last line. Whole reports for
+  generated walks are compared with those of a slow, separate model.
 
 Overflow and indexes are checked at run time.
