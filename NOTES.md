@@ -10,13 +10,10 @@ Where SPEC.md is silent, the program takes the answer given here.
   from the shortest way along the routes and any paths that the plan adds. A marshal whose pace
   isn't given is as slow as the slowest walker.
 - **Who is "the last walker" at a post that's passed more than once?** The last of the day, on any
-  route. To move a marshal on after an earlier pass, give the shift an end time.
+  route, unless the shift names a route with `until clear of`.
 - **How many marshals does a road crossing need?** Two, unless the plan says otherwise.
 - **Does a junior count as cover?** Yes, at junctions and crossings alike. Time without an adult is
   listed by itself.
-- **Does an adult go with a junior if only one of them has a shift on the way?** No. Moves are
-  compared one at a time, from each shift to the next, even where a shift is over before they
-  arrive.
 
 ## Rules that must always hold
 1. No walker is ever at a post outside the times that it's said to be in use, on any pass of any
@@ -31,6 +28,9 @@ Where SPEC.md is silent, the program takes the answer given here.
    adult is listed, and no other.
 7. A plan that can't be understood is refused, and is never called covered.
 8. No shift that starts more than three hours before the first wave is ever counted as cover.
+9. Whatever the waves, paces and rests, a volunteer whose shift runs from before a pass until clear
+   of it is on duty throughout that pass, or is listed as late.
+10. A sheet's Due and Leaves enclose every instant for which that shift is counted as cover.
 
 ## Other rules
 - A rest stop at the same distance as a post keeps walkers at that post.
@@ -51,6 +51,9 @@ Where SPEC.md is silent, the program takes the answer given here.
 - A crossing with nobody at it is listed as both uncovered and understaffed.
 - A junior needs an adult even if another junior is there, or no walkers are. They're checked until
   they leave their last post, even if its shift is over before they get there.
+- Juniors' moves are matched with adults' one at a time, from each shift to the next, even where a
+  shift is over before they arrive. So an adult isn't an escort if only one of them has a shift on
+  the way.
 - A junior's minutes alone at one post run together if they touch, whether waiting or on duty. Each
   move has its own row, so a minute can be in two. Each row counts as an unsupervised period.
 - Juniors' rows are in order of starting minute, and then of the juniors as written. Where one
@@ -58,13 +61,18 @@ Where SPEC.md is silent, the program takes the answer given here.
   made.
 - A post that's on no route is shown as never in use, which isn't a problem.
 - In the table of moves, times of leaving and arriving are rounded up, and spare time down.
+- A post that a route lists twice at one distance has two passes there.
+- A sheet gives a typed end as a clock time, so `9:30` is `09:30`. A control character in its title
+  is shown as U+FFFD, as it is in any table.
 - A plan is refused, at its first mistake, if it has no routes, gives two posts, routes or
   volunteers one name, or moves a marshal between posts that nothing joins. Quotes are checked
-  first, so one that isn't closed is reported ahead of any other mistake. Shifts that start too
-  early are looked for once the whole plan is read, and before moves are timed. The first one
-  written is reported.
+  first, so one that isn't closed is reported ahead of any other mistake. Shifts are checked
+  against the routes once the whole plan is read, and before moves are timed. The first one written
+  is reported, whether it starts too early, names a route or pass that isn't there (`pass 0`
+  included), or has a worked-out start that's out of range or isn't before its typed end.
 - In names, capitals pair as in English, so Turkish İ isn't i, nor I ı.
 - Only LF or CR LF ends a line. Any other line break, such as a lone CR, counts as a space, but does
   end a comment.
 - Distances are whole metres below 10,000 km, a move included. Times and paces go up to 99:59, and
-  rests up to 5,999 minutes.
+  rests up to 5,999 minutes. A shift's `N min` or `pass K` is a mistake in its line if it's 2^63 or
+  more.
