@@ -1,13 +1,13 @@
 // Reads a plan from its text. README.md describes the format.
 import unicode
+import ./draft { DraftMarshal, DraftShift, Routes }
 import ./line { Line, Mistake }
 import ./plan {
-  Footpath, Headcount, Kind, Marshal, Minutes, Pace, Pass, Plan, Post, PostId, Rest, Route, Shift,
-  Until, is_too_early,
+  Footpath, Headcount, Kind, Minutes, Pace, Pass, Plan, Post, PostId, Rest, Route, Until,
+  is_too_early,
 }
 
 const default_crossing_needs = 2
-const max_minutes_before_first_wave = 180
 
 // The first word of a line that doesn't belong to the lines above it.
 type Entry = junction | crossing | path | route | marshal | junior
@@ -18,10 +18,9 @@ type Reader {
   lines: Deque<Line>,  // those that are left, without the blank ones
   posts: List<Post> = [],
   post_ids: Map<Text, PostId> = Map(),
-  routes: List<Route> = [],
-  route_names: Set<Text> = Set(),
+  routes: Routes = Map(),
   paths: List<Footpath> = [],
-  marshals: List<Marshal> = [],
+  marshals: List<DraftMarshal> = [],
   marshal_names: Set<Text> = Set(),
 }
 
@@ -78,33 +77,8 @@ pub fn read(text: Str) -> Plan {
     fail Mistake { line: none, message: "the plan has no routes" }
   }
 
-  check_starts(reader.routes, reader.marshals)
-  Plan {
-    posts: reader.posts,
-    routes: reader.routes,
-    paths: reader.paths,
-    marshals: reader.marshals,
-  }
-}
-
-// A shift from 1:15 that was meant for after lunch would count as cover all morning.
-fn check_starts(routes: [Route], marshals: [Marshal]) {
-  claim succeeds == every marshal in marshals {
-    every shift in marshal.shifts { not is_too_early(routes, shift.start * 60_000) }
-  }
-
-  first_wave = routes.flat_map(route => route.waves).min() else panic("a plan has a wave")
-  for marshal in marshals {
-    for shift in marshal.shifts {
-      if first_wave - shift.start > max_minutes_before_first_wave {
-        fail Mistake {
-          line: shift.line,
-          message: "this shift starts more than three hours before the first wave "
-            + "(times are on the 24-hour clock, so write 1:15 pm as 13:15)",
-        }
-      }
-    }
-  }
+  marshals = draft.settle(reader.routes, reader.marshals)
+  Plan { posts: reader.posts, routes: reader.routes.values(), paths: reader.paths, marshals }
 }
 
 fn Reader.read_entry(edit self, take line: Line) {
@@ -189,7 +163,8 @@ fn Reader.read_route(edit self, take heading: Line) {
 
   name = heading.name()
   heading.finish()
-  if not @route_names.add(name_key(name)) {
+  key = name_key(name)
+  if @routes.has(key) {
     fail heading.mistake("there's already a route named \"{name}\"")
   }
 
@@ -216,7 +191,7 @@ fn Reader.read_route(edit self, take heading: Line) {
   (fastest, slowest) = paces else fail heading.mistake("route \"{name}\" has no pace")
   if waves.is_empty() { fail heading.mistake("route \"{name}\" has no waves") }
   if passes.is_empty() { fail heading.mistake("route \"{name}\" passes no posts") }
-  @routes.push(Route { name, waves, fastest, slowest, passes, rests })
+  @routes[key] = Route { name, waves, fastest, slowest, passes, rests }
 }
 
 // Points to a misspelled line, before it's missed from the section that it was meant for.
@@ -296,7 +271,7 @@ fn Reader.read_marshal(edit self, take heading: Line, is_junior: Bool) {
     fail heading.mistake("there's already a marshal named \"{name}\"")
   }
 
-  var shifts = List<Shift>()
+  var shifts = List<DraftShift>()
   var pace: Pace? = none
   loop {
     if @next_line("shift") is some(line) {
@@ -310,7 +285,7 @@ fn Reader.read_marshal(edit self, take heading: Line, is_junior: Bool) {
   }
 
   @check_section_ends("shift, pace")
-  @marshals.push(Marshal { name, is_junior, pace, shifts })
+  @marshals.push(DraftMarshal { name, is_junior, pace, shifts })
 }
 
 // pace 12:00 per km
@@ -325,7 +300,7 @@ fn read_marshal_pace(take line: Line) -> Pace {
 }
 
 // shift Bandstand from 09:00 until 10:30, or until clear
-fn Reader.read_shift(self, take line: Line) -> Shift {
+fn Reader.read_shift(self, take line: Line) -> DraftShift {
   claim if succeeds { is_finished(old line.number) }
 
   post = @read_post_id(edit line)
@@ -338,5 +313,5 @@ fn Reader.read_shift(self, take line: Line) -> Shift {
     fail line.mistake("a shift has to end after it starts (after midnight, write 01:00 as 25:00)")
   }
 
-  Shift { line: line.number, post, start, until }
+  DraftShift { line: line.number, post, from: start, until }
 }

@@ -1,4 +1,5 @@
 import random
+import ./plan { Marshal, Shift }
 
 // A sound plan, which the tests add a sixth line to.
 const start = """
