@@ -1,11 +1,17 @@
 // The roster as it's written. Routes may follow it in the plan, so its shifts can only be settled
 // once the whole plan has been read.
-import ./line { Mistake }
-import ./plan { Marshal, Minutes, Pace, PostId, Route, Shift, Until, is_too_early }
+import ./line { Mistake, WholeNumber }
+import ./plan { Clearance, Marshal, Minutes, Pace, PostId, Route, Shift, Until, is_too_early }
+import ./spans { Span }
+import ./walkers
 
 const max_minutes_before_first_wave = 180
 
-pub data DraftShift { line: Int, post: PostId, from: Minutes, until: Until }
+// `ROUTE` or `ROUTE pass K`, with the route's name as it's typed there, and the key to find it by.
+pub data PassName { route: Text, key: Text, number: WholeNumber? }
+
+pub type End = time(Minutes) | clear | clear_of(PassName)
+pub data DraftShift { line: Int, post: PostId, from: Minutes, until: End }
 pub data DraftMarshal { name: Text, is_junior: Bool, pace: Pace?, shifts: List<DraftShift> }
 
 // The plan's routes, by the keys of their names.
@@ -13,15 +19,17 @@ pub type Routes = Map<Text, Route>
 
 // Fails at the first shift written that doesn't fit the routes.
 pub fn settle(routes: Routes, drafts: [DraftMarshal]) -> List<Marshal> {
-  claim succeeds == every marshal in drafts {
-    every shift in marshal.shifts { not is_too_early(routes.values(), shift.from * 60_000) }
+  claim if succeeds {
+    every marshal in result {
+      every shift in marshal.shifts { not is_too_early(routes.values(), shift.start * 60_000) }
+    }
   }
 
   first_wave = routes.values().flat_map(route => route.waves).min() else panic("a plan has a wave")
   var marshals = List<Marshal>()
   for draft in drafts {
     var shifts = List<Shift>()
-    for shift in draft.shifts { shifts.push(shift.settle(first_wave)) }
+    for shift in draft.shifts { shifts.push(shift.settle(routes, first_wave)) }
     marshals.push(Marshal {
       name: draft.name,
       is_junior: draft.is_junior,
@@ -33,7 +41,7 @@ pub fn settle(routes: Routes, drafts: [DraftMarshal]) -> List<Marshal> {
   marshals
 }
 
-fn DraftShift.settle(self, first_wave: Minutes) -> Shift {
+fn DraftShift.settle(self, routes: Routes, first_wave: Minutes) -> Shift {
   // A shift from 1:15 that was meant for after lunch would count as cover all morning.
   if first_wave - @from > max_minutes_before_first_wave {
     fail @mistake(
@@ -42,7 +50,37 @@ fn DraftShift.settle(self, first_wave: Minutes) -> Shift {
     )
   }
 
-  Shift { line: @line, post: @post, start: @from, until: @until }
+  until: Until = match @until {
+    :time(end) => :time(end)
+    :clear => :clear
+    :clear_of(name) => :clear_of(@clearance(routes, name))
+  }
+
+  Shift { line: @line, post: @post, start: @from, until }
+}
+
+fn DraftShift.clearance(self, routes: Routes, name: PassName) -> Clearance {
+  route = @route(routes, name)
+  number = name.number else route.passes.count(pass => pass.post == @post)
+  Clearance { route: route.name, number: name.number, ends: @window(route, number).end }
+}
+
+fn DraftShift.route(self, routes: Routes, name: PassName) -> read Route {
+  routes.get(name.key) else fail @mistake("there's no route named \"{name.route}\"")
+}
+
+// Returns the window of one of the route's passes of this shift's post, counting from 1.
+fn DraftShift.window(self, route: Route, number: WholeNumber) -> Span {
+  passes = route.passes.filter(pass => pass.post == @post)
+  if passes.is_empty() {
+    fail @mistake("route \"{route.name}\" doesn't pass this shift's post")
+  }
+
+  pass = passes.get(number - 1) else fail @mistake(
+    "route \"{route.name}\" has no pass {number} of this shift's post, "
+      + "which it passes {passes.size.with_noun("time")}"
+  )
+  walkers.window(route, pass.at)
 }
 
 fn DraftShift.mistake(self, message: Str) -> Mistake { Mistake { line: @line, message } }

@@ -4,6 +4,7 @@ import unicode
 import ./plan { Metres, Minutes, Pace }
 
 type Kilometres = Decimal(3)
+pub type WholeNumber = Int where it >= 0
 
 // Why a plan was refused. There's no line if the mistake is in the plan as a whole.
 pub data Mistake { line: Int?, message: Text }
@@ -85,6 +86,10 @@ pub fn Line.pace(edit self) -> Pace {
 
 pub fn Line.minutes(edit self) -> Minutes {
   @read("whole minutes, below 6000", word => Minutes.of(try word.parse_digits(10)))
+}
+
+pub fn Line.whole_number(edit self, what: Str) -> WholeNumber {
+  @read(what, word => WholeNumber.of(try word.parse_digits(10)))
 }
 
 // Reads two words, such as "1.25 km" or "300 m".

@@ -1,5 +1,5 @@
 // Makes up small walks, and works out their reports slowly, by looking at each post throughout the
-// day. It's written from SPEC.md and NOTES.md, and calls none of the program's code.
+// day. It's written from SPEC.md, README.md and NOTES.md, and calls none of the program's code.
 import random
 
 const minute = 60_000
@@ -20,7 +20,12 @@ data Course {
   rests: List<(Int, Int, Int)>,  // metres, shortest, longest
 }
 
-data Person { is_junior: Bool, pace: Int?, shifts: List<(Int, Int, Int?)> }  // post, from, until
+// One of a course's passes of a shift's post, counted from 1.
+data Tie { course: Int, number: Int? }
+
+type End = time(Int) | clear | clear_of(Tie)
+data Shift { post: Int, from: Int, until: End }
+data Person { is_junior: Bool, pace: Int?, shifts: List<Shift> }
 
 pub type World {
   needs: List<Int>,  // 0 for a junction
@@ -48,27 +53,43 @@ fn draw_course(edit rng: random.Rng) -> Course {
   }
 }
 
-fn draw_person(edit rng: random.Rng) -> Person {
-  var shifts = List<(Int, Int, Int?)>()
-  for _ in 0..draw(edit rng, 0, 3) {
-    from = draw(edit rng, 0, 30)
-    until: Int? = if rng.below(3) == 0 { none } else { from + draw(edit rng, 1, 15) }
-    shifts.push((draw(edit rng, 0, 2), from, until))
+// Now and then, picks a pass of the post to tie a shift to.
+fn draw_tie(edit rng: random.Rng, courses: [Course], post: Int) -> Tie? {
+  course = rng.below(courses.size)
+  count = courses[course].visits(post).size
+  if count == 0 or rng.below(2) == 0 { return none }
+  Tie { course, number: if rng.below(2) == 0 { none } else { draw(edit rng, 1, count) } }
+}
+
+fn draw_shift(edit rng: random.Rng, courses: [Course]) -> Shift {
+  (post, from) = (draw(edit rng, 0, 2), draw(edit rng, 0, 30))
+  until: End = if draw_tie(edit rng, courses, post) is some(tie) {
+    :clear_of(tie)
+  } else if rng.below(3) == 0 {
+    :clear
+  } else {
+    :time(from + draw(edit rng, 1, 15))
   }
 
+  Shift { post, from, until }
+}
+
+fn draw_person(edit rng: random.Rng, courses: [Course]) -> Person {
+  shifts = List.filled_by(draw(edit rng, 0, 3), _ => draw_shift(edit rng, courses))
   pace: Int? = if rng.below(2) == 0 { none } else { 20 * draw(edit rng, 3, 30) }
   Person { is_junior: rng.below(3) == 0, pace, shifts }
 }
 
 // Somebody who goes round with a partner, though a shift or their pace may not be quite the same.
-fn draw_companion(edit rng: random.Rng, partner: Person) -> Person {
-  other = draw_person(edit rng)
+fn draw_companion(edit rng: random.Rng, courses: [Course], partner: Person) -> Person {
+  other = draw_person(edit rng, courses)
   var shifts = copy partner.shifts
   for edit shift in shifts {
     match rng.below(8) {
-      0 => shift.0 = draw(edit rng, 0, 2)
-      1 => shift.1 = draw(edit rng, 0, shift.1)
-      2 => shift.2 = shift.1 + draw(edit rng, 1, 15)
+      // Another post may not have the pass that a shift is tied to.
+      0 if shift.until is not :clear_of(_) => shift.post = draw(edit rng, 0, 2)
+      1 => shift.from = draw(edit rng, 0, shift.from)
+      2 => shift.until = :time(shift.from + draw(edit rng, 1, 15))
       else => {}
     }
   }
@@ -76,13 +97,13 @@ fn draw_companion(edit rng: random.Rng, partner: Person) -> Person {
   Person { ..other, pace: if rng.below(4) == 0 { other.pace } else { partner.pace }, shifts }
 }
 
-fn draw_people(edit rng: random.Rng) -> List<Person> {
+fn draw_people(edit rng: random.Rng, courses: [Course]) -> List<Person> {
   var people = List<Person>()
   for _ in 0..draw(edit rng, 0, 7) {
     person = if people.last() is some(partner) and rng.below(3) == 0 {
-      draw_companion(edit rng, partner)
+      draw_companion(edit rng, courses, partner)
     } else {
-      draw_person(edit rng)
+      draw_person(edit rng, courses)
     }
 
     people.push(person)
@@ -93,15 +114,28 @@ fn draw_people(edit rng: random.Rng) -> List<Person> {
 
 pub fn World.new(seed: u64) -> World {
   var rng = random.new(seed)
+  courses = List.filled_by(draw(edit rng, 1, 3), _ => draw_course(edit rng))
   World {
     needs: List.filled_by(post_count, _ => draw(edit rng, 0, 3)),
     paths: [(0, 1, 250 * draw(edit rng, 0, 5)), (2, 1, 250 * draw(edit rng, 0, 5))],
-    courses: List.filled_by(draw(edit rng, 1, 3), _ => draw_course(edit rng)),
-    people: draw_people(edit rng),
+    courses,
+    people: draw_people(edit rng, courses),
   }
 }
 
 fn clock(n: Int) -> Text { "{(n / 60).zero_pad(2)}:{(n % 60).zero_pad(2)}" }
+
+fn Tie.words(self) -> Text {
+  "R{@course}" + (@number.map(number => " pass {number}") else "")
+}
+
+fn End.words(self) -> Text {
+  match self {
+    :time(end) => clock(end)
+    :clear => "clear"
+    :clear_of(tie) => "clear of {tie.words()}"
+  }
+}
 
 pub fn World.plan(self) -> Text {
   var text = ""
@@ -122,10 +156,8 @@ pub fn World.plan(self) -> Text {
   for id, person in @people {
     text.add(if person.is_junior { "junior M{id}\n" } else { "marshal M{id}\n" })
     if person.pace is some(pace) { text.add("pace {clock(pace)} per km\n") }
-    for (post, from, until) in person.shifts {
-      text.add(
-        "shift P{post} from {clock(from)} until {until.map(end => clock(end)) else "clear"}\n"
-      )
+    for shift in person.shifts {
+      text.add("shift P{shift.post} from {clock(shift.from)} until {shift.until.words()}\n")
     }
   }
 
@@ -157,7 +189,10 @@ fn Course.wave_visits(self, wave: Int, post: Int) -> List<(Int, Int)> {
       }
     }
 
-    if @passes.has((post, metres)) { visits.push((arrival, max(back, arrival + 1))) }
+    for pass in @passes {
+      if pass == (post, metres) { visits.push((arrival, max(back, arrival + 1))) }
+    }
+
     front += 250 * @fastest
     back += 250 * @slowest
   }
@@ -193,7 +228,8 @@ fn World.work(self) -> (List<Duty>, List<Text>) {
   for id, person in @people {
     pace = person.pace else @courses.map(course => course.slowest).sorted().reversed()[0]
     var now = 0, place = 0
-    for index, (post, due, until) in person.shifts.sorted_by(shift => shift.1) {
+    for index, shift in person.shifts.sorted_by(shift => shift.from) {
+      (post, due) = (shift.post, shift.from)
       way: (Int, Int)? = if index > 0 { (place, now) } else { none }
       if index > 0 {
         left = now
@@ -216,11 +252,14 @@ fn World.work(self) -> (List<Duty>, List<Text>) {
       arrived = if index > 0 { now } else { due * minute }
       now = max(now, due * minute)
       from = now
-      if until is some(end) {
-        now = max(now, end * minute)
-      } else {
-        for (_, last_walker) in @courses.flat_map(course => course.visits(post)) {
+      match shift.until {
+        :time(end) => now = max(now, end * minute)
+        :clear => for (_, last_walker) in @courses.flat_map(course => course.visits(post)) {
           now = max(now, last_walker)
+        }
+        :clear_of(tie) => {
+          visits = @courses[tie.course].visits(post)
+          now = max(now, visits[(tie.number else visits.size) - 1].1)
         }
       }
 

@@ -1,5 +1,6 @@
 // What the organizer supplies. The ranges are far beyond any walk, and keep the arithmetic from
 // overflowing.
+import ./spans { Instant }
 
 pub type Metres = Int where 0 <= it < 10_000_000
 
@@ -33,8 +34,12 @@ pub data Route {
 // A way between two posts that marshals can take, besides the routes.
 pub data Footpath { from: PostId, to: PostId, length: Metres }
 
-// A shift ends at a set time, or once the day's last walker has left the post.
-pub type Until = time(Minutes) | clear
+// The pass that a shift waits for, and the instant when it stops needing cover. `route` is the name
+// as it was declared, and there's only a `number` if the shift gave one.
+pub data Clearance { route: Text, number: Int?, ends: Instant }
+
+// A shift ends at a set time, once the day's last walker has left the post, or once one pass has.
+pub type Until = time(Minutes) | clear | clear_of(Clearance)
 
 // `line` is where the shift is written in the plan.
 pub data Shift { line: Int, post: PostId, start: Minutes, until: Until }

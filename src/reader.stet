@@ -1,10 +1,9 @@
 // Reads a plan from its text. README.md describes the format.
 import unicode
-import ./draft { DraftMarshal, DraftShift, Routes }
-import ./line { Line, Mistake }
+import ./draft { DraftMarshal, DraftShift, End, PassName, Routes }
+import ./line { Line, Mistake, WholeNumber }
 import ./plan {
-  Footpath, Headcount, Kind, Minutes, Pace, Pass, Plan, Post, PostId, Rest, Route, Until,
-  is_too_early,
+  Footpath, Headcount, Kind, Minutes, Pace, Pass, Plan, Post, PostId, Rest, Route, is_too_early,
 }
 
 const default_crossing_needs = 2
@@ -299,7 +298,7 @@ fn read_marshal_pace(take line: Line) -> Pace {
   pace
 }
 
-// shift Bandstand from 09:00 until 10:30, or until clear
+// shift Bandstand from 09:00 until 10:30, until clear, or until clear of Family pass 2
 fn Reader.read_shift(self, take line: Line) -> DraftShift {
   claim if succeeds { is_finished(old line.number) }
 
@@ -307,11 +306,28 @@ fn Reader.read_shift(self, take line: Line) -> DraftShift {
   line.keyword("from")
   start = line.time()
   line.keyword("until")
-  until: Until = if line.accept("clear") { :clear } else { :time(line.time()) }
+  until = read_end(edit line)
   line.finish()
   if until is :time(end) and end <= start {
     fail line.mistake("a shift has to end after it starts (after midnight, write 01:00 as 25:00)")
   }
 
   DraftShift { line: line.number, post, from: start, until }
+}
+
+fn read_end(edit line: Line) -> End {
+  if not line.accept("clear") { return :time(line.time()) }
+  if line.accept("of") { :clear_of(read_pass_name(edit line)) } else { :clear }
+}
+
+// Family, or Family pass 2
+fn read_pass_name(edit line: Line) -> PassName {
+  route = line.name()
+  number: WholeNumber? = if line.accept("pass") {
+    line.whole_number("the number of a pass, such as 2")
+  } else {
+    none
+  }
+
+  PassName { route, key: name_key(route), number }
 }

@@ -1,5 +1,5 @@
 import random
-import ./plan { Marshal, Shift }
+import ./plan { Clearance, Marshal, Shift }
 
 // A sound plan, which the tests add a sixth line to.
 const start = """
@@ -88,6 +88,8 @@ const every_form = """
   pace 9:00 per km
   shift Gate from 09:00 until 10:00
   shift Road from 10:30 until clear
+  shift Gate from 11:00 until clear of Loop
+  shift Gate from 12:00 until clear of Loop pass 1
   junior Ben
   """
 
@@ -163,6 +165,40 @@ test "a roster that makes no sense is refused" {
     .starts_with("7: a shift has to end after")
   expect refusal(ann + "shift Pond from 09:00 until clear").starts_with("7: no junction or")
   expect refusal(ann + "pass Gate at 2 km").starts_with("7: expected shift, pace or")
+}
+
+test "a shift's route is found by any spelling, even further down, and its end isn't rounded" {
+  more = """
+    marshal Ann
+      shift Gate from 09:00 until CLEAR OF "kings  way" PASS 1
+      shift Gate from 09:00 until clear of "King’s Way"
+    route "King's Way"
+      waves 10:00
+      pace 10:00 to 20:00 per km
+      pass Gate at 0 m
+      pass Gate at 1 m
+    """
+  expect read(start + more).marshals[0].shifts.map(shift => shift.until) == [
+    :clear_of(Clearance { route: "King's Way", number: 1, ends: 36_000_001 }),
+    :clear_of(Clearance { route: "King's Way", number: none, ends: 36_001_200 }),
+  ]
+}
+
+test "a shift can't wait for a pass that isn't there" {
+  ann = start + "junction Pond\nmarshal Ann\n"
+  expect refusal(ann + "shift Gate from 09:00 until clear of Lop")
+    == `8: there's no route named "Lop"`
+  expect refusal(ann + "shift Pond from 09:00 until clear of LOOP" + each("", " pass 1"))
+    == `8: route "Loop" doesn't pass this shift's post`
+  number = each("0", "2", "9223372036854775807")
+  expect refusal(ann + "shift Gate from 09:00 until clear of Loop pass {number}")
+    == "8: route \"Loop\" has no pass {number} of this shift's post, which it passes 1 time"
+}
+
+test "the number of a pass is whole" {
+  number = each("-1", "+1", "1.0", "first", "9223372036854775808")
+  expect refusal(start + "marshal Ann\nshift Gate from 09:00 until clear of Loop pass {number}")
+    .starts_with("7: expected the number of a pass")
 }
 
 fn clock(minute: Int) -> Text { "{minute / 60}:{(minute % 60).zero_pad(2)}" }

@@ -51,9 +51,11 @@ spec fn are_booked(booked: [Booking], plan: Plan, park: Park, shifts: [Shift]) -
   }
 }
 
-// Whether the shift ends at this instant: at its set time, or else just as the last walker leaves.
+// Whether the shift ends at this instant: at its set time, as its own pass ends, or else just as
+// the last walker leaves.
 spec fn ends_at(plan: Plan, shift: Shift, instant: Int) -> Bool {
   if shift.until is :time(end) { return instant == end * 60_000 }
+  if shift.until is :clear_of(pass) { return instant == pass.ends }
   if not plan.routes.any(route => route.passes.any(pass => pass.post == shift.post)) {
     return instant == shift.start * 60_000
   }
@@ -138,6 +140,7 @@ fn release_time(plan: Plan, shift: Shift) -> Instant {
 
   match shift.until {
     :time(end) => end * ms_per_minute
+    :clear_of(pass) => pass.ends
     // A post that's on no route is clear from the start.
     :clear => walkers.windows(plan.routes, shift.post).map(span => span.end).max()
       else shift.start * ms_per_minute
@@ -212,6 +215,7 @@ pub proof fn nobody_is_counted_outside_their_shifts(
   claim any shift in marshal.shifts {
     shift.post == post
       and shift.start * 60_000 <= instant
-      and if shift.until is :time(end) { instant < end * 60_000 }
+      and (if shift.until is :time(end) { instant < end * 60_000 })
+      and if shift.until is :clear_of(pass) { instant < pass.ends }
   }
 }

@@ -31,6 +31,17 @@ test "a post is clear after its last pass" {
   expect duty("shift Shed from 09:00 until clear", 2) == []
 }
 
+test "a shift until clear of a route waits for that pass alone, which is its last unless named" {
+  expect duty("shift Gate from 09:00 until clear of Loop" + each("", " pass 2"), 0) == [(0, 100)]
+  expect duty("shift Gate from 09:00 until clear of Loop pass 1", 0) == [(0, 20)]
+  expect duty("shift Gate from 09:00 until clear of Run", 0) == [(0, 6)]
+}
+
+test "a marshal still goes to a pass that's over, and covers nothing" {
+  shifts = "shift Gate from 10:00 until clear of Run\nshift Pond from 10:01 until 11:00"
+  expect duty(shifts, 0) == [] and duty(shifts, 1) == [(100, 120)]
+}
+
 test "a marshal is as slow as the slowest walker, unless they have a pace" {
   shifts = "shift Pond from 09:00 until clear\nshift Gate from 09:50 until 11:00\n"
   expect duty(shifts, 0) == [(100, 120)]
