@@ -1,6 +1,7 @@
 // The roster as it's written. Routes may follow it in the plan, so its shifts can only be settled
 // once the whole plan has been read.
 import ./line { Mistake, WholeNumber }
+import ./minutes
 import ./plan { Clearance, Marshal, Minutes, Pace, PostId, Route, Shift, Until, is_too_early }
 import ./spans { Span }
 import ./walkers
@@ -10,8 +11,9 @@ const max_minutes_before_first_wave = 180
 // `ROUTE` or `ROUTE pass K`, with the route's name as it's typed there, and the key to find it by.
 pub data PassName { route: Text, key: Text, number: WholeNumber? }
 
+pub type Start = time(Minutes) | before(lead: WholeNumber, PassName)
 pub type End = time(Minutes) | clear | clear_of(PassName)
-pub data DraftShift { line: Int, post: PostId, from: Minutes, until: End }
+pub data DraftShift { line: Int, post: PostId, from: Start, until: End }
 pub data DraftMarshal { name: Text, is_junior: Bool, pace: Pace?, shifts: List<DraftShift> }
 
 // The plan's routes, by the keys of their names.
@@ -42,21 +44,39 @@ pub fn settle(routes: Routes, drafts: [DraftMarshal]) -> List<Marshal> {
 }
 
 fn DraftShift.settle(self, routes: Routes, first_wave: Minutes) -> Shift {
+  start = @start(routes)
+
   // A shift from 1:15 that was meant for after lunch would count as cover all morning.
-  if first_wave - @from > max_minutes_before_first_wave {
-    fail @mistake(
-      "this shift starts more than three hours before the first wave "
-        + "(times are on the 24-hour clock, so write 1:15 pm as 13:15)"
-    )
+  if first_wave - start > max_minutes_before_first_wave {
+    hint: Text = match @from {
+      :time(_) => "times are on the 24-hour clock, so write 1:15 pm as 13:15"
+      :before(_, _) => "its start works out to {minutes.clock(start)}"
+    }
+
+    fail @mistake("this shift starts more than three hours before the first wave ({hint})")
   }
 
   until: Until = match @until {
+    :time(end) if end <= start => fail @mistake(
+      "a shift has to end after it starts, and this one's start works out to {minutes.clock(start)}"
+    )
     :time(end) => :time(end)
     :clear => :clear
     :clear_of(name) => :clear_of(@clearance(routes, name))
   }
 
-  Shift { line: @line, post: @post, start: @from, until }
+  Shift { line: @line, post: @post, start, until }
+}
+
+fn DraftShift.start(self, routes: Routes) -> Minutes {
+  match @from {
+    :time(start) => start
+    :before(lead, name) => {
+      arrival = @window(@route(routes, name), name.number else 1).start
+      Minutes.of(minutes.round_down(arrival) - lead)
+        else fail @mistake("this shift's start works out to a time outside 00:00 to 99:59")
+    }
+  }
 }
 
 fn DraftShift.clearance(self, routes: Routes, name: PassName) -> Clearance {

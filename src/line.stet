@@ -53,8 +53,11 @@ pub fn Line.read<T: Owned>(edit self, what: Str, parse: fn(Str) -> T?) -> T {
   value
 }
 
-pub fn Line.is_next(self, keyword: Str) -> Bool {
-  @words.get(@position) is some(word) and word.equals_no_case_ascii(keyword)
+pub fn Line.is_next(self, keyword: Str) -> Bool { @is_ahead(0, keyword) }
+
+// Whether the keyword comes after this many more words.
+pub fn Line.is_ahead(self, skipped: Size, keyword: Str) -> Bool {
+  @words.get(@position + skipped) is some(word) and word.equals_no_case_ascii(keyword)
 }
 
 // Steps over the keyword if it comes next, and returns whether it did.
@@ -94,7 +97,7 @@ pub fn Line.whole_number(edit self, what: Str) -> WholeNumber {
 
 // Reads two words, such as "1.25 km" or "300 m".
 pub fn Line.distance(edit self) -> Metres {
-  is_in_metres = @words.get(@position + 1) is some(unit) and unit.equals_no_case_ascii("m")
+  is_in_metres = @is_ahead(1, "m")
   metres = @read(
     "a distance such as 1.25 km or 300 m, in whole metres and below 10,000 km",
     word => {

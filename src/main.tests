@@ -598,6 +598,191 @@ test "a move that takes no time needs no adult, but a wait at the same post does
     .contains("Post\n  Cy      09:42-09:47  5 min   Shed\n\n")
 }
 
+const tied_round = """
+  junction Gate
+  junction Pond
+  path Gate to Pond 300 m
+  route Long
+    waves 09:00 09:10
+    pace 09:30 to 14:10 per km
+    pass Gate at 1.000 km
+    pass Pond at 4.000 km
+    pass Gate at 9.000 km
+  marshal Ann
+    pace 10:00 per km
+    shift Gate from 5 min before Long pass 2 until clear of Long
+    shift Pond from 5 min before Long until clear of Long
+    shift Gate from 5 min before Long until clear of Long pass 1
+  """
+
+test "tied shifts are worked in order of their worked-out starts" with scenarios {
+  expected = """
+    Posts in use
+      Post  Time         Routes
+      Gate  09:09-09:25  Long
+      Gate  10:25-11:18  Long
+      Pond  09:38-10:07  Long
+
+    Moves between posts
+      Marshal  From  To    Distance  Leaves  Arrives  Due    Margin
+      Ann      Gate  Pond  300 m     09:25   09:28    09:33  5 min spare
+      Ann      Pond  Gate  300 m     10:07   10:10    10:20  10 min spare
+
+    Uncovered periods: none
+
+    Understaffed road crossings: none
+
+    Juniors left alone: none
+
+    No problems found.
+
+    """
+  with_tool(() => {
+    expect run_command("-", input: tied_round) == CommandResult { exit_code: 0, stdout: expected }
+  })
+}
+
+test "other walkers don't hold a marshal back, and the gap is listed" with scenarios {
+  plan_text = """
+    junction Cafe
+    junction Bridge
+    marshal Bo
+      pace 5:00 per km
+      shift Cafe FROM 0 MIN BEFORE "kings way" UNTIL CLEAR OF "King’s Way"
+      shift Bridge from 0 min before "King's Way" pass 1 until clear
+    route "King's Way"
+      waves 10:00
+      pace 10:00 to 15:00 per km
+      pass Cafe at 2 km
+      pass Bridge at 2.5 km
+      rest at 1 km for 2 to 4 min
+      rest at 2 km for 5 to 10 min
+    route Family
+      waves 10:15
+      pace 12:00 to 20:00 per km
+      pass Cafe at 1.5 km
+    """
+  expected = """
+    Posts in use
+      Post    Time         Routes
+      Cafe    10:22-10:45  King's Way, Family
+      Bridge  10:32-10:52  King's Way
+
+    Moves between posts
+      Marshal  From  To      Distance  Leaves  Arrives  Due    Margin
+      Bo       Cafe  Bridge  500 m     10:44   10:47    10:32  LATE by 15 min
+
+    Uncovered periods
+      Post    Time         Length  Routes
+      Bridge  10:32-10:47  15 min  King's Way
+      Cafe    10:44-10:45  1 min   Family
+
+    Understaffed road crossings: none
+
+    Juniors left alone: none
+
+    Problems: 2 uncovered periods, 1 late arrival.
+
+    """
+  with_tool(() => {
+    expect run_command("-", input: plan_text) == CommandResult { exit_code: 1, stdout: expected }
+  })
+}
+
+const fun_run = """
+  junction Gate
+  crossing "Mill Road" needs 2
+  route "Fun Run"
+    waves 09:00
+    pace 06:30 to 10:10 per km
+    pass Gate at 1.000 km
+    pass "Mill Road" at 3.000 km
+    pass Gate at 8.000 km
+  marshal Di
+    pace 04:00 per km
+    shift Gate from 10 min before "Fun Run" until clear of "Fun Run" pass 1
+    shift "Mill Road" from 0 min before "Fun Run" until clear of "Fun Run"
+    shift Gate from 2 min before "Fun Run" pass 2 until 10:00
+    shift Gate from 10:05 until clear
+  junior Cy
+    pace 04:00 per km
+    shift Gate from 15 min before "Fun Run" pass 1 until clear of "Fun Run" pass 1
+    shift "Mill Road" from 0 min before "Fun Run" until clear
+  junior Eve
+  marshal Flo
+    shift Gate from 10:00 until clear of "Fun Run" pass 1
+  """
+
+test "any start goes with any end, for juniors too" with scenarios {
+  expected = """
+    Posts in use
+      Post       Time         Routes
+      Gate       09:06-09:11  Fun Run
+      Gate       09:52-10:22  Fun Run
+      Mill Road  09:19-09:31  Fun Run
+
+    Moves between posts
+      Marshal  From       To         Distance  Leaves  Arrives  Due    Margin
+      Di       Gate       Mill Road  2000 m    09:11   09:19    09:19  0 min spare
+      Di       Mill Road  Gate       2000 m    09:31   09:39    09:50  11 min spare
+      Cy       Gate       Mill Road  2000 m    09:11   09:19    09:19  0 min spare
+
+    Uncovered periods
+      Post  Time         Length  Routes
+      Gate  10:00-10:05  5 min   Fun Run
+
+    Understaffed road crossings: none
+
+    Juniors left alone
+      Junior  Time         Length  Post
+      Cy      08:51-08:56  5 min   Gate
+
+    Problems: 1 uncovered period, 1 unsupervised period.
+
+    """
+  with_tool(() => {
+    expect run_command("-", input: fun_run) == CommandResult { exit_code: 1, stdout: expected }
+  })
+}
+
+const out_and_back = """
+  junction Gate
+  junction Pond
+  route Long
+    waves 09:00
+    pace 10:00 to 15:00 per km
+    pass Gate at 1 km
+    pass Pond at 2 km
+    pass Gate at 3 km
+  marshal Ann
+
+  """
+
+test "a missing pass is reported ahead of a later shift that's too early" with scenarios {
+  shifts = """
+    shift Gate from 09:00 until clear of Long pass 2
+    shift Pond from 09:00 until clear of Long pass 2
+    shift Gate from 1:15 until clear
+    """
+  with_tool(() => {
+    expect run_command("-", input: out_and_back + shifts)
+      == refused(`line 11: route "Long" has no pass 2 of this shift's post, which it passes 1 time`)
+  })
+}
+
+test "a typed end has to be after a worked-out start" with scenarios {
+  shifts = """
+      shift Pond from 5 min before Long until 09:16
+    marshal Bo
+      shift Pond from 5 min before Long until 09:15
+    """
+  with_tool(() => {
+    expect run_command("-", input: out_and_back + shifts) == refused(
+      "line 12: a shift has to end after it starts, and this one's start works out to 09:15"
+    )
+  })
+}
+
 test "any one problem is enough for exit code 1" with scenarios {
   covered = walk + """
     marshal Ann

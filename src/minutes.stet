@@ -18,6 +18,9 @@ pub fn round_up(time: Instant) -> Int {
   time.ceil_div(ms_per_minute)
 }
 
+// Hours go on past 24 after midnight, as they do in the plan.
+pub fn clock(minute: Int) -> Text { "{(minute / 60).zero_pad(2)}:{(minute % 60).zero_pad(2)}" }
+
 // Returns the minutes that the span touches.
 pub fn round_out(span: Span) -> Period {
   Period { start: round_down(span.start), end: round_up(span.end) }

@@ -24,7 +24,10 @@ data Course {
 data Tie { course: Int, number: Int? }
 
 type End = time(Int) | clear | clear_of(Tie)
-data Shift { post: Int, from: Int, until: End }
+
+// With a `lead`, `from` is written as so many minutes before that pass.
+data Shift { post: Int, from: Int, lead: Tie?, until: End }
+
 data Person { is_junior: Bool, pace: Int?, shifts: List<Shift> }
 
 pub type World {
@@ -61,8 +64,21 @@ fn draw_tie(edit rng: random.Rng, courses: [Course], post: Int) -> Tie? {
   Tie { course, number: if rng.below(2) == 0 { none } else { draw(edit rng, 1, count) } }
 }
 
+// Returns the minute in which the first walker can get there.
+fn Tie.arrival(self, courses: [Course], post: Int) -> Int {
+  courses[@course].visits(post)[(@number else 1) - 1].0 / minute
+}
+
 fn draw_shift(edit rng: random.Rng, courses: [Course]) -> Shift {
-  (post, from) = (draw(edit rng, 0, 2), draw(edit rng, 0, 30))
+  post = draw(edit rng, 0, 2)
+  lead = draw_tie(edit rng, courses, post)
+  from = if lead is some(tie) {
+    arrival = tie.arrival(courses, post)
+    draw(edit rng, max(arrival - 5, 0), arrival)
+  } else {
+    draw(edit rng, 0, 30)
+  }
+
   until: End = if draw_tie(edit rng, courses, post) is some(tie) {
     :clear_of(tie)
   } else if rng.below(3) == 0 {
@@ -71,7 +87,7 @@ fn draw_shift(edit rng: random.Rng, courses: [Course]) -> Shift {
     :time(from + draw(edit rng, 1, 15))
   }
 
-  Shift { post, from, until }
+  Shift { post, from, lead, until }
 }
 
 fn draw_person(edit rng: random.Rng, courses: [Course]) -> Person {
@@ -87,7 +103,8 @@ fn draw_companion(edit rng: random.Rng, courses: [Course], partner: Person) -> P
   for edit shift in shifts {
     match rng.below(8) {
       // Another post may not have the pass that a shift is tied to.
-      0 if shift.until is not :clear_of(_) => shift.post = draw(edit rng, 0, 2)
+      0 if shift.lead is none and shift.until is not :clear_of(_) =>
+        shift.post = draw(edit rng, 0, 2)
       1 => shift.from = draw(edit rng, 0, shift.from)
       2 => shift.until = :time(shift.from + draw(edit rng, 1, 15))
       else => {}
@@ -157,7 +174,13 @@ pub fn World.plan(self) -> Text {
     text.add(if person.is_junior { "junior M{id}\n" } else { "marshal M{id}\n" })
     if person.pace is some(pace) { text.add("pace {clock(pace)} per km\n") }
     for shift in person.shifts {
-      text.add("shift P{shift.post} from {clock(shift.from)} until {shift.until.words()}\n")
+      from = if shift.lead is some(tie) {
+        "{tie.arrival(@courses, shift.post) - shift.from} min before {tie.words()}"
+      } else {
+        clock(shift.from)
+      }
+
+      text.add("shift P{shift.post} from {from} until {shift.until.words()}\n")
     }
   }
 

@@ -1,6 +1,6 @@
 // Reads a plan from its text. README.md describes the format.
 import unicode
-import ./draft { DraftMarshal, DraftShift, End, PassName, Routes }
+import ./draft { DraftMarshal, DraftShift, End, PassName, Routes, Start }
 import ./line { Line, Mistake, WholeNumber }
 import ./plan {
   Footpath, Headcount, Kind, Minutes, Pace, Pass, Plan, Post, PostId, Rest, Route, is_too_early,
@@ -298,23 +298,34 @@ fn read_marshal_pace(take line: Line) -> Pace {
   pace
 }
 
-// shift Bandstand from 09:00 until 10:30, until clear, or until clear of Family pass 2
+// shift Bandstand from 09:00 until 10:30
 fn Reader.read_shift(self, take line: Line) -> DraftShift {
   claim if succeeds { is_finished(old line.number) }
 
   post = @read_post_id(edit line)
   line.keyword("from")
-  start = line.time()
+  from = read_start(edit line)
   line.keyword("until")
   until = read_end(edit line)
   line.finish()
-  if until is :time(end) and end <= start {
+  if from is :time(start) and until is :time(end) and end <= start {
     fail line.mistake("a shift has to end after it starts (after midnight, write 01:00 as 25:00)")
   }
 
-  DraftShift { line: line.number, post, from: start, until }
+  DraftShift { line: line.number, post, from, until }
 }
 
+// 09:00, or 5 min before Family
+fn read_start(edit line: Line) -> Start {
+  // Either keyword is enough, so that a slip in the other isn't blamed on the number.
+  if not (line.is_ahead(1, "min") or line.is_ahead(2, "before")) { return :time(line.time()) }
+  lead = line.whole_number("whole minutes, such as 5")
+  line.keyword("min")
+  line.keyword("before")
+  :before(lead, read_pass_name(edit line))
+}
+
+// 10:30, clear, or clear of Family
 fn read_end(edit line: Line) -> End {
   if not line.accept("clear") { return :time(line.time()) }
   if line.accept("of") { :clear_of(read_pass_name(edit line)) } else { :clear }

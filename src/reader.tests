@@ -89,7 +89,8 @@ const every_form = """
   shift Gate from 09:00 until 10:00
   shift Road from 10:30 until clear
   shift Gate from 11:00 until clear of Loop
-  shift Gate from 12:00 until clear of Loop pass 1
+  shift Gate from 5 min before Loop until 12:00
+  shift Gate from 0 min before Loop pass 1 until clear of Loop pass 1
   junior Ben
   """
 
@@ -199,6 +200,72 @@ test "the number of a pass is whole" {
   number = each("-1", "+1", "1.0", "first", "9223372036854775808")
   expect refusal(start + "marshal Ann\nshift Gate from 09:00 until clear of Loop pass {number}")
     .starts_with("7: expected the number of a pass")
+}
+
+// Walkers can first reach Gate at 09:10, and again at 09:25:30.
+const twice = start + "pass Gate at 2.55 km\nmarshal Ann\n"
+
+fn start_of(text: Str) -> Int { read(text).marshals[0].shifts[0].start }
+
+test "a start is counted back from the whole minute of a pass, which is the first unless named" {
+  expect start_of(twice + "shift Gate from 0 min before Loop until clear") == 550
+  expect start_of(twice + "shift Gate from 5 MIN BEFORE loop pass 1 until clear") == 545
+  expect start_of(twice + "shift Gate from 0 min before Loop pass 2 until clear") == 565
+  expect start_of(twice + "shift Gate from 7 min before Loop pass 2 until clear") == 558
+}
+
+test "a worked-out start has to be from 00:00 to 99:59, however far back it's counted" {
+  outside = "8: this shift's start works out to a time outside 00:00 to 99:59"
+  night = twice.replace("09:00", "00:00") + "shift Gate from N min before Loop until clear"
+  expect start_of(night.replace("N", "10")) == 0
+  expect refusal(night.replace("N", each("11", "6000", "9223372036854775807"))) == outside
+
+  // The second pass is at minute 20,000.
+  epic = night.replace("2.55 km", "2000 km").replace("Loop until", "Loop pass 2 until")
+  expect start_of(epic.replace("N", "14001")) == 5999
+  expect refusal(epic.replace("N", "14000")) == outside
+}
+
+test "a worked-out start can't be too early, or leave no time before a typed end" {
+  expect start_of(twice + "shift Gate from 190 min before Loop until 06:01") == 360
+  expect refusal(twice + "shift Gate from 191 min before Loop until clear")
+    == "8: this shift starts more than three hours before the first wave "
+      + "(its start works out to 05:59)"
+  expect refusal(twice + "shift Gate from 5 min before Loop until " + each("09:05", "01:00"))
+    == "8: a shift has to end after it starts, and this one's start works out to 09:05"
+}
+
+test "a start that's neither a time nor whole minutes is refused" {
+  expect refusal(twice + "shift Gate from 9 until clear").starts_with("8: expected a time")
+  lead = each("-5", "2.5", "0:05", "9223372036854775808")
+  expect refusal(twice + "shift Gate from {lead} min before Loop until clear")
+    .starts_with("8: expected whole minutes")
+}
+
+const misfits: List<Text> = [
+  "shift Gate from 1:15 until clear",
+  "shift Gate from 5 min before Lop until clear",
+  "shift Pond from 5 min before Loop until clear",
+  "shift Gate from 5 min before Loop pass 0 until clear",
+  "shift Gate from 5 min before Loop pass 2 until clear",
+  "shift Gate from 191 min before Loop until clear",
+  "shift Gate from 6000 min before Loop until clear",
+  "shift Gate from 5 min before Loop until 09:05",
+  "shift Gate from 12:00 until clear of Lop",
+  "shift Pond from 12:00 until clear of Loop",
+  "shift Gate from 12:00 until clear of Loop pass 2",
+]
+
+test "of any two shifts that don't fit the routes, the first one written is reported" {
+  route = start.replace("junction Gate\n", "")
+  for between in ["", "junior Ben\n"] {
+    for first in misfits {
+      for second in misfits {
+        roster = "junction Gate\njunction Pond\nmarshal Ann\n{first}\n{between}{second}\n"
+        expect refusal(roster + route).starts_with("4: ")
+      }
+    }
+  }
 }
 
 fn clock(minute: Int) -> Text { "{minute / 60}:{(minute % 60).zero_pad(2)}" }

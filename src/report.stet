@@ -3,7 +3,7 @@ import unicode
 import ./cover
 import ./findings { Finding }
 import ./itinerary { Stay }
-import ./minutes { Period }
+import ./minutes { Period, clock }
 import ./plan { Plan }
 import ./roster { Volunteer }
 
@@ -173,6 +173,3 @@ fn section(title: Str, headings: Row, rows: [Row]) -> Text {
 }
 
 fn period_text(period: Period) -> Text { "{clock(period.start)}-{clock(period.end)}" }
-
-// Hours go on past 24 after midnight, as they do in the plan.
-fn clock(minute: Int) -> Text { "{(minute / 60).zero_pad(2)}:{(minute % 60).zero_pad(2)}" }
