@@ -1,6 +1,7 @@
-// marshal-check PLAN
+// marshal-check [--sheets] PLAN
 //
-// Reads a walk's plan and prints the report. This is the only module that uses files or streams.
+// Reads a walk's plan and prints the report, or the volunteers' sheets. This is the only module
+// that uses files or streams.
 import cli
 import io
 import system
@@ -10,10 +11,12 @@ import ./plan { is_too_early }
 import ./reader
 import ./report { Report }
 import ./roster { BadMove }
+import ./sheets
 
 // Checks that a charity walk's marshals cover every post while walkers can be there.
 data Options {
   plan: cli.FileOrDash,  // the posts, routes and roster, or - for standard input
+  sheets: Bool,          // print each volunteer's day in place of the report
 }
 
 Options is cli.Cli { plan as "PLAN" }
@@ -27,12 +30,13 @@ fn read_text(file: cli.FileOrDash) -> Text {
     else fail Mistake { line: none, message: "the plan isn't UTF-8 text" }
 }
 
-fn check(text: Str) -> Report {
+fn check(text: Str, as_sheets: Bool = false) -> Report {
   claim succeeds == (reader.read(text) returns plan and roster.follow(plan) succeeds)
   claim if succeeds {
     reader.read(text) returns plan
       and roster.follow(plan) returns volunteers
-      and result == report.write(plan, volunteers)
+      and result
+        == (if as_sheets { sheets.write(plan, volunteers) } else { report.write(plan, volunteers) })
       and result.has_problems == not cover.is_all_well(plan, volunteers)
   }
 
@@ -44,7 +48,8 @@ fn check(text: Str) -> Report {
   }
 
   plan = reader.read(text)
-  report.write(plan, roster.follow(plan))
+  volunteers = roster.follow(plan)
+  if as_sheets { sheets.write(plan, volunteers) } else { report.write(plan, volunteers) }
 }
 
 fn bad_move_text(move: BadMove) -> Text {
@@ -65,25 +70,25 @@ fn main() -> u8 {
   // The only report that's printed is the one for the plan that was given.
   claim before io.write_stdout(printed) {
     any read_text(_) returned given {
-      any check(text) returned checked { text == given and printed == checked.text }
+      any check(text, _) returned checked { text == given and printed == checked.text }
     }
   }
 
   // Once the command line is understood, the plan is read, and if it can be read, it's checked.
   claim cli.read failed _ or read_text called
-  claim after read_text(_) returned given { check(given) called }
+  claim after read_text(_) returned given { check(given, _) called }
 
   // A plan that can't be checked exits with 2.
   claim cli.read failed _ or check returned _ or result == 2
 
   // Any other exits with 3 if its report is lost, and otherwise with its verdict.
-  claim after check(_) returned _ { io.write_stdout called }
-  claim every check(_) returned checked {
+  claim after check(_, _) returned _ { io.write_stdout called }
+  claim every check(_, _) returned checked {
     result == if not io.write_stdout returned _ { 3 } else if checked.has_problems { 1 } else { 0 }
   }
 
   options = cli.read<Options>("marshal-check") catch e { return cli.report(e) }
-  checked = check(read_text(options.plan)) catch e {
+  checked = check(read_text(options.plan), options.sheets) catch e {
     return report_error(exit_bad_input, match e {
       Mistake { line: some(number), message } => "line {number}: {message}"
       Mistake { line: none, message } => message

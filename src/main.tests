@@ -783,6 +783,95 @@ test "a typed end has to be after a worked-out start" with scenarios {
   })
 }
 
+test "a sheet's times move with the waves" with scenarios {
+  plan_text = tied_round.replace("09:00 09:10", "09:20 09:30")
+  expected = """
+    Ann
+      Post  Distance  Due    Margin        Until                 Leaves
+      Gate  -         09:24  -             clear of Long pass 1  09:45
+      Pond  300 m     09:53  5 min spare   clear of Long         10:27
+      Gate  300 m     10:40  10 min spare  clear of Long         11:38
+
+    No problems found.
+
+    """
+  with_tool(() => {
+    expect run_command("--sheets -", input: plan_text)
+      == CommandResult { exit_code: 0, stdout: expected }
+  })
+}
+
+test "everyone has a sheet, and the report's verdict follows them" with scenarios {
+  expected = """
+    Di
+      Post       Distance  Due    Margin        Until                    Leaves
+      Gate       -         08:56  -             clear of Fun Run pass 1  09:11
+      Mill Road  2000 m    09:19  0 min spare   clear of Fun Run         09:31
+      Gate       2000 m    09:50  11 min spare  10:00                    10:00
+      Gate       0 m       10:05  5 min spare   clear                    10:22
+
+    Cy (junior)
+      Post       Distance  Due    Margin       Until                    Leaves
+      Gate       -         08:51  -            clear of Fun Run pass 1  09:11
+      Mill Road  2000 m    09:19  0 min spare  clear                    09:31
+
+    Eve (junior): none
+
+    Flo
+      Post  Distance  Due    Margin  Until                    Leaves
+      Gate  -         10:00  -       clear of Fun Run pass 1  10:00
+
+    Problems: 1 uncovered period, 1 unsupervised period.
+
+    """
+  with_tool(() => {
+    expect run_command("--sheets -", input: fun_run)
+      == CommandResult { exit_code: 1, stdout: expected }
+  })
+}
+
+test "a refused plan gets no sheets" with scenarios {
+  shifts = """
+    shift Gate from 190 min before Long until 06:30
+    shift Gate from 191 min before Long until clear
+    """
+  with_tool(() => {
+    expect run_command("--sheets -", input: out_and_back + shifts) == refused(
+      "line 11: this shift starts more than three hours before the first wave "
+        + "(its start works out to 05:59)"
+    )
+  })
+}
+
+test "a sheet shows lateness, and when a late marshal really leaves" {
+  roster_text = """
+    marshal Ann
+      shift Gate from 9:00 until 9:40
+      shift Gate from 0 min before loop until clear of LOOP pass 01
+      shift Pond from 0 min before Loop until 9:45
+    """
+  expected = """
+    Ann
+      Post  Distance  Due    Margin          Until                 Leaves
+      Gate  -         09:00  -               09:40                 09:40
+      Gate  0 m       09:10  LATE by 30 min  clear of Loop pass 1  09:40
+      Pond  2000 m    09:30  LATE by 50 min  09:45                 10:20
+
+    Problems: 2 uncovered periods, 2 late arrivals.
+
+    """
+  expect check(walk + roster_text, as_sheets: true).text == expected
+}
+
+test "with no volunteers, the sheets are just the verdict" {
+  expect check(walk, as_sheets: true).text == "Problems: 3 uncovered periods.\n"
+}
+
+test "a name can't put control characters in a sheet's title" {
+  expect check(walk + "junior \"Zoë\r\u{1b}[8m\"", as_sheets: true).text
+    .starts_with("Zoë\u{fffd}\u{fffd}[8m (junior): none\n\n")
+}
+
 test "any one problem is enough for exit code 1" with scenarios {
   covered = walk + """
     marshal Ann
@@ -832,15 +921,24 @@ test "a plan that can't be read gets a message and no report" with scenarios {
 
 test "a report that's lost has its own exit code" with scenarios {
   with_tool(() => {
-    process = start_command("walk")
+    process = start_command(each("walk", "--sheets walk"))
     process.close_output()
     expect process.wait_for_exit(1m) == 3
   })
 }
 
+fn squeezed(text: Str) -> Text {
+  text.lines().map(row => row.words().list().join(" ")).join("\n")
+}
+
 test "the whole report matches a slow model's" (seed: u64) {
   world = model.World(seed)
   checked = check(world.plan())
-  squeezed = checked.text.lines().map(row => row.words().list().join(" ")).join("\n")
-  expect (squeezed, checked.has_problems) == world.report()
+  expect (squeezed(checked.text), checked.has_problems) == world.report()
+}
+
+test "the sheets match a slow model's" (seed: u64) {
+  world = model.World(seed)
+  checked = check(world.plan(), as_sheets: true)
+  expect (squeezed(checked.text), checked.has_problems) == world.sheets()
 }

@@ -243,7 +243,15 @@ fn World.distance(self, from: Int, to: Int) -> Int {
 }
 
 // `way` is where they came from and when they set off, unless this is their first shift.
-data Duty { person: Int, post: Int, way: (Int, Int)?, arrived: Int, from: Int, until: Int }
+data Duty {
+  person: Int,
+  post: Int,
+  way: (Int, Int)?,
+  arrived: Int,
+  from: Int,
+  until: Int,
+  sheet_row: Text,
+}
 
 // Sends everyone round their shifts, and returns their duties and the rows for their moves.
 fn World.work(self) -> (List<Duty>, List<Text>) {
@@ -254,9 +262,11 @@ fn World.work(self) -> (List<Duty>, List<Text>) {
     for index, shift in person.shifts.sorted_by(shift => shift.from) {
       (post, due) = (shift.post, shift.from)
       way: (Int, Int)? = if index > 0 { (place, now) } else { none }
+      var distance = "-", margin = "-"
       if index > 0 {
         left = now
         metres = @distance(place, post)
+        distance = "{metres} m"
         now += metres * pace
         arrives = (now + minute - 1) / minute
         margin = if arrives > due {
@@ -267,7 +277,7 @@ fn World.work(self) -> (List<Duty>, List<Text>) {
 
         times = "{clock((left + minute - 1) / minute)} {clock(arrives)} {clock(due)}"
         if post != place or arrives > due {
-          moves.push("M{id} P{place} P{post} {metres} m {times} {margin}")
+          moves.push("M{id} P{place} P{post} {distance} {times} {margin}")
         }
       }
 
@@ -286,7 +296,9 @@ fn World.work(self) -> (List<Duty>, List<Text>) {
         }
       }
 
-      duties.push(Duty { person: id, post, way, arrived, from, until: now })
+      leaves = clock((now + minute - 1) / minute)
+      sheet_row = "P{post} {distance} {clock(due)} {margin} {shift.until.words()} {leaves}"
+      duties.push(Duty { person: id, post, way, arrived, from, until: now, sheet_row })
     }
   }
 
@@ -413,6 +425,24 @@ pub fn World.report(self) -> (Text, Bool) {
     + section("Juniors left alone", "Junior Time Length Post", by_time(alone))
     + if problems.is_empty() { "No problems found." } else { "Problems: {problems.join(", ")}." }
   (text, problems.size > 0)
+}
+
+// Returns the sheets, in the same form as the report.
+pub fn World.sheets(self) -> (Text, Bool) {
+  (duties, _) = @work()
+  var text = ""
+  for id, person in @people {
+    text.add(
+      section(
+        if person.is_junior { "M{id} (junior)" } else { "M{id}" },
+        "Post Distance Due Margin Until Leaves",
+        duties.filter(duty => duty.person == id).map(duty => duty.sheet_row),
+      )
+    )
+  }
+
+  (report, has_problems) = @report()
+  (text + (report.lines().last() else panic("a report has a last line")), has_problems)
 }
 
 fn count_during(spans: [(Int, Int)], instant: Int) -> Int {

@@ -7,9 +7,9 @@ import ./minutes { Period, clock }
 import ./plan { Plan }
 import ./roster { Volunteer }
 
-type Row = List<Text>
+pub type Row = List<Text>
 
-pub data Report { text: Text, has_problems: Bool }
+pub data Report { text: Text, last_line: Text, has_problems: Bool }
 
 // Whether the text has a section with this title, which was made from just these rows.
 spec fn shows(text: Str, title: Str, rows: [Row]) -> Bool {
@@ -20,12 +20,10 @@ spec fn shows(text: Str, title: Str, rows: [Row]) -> Bool {
 
 pub fn write(plan: Plan, volunteers: [Volunteer]) -> Report {
   claim result.has_problems == not cover.is_all_well(plan, volunteers)
-  claim any verdict(_) returned last_line {
-    result.text.ends_with(last_line)
-      and last_line.starts_with(
-        if result.has_problems { "Problems: " } else { "No problems found." }
-      )
-  }
+  claim result.text.ends_with(result.last_line)
+  claim result.last_line.starts_with(
+    if result.has_problems { "Problems: " } else { "No problems found." }
+  )
 
   claim shows(result.text, "Posts in use", in_use_rows(plan))
   claim shows(result.text, "Moves between posts", move_rows(plan, volunteers))
@@ -51,6 +49,7 @@ pub fn write(plan: Plan, volunteers: [Volunteer]) -> Report {
     (findings.count_late(volunteers), "late arrival"),
   ].filter_map(((count, noun)) => if count > 0 { count.with_noun(noun) } else { none })
 
+  last_line = verdict(problems)
   parts: List<Text> = [
     section("Posts in use", ["Post", "Time", "Routes"], in_use_rows(plan)),
     section(
@@ -65,11 +64,11 @@ pub fn write(plan: Plan, volunteers: [Volunteer]) -> Report {
       earliest_first(understaffed),
     ),
     section("Juniors left alone", ["Junior", "Time", "Length", "Post"], earliest_first(alone)),
-    verdict(problems),
+    last_line,
   ]
 
   proof join_keeps_parts(parts, "\n")
-  Report { text: parts.join("\n"), has_problems: not problems.is_empty() }
+  Report { text: parts.join("\n"), last_line, has_problems: not problems.is_empty() }
 }
 
 proof fn join_keeps_parts(parts: [Text], separator: Str) {
@@ -150,7 +149,7 @@ fn moves_of(plan: Plan, volunteer: Volunteer) -> List<Row> {
   rows
 }
 
-fn margin_text(stay: Stay) -> Text {
+pub fn margin_text(stay: Stay) -> Text {
   if stay.minutes_late() is some(late) { return "LATE by {late} min" }
   "{minutes.round_down(stay.booking.due - stay.arrives)} min spare"
 }
@@ -165,7 +164,7 @@ fn earliest_first(found: [Finding]) -> List<Row> {
   found.sorted_by(finding => finding.period.start).map(finding => finding_row(finding))
 }
 
-fn section(title: Str, headings: Row, rows: [Row]) -> Text {
+pub fn section(title: Str, headings: Row, rows: [Row]) -> Text {
   if rows.is_empty() { return "{title}: none\n" }
   var text = "{title}\n"
   for line in unicode.format_table([headings] + rows, []).lines() { text.add("  {line}\n") }

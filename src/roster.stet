@@ -94,7 +94,7 @@ fn slowest_pace(plan: Plan) -> Pace {
   plan.routes.map(route => route.slowest).max() else panic("a plan has a route")
 }
 
-fn working_order(marshal: Marshal) -> List<Shift> {
+pub fn working_order(marshal: Marshal) -> List<Shift> {
   // Each shift appears once, in order of starting time, and ties stay in the order written.
   claim is_permutation(result, marshal.shifts)
   claim every at in 1..result.size { result[at - 1].start <= result[at].start }

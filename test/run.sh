@@ -33,6 +33,9 @@ printf 'marshal Ann\n  shift Gate from 09:10 until clear\n' >> plan
 expect_exit 0 "$PROGRAM" - < plan
 expect_text out 'No problems found.'
 
+expect_exit 0 "$PROGRAM" --sheets plan
+expect_text out 'Gate  -         09:10  -       clear  09:20'
+
 expect_exit 2 "$PROGRAM" missing
 expect_text err 'no such file or folder'
 
