@@ -13,6 +13,8 @@ pub data PassName { route: Text, key: Text, number: WholeNumber? }
 
 pub type Start = time(Minutes) | before(lead: WholeNumber, PassName)
 pub type End = time(Minutes) | clear | clear_of(PassName)
+
+// `line` is where the shift is written in the plan.
 pub data DraftShift { line: Int, post: PostId, from: Start, until: End }
 pub data DraftMarshal { name: Text, is_junior: Bool, pace: Pace?, shifts: List<DraftShift> }
 
@@ -65,7 +67,7 @@ fn DraftShift.settle(self, routes: Routes, first_wave: Minutes) -> Shift {
     :clear_of(name) => :clear_of(@clearance(routes, name))
   }
 
-  Shift { line: @line, post: @post, start, until }
+  Shift { post: @post, start, until }
 }
 
 fn DraftShift.start(self, routes: Routes) -> Minutes {

@@ -41,8 +41,8 @@ pub data Clearance { route: Text, number: Int?, ends: Instant }
 // A shift ends at a set time, once the day's last walker has left the post, or once one pass has.
 pub type Until = time(Minutes) | clear | clear_of(Clearance)
 
-// `line` is where the shift is written in the plan.
-pub data Shift { line: Int, post: PostId, start: Minutes, until: Until }
+// `start` is as it was typed, or as it was worked out from a pass.
+pub data Shift { post: PostId, start: Minutes, until: Until }
 
 pub data Marshal {
   name: Text,

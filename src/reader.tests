@@ -148,8 +148,8 @@ test "marshals are read with their shifts" {
     junior Ben
     """
   shifts: List<Shift> = [
-    Shift { line: 7, post: 0, start: 540, until: :time(570) },
-    Shift { line: 9, post: 0, start: 600, until: :clear },
+    Shift { post: 0, start: 540, until: :time(570) },
+    Shift { post: 0, start: 600, until: :clear },
   ]
 
   expect read(start + roster).marshals == [
