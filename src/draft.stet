@@ -2,7 +2,7 @@
 // once the whole plan has been read.
 import ./line { Mistake, WholeNumber }
 import ./minutes
-import ./plan { Clearance, Marshal, Minutes, Pace, PostId, Route, Shift, Until, is_too_early }
+import ./plan { Clearance, Marshal, Minutes, Pace, Pass, PostId, Route, Shift, Until, is_too_early }
 import ./spans { Span }
 import ./walkers
 
@@ -21,8 +21,78 @@ pub data DraftMarshal { name: Text, is_junior: Bool, pace: Pace?, shifts: List<D
 // The plan's routes, by the keys of their names.
 pub type Routes = Map<Text, Route>
 
+// The pass of the post that a start is counted from, which is the first unless it has a number.
+pub spec fn PassName.opening(self, route: Route, post: PostId) -> Pass? {
+  passes = route.passes.filter(pass => pass.post == post)
+  if @number is some(number) { passes.get(number - 1) } else { passes.first() }
+}
+
+// The pass of the post that an end waits for, which is the last unless it has a number.
+pub spec fn PassName.closing(self, route: Route, post: PostId) -> Pass? {
+  passes = route.passes.filter(pass => pass.post == post)
+  if @number is some(number) { passes.get(number - 1) } else { passes.last() }
+}
+
+// The minute when the shift starts, unless it names a route or a pass that isn't there.
+spec fn DraftShift.start_minute(self, routes: Routes) -> Int? {
+  match @from {
+    :time(start) => start
+    :before(lead, name) => {
+      route = try routes.get(name.key)
+      pass = try name.opening(route, @post)
+      walkers.opens(route, pass.at).floor_div(60_000) - lead
+    }
+  }
+}
+
+spec fn DraftShift.fits(self, routes: Routes) -> Bool {
+  @start_minute(routes) is some(start)
+    and 0 <= start < 100 * 60
+    and not is_too_early(routes.values(), start * 60_000)
+    and match @until {
+      :time(end) => end > start
+      :clear => true
+      :clear_of(name) =>
+        routes.get(name.key) is some(route) and name.closing(route, @post) is not none
+    }
+}
+
+spec fn DraftMarshal.fits(self, routes: Routes) -> Bool {
+  every shift in @shifts { shift.fits(routes) }
+}
+
+pub spec fn DraftShift.is_settled_as(self, routes: Routes, shift: Shift) -> Bool {
+  shift.post == @post
+    and @start_minute(routes) is some(start)
+    and shift.start == start
+    and match @until {
+      :time(end) => shift.until == :time(end)
+      :clear => shift.until is :clear
+      :clear_of(name) => routes.get(name.key) is some(route)
+        and name.closing(route, @post) is some(pass)
+        and shift.until is :clear_of(clearance)
+        and clearance.route == route.name
+        and clearance.number == name.number
+        and clearance.ends == walkers.closes(route, pass.at)
+    }
+}
+
+pub spec fn DraftMarshal.is_settled_as(self, routes: Routes, marshal: Marshal) -> Bool {
+  marshal.name == @name
+    and marshal.is_junior == @is_junior
+    and marshal.pace == @pace
+    and marshal.shifts.size == @shifts.size
+    and every at, shift in @shifts { shift.is_settled_as(routes, marshal.shifts[at]) }
+}
+
 // Fails at the first shift written that doesn't fit the routes.
 pub fn settle(routes: Routes, drafts: [DraftMarshal]) -> List<Marshal> {
+  claim succeeds == every draft in drafts { draft.fits(routes) }
+  claim if succeeds {
+    result.size == drafts.size
+      and every at, draft in drafts { draft.is_settled_as(routes, result[at]) }
+  }
+
   claim if succeeds {
     every marshal in result {
       every shift in marshal.shifts { not is_too_early(routes.values(), shift.start * 60_000) }
@@ -31,21 +101,31 @@ pub fn settle(routes: Routes, drafts: [DraftMarshal]) -> List<Marshal> {
 
   first_wave = routes.values().flat_map(route => route.waves).min() else panic("a plan has a wave")
   var marshals = List<Marshal>()
-  for draft in drafts {
-    var shifts = List<Shift>()
-    for shift in draft.shifts { shifts.push(shift.settle(routes, first_wave)) }
-    marshals.push(Marshal {
-      name: draft.name,
-      is_junior: draft.is_junior,
-      pace: draft.pace,
-      shifts,
-    })
-  }
-
+  for draft in drafts { marshals.push(draft.settle(routes, first_wave)) }
   marshals
 }
 
+spec fn is_first_wave(routes: [Route], first: Minutes) -> Bool {
+  (any route in routes { route.waves.has(first) }) and every route in routes {
+    every wave in route.waves { first <= wave }
+  }
+}
+
+fn DraftMarshal.settle(self, routes: Routes, first_wave: Minutes) -> Marshal {
+  proved require is_first_wave(routes.values(), first_wave)
+  claim succeeds == @fits(routes)
+  claim if succeeds { @is_settled_as(routes, result) }
+
+  var shifts = List<Shift>()
+  for shift in @shifts { shifts.push(shift.settle(routes, first_wave)) }
+  Marshal { name: @name, is_junior: @is_junior, pace: @pace, shifts }
+}
+
 fn DraftShift.settle(self, routes: Routes, first_wave: Minutes) -> Shift {
+  proved require is_first_wave(routes.values(), first_wave)
+  claim succeeds == @fits(routes)
+  claim if succeeds { @is_settled_as(routes, result) }
+
   start = @start(routes)
 
   // A shift from 1:15 that was meant for after lunch would count as cover all morning.

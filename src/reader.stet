@@ -55,6 +55,13 @@ pub fn read(text: Str) -> Plan {
     }
   }
 
+  // Its roster is the one that was settled against its own routes.
+  claim if succeeds {
+    any draft.settle(routes, _) returned marshals {
+      result.routes == routes.values() and result.marshals == marshals
+    }
+  }
+
   var reader = Reader { lines: Deque() }
   for index, written in text.lines() {
     invariant every done in 0..index {

@@ -203,6 +203,21 @@ pub fn adults_moves(volunteers: [Volunteer]) -> List<Move> {
   moves
 }
 
+pub proof fn nobody_leaves_before_their_pass_ends(
+  plan: Plan,
+  park: Park,
+  marshal: Marshal,
+  volunteer: Volunteer,
+  shift: Shift,
+) {
+  require is_marshal(volunteer, plan, park, marshal), marshal.shifts.has(shift)
+  claim any stay in volunteer.day.stays {
+    stay.booking.post == shift.post
+      and stay.booking.due == shift.start * 60_000
+      and if shift.until is :clear_of(pass) { pass.ends <= stay.leaves }
+  }
+}
+
 pub proof fn nobody_is_counted_outside_their_shifts(
   plan: Plan,
   park: Park,

@@ -128,6 +128,12 @@ pub proof fn no_walker_is_outside_the_window(route: Route, at: Metres, walker: W
   pace_bounds_time(walker.walked, route.fastest, route.slowest)
 }
 
+// Further along a route, a window opens no sooner and closes no sooner.
+pub proof fn windows_are_in_walking_order(route: Route, near: Metres, far: Metres) {
+  require near <= far
+  claim opens(route, near) <= opens(route, far) and closes(route, near) <= closes(route, far)
+}
+
 proof fn pace_bounds_time(walked: [Stretch], fastest: Pace, slowest: Pace) {
   require every stretch in walked { fastest <= stretch.pace <= slowest }
 
