@@ -74,6 +74,11 @@ fn main() -> u8 {
     }
   }
 
+  // It's laid out as the command line asks.
+  claim before check(_, as_sheets) {
+    any cli.read<Options>(_) returned asked { as_sheets == asked.sheets }
+  }
+
   // Once the command line is understood, the plan is read, and if it can be read, it's checked.
   claim cli.read failed _ or read_text called
   claim after read_text(_) returned given { check(given, _) called }

@@ -71,7 +71,7 @@ pub fn write(plan: Plan, volunteers: [Volunteer]) -> Report {
   Report { text: parts.join("\n"), last_line, has_problems: not problems.is_empty() }
 }
 
-proof fn join_keeps_parts(parts: [Text], separator: Str) {
+pub proof fn join_keeps_parts(parts: [Text], separator: Str) {
   claim every part in parts { parts.join(separator).contains(part) }
 
   if parts.size > 1 { join_keeps_parts(parts[..parts.size - 1], separator) }

@@ -1,5 +1,6 @@
 // Lays out each volunteer's day, to be handed out.
 import unicode
+import ./cover
 import ./itinerary { Stay }
 import ./minutes { clock }
 import ./plan { Marshal, Plan, Until }
@@ -10,14 +11,24 @@ const headings: Row = ["Post", "Distance", "Due", "Margin", "Until", "Leaves"]
 
 // The sheets end with the report's verdict, so that a faulty roster isn't handed out unawares.
 pub fn write(plan: Plan, volunteers: [Volunteer]) -> Report {
-  var parts = List<Text>()
-  for at, volunteer in volunteers {
-    parts.push(report.section(title(volunteer), headings, rows(plan, plan.marshals[at], volunteer)))
+  require volunteers.size == plan.marshals.size
+  claim result.has_problems == not cover.is_all_well(plan, volunteers)
+  claim result.text.ends_with(report.write(plan, volunteers).last_line)
+  claim every at, volunteer in volunteers {
+    result.text.contains(sheet(plan, plan.marshals[at], volunteer))
   }
+
+  var parts = List<Text>()
+  for at, volunteer in volunteers { parts.push(sheet(plan, plan.marshals[at], volunteer)) }
 
   full = report.write(plan, volunteers)
   parts.push(full.last_line)
+  proof report.join_keeps_parts(parts, "\n")
   Report { ..full, text: parts.join("\n") }
+}
+
+fn sheet(plan: Plan, marshal: Marshal, volunteer: Volunteer) -> Text {
+  report.section(title(volunteer), headings, rows(plan, marshal, volunteer))
 }
 
 fn title(volunteer: Volunteer) -> Text {
@@ -26,7 +37,24 @@ fn title(volunteer: Volunteer) -> Text {
   name.trim_suffix("\n") + if volunteer.is_junior { " (junior)" } else { "" }
 }
 
+// Whether the row names the stay's post, and its Due and Leaves enclose all of the stay's cover.
+spec fn encloses(row: Row, plan: Plan, stay: Stay) -> Bool {
+  row is [name, _, due, _, _, leaves]
+    and plan.posts.get(stay.booking.post) is some(post)
+    and name == post.name
+    and any from in 0..Int.max_value() {
+      any to in 0..Int.max_value() {
+        due == clock(from) and leaves == clock(to) and every instant: Int {
+          if stay.covers(stay.booking.post, instant) { from * 60_000 <= instant < to * 60_000 }
+        }
+      }
+    }
+}
+
 fn rows(plan: Plan, marshal: Marshal, volunteer: Volunteer) -> List<Row> {
+  claim result.size == marshal.shifts.size
+  claim every at, laid_out in result { encloses(laid_out, plan, volunteer.day.stays[at]) }
+
   var laid_out = List<Row>()
   for at, shift in roster.working_order(marshal) {
     laid_out.push(row(plan, volunteer.day.stays[at], shift.until, is_first: at == 0))
@@ -36,6 +64,11 @@ fn rows(plan: Plan, marshal: Marshal, volunteer: Volunteer) -> List<Row> {
 }
 
 fn row(plan: Plan, stay: Stay, until: Until, is_first: Bool) -> Row {
+  claim if stay.leaves >= 0 { encloses(result, plan, stay) }
+  claim if not is_first and stay.minutes_late() is some(late) {
+    result is [_, _, _, margin, _, _] and margin == "LATE by {late} min"
+  }
+
   [
     plan.posts[stay.booking.post].name,
     if is_first { "-" } else { "{stay.booking.distance} m" },
