@@ -342,7 +342,5 @@ pub proof fn no_tied_pass_is_missed(
     walkers.windows_are_in_walking_order(route, pass.at, last.at)
   }
 
-  prove shift.start * 60_000 <= walkers.opens(route, pass.at)
-  prove shift.until is :clear_of(clearance) and walkers.closes(route, pass.at) <= clearance.ends
   roster.nobody_leaves_before_their_pass_ends(plan, park, marshal, volunteer, shift)
 }
