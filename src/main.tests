@@ -33,6 +33,19 @@ test "the example has every kind of problem" with scenarios {
   })
 }
 
+test "in the example, a shift that's tied to Park Road's first pass ends at 09:40" {
+  tied = check(
+    (example_plan.utf8() else panic("the example is text")).replace(
+      "from 09:15 until 09:40",
+      "from 5 min before Challenge pass 1 until clear of Challenge pass 1",
+    ),
+    as_sheets: true,
+  )
+  expect tied.text.contains(
+    "Park Road  -         09:13  -              clear of Challenge pass 1  09:40\n"
+  )
+}
+
 test "the largest numbers are exact" {
   plan_text = """
     junction Near

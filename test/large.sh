@@ -27,3 +27,11 @@ code=0
 test "$code" = 1
 grep -qF 'P150  10:00-10:07  7 min   R0, R1, R2' out
 test "$(tail -n 1 out)" = 'Problems: 1 uncovered period.'
+
+# The sheets for the same walk, with the dawn starts tied to it, and one more marshal for the gap.
+sed 's/^shift P0 from 06:00 until 06:15$/shift P0 from 180 min before R2 until 06:15/' plan > tied
+printf 'marshal Last\nshift P150 from 0 min before R1 until clear of R1\n' >> tied
+"$PROGRAM" --sheets tied > out
+test "$(grep -c '^  P0  *-  *06:00  -  .* 06:15  *06:15$' out)" = 2000
+grep -qF 'P150  -         09:34  -       clear of R1  12:16' out
+test "$(tail -n 1 out)" = 'No problems found.'
