@@ -9,7 +9,8 @@ left alone, and whether each marshal can reach their next post in time.
 
 That prints [this report](examples/park-walk.report). Give `-` to read the plan from standard input.
 The exit code is 0 if there are no problems, 1 if there are some, 2 if the plan can't be checked and
-3 if the report couldn't be written.
+3 if the report couldn't be written. With `--sheets`, it prints [each volunteer's day](#sheets) in
+place of the report.
 
 ## The plan
 
@@ -44,7 +45,7 @@ The exit code is 0 if there are no problems, 1 if there are some, 2 if the plan 
 | `pass` | A post and its distance from the start, in walking order. List a post each time it's passed. |
 | `rest` | A rest stop, with the shortest and the longest stay. Write 0 if walkers can skip it. |
 | `marshal`, `junior` | Begins a volunteer's shifts. |
-| `shift` | `until clear` means until the day's last walker has left that post. |
+| `shift` | `until clear` means until the day's last walker has left that post. Either end can also be [tied to one pass](#tying-a-shift-to-the-walkers). |
 
 Times are on the 24-hour clock, and go on counting after midnight, so 01:30 the next morning is
 25:30. A shift from `1:15` starts at night and not after lunch, so a plan is refused if any shift
@@ -58,6 +59,34 @@ their words, in invisible characters, or in these five marks: `'` `‘` `’` `�
 `"Kings Road"` finds `"King's Road"`, and a plan that lists both `O'Neill` and `O’Neill` is refused.
 No other near match is looked for, so somebody who's listed as `Ann` and as `Anne` counts twice.
 Reports spell a name as it was declared. Only straight double quotes join words into one name.
+
+## Tying a shift to the walkers
+
+    shift "Park Road" from 5 min before Challenge pass 1 until clear of Challenge pass 1
+
+Any start goes with any end. `pass K` counts that route's passes of the shift's post, from 1, in
+walking order. The route can be anywhere in the plan.
+
+| Written | Meaning | Without `pass K` |
+|-|-|-|
+| `from N min before ROUTE` | That pass's earliest arrival, rounded down to a whole minute, less N whole minutes. N may be 0. It then counts just as if it were typed. | The first pass |
+| `until clear of ROUTE` | The instant when that pass stops needing cover. Other walkers don't hold the marshal back. If the pass is over before the shift starts, they still go there and cover nothing. | The last pass |
+
+While on duty, a marshal covers the post for every route. A plan is refused, with the shift's line,
+if the route or the pass isn't there, if the worked-out start is outside 00:00 to 99:59 or more than
+three hours before the earliest wave, or if a typed end isn't after it.
+
+## Sheets
+`--sheets` prints a table for each volunteer, in the order written, with a row for each shift in the
+order worked. It ends with the report's last line, and has the report's exit code.
+
+    Cy (junior)
+      Post       Distance  Due    Margin       Until                    Leaves
+      Gate       -         08:51  -            clear of Fun Run pass 1  09:11
+      Mill Road  2000 m    09:19  0 min spare  clear                    09:31
+
+Distance is from their previous post, and Margin is as in the report's table of moves. Leaves is
+when they really leave, rounded up to a whole minute.
 
 ## Juniors
 A junior is checked from the start of their first shift until they leave their last post. Everyone
@@ -81,6 +110,11 @@ The rest hold for any plan, as it was read:
 
 - **Early shifts.** No plan is accepted with a shift that starts more than three hours before the
   earliest wave, so none is ever counted as cover.
+- **Tied shifts.** A tied start or end is worked out from just the pass that it names. Shifts that
+  have been read are refused exactly if one is too early, names a route or pass that isn't there, or
+  has a start that's out of range or isn't before its typed end. Whatever the waves, paces and
+  rests, a volunteer whose shift runs from before a pass until clear of it is on duty throughout
+  that pass, or is late for that shift.
 - **Walkers.** Take a walker in any wave of any route, at any mix of allowed paces and rests. From
   the instant they reach a post up to and including the instant they leave, it's listed as in use.
   They find a marshal there, and enough marshals at a crossing, or else that time is listed. Here
@@ -102,14 +136,17 @@ The rest hold for any plan, as it was read:
 - **The verdict.** The report ends with "No problems found." and the exit code is 0 exactly if none
   of those four problems occurs. Otherwise it ends with "Problems:" and the code is 1. A plan that's
   refused gets no report and exits with 2, and a lost report exits with 3.
+- **Sheets.** Everyone's sheet is printed, with a row for each shift. A row's Due and Leaves enclose
+  every instant for which that shift is counted as cover. The sheets end with the report's last
+  line, and have its exit code.
 
 "Listed" means that a row is passed to the right section, and that this section is in the report.
-Turning a period into a row's words, and rows into a table, is only tested.
+Turning a period or a time into a row's words, and rows into a table, is only tested.
 
 ## What's only tested
 - **How a line is split into words, what they mean,** and which plans are refused. Every form of
-  line is tried with a word added, left out and replaced. Which early shift's line is given is tried
-  with routes and rosters in any order.
+  line is tried with a word added, left out and replaced. Which shift's line is given is tried with
+  early shifts in any layout, and with every pair of ways for a shift not to fit the routes.
 - **That nobody is listed twice.** The proofs take each entry as a different person. Names are tried
   with other capitals, spaces, invisible characters and quote marks.
 - **The shortest way between two posts.** It's compared with a slow search, in generated parks.
@@ -117,5 +154,7 @@ Turning a period into a row's words, and rows into a table, is only tested.
   a junior is alone, how minutes are grouped into rows, the order of the rows, the "as few as"
   figure, the rest of the table of moves, and the counts in the last line. Whole reports for
   generated walks are compared with those of a slow, separate model.
+- **The rest of a sheet:** its title, Distance, Margin and Until, and that its times are no wider
+  than they need be. Whole sheets are compared with the same model's.
 
 Overflow and indexes are checked at run time.
