@@ -3,6 +3,13 @@
 ## Open questions
 Where SPEC.md is silent, the program takes the answer given here.
 
+- **Is a junior who packs up with no adult listed?** Yes. The ticket for `pack` asks for no new
+  rows, but rule 6 comes first, and juniors are checked until they leave their last post. So those
+  minutes go under "Juniors left alone", at that post, after their last shift too. Any adult who's
+  on duty, waiting or packing there will do.
+- **Does an adult who's packing up look after a junior?** As much as one who's waiting does. They're
+  still at the post, so they're company for a junior who's waiting or packing there. They aren't on
+  duty, so a junior who is needs somebody else.
 - **Does a post need cover in the lull between two waves of one route?** Yes. A pass lasts from the
   first wave's fastest walker to the last wave's slowest. Separate passes don't fill the time
   between them.
@@ -25,12 +32,14 @@ Where SPEC.md is silent, the program takes the answer given here.
 4. A marshal who can't reach a post in time is listed, and never as less late than they are.
 5. Every minute in which a road crossing is in use with too few marshals is listed.
 6. From a junior's first shift to the end of their last, every minute in which they're without an
-   adult is listed, and no other.
+   adult is listed, and no other. That includes packing up.
 7. A plan that can't be understood is refused, and is never called covered.
 8. No shift that starts more than three hours before the first wave is ever counted as cover.
 9. Whatever the waves, paces and rests, a volunteer whose shift runs from before a pass until clear
    of it is on duty throughout that pass, or is listed as late.
 10. A sheet's Due and Leaves enclose every instant for which that shift is counted as cover.
+11. Time spent packing up is never counted as cover.
+12. Nobody reaches their next post sooner than their packing time and their walk allow.
 
 ## Other rules
 - A rest stop at the same distance as a post keeps walkers at that post.
@@ -46,7 +55,9 @@ Where SPEC.md is silent, the program takes the answer given here.
   on time for the first, and finish each before they set off for the next.
 - If two of a marshal's shifts overlap, they're late for the second, even at the same post.
 - A marshal who arrives early counts only from the start of the shift.
-- A marshal goes to every post on their list, even if its shift will be over or its walkers gone.
+- A marshal goes to every post on their list, even if its shift will be over or its walkers gone,
+  and packs up there as usual.
+- Packing starts at the exact instant when a marshal would otherwise have left, with no rounding.
 - A late arrival is a problem even if somebody else covers the post.
 - A crossing with nobody at it is listed as both uncovered and understaffed.
 - A junior needs an adult even if another junior is there, or no walkers are. They're checked until
@@ -54,8 +65,9 @@ Where SPEC.md is silent, the program takes the answer given here.
 - Juniors' moves are matched with adults' one at a time, from each shift to the next, even where a
   shift is over before they arrive. So an adult isn't an escort if only one of them has a shift on
   the way.
-- A junior's minutes alone at one post run together if they touch, whether waiting or on duty. Each
-  move has its own row, so a minute can be in two. Each row counts as an unsupervised period.
+- A junior's minutes alone at one post run together if they touch, whether waiting, on duty or
+  packing. Each move has its own row, so a minute can be in two. Each row counts as an unsupervised
+  period.
 - Juniors' rows are in order of starting minute, and then of the juniors as written. Where one
   junior's rows tie, posts come first, in the order first visited, and then moves, in the order
   made.
