@@ -16,7 +16,14 @@ pub type End = time(Minutes) | clear | clear_of(PassName)
 
 // `line` is where the shift is written in the plan.
 pub data DraftShift { line: Int, post: PostId, from: Start, until: End }
-pub data DraftMarshal { name: Text, is_junior: Bool, pace: Pace?, shifts: List<DraftShift> }
+
+pub data DraftMarshal {
+  name: Text,
+  is_junior: Bool,
+  pace: Pace?,
+  pack: Minutes,
+  shifts: List<DraftShift>,
+}
 
 // The plan's routes, by the keys of their names.
 pub type Routes = Map<Text, Route>
@@ -81,6 +88,7 @@ pub spec fn DraftMarshal.is_settled_as(self, routes: Routes, marshal: Marshal) -
   marshal.name == @name
     and marshal.is_junior == @is_junior
     and marshal.pace == @pace
+    and marshal.pack == @pack
     and marshal.shifts.size == @shifts.size
     and every at, shift in @shifts { shift.is_settled_as(routes, marshal.shifts[at]) }
 }
@@ -118,7 +126,7 @@ fn DraftMarshal.settle(self, routes: Routes, first_wave: Minutes) -> Marshal {
 
   var shifts = List<Shift>()
   for shift in @shifts { shifts.push(shift.settle(routes, first_wave)) }
-  Marshal { name: @name, is_junior: @is_junior, pace: @pace, shifts }
+  Marshal { name: @name, is_junior: @is_junior, pace: @pace, pack: @pack, shifts }
 }
 
 fn DraftShift.settle(self, routes: Routes, first_wave: Minutes) -> Shift {

@@ -885,6 +885,41 @@ test "a name can't put control characters in a sheet's title" {
     .starts_with("Zoë\u{fffd}\u{fffd}[8m (junior): none\n\n")
 }
 
+// Walkers can be at Gate 09:05-09:07:30, and at Pond 09:25-09:37:30.
+const family = """
+  junction Gate
+  junction Pond
+  path Gate to Pond 400 m
+  route Family
+    waves 09:00
+    pace 10:00 to 15:00 per km
+    pass Gate at 0.500 km
+    pass Pond at 2.500 km
+
+  """
+
+const packing_dev = """
+  marshal Dev
+    pace 10:00 per km
+    pack 3 min
+    shift Gate from 09:00 until clear
+    shift Pond from 09:15 until clear
+
+  """
+
+test "a packing time that's repeated, too long or under a route is refused" with scenarios {
+  (plan_text, number) = each(
+    (family + packing_dev + "  pack 3 min\n", 14),
+    (family + packing_dev.replace("3 min", "6000 min"), 11),
+    (family + "  pack 3 min\n" + packing_dev.replace("  pack 3 min\n", ""), 9),
+  )
+  with_tool(() => {
+    run = run_command("-", input: plan_text)
+    expect run.exit_code == 2 and run.stdout == ""
+    expect run.stderr.starts_with("marshal-check: line {number}: ")
+  })
+}
+
 test "any one problem is enough for exit code 1" with scenarios {
   covered = walk + """
     marshal Ann

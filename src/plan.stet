@@ -48,6 +48,7 @@ pub data Marshal {
   name: Text,
   is_junior: Bool,
   pace: Pace?,          // between posts
+  pack: Minutes,        // to pack up before leaving a post
   shifts: List<Shift>,  // in any order
 }
 

@@ -279,19 +279,23 @@ fn Reader.read_marshal(edit self, take heading: Line, is_junior: Bool) {
 
   var shifts = List<DraftShift>()
   var pace: Pace? = none
+  var pack: Minutes? = none
   loop {
     if @next_line("shift") is some(line) {
       shifts.push(@read_shift(line))
     } else if @next_line("pace") is some(line) {
       if pace is not none { fail line.mistake("this marshal already has a pace") }
       pace = read_marshal_pace(line)
+    } else if @next_line("pack") is some(line) {
+      if pack is not none { fail line.mistake("this marshal already has a packing time") }
+      pack = read_pack(line)
     } else {
       break
     }
   }
 
-  @check_section_ends("shift, pace")
-  @marshals.push(DraftMarshal { name, is_junior, pace, shifts })
+  @check_section_ends("shift, pace, pack")
+  @marshals.push(DraftMarshal { name, is_junior, pace, pack: pack else 0, shifts })
 }
 
 // pace 12:00 per km
@@ -303,6 +307,16 @@ fn read_marshal_pace(take line: Line) -> Pace {
   line.keyword("km")
   line.finish()
   pace
+}
+
+// pack 5 min
+fn read_pack(take line: Line) -> Minutes {
+  claim if succeeds { is_finished(old line.number) }
+
+  pack = line.minutes()
+  line.keyword("min")
+  line.finish()
+  pack
 }
 
 // shift Bandstand from 09:00 until 10:30

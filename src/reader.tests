@@ -86,6 +86,7 @@ const every_form = """
   rest at 2 km for 0 to 15 min
   marshal Ann
   pace 9:00 per km
+  pack 5 min
   shift Gate from 09:00 until 10:00
   shift Road from 10:30 until clear
   shift Gate from 11:00 until clear of Loop
@@ -153,8 +154,8 @@ test "marshals are read with their shifts" {
   ]
 
   expect read(start + roster).marshals == [
-    Marshal { name: "Ann O'Neill", is_junior: false, pace: 270, shifts },
-    Marshal { name: "Ben", is_junior: true, pace: none, shifts: [] },
+    Marshal { name: "Ann O'Neill", is_junior: false, pace: 270, pack: 0, shifts },
+    Marshal { name: "Ben", is_junior: true, pace: none, pack: 0, shifts: [] },
   ]
 }
 
@@ -165,7 +166,32 @@ test "a roster that makes no sense is refused" {
   expect refusal(ann + "shift Gate from 23:00 until " + each("23:00", "01:00"))
     .starts_with("7: a shift has to end after")
   expect refusal(ann + "shift Pond from 09:00 until clear").starts_with("7: no junction or")
-  expect refusal(ann + "pass Gate at 2 km").starts_with("7: expected shift, pace or")
+  expect refusal(ann + "pass Gate at 2 km").starts_with("7: expected shift, pace, pack or")
+}
+
+test "a packing time can be anywhere among a volunteer's lines, and is theirs alone" {
+  lines: List<Text> = ["pace 9:00 per km", "shift Gate from 09:00 until clear"]
+  at = each(0..=2)
+  (written, pack) = each(("pack 0 min", 0), ("PACK 4 Min", 4), ("pack 5999 min", 5999))
+  own = (lines[..at] + ["{written}"] + lines[at..]).join("\n")
+  marshals = read("{start}{each("marshal", "junior")} Ann\n{own}\nmarshal Bob").marshals
+  expect marshals.map(marshal => marshal.pack) == [pack, 0]
+}
+
+test "a volunteer has one packing time, in whole minutes below 6,000" {
+  ann = start + "marshal Ann\n"
+  expect refusal(ann + "pack {each(0, 3)} min\nshift Gate from 09:00 until clear\npack 3 min")
+    == "9: this marshal already has a packing time"
+  number = each("6000", "-1", "+1", "2.5", "0:05", "5min", "9223372036854775808")
+  expect refusal(ann + "pack {number} min")
+    == "7: expected whole minutes, below 6000, but found \"{number}\""
+}
+
+test "a packing time has to be under a volunteer" {
+  expect refusal("pack 3 min\n" + start).starts_with("1: expected one of junction")
+  expect refusal(start + "pack 3 min\nmarshal Ann").starts_with("6: expected waves, pace, pass")
+  expect refusal(start + "marshal Ann\njunction Pond\npack 3 min")
+    .starts_with("8: expected one of junction")
 }
 
 test "a shift's route is found by any spelling, even further down, and its end isn't rounded" {
