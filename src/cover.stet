@@ -63,12 +63,13 @@ pub fn uncovered(plan: Plan, volunteers: [Volunteer], post: PostId) -> List<Peri
     minutes.lists(result, minute) == is_short_in(plan, volunteers, post, 1, minute)
   }
 
-  // In a minute that isn't listed, every walker is met by somebody who has arrived and hasn't left.
+  // In a minute that isn't listed, every walker is met by somebody who has arrived and hasn't
+  // finished.
   claim every instant: Int {
     if needs_cover(plan, post, instant) and not minutes.lists(result, instant.floor_div(60_000)) {
       any volunteer in volunteers {
         any stay in volunteer.day.stays {
-          stay.booking.post == post and stay.arrives <= instant < stay.leaves
+          stay.booking.post == post and stay.arrives <= instant < stay.finishes
         }
       }
     }
@@ -232,10 +233,10 @@ pub spec fn are_all_in_time(volunteers: [Volunteer]) -> Bool {
   }
 }
 
-// How many of the volunteers are at the post for a shift, counting those who are just leaving.
+// How many of the volunteers are at the post for a shift, counting those who are just finishing.
 pub spec fn in_sight(volunteers: [Volunteer], post: PostId, instant: Int) -> Int {
   volunteers.count(volunteer => any stay in volunteer.day.stays {
-    stay.booking.post == post and max(stay.arrives, stay.booking.due) <= instant <= stay.leaves
+    stay.booking.post == post and max(stay.arrives, stay.booking.due) <= instant <= stay.finishes
   })
 }
 

@@ -1,14 +1,14 @@
 // Follows one marshal through the day, from each post to the next.
-import ./minutes
-import ./plan { Metres, Pace, PostId }
+import ./minutes { ms_per_minute }
+import ./plan { Metres, Minutes, Pace, PostId }
 import ./spans { Instant, Span }
 
 // A shift, once its end and the distance from the shift before it have been worked out.
 pub data Booking { post: PostId, due: Instant, released: Instant, distance: Metres } where due >= 0
 
 // What comes of a booking. A marshal who's early waits until they're due, and one who's too late
-// for all of it leaves as they arrive.
-pub data Stay { booking: Booking, arrives: Instant, leaves: Instant }
+// for all of it finishes as they arrive. From then until they leave, they're packing up.
+pub data Stay { booking: Booking, arrives: Instant, finishes: Instant, leaves: Instant }
 
 // The way from one stay to the next, if it takes any time.
 pub data Move { from: PostId, to: PostId, time: Span }
@@ -18,14 +18,14 @@ pub type Itinerary { pub readonly stays: List<Stay> }
   claim @stays.size == 0 or @stays[0].arrives == @stays[0].booking.due
   // Nobody is in two places at once.
   claim every later, stay in @stays {
-    max(stay.arrives, stay.booking.due) <= stay.leaves
+    max(stay.arrives, stay.booking.due) <= stay.finishes <= stay.leaves
       and every earlier in 0..later { @stays[earlier].leaves <= stay.arrives }
   }
 
 // Whether each move takes just as long as it does at this pace, and each shift is seen to its end.
 pub spec fn Itinerary.is_walked_at(self, pace: Pace) -> Bool {
   every at, stay in @stays {
-    stay.leaves == max(stay.arrives, max(stay.booking.due, stay.booking.released))
+    stay.finishes == max(stay.arrives, max(stay.booking.due, stay.booking.released))
       and stay.arrives
         == if at == 0 {
           stay.booking.due
@@ -35,21 +35,36 @@ pub spec fn Itinerary.is_walked_at(self, pace: Pace) -> Bool {
   }
 }
 
+// Whether each post is left just this long after a shift, unless the next one is there too.
+pub spec fn Itinerary.is_packed_in(self, pack: Minutes) -> Bool {
+  every at, stay in @stays {
+    if at + 1 < @stays.size and @stays[at + 1].booking.post == stay.booking.post {
+      stay.leaves == stay.finishes
+    } else {
+      stay.leaves == stay.finishes + pack * 60_000
+    }
+  }
+}
+
 // The bookings are taken in order. A marshal is on time for the first, and never leaves one early
 // to make the next.
-pub fn Itinerary.new(bookings: [Booking], pace: Pace) -> Itinerary {
+pub fn Itinerary.new(bookings: [Booking], pace: Pace, pack: Minutes) -> Itinerary {
   claim result.stays.map(stay => stay.booking) == bookings
   claim result.is_walked_at(pace)
+  claim result.is_packed_in(pack)
 
   var stays = List<Stay>()
-  for booking in bookings {
+  for at, booking in bookings {
     arrives = if stays.last() is some(last) {
       last.leaves + booking.distance * pace
     } else {
       booking.due
     }
 
-    stays.push(Stay { booking, arrives, leaves: max(arrives, max(booking.due, booking.released)) })
+    finishes = max(arrives, max(booking.due, booking.released))
+    stays_on = bookings.get(at + 1) is some(next) and next.post == booking.post
+    leaves = if stays_on { finishes } else { finishes + pack * ms_per_minute }
+    stays.push(Stay { booking, arrives, finishes, leaves })
   }
 
   Itinerary { stays }
@@ -66,7 +81,7 @@ pub fn Stay.minutes_late(self) -> Int? {
 }
 
 pub spec fn Stay.covers(self, post: PostId, instant: Int) -> Bool {
-  @booking.post == post and @arrives <= instant and @booking.due <= instant < @leaves
+  @booking.post == post and @arrives <= instant and @booking.due <= instant < @finishes
 }
 
 pub spec fn Itinerary.covers(self, post: PostId, instant: Int) -> Bool {
@@ -82,8 +97,8 @@ pub fn Itinerary.duty_at(self, post: PostId) -> List<Span> {
   var duty = List<Span>()
   for stay in @stays {
     start = max(stay.arrives, stay.booking.due)
-    if stay.booking.post == post and start < stay.leaves {
-      duty.push(Span { start, end: stay.leaves })
+    if stay.booking.post == post and start < stay.finishes {
+      duty.push(Span { start, end: stay.finishes })
     }
   }
 

@@ -5,7 +5,7 @@ fn booking(post: PostId, due: Int, released: Int, distance: Metres = 0) -> Booki
 fn span(start: Int, end: Int) -> Span { Span { start: start * 60_000, end: end * 60_000 } }
 
 // Each 100 metres takes a minute.
-fn follow(bookings: [Booking]) -> Itinerary { Itinerary(bookings, 600) }
+fn follow(bookings: [Booking], pack: Minutes = 0) -> Itinerary { Itinerary(bookings, 600, pack) }
 
 test "a marshal who's early covers a post from when they're due" {
   day = follow([booking(0, 10, 20), booking(1, 30, 40, distance: 500)])
@@ -34,4 +34,26 @@ test "a missed shift covers nothing, and delays the next" {
   ])
   expect day.duty_at(1) == [] and day.duty_at(0) == [span(10, 20), span(40, 50)]
   expect day.stays[2].minutes_late() == 5
+}
+
+fn minutes_of_leaving(day: Itinerary) -> List<Int> { day.stays.map(stay => stay.leaves / 60_000) }
+
+test "packing covers nothing, and delays the move" {
+  day = follow([booking(0, 10, 20), booking(1, 25, 40, distance: 500)], pack: 3)
+  expect day.duty_at(0) == [span(10, 20)] and day.duty_at(1) == [span(28, 40)]
+  expect day.moves() == [Move { from: 0, to: 1, time: span(23, 28) }]
+  expect minutes_of_leaving(day) == [23, 43]
+}
+
+test "a post is packed up each time it's left, however near the next, and not between its shifts" {
+  day = follow(
+    [booking(0, 10, 20), booking(0, 25, 30), booking(1, 40, 50), booking(0, 60, 70)],
+    pack: 3,
+  )
+  expect minutes_of_leaving(day) == [20, 33, 53, 73]
+}
+
+test "a marshal packs up even after a shift that they missed" {
+  day = follow([booking(0, 10, 20), booking(1, 20, 25, distance: 1000)], pack: 3)
+  expect day.duty_at(1) == [] and minutes_of_leaving(day) == [23, 36]
 }

@@ -907,6 +907,178 @@ const packing_dev = """
 
   """
 
+test "packing starts at the exact end of a shift, and uses up the time to spare" with scenarios {
+  expected = """
+    Posts in use
+      Post  Time         Routes
+      Gate  09:05-09:08  Family
+      Pond  09:25-09:38  Family
+
+    Moves between posts
+      Marshal  From  To    Distance  Leaves  Arrives  Due    Margin
+      Dev      Gate  Pond  400 m     09:11   09:15    09:15  0 min spare
+
+    Uncovered periods: none
+
+    Understaffed road crossings: none
+
+    Juniors left alone: none
+
+    No problems found.
+
+    """
+  with_tool(() => {
+    expect run_command("-", input: family + packing_dev)
+      == CommandResult { exit_code: 0, stdout: expected }
+  })
+}
+
+test "packing can make a marshal late, and leave a gap at their next post" with scenarios {
+  expected = """
+    Posts in use
+      Post  Time         Routes
+      Gate  09:05-09:08  Family
+      Pond  09:25-09:38  Family
+
+    Moves between posts
+      Marshal  From  To    Distance  Leaves  Arrives  Due    Margin
+      Dev      Gate  Pond  400 m     09:23   09:27    09:15  LATE by 12 min
+
+    Uncovered periods
+      Post  Time         Length  Routes
+      Pond  09:25-09:27  2 min   Family
+
+    Understaffed road crossings: none
+
+    Juniors left alone: none
+
+    Problems: 1 uncovered period, 1 late arrival.
+
+    """
+  with_tool(() => {
+    expect run_command("-", input: family + packing_dev.replace("3 min", "15 min"))
+      == CommandResult { exit_code: 1, stdout: expected }
+  })
+}
+
+test "a sheet's Leaves is when packing ends, and its Due and Until don't change" with scenarios {
+  roster_text = """
+    marshal Dev
+      pace 10:00 per km
+      shift Gate from 09:00 until 09:06
+      shift Gate from 09:06 until clear
+      shift Pond from 09:20 until clear
+      PACK 4 Min
+    marshal Eve
+      pace 10:00 per km
+      pack 0 min
+      shift Pond from 09:20 until 09:30
+    marshal Flo
+      pace 10:00 per km
+      pack 5 min
+    """
+  expected = """
+    Dev
+      Post  Distance  Due    Margin       Until  Leaves
+      Gate  -         09:00  -            09:06  09:06
+      Gate  0 m       09:06  0 min spare  clear  09:12
+      Pond  400 m     09:20  4 min spare  clear  09:42
+
+    Eve
+      Post  Distance  Due    Margin  Until  Leaves
+      Pond  -         09:20  -       09:30  09:30
+
+    Flo: none
+
+    No problems found.
+
+    """
+  with_tool(() => {
+    expect run_command("--sheets -", input: family + roster_text)
+      == CommandResult { exit_code: 0, stdout: expected }
+  })
+}
+
+test "packing isn't cover, and is needed for a post that's 0 m away" with scenarios {
+  plan_text = """
+    junction Gate
+    junction Pond
+    junction Hut
+    path Gate to Pond 0 m
+    path Pond to Hut 300 m
+    route Family
+      waves 09:00
+      pace 10:00 to 15:00 per km
+      pass Gate at 0.500 km
+      pass Hut at 2.500 km
+    marshal Ann
+      pace 10:00 per km
+      pack 2 min
+      shift Gate from 09:00 until 09:07
+      shift Pond from 09:07 until 09:09
+      shift Hut from 09:20 until clear
+    """
+  expected = """
+    Posts in use
+      Post  Time         Routes
+      Gate  09:05-09:08  Family
+      Pond  never        none
+      Hut   09:25-09:38  Family
+
+    Moves between posts
+      Marshal  From  To    Distance  Leaves  Arrives  Due    Margin
+      Ann      Gate  Pond  0 m       09:09   09:09    09:07  LATE by 2 min
+      Ann      Pond  Hut   300 m     09:11   09:14    09:20  6 min spare
+
+    Uncovered periods
+      Post  Time         Length  Routes
+      Gate  09:07-09:08  1 min   Family
+
+    Understaffed road crossings: none
+
+    Juniors left alone: none
+
+    Problems: 1 uncovered period, 1 late arrival.
+
+    """
+  with_tool(() => {
+    expect run_command("-", input: plan_text) == CommandResult { exit_code: 1, stdout: expected }
+  })
+}
+
+test "a junior who packs up and moves on with an adult isn't alone" with scenarios {
+  roster_text = """
+    marshal Ann
+      pace 10:00 per km
+      pack 5 min
+      shift Gate from 5 min before Family until clear of Family
+      shift Pond from 5 min before Family until clear of Family
+    junior Ben
+      pace 10:00 per km
+      pack 5 min
+      shift Gate from 5 min before Family until clear of Family
+      shift Pond from 5 min before Family until clear of Family
+    """
+  expected = """
+    Ann
+      Post  Distance  Due    Margin       Until            Leaves
+      Gate  -         09:00  -            clear of Family  09:13
+      Pond  400 m     09:20  3 min spare  clear of Family  09:43
+
+    Ben (junior)
+      Post  Distance  Due    Margin       Until            Leaves
+      Gate  -         09:00  -            clear of Family  09:13
+      Pond  400 m     09:20  3 min spare  clear of Family  09:43
+
+    No problems found.
+
+    """
+  with_tool(() => {
+    expect run_command("--sheets -", input: family + roster_text)
+      == CommandResult { exit_code: 0, stdout: expected }
+  })
+}
+
 test "a packing time that's repeated, too long or under a route is refused" with scenarios {
   (plan_text, number) = each(
     (family + packing_dev + "  pack 3 min\n", 14),

@@ -27,6 +27,7 @@ pub spec fn is_marshal(volunteer: Volunteer, plan: Plan, park: Park, marshal: Ma
       park,
       working_order(marshal),
     )
+    and volunteer.day.is_packed_in(marshal.pack)
     and any pace: Pace {
       is_pace_of(pace, plan, marshal) and volunteer.day.is_walked_at(pace)
     }
@@ -83,7 +84,8 @@ pub fn follow(plan: Plan) -> List<Volunteer> {
   park = Park(plan)
   var volunteers = List<Volunteer>()
   for marshal in plan.marshals {
-    day = Itinerary(bookings(plan, park, marshal), marshal.pace else slowest_pace(plan))
+    pace = marshal.pace else slowest_pace(plan)
+    day = Itinerary(bookings(plan, park, marshal), pace, marshal.pack)
     volunteers.push(Volunteer { name: marshal.name, is_junior: marshal.is_junior, day })
   }
 
@@ -214,7 +216,7 @@ pub proof fn nobody_leaves_before_their_pass_ends(
   claim any stay in volunteer.day.stays {
     stay.booking.post == shift.post
       and stay.booking.due == shift.start * 60_000
-      and if shift.until is :clear_of(pass) { pass.ends <= stay.leaves }
+      and if shift.until is :clear_of(pass) { pass.ends <= stay.finishes }
   }
 }
 
