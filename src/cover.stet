@@ -119,16 +119,16 @@ pub fn left_alone(junior: Volunteer, volunteers: [Volunteer], post: PostId) -> L
   minutes.short_of(spans_alone(junior, volunteers, post), [], wanted: 1)
 }
 
-// Returns the exact times, first those on duty and then those spent waiting.
+// Returns the exact times, first those on duty and then those spent waiting or packing.
 fn spans_alone(junior: Volunteer, volunteers: [Volunteer], post: PostId) -> List<Span> {
   claim every instant: Int {
     spans.includes(result, instant) == lacks_adult(junior, volunteers, post, instant)
   }
 
   adults = roster.adults_on_duty(volunteers, post)
-  company = adults + roster.adults_waiting(volunteers, post)
+  company = adults + roster.adults_off_duty(volunteers, post)
   spans.shortages(junior.day.duty_at(post), adults, wanted: 1)
-    + spans.shortages(junior.day.waiting_at(post), company, wanted: 1)
+    + spans.shortages(junior.day.off_duty_at(post), company, wanted: 1)
 }
 
 // Returns the junior's moves that no adult makes with them, in order.
@@ -145,14 +145,14 @@ pub spec fn has_adult(volunteers: [Volunteer], post: PostId, instant: Int) -> Bo
   }
 }
 
-pub spec fn has_waiting_adult(volunteers: [Volunteer], post: PostId, instant: Int) -> Bool {
+pub spec fn has_off_duty_adult(volunteers: [Volunteer], post: PostId, instant: Int) -> Bool {
   any volunteer in volunteers {
-    not volunteer.is_junior and volunteer.day.waits(post, instant)
+    not volunteer.is_junior and volunteer.day.is_off_duty_at(post, instant)
   }
 }
 
-// An adult on duty looks after any junior at the post. One who's waiting only looks after a junior
-// who's waiting too.
+// An adult on duty looks after any junior at the post. One who's waiting or packing only looks
+// after a junior who's off duty too.
 pub spec fn lacks_adult(
   junior: Volunteer,
   volunteers: [Volunteer],
@@ -161,7 +161,8 @@ pub spec fn lacks_adult(
 ) -> Bool {
   not has_adult(volunteers, post, instant)
     and (junior.day.covers(post, instant)
-      or (junior.day.waits(post, instant) and not has_waiting_adult(volunteers, post, instant)))
+      or (junior.day.is_off_duty_at(post, instant)
+        and not has_off_duty_adult(volunteers, post, instant)))
 }
 
 pub spec fn moves_alone(junior: Volunteer, volunteers: [Volunteer], move: Move) -> Bool {

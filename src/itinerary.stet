@@ -111,18 +111,35 @@ pub spec fn Itinerary.waits(self, post: PostId, instant: Int) -> Bool {
   }
 }
 
-// Returns the times when the marshal is at a post, but their shift there hasn't started.
-pub fn Itinerary.waiting_at(self, post: PostId) -> List<Span> {
-  claim every instant: Int { spans.includes(result, instant) == @waits(post, instant) }
+pub spec fn Itinerary.packs(self, post: PostId, instant: Int) -> Bool {
+  any stay in @stays {
+    stay.booking.post == post and stay.finishes <= instant < stay.leaves
+  }
+}
 
-  var waiting = List<Span>()
+pub spec fn Itinerary.is_off_duty_at(self, post: PostId, instant: Int) -> Bool {
+  @waits(post, instant) or @packs(post, instant)
+}
+
+// Returns the times when the marshal is at a post, waiting for a shift or packing up after one.
+pub fn Itinerary.off_duty_at(self, post: PostId) -> List<Span> {
+  claim every instant: Int {
+    spans.includes(result, instant) == @is_off_duty_at(post, instant)
+  }
+
+  var off_duty = List<Span>()
   for stay in @stays {
-    if stay.booking.post == post and stay.arrives < stay.booking.due {
-      waiting.push(Span { start: stay.arrives, end: stay.booking.due })
+    if stay.booking.post != post { continue }
+    if stay.arrives < stay.booking.due {
+      off_duty.push(Span { start: stay.arrives, end: stay.booking.due })
+    }
+
+    if stay.finishes < stay.leaves {
+      off_duty.push(Span { start: stay.finishes, end: stay.leaves })
     }
   }
 
-  waiting
+  off_duty
 }
 
 pub spec fn Itinerary.makes(self, move: Move) -> Bool {
@@ -155,10 +172,13 @@ pub spec fn Itinerary.includes(self, instant: Int) -> Bool {
   @stays.size > 0 and @stays[0].booking.due <= instant < @stays[@stays.size - 1].leaves
 }
 
-// A marshal is on duty, waiting or moving for the whole of their day, and at no other time.
+// A marshal is on duty, waiting, packing or moving for the whole of their day, and at no other
+// time.
 pub proof fn day_has_no_holes(day: Itinerary, instant: Int) {
   claim day.includes(instant)
-    == ((any post: PostId { day.covers(post, instant) or day.waits(post, instant) })
+    == ((any post: PostId {
+      day.covers(post, instant) or day.is_off_duty_at(post, instant)
+    })
       or any move: Move {
         day.makes(move) and move.time.start <= instant < move.time.end
       })

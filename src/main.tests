@@ -1079,6 +1079,74 @@ test "a junior who packs up and moves on with an adult isn't alone" with scenari
   })
 }
 
+// Returns the rows under "Juniors left alone", for a roster at the family's walk.
+fn alone_rows(roster_text: Str) -> List<Text> {
+  squeezed(check(family + roster_text).text)
+    .lines()
+    .filter(row => row.starts_with("Cy ") and not row.contains(" 400 m "))
+    .map(row => "{row}")
+}
+
+test "a junior who's left to pack up is alone, even after their last shift" with scenarios {
+  roster_text = """
+    marshal Ann
+      shift Gate from 09:00 until clear
+    marshal Bob
+      shift Pond from 09:20 until clear
+    junior Cy
+      pack 5 min
+      shift Gate from 09:00 until clear
+    """
+  expected = """
+    Juniors left alone
+      Junior  Time         Length  Post
+      Cy      09:07-09:13  6 min   Gate
+
+    Problems: 1 unsupervised period.
+
+    """
+  with_tool(() => {
+    run = run_command("-", input: family + roster_text)
+    expect run.stdout.ends_with(expected) and run.exit_code == 1
+  })
+}
+
+test "a junior who's packing has company in any adult at that post, and in nobody else" {
+  cy = "junior Cy\npack 5 min\nshift Gate from 09:00 until 09:10\n"
+  ann = cy + "marshal Ann\nshift Gate from 09:00 until "
+  expect alone_rows(ann + "09:15") == []
+  expect alone_rows(ann + "09:10\nshift Gate from 09:30 until 09:40") == []
+  expect alone_rows(ann + "09:10\npack 5 min") == []
+  expect alone_rows(ann + "09:10\npack 3 min") == ["Cy 09:13-09:15 2 min Gate"]
+
+  elsewhere = "marshal Bob\npack 5 min\nshift Pond from 09:00 until 09:10"
+  junior = "junior Di\npack 5 min\nshift Gate from 09:00 until 09:10"
+  expect alone_rows(ann + "09:10\n" + each(elsewhere, junior)) == ["Cy 09:10-09:15 5 min Gate"]
+}
+
+test "an adult who's packing looks after a junior who's waiting, but not one who's on duty" {
+  ann = "marshal Ann\npack 5 min\nshift Gate from 09:00 until 09:10\n"
+  cy = "junior Cy\nshift Gate from 09:00 until 09:10\nshift Gate from 09:13 until 09:15"
+  expect alone_rows(ann + cy) == ["Cy 09:13-09:15 2 min Gate"]
+}
+
+test "a junior's packing runs into their other minutes alone, and parts them from a quicker adult" {
+  roster_text = """
+    marshal Ann
+      shift Gate from 09:00 until 09:08
+      shift Pond from 09:20 until 09:45
+    junior Cy
+      pack 2 min
+      shift Gate from 09:00 until 09:10
+      shift Pond from 09:20 until 09:40
+    """
+  alone: List<Text> = ["Cy 09:08-09:12 4 min Gate", "Cy 09:12-09:18 6 min Gate to Pond"]
+  expect alone_rows(roster_text) == alone
+
+  // They set off together if Ann stays on while Cy packs.
+  expect alone_rows(roster_text.replace("09:08", "09:12")) == []
+}
+
 test "a packing time that's repeated, too long or under a route is refused" with scenarios {
   (plan_text, number) = each(
     (family + packing_dev + "  pack 3 min\n", 14),

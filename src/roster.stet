@@ -176,19 +176,19 @@ pub fn adults_on_duty(volunteers: [Volunteer], post: PostId) -> List<Span> {
   duty
 }
 
-pub fn adults_waiting(volunteers: [Volunteer], post: PostId) -> List<Span> {
+pub fn adults_off_duty(volunteers: [Volunteer], post: PostId) -> List<Span> {
   claim every instant: Int {
     spans.includes(result, instant) == any volunteer in volunteers {
-      not volunteer.is_junior and volunteer.day.waits(post, instant)
+      not volunteer.is_junior and volunteer.day.is_off_duty_at(post, instant)
     }
   }
 
-  var waiting = List<Span>()
+  var off_duty = List<Span>()
   for volunteer in volunteers {
-    if not volunteer.is_junior { waiting.append(volunteer.day.waiting_at(post)) }
+    if not volunteer.is_junior { off_duty.append(volunteer.day.off_duty_at(post)) }
   }
 
-  waiting
+  off_duty
 }
 
 pub fn adults_moves(volunteers: [Volunteer]) -> List<Move> {
