@@ -28,7 +28,7 @@ type End = time(Int) | clear | clear_of(Tie)
 // With a `lead`, `from` is written as so many minutes before that pass.
 data Shift { post: Int, from: Int, lead: Tie?, until: End }
 
-data Person { is_junior: Bool, pace: Int?, shifts: List<Shift> }
+data Person { is_junior: Bool, pace: Int?, pack: Int?, shifts: List<Shift> }
 
 pub type World {
   needs: List<Int>,  // 0 for a junction
@@ -93,10 +93,12 @@ fn draw_shift(edit rng: random.Rng, courses: [Course]) -> Shift {
 fn draw_person(edit rng: random.Rng, courses: [Course]) -> Person {
   shifts = List.filled_by(draw(edit rng, 0, 3), _ => draw_shift(edit rng, courses))
   pace: Int? = if rng.below(2) == 0 { none } else { 20 * draw(edit rng, 3, 30) }
-  Person { is_junior: rng.below(3) == 0, pace, shifts }
+  pack: Int? = if rng.below(2) == 0 { none } else { draw(edit rng, 0, 5) }
+  Person { is_junior: rng.below(3) == 0, pace, pack, shifts }
 }
 
-// Somebody who goes round with a partner, though a shift or their pace may not be quite the same.
+// Somebody who goes round with a partner, though a shift, their pace or their packing time may not
+// be quite the same.
 fn draw_companion(edit rng: random.Rng, courses: [Course], partner: Person) -> Person {
   other = draw_person(edit rng, courses)
   var shifts = copy partner.shifts
@@ -111,7 +113,9 @@ fn draw_companion(edit rng: random.Rng, courses: [Course], partner: Person) -> P
     }
   }
 
-  Person { ..other, pace: if rng.below(4) == 0 { other.pace } else { partner.pace }, shifts }
+  pace = if rng.below(4) == 0 { other.pace } else { partner.pace }
+  pack = if rng.below(4) == 0 { other.pack } else { partner.pack }
+  Person { ..other, pace, pack, shifts }
 }
 
 fn draw_people(edit rng: random.Rng, courses: [Course]) -> List<Person> {
@@ -173,6 +177,7 @@ pub fn World.plan(self) -> Text {
   for id, person in @people {
     text.add(if person.is_junior { "junior M{id}\n" } else { "marshal M{id}\n" })
     if person.pace is some(pace) { text.add("pace {clock(pace)} per km\n") }
+    if person.pack is some(pack) { text.add("pack {pack} min\n") }
     for shift in person.shifts {
       from = if shift.lead is some(tie) {
         "{tie.arrival(@courses, shift.post) - shift.from} min before {tie.words()}"
@@ -250,6 +255,7 @@ data Duty {
   arrived: Int,
   from: Int,
   until: Int,
+  packed: Int,
   sheet_row: Text,
 }
 
@@ -259,7 +265,8 @@ fn World.work(self) -> (List<Duty>, List<Text>) {
   for id, person in @people {
     pace = person.pace else @courses.map(course => course.slowest).sorted().reversed()[0]
     var now = 0, place = 0
-    for index, shift in person.shifts.sorted_by(shift => shift.from) {
+    shifts = person.shifts.sorted_by(shift => shift.from)
+    for index, shift in shifts {
       (post, due) = (shift.post, shift.from)
       way: (Int, Int)? = if index > 0 { (place, now) } else { none }
       var distance = "-", margin = "-"
@@ -296,9 +303,14 @@ fn World.work(self) -> (List<Duty>, List<Text>) {
         }
       }
 
+      until = now
+      if index == shifts.size - 1 or shifts[index + 1].post != post {
+        now += (person.pack else 0) * minute
+      }
+
       leaves = clock((now + minute - 1) / minute)
       sheet_row = "P{post} {distance} {clock(due)} {margin} {shift.until.words()} {leaves}"
-      duties.push(Duty { person: id, post, way, arrived, from, until: now, sheet_row })
+      duties.push(Duty { person: id, post, way, arrived, from, until, packed: now, sheet_row })
     }
   }
 
@@ -347,7 +359,7 @@ fn by_time(rows: [(Int, Text)]) -> List<Text> { rows.sorted_by(each => each.0).m
 
 fn Duty.is_on(self, now: Int) -> Bool { @from <= now < @until }
 
-fn Duty.is_waiting(self, now: Int) -> Bool { @arrived <= now < @from }
+fn Duty.is_there(self, now: Int) -> Bool { @arrived <= now < @packed }
 
 // Returns a junior's rows for each post, and then for each move.
 fn alone_rows(name: Str, own: [Duty], adults: [Duty]) -> List<(Int, Text)> {
@@ -358,8 +370,7 @@ fn alone_rows(name: Str, own: [Duty], adults: [Duty]) -> List<(Int, Text)> {
     times = runs(now => if here.any(duty => duty.is_on(now)) {
       not others.any(duty => duty.is_on(now))
     } else {
-      here.any(duty => duty.is_waiting(now))
-        and not others.any(duty => duty.is_on(now) or duty.is_waiting(now))
+      here.any(duty => duty.is_there(now)) and not others.any(duty => duty.is_there(now))
     })
 
     for (from, to) in times { rows.push(row(name, from, to, "P{post}")) }
