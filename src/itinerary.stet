@@ -9,6 +9,7 @@ pub data Booking { post: PostId, due: Instant, released: Instant, distance: Metr
 // What comes of a booking. A marshal who's early waits until they're due, and one who's too late
 // for all of it finishes as they arrive. From then until they leave, they're packing up.
 pub data Stay { booking: Booking, arrives: Instant, finishes: Instant, leaves: Instant }
+  where finishes <= leaves
 
 // The way from one stay to the next, if it takes any time.
 pub data Move { from: PostId, to: PostId, time: Span }
@@ -37,13 +38,11 @@ pub spec fn Itinerary.is_walked_at(self, pace: Pace) -> Bool {
 
 // Whether each post is left just this long after a shift, unless the next one is there too.
 pub spec fn Itinerary.is_packed_in(self, pack: Minutes) -> Bool {
-  every at, stay in @stays {
-    if at + 1 < @stays.size and @stays[at + 1].booking.post == stay.booking.post {
-      stay.leaves == stay.finishes
-    } else {
-      stay.leaves == stay.finishes + pack * 60_000
-    }
-  }
+  every at, stay in @stays { stay.is_packed_in(pack, @stays.get(at + 1)?.booking.post) }
+}
+
+spec fn Stay.is_packed_in(self, pack: Minutes, next_post: PostId?) -> Bool {
+  @leaves == @finishes + if next_post == @booking.post { 0 } else { pack * 60_000 }
 }
 
 // The bookings are taken in order. A marshal is on time for the first, and never leaves one early
@@ -55,6 +54,8 @@ pub fn Itinerary.new(bookings: [Booking], pace: Pace, pack: Minutes) -> Itinerar
 
   var stays = List<Stay>()
   for at, booking in bookings {
+    invariant every done, stay in stays { stay.is_packed_in(pack, bookings.get(done + 1)?.post) }
+
     arrives = if stays.last() is some(last) {
       last.leaves + booking.distance * pace
     } else {
@@ -196,6 +197,11 @@ pub proof fn day_has_no_holes(day: Itinerary, instant: Int) {
 
 pub proof fn waiting_covers_nothing(day: Itinerary, here: PostId, post: PostId, instant: Int) {
   require day.waits(here, instant)
+  claim not day.covers(post, instant)
+}
+
+pub proof fn packing_covers_nothing(day: Itinerary, here: PostId, post: PostId, instant: Int) {
+  require day.packs(here, instant)
   claim not day.covers(post, instant)
 }
 

@@ -236,3 +236,27 @@ pub proof fn nobody_is_counted_outside_their_shifts(
       and if shift.until is :clear_of(pass) { instant < pass.ends }
   }
 }
+
+// Once a marshal has reached a post and their shift there is over, the whole of their packing time
+// and their walk come before they reach another.
+pub proof fn nobody_arrives_before_packing_and_walking(
+  plan: Plan,
+  park: Park,
+  marshal: Marshal,
+  volunteer: Volunteer,
+  next: Int,
+) {
+  require is_marshal(volunteer, plan, park, marshal), 1 <= next < volunteer.day.stays.size
+
+  spec from = volunteer.day.stays[next - 1]
+  spec to = volunteer.day.stays[next]
+  claim if from.booking.post != to.booking.post {
+    park.distance(from.booking.post, to.booking.post) is some(metres) and any pace: Pace {
+      is_pace_of(pace, plan, marshal)
+        and max(from.arrives, max(from.booking.due, from.booking.released))
+            + marshal.pack * 60_000
+            + metres * pace
+          <= to.arrives
+    }
+  }
+}
