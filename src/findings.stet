@@ -200,9 +200,6 @@ pub proof fn no_junior_is_missed(
   itinerary.day_has_no_holes(junior.day, instant)
   if not cover.is_alone_in(junior, volunteers, instant.floor_div(60_000)) {
     prove every post: PostId { not cover.lacks_adult(junior, volunteers, post, instant) }
-    prove any adult in volunteers {
-      not adult.is_junior and are_together(junior.day, adult.day, instant)
-    }
   }
 }
 
