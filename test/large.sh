@@ -35,3 +35,12 @@ printf 'marshal Last\nshift P150 from 0 min before R1 until clear of R1\n' >> ti
 test "$(grep -c '^  P0  *-  *06:00  -  .* 06:15  *06:15$' out)" = 2000
 grep -qF 'P150  -         09:34  -       clear of R1  12:16' out
 test "$(tail -n 1 out)" = 'No problems found.'
+
+# Everyone takes as long to pack up as a plan allows, so nobody gets to their own post in time. The
+# ten who stay at P0 only pack up once.
+awk '{ print } /^marshal / { print "pack 5999 min" }' plan > packed
+code=0
+"$PROGRAM" --sheets packed > out || code=$?
+test "$code" = 1
+test "$(grep -c '^  P0  *-  *06:00  -  .* 06:15  *106:14$' out)" = 1990
+test "$(tail -n 1 out)" = 'Problems: 199 uncovered periods, 1,990 late arrivals.'
