@@ -45,6 +45,7 @@ place of the report.
 | `pass` | A post and its distance from the start, in walking order. List a post each time it's passed. |
 | `rest` | A rest stop, with the shortest and the longest stay. Write 0 if walkers can skip it. |
 | `marshal`, `junior` | Begins a volunteer's shifts. |
+| `pack` | Optional. The whole minutes, up to 5,999, that a volunteer takes to [pack up a post](#packing-up). |
 | `shift` | `until clear` means until the day's last walker has left that post. Either end can also be [tied to one pass](#tying-a-shift-to-the-walkers). |
 
 Times are on the 24-hour clock, and go on counting after midnight, so 01:30 the next morning is
@@ -76,6 +77,21 @@ While on duty, a marshal covers the post for every route. A plan is refused, wit
 if the route or the pass isn't there, if the worked-out start is outside 00:00 to 99:59 or more than
 three hours before the earliest wave, or if a typed end isn't after it.
 
+## Packing up
+
+    marshal Dev
+      pack 5 min
+      shift Gate from 08:50 until clear
+      shift Pond from 09:25 until clear
+
+A volunteer can have one `pack N min` line, anywhere among their `pace` and `shift` lines. Leaving
+it out is the same as 0. Each shift ends as usual, and they leave N minutes after they otherwise
+would have. Meanwhile they're still at the post, but cover nothing.
+
+They pack up whenever their next shift is at a different post, even one that's 0 m away, and after
+their last shift. They don't between two shifts in a row at one post. Leaves, in the table of moves
+and on a sheet, is when packing ends. A junior [needs an adult](#juniors) while they pack.
+
 ## Sheets
 `--sheets` prints a table for each volunteer, in the order written, with a row for each shift in the
 order worked. It ends with the report's last line, and has the report's exit code.
@@ -90,16 +106,17 @@ when they really leave, rounded up to a whole minute.
 
 ## Juniors
 A junior is checked from the start of their first shift until they leave their last post. Everyone
-sets off as soon as a shift is over, and waits at the next post.
+sets off as soon as a shift is over and they've packed up, and waits at the next post.
 
 | A junior who is | Needs an adult who |
 |-|-|
 | On duty | Is on duty at that post. |
-| Waiting for a shift | Is on duty or waiting at that post. An adult is nowhere before their first shift or after their last. |
+| Waiting for a shift, or packing up | Is on duty, waiting or packing up at that post. An adult is nowhere before their first shift, or once they've left their last post. |
 | Moving | Goes between the same two posts, leaving and arriving at the same instants. Otherwise the whole move is listed, as `Gate to Pond`. A move that takes no time needs nobody. |
 
-So a pair who walk together need the same pace. A plan can't tell if a junior goes home between
-shifts, so that time is checked as a wait at their next post.
+So a pair who walk together need the same pace, and the same `pack` if their shifts end together. A
+plan can't tell if a junior goes home between shifts, so that time is checked as a wait at their
+next post.
 
 ## What's proved
 `stet prove --list-claims` has the exact claims. They cover every run that doesn't crash.
@@ -118,20 +135,24 @@ The rest hold for any plan, as it was read:
 - **Walkers.** Take a walker in any wave of any route, at any mix of allowed paces and rests. From
   the instant they reach a post up to and including the instant they leave, it's listed as in use.
   They find a marshal there, and enough marshals at a crossing, or else that time is listed. Here
-  09:10-09:20 includes 09:20 sharp, and a marshal who leaves at that same instant counts.
+  09:10-09:20 includes 09:20 sharp, and a marshal whose shift ends at that same instant counts.
 - **Waves.** As the front of any wave reaches a post, the start line included, a marshal is on duty
-  there, and enough at a crossing, or else that minute is listed. One who's leaving doesn't count.
+  there, and enough at a crossing, or else that minute is listed. One whose shift ends at that
+  instant doesn't count.
 - **Volunteers.** Each is in the results once, and a junior stays a junior. They work each of their
   shifts once, in order and with its own times, and are never counted outside them. Each move is
   timed exactly, at the right pace, over the distance that was found between its two posts.
-- **Transit.** A marshal who's waiting or in transit covers nothing, and nobody counts twice or at
-  two posts at once.
+- **Packing.** A volunteer leaves a post exactly their packing time after they finish there, unless
+  their next shift is there too, when they take none. Nobody reaches their next post sooner than
+  their packing time and their walk allow.
+- **Transit.** A marshal who's waiting, packing up or in transit covers nothing, and nobody counts
+  twice or at two posts at once.
 - **Gaps.** A minute is listed as uncovered under a post's name exactly if, at some instant in it,
   the post is in use and nobody is on duty there. The same goes for too few marshals at each
   crossing.
 - **Juniors.** A minute is listed under a junior's name exactly if, at some instant in it, they're
-  on duty, waiting or moving without the adult that they need. Those three make up their whole day,
-  so at every instant of it an adult is in the same place, or else that minute is listed.
+  on duty, waiting, packing up or moving without the adult that they need. Those four make up their
+  whole day, so at every instant of it an adult is in the same place, or else that minute is listed.
 - **Lateness.** Every late arrival has a row with the marshal, the post and the minutes, rounded up.
 - **The verdict.** The report ends with "No problems found." and the exit code is 0 exactly if none
   of those four problems occurs. Otherwise it ends with "Problems:" and the code is 1. A plan that's
@@ -154,7 +175,8 @@ Turning a period or a time into a row's words, and rows into a table, is only te
   a junior is alone, how minutes are grouped into rows, the order of the rows, the "as few as"
   figure, the rest of the table of moves, and the counts in the last line. Whole reports for
   generated walks are compared with those of a slow, separate model.
-- **The rest of a sheet:** its title, Distance, Margin and Until, and that its times are no wider
-  than they need be. Whole sheets are compared with the same model's.
+- **The rest of a sheet:** its title, Distance, Margin and Until, that Leaves allows for packing,
+  and that its times are no wider than they need be. Whole sheets are compared with the same
+  model's.
 
 Overflow and indexes are checked at run time.
