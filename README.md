@@ -123,46 +123,50 @@ next post.
 
 - **Reading.** A plan is accepted only if every line was read to its end, with no words left over.
 
-The rest hold for any plan, as it was read:
+The rest hold for any plan, as it was read. They take its times and distances as typed, and assume
+that everyone, adult or junior, goes straight to their next post and waits there.
 
 - **Early shifts.** No plan is accepted with a shift that starts more than three hours before the
-  earliest wave, so none is ever counted as cover.
-- **Tied shifts.** A tied start or end is worked out from just the pass that it names. Shifts that
-  have been read are refused exactly if one is too early, names a route or pass that isn't there, or
-  has a start that's out of range or isn't before its typed end. Whatever the waves, paces and
-  rests, a volunteer whose shift runs from before a pass until clear of it is on duty throughout
-  that pass, or is late for that shift.
-- **Walkers.** Take a walker in any wave of any route, at any mix of allowed paces and rests. From
-  the instant they reach a post up to and including the instant they leave, it's listed as in use.
-  They find a marshal there, and enough marshals at a crossing, or else that time is listed. Here
-  09:10-09:20 includes 09:20 sharp, and a marshal whose shift ends at that same instant counts.
+  earliest wave. Waves get no such check, so one typed as `1:30` for 13:30 lets a shift from `1:15`
+  count as cover all morning.
+- **Tied shifts.** A tied start or end is worked out from just the pass that it names. A volunteer
+  whose shift runs from before a pass until clear of it is on duty throughout that pass, or is late
+  for that shift.
+- **Refused shifts.** A shift is refused if it starts too early or outside 00:00 to 99:59, if its
+  typed end isn't after its start, or if it names a route or pass that isn't there. Checking shifts
+  against the routes refuses no others.
+- **Walkers.** Take a walker in any wave of any route, at any mix of allowed paces and rests. For as
+  long as they're at a post, it's listed as in use. They find a marshal there, and enough marshals
+  at a crossing, or else that time is listed. A marshal whose shift ends just as they leave counts,
+  and so does a listed period that ends then.
 - **Waves.** As the front of any wave reaches a post, the start line included, a marshal is on duty
-  there, and enough at a crossing, or else that minute is listed. One whose shift ends at that
+  there, and enough at a crossing, or else that minute is listed. A marshal whose shift ends at that
   instant doesn't count.
 - **Volunteers.** Each is in the results once, and a junior stays a junior. They work each of their
-  shifts once, in order and with its own times, and are never counted outside them. Each move is
-  timed exactly, at the right pace, over the distance that was found between its two posts.
-- **Packing.** A volunteer leaves a post exactly their packing time after they finish there, unless
-  their next shift is there too, when they take none. Nobody reaches their next post sooner than
-  their packing time and their walk allow.
+  shifts once, in order, and are never counted outside those shifts' times. Each move takes exactly
+  as long as its distance does at their pace. That the distance is the shortest way is only tested.
+- **Packing.** A volunteer leaves a post exactly their packing time after they finish there. If
+  their next shift is there too, they don't pack. Nobody reaches their next post sooner than their
+  packing time and their walk allow.
 - **Transit.** A marshal who's waiting, packing up or in transit covers nothing, and nobody counts
   twice or at two posts at once.
-- **Gaps.** A minute is listed as uncovered under a post's name exactly if, at some instant in it,
-  the post is in use and nobody is on duty there. The same goes for too few marshals at each
-  crossing.
-- **Juniors.** A minute is listed under a junior's name exactly if, at some instant in it, they're
-  on duty, waiting, packing up or moving without the adult that they need. Those four make up their
-  whole day, so at every instant of it an adult is in the same place, or else that minute is listed.
+- **Gaps.** A minute is listed as uncovered at a post exactly if, at some instant in it, the post is
+  in use and nobody is on duty there. The same goes for too few marshals at each crossing.
+- **Juniors.** A minute is listed for a junior exactly if, at some instant in it, they're without
+  [the adult that they need](#juniors). So from their first shift until they leave their last post,
+  an adult is with them, or else that minute is listed.
 - **Lateness.** Every late arrival has a row with the marshal, the post and the minutes, rounded up.
-- **The verdict.** The report ends with "No problems found." and the exit code is 0 exactly if none
-  of those four problems occurs. Otherwise it ends with "Problems:" and the code is 1. A plan that's
-  refused gets no report and exits with 2, and a lost report exits with 3.
-- **Sheets.** Everyone's sheet is printed, with a row for each shift. A row's Due and Leaves enclose
-  every instant for which that shift is counted as cover. The sheets end with the report's last
-  line, and have its exit code.
+- **The verdict.** If no post is uncovered, no crossing is understaffed, no junior is alone and
+  nobody is late, the last line is "No problems found." and the exit code is 0. Otherwise that line
+  begins with "Problems:" and the code is 1. A plan that's refused gets no report and exits with 2,
+  and the code is 3 if the report couldn't be written.
+- **Sheets.** Everyone's sheet is printed, and a row is made for each of their shifts. Its Due and
+  Leaves enclose every instant for which that shift is counted as cover. The sheets end with the
+  report's last line, and have its exit code.
 
-"Listed" means that a row is passed to the right section, and that this section is in the report.
-Turning a period or a time into a row's words, and rows into a table, is only tested.
+The proofs stop short of the printed page. "Listed" means that what was found reaches the right
+section of the report. It's only tested that its row then shows the right name and times, that a
+table shows all of its rows, and that a sheet has the rows that were made for it.
 
 ## What's only tested
 - **How a line is split into words, what they mean,** and which plans are refused. Every form of
