@@ -1160,6 +1160,55 @@ test "a packing time that's repeated, too long or under a route is refused" with
   })
 }
 
+// Walkers can be at Gate 09:10-09:20.
+const one_gate = """
+  junction Gate
+  route Loop
+    waves 09:00
+    pace 10:00 to 20:00 per km
+    pass Gate at 1.000 km
+
+  """
+
+const clock_hint = "(times are on the 24-hour clock, so write 1:30 pm as 13:30, "
+  + "and 00:15 after midnight as 24:15)"
+
+test "an afternoon wave that's written as 1:30 doesn't hide a gap" with scenarios {
+  more = """
+    route Lunch
+      waves 1:30
+      pace 10:00 to 20:00 per km
+      pass Gate at 1.000 km
+    marshal Ann
+      shift Gate from 1:15 until clear
+    """
+  with_tool(() => {
+    expect run_command(each("-", "--sheets -"), input: one_gate + more) == refused(
+      "line 7: the wave at 01:30 is before 05:00, and more than six hours before the one at 09:00 "
+        + clock_hint
+    )
+  })
+}
+
+test "a wave after midnight that's written as 00:15 doesn't hide a gap" with scenarios {
+  plan_text = """
+    junction Gate
+    route Night
+      waves 23:30 00:15
+      pace 10:00 to 20:00 per km
+      pass Gate at 1.000 km
+    marshal Ann
+      shift Gate from 0 min before Night until clear
+    """
+  with_tool(() => {
+    expect run_command(each("-", "--sheets -"), input: plan_text) == refused(
+      "line 3: the wave at 00:15 is before 05:00, and more than six hours before the one at 23:30 "
+        + clock_hint
+    )
+    expect run_command("-", input: plan_text.replace("00:15", "24:15")).exit_code == 0
+  })
+}
+
 test "any one problem is enough for exit code 1" with scenarios {
   covered = walk + """
     marshal Ann
