@@ -65,3 +65,14 @@ pub spec fn is_too_early(routes: [Route], instant: Int) -> Bool {
     every wave in route.waves { wave * 60_000 - instant > 3 * 3_600_000 }
   }
 }
+
+// Whether a wave is before 05:00, and another, of any route, is more than six hours after it.
+pub spec fn has_wave_on_wrong_clock(routes: [Route]) -> Bool {
+  any route in routes {
+    any wave in route.waves {
+      wave < 5 * 60 and any other in routes {
+        any later in other.waves { later - wave > 6 * 60 }
+      }
+    }
+  }
+}

@@ -3,7 +3,8 @@ import unicode
 import ./draft { DraftMarshal, DraftShift, End, PassName, Routes, Start }
 import ./line { Line, Mistake, WholeNumber }
 import ./plan {
-  Footpath, Headcount, Kind, Minutes, Pace, Pass, Plan, Post, PostId, Rest, Route, is_too_early,
+  Footpath, Headcount, Kind, Minutes, Pace, Pass, Plan, Post, PostId, Rest, Route,
+  has_wave_on_wrong_clock, is_too_early,
 }
 
 const default_crossing_needs = 2
@@ -54,6 +55,8 @@ pub fn read(text: Str) -> Plan {
       every shift in marshal.shifts { not is_too_early(result.routes, shift.start * 60_000) }
     }
   }
+
+  claim if succeeds { not has_wave_on_wrong_clock(result.routes) }
 
   // Its roster is the one that was settled against its own routes.
   claim if succeeds {

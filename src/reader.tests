@@ -329,6 +329,28 @@ test "the first shift that's over three hours early is refused, in any layout" (
   }
 }
 
+test "a wave before 05:00 is refused just if another is over six hours later" (seed: u64) {
+  var rng = random.new(seed), lines: List<Text> = ["junction Gate"]
+  var waves = List<(Int, Int)>()  // line, time
+  base = if rng.below(4) == 0 { rng.below(5000) } else { 298 + rng.below(3) }
+  for id in 0..=rng.below(3) {
+    lines.append(["route R{id}", "pace 9:00 to 9:00 per km", "pass Gate at 1 km"])
+    for _ in 0..=rng.below(2) {
+      times = List.filled_by(1 + rng.below(2), _ => base + 180 * rng.below(3) + rng.below(2))
+      lines.push("waves " + times.map(time => clock(time)).join(" "))
+      for time in times { waves.push((lines.size, time)) }
+    }
+  }
+
+  answer = refusal(lines.join("\n"))
+  (number, earliest) = waves.sorted_by(wave => wave.1)[0]
+  if earliest < 300 and waves.any(wave => wave.1 - earliest > 360) {
+    expect answer.starts_with("{number}: ") and answer.contains("24-hour clock")
+  } else {
+    expect answer == "accepted"
+  }
+}
+
 test "one person can't be listed twice by spelling their name another way" {
   again = each("ZOË HALL", "Zoe\u{308} Hall", " Zoë Hall\u{a0}", "Zoë  Hall")
   expect refusal(start + "marshal \"Zoë Hall\"\nmarshal \"{again}\"")
