@@ -40,6 +40,7 @@ Where SPEC.md is silent, the program takes the answer given here.
 10. A sheet's Due and Leaves enclose every instant for which that shift is counted as cover.
 11. Time spent packing up is never counted as cover.
 12. Nobody reaches their next post sooner than their packing time and their walk allow.
+13. No plan is accepted with a wave before 05:00 and another more than six hours after it.
 
 ## Other rules
 - A rest stop at the same distance as a post keeps walkers at that post.
@@ -78,10 +79,11 @@ Where SPEC.md is silent, the program takes the answer given here.
   is shown as U+FFFD, as it is in any table.
 - A plan is refused, at its first mistake, if it has no routes, gives two posts, routes or
   volunteers one name, or moves a marshal between posts that nothing joins. Quotes are checked
-  first, so one that isn't closed is reported ahead of any other mistake. Shifts are checked
-  against the routes once the whole plan is read, and before moves are timed. The first one written
-  is reported, whether it starts too early, names a route or pass that isn't there (`pass 0`
-  included), or has a worked-out start that's out of range or isn't before its typed end.
+  first, so one that isn't closed is reported ahead of any other mistake.
+- Once the whole plan is read, its waves are checked, then its shifts, and then moves are timed. Of
+  the shifts, the first one written is reported, whether it starts too early, names a route or pass
+  that isn't there (`pass 0` included), or has a worked-out start that's out of range or isn't
+  before its typed end.
 - In names, capitals pair as in English, so Turkish İ isn't i, nor I ı.
 - Only LF or CR LF ends a line. Any other line break, such as a lone CR, counts as a space, but does
   end a comment.

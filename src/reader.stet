@@ -2,12 +2,15 @@
 import unicode
 import ./draft { DraftMarshal, DraftShift, End, PassName, Routes, Start }
 import ./line { Line, Mistake, WholeNumber }
+import ./minutes
 import ./plan {
   Footpath, Headcount, Kind, Minutes, Pace, Pass, Plan, Post, PostId, Rest, Route,
   has_wave_on_wrong_clock, is_too_early,
 }
 
 const default_crossing_needs = 2
+const night_ends = 5 * 60
+const max_minutes_after_night_wave = 6 * 60
 
 // The first word of a line that doesn't belong to the lines above it.
 type Entry = junction | crossing | path | route | marshal | junior
@@ -19,6 +22,7 @@ type Reader {
   posts: List<Post> = [],
   post_ids: Map<Text, PostId> = Map(),
   routes: Routes = Map(),
+  wave_lines: Map<Minutes, Int> = Map(),  // the first line that has a wave at each time
   paths: List<Footpath> = [],
   marshals: List<DraftMarshal> = [],
   marshal_names: Set<Text> = Set(),
@@ -86,8 +90,27 @@ pub fn read(text: Str) -> Plan {
     fail Mistake { line: none, message: "the plan has no routes" }
   }
 
+  reader.check_waves()
   marshals = draft.settle(reader.routes, reader.marshals)
   Plan { posts: reader.posts, routes: reader.routes.values(), paths: reader.paths, marshals }
+}
+
+// A wave at 1:30 that was meant for after lunch would let a shift from 1:15 count as cover all
+// morning.
+fn Reader.check_waves(self) {
+  claim succeeds == not has_wave_on_wrong_clock(@routes.values())
+
+  waves = @routes.values().flat_map(route => route.waves)
+  first = waves.min() else panic("a plan has a wave")
+  last = waves.max() else panic("a plan has a wave")
+  if first < night_ends and last - first > max_minutes_after_night_wave {
+    fail Mistake {
+      line: @wave_lines.get(first) else panic("each wave's line was kept"),
+      message: "the wave at {minutes.clock(first)} is before 05:00, and more than six hours "
+        + "before the one at {minutes.clock(last)} (times are on the 24-hour clock, "
+        + "so write 1:30 pm as 13:30, and 00:15 after midnight as 24:15)",
+    }
+  }
 }
 
 fn Reader.read_entry(edit self, take line: Line) {
@@ -183,7 +206,7 @@ fn Reader.read_route(edit self, take heading: Line) {
     invariant none_is_lost(old @lines.items(), @lines.items())
 
     if @next_line("waves") is some(line) {
-      waves.append(read_waves(line))
+      waves.append(@read_waves(line))
     } else if @next_line("pace") is some(line) {
       if paces is not none { fail line.mistake("this route already has a pace") }
       paces = read_paces(line)
@@ -212,12 +235,13 @@ fn Reader.check_section_ends(self, keywords: Str) {
 }
 
 // waves 09:00 09:15
-fn read_waves(take line: Line) -> List<Minutes> {
+fn Reader.read_waves(edit self, take line: Line) -> List<Minutes> {
   claim if succeeds { is_finished(old line.number) }
 
   var waves: List<Minutes> = [line.time()]
   while not line.is_at_end() { waves.push(line.time()) }
   line.finish()
+  for wave in waves { _ = @wave_lines.get_or_insert(wave, line.number) }
   waves
 }
 
