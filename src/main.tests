@@ -826,6 +826,11 @@ test "everyone has a sheet, and the report's verdict follows them" with scenario
       Mill Road  2000 m    09:19  0 min spare   clear of Fun Run         09:31
       Gate       2000 m    09:50  11 min spare  10:00                    10:00
       Gate       0 m       10:05  5 min spare   clear                    10:22
+    Don't leave these juniors without an adult
+      Junior  Time         Length  Post
+      Cy      08:56-09:11  15 min  Gate
+      Cy      09:10-09:19  9 min   Gate to Mill Road
+      Cy      09:18-09:31  13 min  Mill Road
 
     Cy (junior)
       Post       Distance  Due    Margin       Until                    Leaves
@@ -1068,6 +1073,11 @@ test "a junior who packs up and moves on with an adult isn't alone" with scenari
       Post  Distance  Due    Margin       Until            Leaves
       Gate  -         09:00  -            clear of Family  09:13
       Pond  400 m     09:20  3 min spare  clear of Family  09:43
+    Don't leave these juniors without an adult
+      Junior  Time         Length  Post
+      Ben     09:00-09:13  13 min  Gate
+      Ben     09:12-09:17  5 min   Gate to Pond
+      Ben     09:16-09:43  27 min  Pond
 
     Ben (junior)
       Post  Distance  Due    Margin       Until            Leaves
@@ -1210,6 +1220,111 @@ test "a wave after midnight that's written as 00:15 doesn't hide a gap" with sce
         + clock_hint
     )
     expect run_command("-", input: plan_text.replace("00:15", "24:15")).exit_code == 0
+  })
+}
+
+test "an adult's sheet says to stay with a junior between shifts" with scenarios {
+  roster_text = """
+    marshal Ann
+      shift Gate from 09:00 until 10:00
+      shift Gate from 15:00 until 16:00
+    junior Cy
+      shift Gate from 09:00 until 10:00
+      shift Gate from 15:00 until 16:00
+    """
+  expected = """
+    Ann
+      Post  Distance  Due    Margin         Until  Leaves
+      Gate  -         09:00  -              10:00  10:00
+      Gate  0 m       15:00  300 min spare  16:00  16:00
+    Don't leave these juniors without an adult
+      Junior  Time         Length   Post
+      Cy      09:00-16:00  420 min  Gate
+
+    Cy (junior)
+      Post  Distance  Due    Margin         Until  Leaves
+      Gate  -         09:00  -              10:00  10:00
+      Gate  0 m       15:00  300 min spare  16:00  16:00
+
+    No problems found.
+
+    """
+  with_tool(() => {
+    expect run_command("--sheets -", input: one_gate + roster_text)
+      == CommandResult { exit_code: 0, stdout: expected }
+  })
+}
+
+test "each adult's sheet has the minutes when they're company, whoever else is" with scenarios {
+  plan_text = """
+    junction Gate
+    junction Pond
+    path Gate to Pond 430 m
+    route Loop
+      waves 09:00
+      pace 10:00 to 20:00 per km
+      pass Gate at 1.000 km
+      pass Pond at 6.000 km
+    route Dusk
+      waves 19:00
+      pace 10:00 to 20:00 per km
+      pass Gate at 1.000 km
+    marshal Ann
+      shift Gate from 09:00 until clear of Loop
+      shift Pond from 10:00 until clear
+    marshal Bob
+      pack 10 min
+      shift Gate from 09:10 until 09:15
+    marshal Di
+      shift Gate from 19:05 until clear
+    junior Cy
+      shift Gate from 09:00 until 09:20
+      shift Pond from 09:50 until 10:30
+    junior Eve
+      pack 10 min
+      shift Gate from 09:05 until 09:20
+    """
+  expected = """
+    Ann
+      Post  Distance  Due    Margin        Until          Leaves
+      Gate  -         09:00  -             clear of Loop  09:20
+      Pond  430 m     10:00  31 min spare  clear          11:00
+    Don't leave these juniors without an adult
+      Junior  Time         Length  Post
+      Cy      09:00-09:20  20 min  Gate
+      Eve     09:05-09:20  15 min  Gate
+      Cy      09:20-09:29  9 min   Gate to Pond
+      Cy      09:28-09:50  22 min  Pond
+      Cy      10:00-10:30  30 min  Pond
+
+    Bob
+      Post  Distance  Due    Margin  Until  Leaves
+      Gate  -         09:10  -       09:15  09:25
+    Don't leave these juniors without an adult
+      Junior  Time         Length  Post
+      Cy      09:10-09:15  5 min   Gate
+      Eve     09:10-09:15  5 min   Gate
+      Eve     09:20-09:25  5 min   Gate
+
+    Di
+      Post  Distance  Due    Margin  Until  Leaves
+      Gate  -         19:05  -       clear  19:20
+
+    Cy (junior)
+      Post  Distance  Due    Margin        Until  Leaves
+      Gate  -         09:00  -             09:20  09:20
+      Pond  430 m     09:50  21 min spare  10:30  10:30
+
+    Eve (junior)
+      Post  Distance  Due    Margin  Until  Leaves
+      Gate  -         09:05  -       09:20  09:30
+
+    Problems: 2 unsupervised periods.
+
+    """
+  with_tool(() => {
+    expect run_command("--sheets -", input: plan_text)
+      == CommandResult { exit_code: 1, stdout: expected }
   })
 }
 
