@@ -1398,3 +1398,34 @@ test "the sheets match a slow model's" (seed: u64) {
   checked = check(world.plan(), as_sheets: true)
   expect (squeezed(checked.text), checked.has_problems) == world.sheets()
 }
+
+fn minute_of(time: Str) -> Int {
+  (time[..2].to_int() else panic("a time has hours")) * 60
+    + (time[3..].to_int() else panic("a time has minutes"))
+}
+
+// Whether a row such as "Cy 09:00-09:20 20 min Gate" has this name and minute.
+fn has_row(text: Str, name: Str, minute: Int) -> Bool {
+  text.lines().any(
+    row => row.words().list() is [subject, time, ..]
+      and subject == name
+      and time.cut('-') is (from, some(to))
+      and minute_of(from) <= minute < minute_of(to)
+  )
+}
+
+// This goes by the printed pages alone, with no rule for who counts as company.
+test "each minute of a junior's day is listed as alone, or is on an adult's sheet" (seed: u64) {
+  plan_text = model.World(seed).plan()
+  report_text = check(plan_text).text
+  pages = check(plan_text, as_sheets: true).text.split_text("\n\n").list()
+  adults = pages.filter(page => not page.contains(" (junior)"))
+  for page in pages {
+    rows = page.lines().map(row => row.words().list())
+    [name, "(junior)"] = rows[0] else continue
+    last = rows[rows.size - 1]
+    for minute in minute_of(rows[2][2])..minute_of(last[last.size - 1]) {
+      expect has_row(report_text, name, minute) or adults.any(sheet => has_row(sheet, name, minute))
+    }
+  }
+}

@@ -361,6 +361,10 @@ fn Duty.is_on(self, now: Int) -> Bool { @from <= now < @until }
 
 fn Duty.is_there(self, now: Int) -> Bool { @arrived <= now < @packed }
 
+fn Duty.comes_with(self, other: Duty) -> Bool {
+  @way == other.way and @post == other.post and @arrived == other.arrived
+}
+
 // Returns a junior's rows for each post, and then for each move.
 fn alone_rows(name: Str, own: [Duty], adults: [Duty]) -> List<(Int, Text)> {
   var rows = List<(Int, Text)>()
@@ -378,10 +382,32 @@ fn alone_rows(name: Str, own: [Duty], adults: [Duty]) -> List<(Int, Text)> {
 
   for duty in own {
     (place, left) = duty.way else continue
-    is_escorted = adults.any(
-      adult => adult.way == duty.way and adult.post == duty.post and adult.arrived == duty.arrived
-    )
-    if is_escorted { continue }
+    if adults.any(adult => adult.comes_with(duty)) { continue }
+    for (from, to) in runs(now => left <= now < duty.arrived) {
+      rows.push(row(name, from, to, "P{place} to P{duty.post}"))
+    }
+  }
+
+  rows
+}
+
+// Returns the rows for the time that a junior has one adult's company, in the same order.
+fn company_rows(name: Str, own: [Duty], adult: [Duty]) -> List<(Int, Text)> {
+  var rows = List<(Int, Text)>()
+  for post in Set.of(own.map(duty => duty.post)) {
+    (here, other) = (own.filter(duty => duty.post == post), adult.filter(duty => duty.post == post))
+    times = runs(now => if here.any(duty => duty.is_on(now)) {
+      other.any(duty => duty.is_on(now))
+    } else {
+      here.any(duty => duty.is_there(now)) and other.any(duty => duty.is_there(now))
+    })
+
+    for (from, to) in times { rows.push(row(name, from, to, "P{post}")) }
+  }
+
+  for duty in own {
+    (place, left) = duty.way else continue
+    if not adult.any(other => other.comes_with(duty)) { continue }
     for (from, to) in runs(now => left <= now < duty.arrived) {
       rows.push(row(name, from, to, "P{place} to P{duty.post}"))
     }
@@ -443,13 +469,23 @@ pub fn World.sheets(self) -> (Text, Bool) {
   (duties, _) = @work()
   var text = ""
   for id, person in @people {
-    text.add(
-      section(
-        if person.is_junior { "M{id} (junior)" } else { "M{id}" },
-        "Post Distance Due Margin Until Leaves",
-        duties.filter(duty => duty.person == id).map(duty => duty.sheet_row),
-      )
-    )
+    own = duties.filter(duty => duty.person == id)
+    var company = List<(Int, Text)>()
+    for other_id, other in @people {
+      if other.is_junior and not person.is_junior {
+        theirs = duties.filter(duty => duty.person == other_id)
+        company.append(company_rows("M{other_id}", theirs, own))
+      }
+    }
+
+    var lines = own.map(duty => duty.sheet_row)
+    if not company.is_empty() {
+      lines.append(["Don't leave these juniors without an adult", "Junior Time Length Post"])
+      lines.append(by_time(company))
+    }
+
+    title = if person.is_junior { "M{id} (junior)" } else { "M{id}" }
+    text.add(section(title, "Post Distance Due Margin Until Leaves", lines))
   }
 
   (report, has_problems) = @report()
