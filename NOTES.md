@@ -41,6 +41,8 @@ Where SPEC.md is silent, the program takes the answer given here.
 11. Time spent packing up is never counted as cover.
 12. Nobody reaches their next post sooner than their packing time and their walk allow.
 13. No plan is accepted with a wave before 05:00 and another more than six hours after it.
+14. From a junior's first shift until they leave their last post, every minute is listed as alone or
+    is on an adult's sheet.
 
 ## Other rules
 - A rest stop at the same distance as a post keeps walkers at that post.
@@ -72,6 +74,9 @@ Where SPEC.md is silent, the program takes the answer given here.
 - Juniors' rows are in order of starting minute, and then of the juniors as written. Where one
   junior's rows tie, posts come first, in the order first visited, and then moves, in the order
   made.
+- An adult's table of juniors is grouped and ordered in the same way, so "first visited" is by the
+  junior. If a junior has company for only part of a minute, it can be on a sheet and be listed as
+  alone too.
 - A post that's on no route is shown as never in use, which isn't a problem.
 - In the table of moves, times of leaving and arriving are rounded up, and spare time down.
 - A post that a route lists twice at one distance has two passes there.

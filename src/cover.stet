@@ -139,6 +139,23 @@ pub fn lone_moves(junior: Volunteer, volunteers: [Volunteer]) -> List<Move> {
   junior.day.moves().filter(move => not escorted.has(move))
 }
 
+// Returns the minutes in which, at some instant, this adult is the junior's company at the post.
+pub fn accompanied(junior: Volunteer, adult: Volunteer, post: PostId) -> List<Period> {
+  minutes.short_of(spans_accompanied(junior, adult, post), [], wanted: 1)
+}
+
+fn spans_accompanied(junior: Volunteer, adult: Volunteer, post: PostId) -> List<Span> {
+  duty = adult.day.duty_at(post)
+  spans.common(junior.day.duty_at(post), duty)
+    + spans.common(junior.day.off_duty_at(post), duty + adult.day.off_duty_at(post))
+}
+
+// Returns the junior's moves that this adult makes with them, in order.
+pub fn shared_moves(junior: Volunteer, adult: Volunteer) -> List<Move> {
+  escorted = adult.day.moves()
+  junior.day.moves().filter(move => escorted.has(move))
+}
+
 pub spec fn has_adult(volunteers: [Volunteer], post: PostId, instant: Int) -> Bool {
   any volunteer in volunteers {
     not volunteer.is_junior and volunteer.day.covers(post, instant)

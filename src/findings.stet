@@ -1,4 +1,4 @@
-// Gathers the problems of every post and every volunteer.
+// Gathers the problems of every post and every volunteer, and the times that juniors have company.
 import ./cover
 import ./itinerary { Itinerary, Move }
 import ./minutes { Period }
@@ -6,7 +6,7 @@ import ./plan { Plan, Post, PostId }
 import ./roster { Volunteer }
 import ./walkers
 
-// A time when there's a problem with a post or a junior, who is its subject.
+// A time that's listed for a post or a junior, who is its subject.
 pub data Finding { subject: Text, period: Period, detail: Text }
 
 spec fn Finding.has_minute(self, minute: Int) -> Bool { @period.start <= minute < @period.end }
@@ -138,7 +138,7 @@ fn alone_at_posts(plan: Plan, volunteers: [Volunteer], junior: Volunteer) -> Lis
   }
 
   var found = List<Finding>()
-  posts = Set.of(junior.day.stays.map(stay => stay.booking.post)).keys()
+  posts = junior.day.posts()
   for at, post in posts {
     invariant found.is_empty()
       == every done in posts[..at] { cover.is_supervised(junior, volunteers, done) }
@@ -162,11 +162,39 @@ fn alone_on_the_way(plan: Plan, volunteers: [Volunteer], junior: Volunteer) -> L
     lists(result, junior.name, minute) == cover.is_alone_on_the_way(junior, volunteers, minute)
   }
 
-  cover.lone_moves(junior, volunteers).map(move => Finding {
+  cover.lone_moves(junior, volunteers).map(move => on_the_way(plan, junior, move))
+}
+
+fn on_the_way(plan: Plan, junior: Volunteer, move: Move) -> Finding {
+  Finding {
     subject: junior.name,
     period: minutes.round_out(move.time),
     detail: "{plan.posts[move.from].name} to {plan.posts[move.to].name}",
-  })
+  }
+}
+
+// Returns the times when this adult is a junior's company, whoever else is there.
+pub fn accompanied(plan: Plan, volunteers: [Volunteer], adult: Volunteer) -> List<Finding> {
+  var found = List<Finding>()
+  for volunteer in volunteers {
+    // In a large walk, most pairs never meet, and this is the quickest way to tell.
+    if volunteer.is_junior and volunteer.day.shares_a_post(adult.day) {
+      found.append(times_accompanied(plan, volunteer, adult))
+    }
+  }
+
+  found
+}
+
+// These are in the same order as a junior's times alone.
+fn times_accompanied(plan: Plan, junior: Volunteer, adult: Volunteer) -> List<Finding> {
+  var found = List<Finding>()
+  for post in junior.day.posts() {
+    found.append(cover.accompanied(junior, adult, post)
+      .map(period => Finding { subject: junior.name, period, detail: plan.posts[post].name }))
+  }
+
+  found + cover.shared_moves(junior, adult).map(move => on_the_way(plan, junior, move))
 }
 
 // Whether the two are at one post, or side by side between posts.

@@ -168,6 +168,15 @@ pub fn Itinerary.moves(self) -> List<Move> {
   moves
 }
 
+// Returns each post once, in the order first visited.
+pub fn Itinerary.posts(self) -> List<PostId> {
+  Set.of(@stays.map(stay => stay.booking.post)).keys()
+}
+
+pub fn Itinerary.shares_a_post(self, other: Itinerary) -> Bool {
+  @stays.any(own => other.stays.any(theirs => own.booking.post == theirs.booking.post))
+}
+
 // Whether the instant is between the start of the first shift and leaving the last post.
 pub spec fn Itinerary.includes(self, instant: Int) -> Bool {
   @stays.size > 0 and @stays[0].booking.due <= instant < @stays[@stays.size - 1].leaves

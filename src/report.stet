@@ -9,6 +9,8 @@ import ./roster { Volunteer }
 
 pub type Row = List<Text>
 
+pub const junior_headings: Row = ["Junior", "Time", "Length", "Post"]
+
 pub data Report { text: Text, last_line: Text, has_problems: Bool }
 
 // Whether the text has a section with this title, which was made from just these rows.
@@ -63,7 +65,7 @@ pub fn write(plan: Plan, volunteers: [Volunteer]) -> Report {
       ["Crossing", "Time", "Length", "Marshals"],
       earliest_first(understaffed),
     ),
-    section("Juniors left alone", ["Junior", "Time", "Length", "Post"], earliest_first(alone)),
+    section("Juniors left alone", junior_headings, earliest_first(alone)),
     last_line,
   ]
 
@@ -158,7 +160,7 @@ fn finding_row(finding: Finding) -> Row {
   [finding.subject, period_text(finding.period), "{finding.period.length()} min", finding.detail]
 }
 
-fn earliest_first(found: [Finding]) -> List<Row> {
+pub fn earliest_first(found: [Finding]) -> List<Row> {
   claim is_permutation(result, found.map(finding => finding_row(finding)))
 
   found.sorted_by(finding => finding.period.start).map(finding => finding_row(finding))

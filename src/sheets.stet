@@ -1,6 +1,7 @@
 // Lays out each volunteer's day, to be handed out.
 import unicode
 import ./cover
+import ./findings
 import ./itinerary { Stay }
 import ./minutes { clock }
 import ./plan { Marshal, Plan, Until }
@@ -8,6 +9,7 @@ import ./report { Report, Row }
 import ./roster { Volunteer }
 
 const headings: Row = ["Post", "Distance", "Due", "Margin", "Until", "Leaves"]
+const juniors_title = "Don't leave these juniors without an adult"
 
 // The sheets end with the report's verdict, so that a faulty roster isn't handed out unawares.
 pub fn write(plan: Plan, volunteers: [Volunteer]) -> Report {
@@ -15,11 +17,13 @@ pub fn write(plan: Plan, volunteers: [Volunteer]) -> Report {
   claim result.has_problems == not cover.is_all_well(plan, volunteers)
   claim result.text.ends_with(report.write(plan, volunteers).last_line)
   claim every at, volunteer in volunteers {
-    result.text.contains(sheet(plan, plan.marshals[at], volunteer))
+    result.text.contains(sheet(plan, volunteers, plan.marshals[at], volunteer))
   }
 
   var parts = List<Text>()
-  for at, volunteer in volunteers { parts.push(sheet(plan, plan.marshals[at], volunteer)) }
+  for at, volunteer in volunteers {
+    parts.push(sheet(plan, volunteers, plan.marshals[at], volunteer))
+  }
 
   full = report.write(plan, volunteers)
   parts.push(full.last_line)
@@ -27,8 +31,15 @@ pub fn write(plan: Plan, volunteers: [Volunteer]) -> Report {
   Report { ..full, text: parts.join("\n") }
 }
 
-fn sheet(plan: Plan, marshal: Marshal, volunteer: Volunteer) -> Text {
-  report.section(title(volunteer), headings, rows(plan, marshal, volunteer))
+fn sheet(plan: Plan, volunteers: [Volunteer], marshal: Marshal, volunteer: Volunteer) -> Text {
+  shifts = report.section(title(volunteer), headings, rows(plan, marshal, volunteer))
+  if volunteer.is_junior { shifts } else { shifts + juniors_table(plan, volunteers, volunteer) }
+}
+
+fn juniors_table(plan: Plan, volunteers: [Volunteer], adult: Volunteer) -> Text {
+  found = findings.accompanied(plan, volunteers, adult)
+  if found.is_empty() { return "" }
+  report.section(juniors_title, report.junior_headings, report.earliest_first(found))
 }
 
 fn title(volunteer: Volunteer) -> Text {

@@ -45,6 +45,18 @@ pub fn lowest_count(spans: [Span], within: Span) -> Size {
   lowest
 }
 
+// Returns the times that are in both lists, in no particular order.
+pub fn common(ones: [Span], others: [Span]) -> List<Span> {
+  var found = List<Span>()
+  for one in ones {
+    for other in others {
+      if one.overlaps(other) { found.push(one.overlap(other)) }
+    }
+  }
+
+  found
+}
+
 // Returns the first start or end after `now`, or `limit` if that comes sooner.
 fn next_change(spans: [Span], now: Instant, limit: Instant) -> Instant {
   require now < limit

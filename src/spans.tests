@@ -21,3 +21,8 @@ test "the lowest count looks only inside its span" {
   expect lowest_count(present, span(39, 60)) == 2
   expect lowest_count(present, span(90, 101)) == 0
 }
+
+test "spans that only touch have no time in common" {
+  expect common([span(0, 50)], [span(50, 100)]) == []
+  expect common([span(0, 51), span(90, 200)], [span(50, 100)]) == [span(50, 51), span(90, 100)]
+}
