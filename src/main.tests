@@ -1328,6 +1328,22 @@ test "each adult's sheet has the minutes when they're company, whoever else is" 
   })
 }
 
+test "a shift until clear where no walker goes doesn't hide a lone junior" with scenarios {
+  roster_text = """
+    marshal Ann
+      shift Gate from 09:00 until clear
+    {each("junior", "marshal")} Cy
+      shift CarPark from 08:00 until clear
+    """
+  plan_text = one_gate.replace("route", "junction CarPark\nroute") + roster_text
+  with_tool(() => {
+    expect run_command(each("-", "--sheets -"), input: plan_text) == refused(
+      "line 10: no route passes this shift's post, so it needs a clock time, such as "
+        + `"until 10:30", in place of "until clear"`
+    )
+  })
+}
+
 test "any one problem is enough for exit code 1" with scenarios {
   covered = walk + """
     marshal Ann
