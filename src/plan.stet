@@ -59,6 +59,12 @@ pub data Plan {
   marshals: List<Marshal>,
 }
 
+pub spec fn is_on_a_route(routes: [Route], post: PostId) -> Bool {
+  any route in routes {
+    any pass in route.passes { pass.post == post }
+  }
+}
+
 // Whether the instant is more than three hours before every wave of every route.
 pub spec fn is_too_early(routes: [Route], instant: Int) -> Bool {
   every route in routes {

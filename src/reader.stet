@@ -5,7 +5,7 @@ import ./line { Line, Mistake, WholeNumber }
 import ./minutes
 import ./plan {
   Footpath, Headcount, Kind, Minutes, Pace, Pass, Plan, Post, PostId, Rest, Route,
-  has_wave_on_wrong_clock, is_too_early,
+  has_wave_on_wrong_clock, is_on_a_route, is_too_early,
 }
 
 const default_crossing_needs = 2
@@ -61,6 +61,15 @@ pub fn read(text: Str) -> Plan {
   }
 
   claim if succeeds { not has_wave_on_wrong_clock(result.routes) }
+
+  // Nobody waits for walkers who never come.
+  claim if succeeds {
+    every marshal in result.marshals {
+      every shift in marshal.shifts {
+        if shift.until is :clear { is_on_a_route(result.routes, shift.post) }
+      }
+    }
+  }
 
   // Its roster is the one that was settled against its own routes.
   claim if succeeds {

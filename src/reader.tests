@@ -351,6 +351,46 @@ test "a wave before 05:00 is refused just if another is over six hours later" (s
   }
 }
 
+// Returns the lines of one to three routes, and which of the posts P0 to P3 they pass.
+fn draw_routes(edit rng: random.Rng) -> (List<Text>, Set<Int>) {
+  var lines = List<Text>(), passed = Set<Int>()
+  for id in 0..=rng.below(3) {
+    lines.append(["route R{id}", "waves 09:00", "pace 9:00 to 9:00 per km"])
+    for km in 0..=rng.below(3) {
+      post = rng.below(4)
+      lines.push("pass P{post} at {km} km")
+      passed.add(post)
+    }
+  }
+
+  (lines, passed)
+}
+
+test "the first shift until clear at a post on no route is refused, whoever has it" (seed: u64) {
+  var rng = random.new(seed), lines = List.filled_by(4, post => "junction P{post}")
+  var endless = List<Int>()
+  (routes, passed) = draw_routes(edit rng)
+  are_routes_first = rng.below(2) == 0
+  if are_routes_first { lines.append(routes) }
+  for id in 0..=rng.below(3) {
+    lines.push(if rng.below(2) == 0 { "marshal M{id}" } else { "junior M{id}" })
+    for _ in 0..rng.below(3) {
+      post = rng.below(4)
+      until = if rng.below(2) == 0 { "clear" } else { "12:00" }
+      lines.push("shift P{post} from {8 + rng.below(4)}:00 until {until}")
+      if until == "clear" and not passed.has(post) { endless.push(lines.size) }
+    }
+  }
+
+  if not are_routes_first { lines.append(routes) }
+  answer = refusal(lines.join("\n"))
+  if endless.first() is some(number) {
+    expect answer.starts_with("{number}: ") and answer.contains("needs a clock time")
+  } else {
+    expect answer == "accepted"
+  }
+}
+
 test "one person can't be listed twice by spelling their name another way" {
   again = each("ZOË HALL", "Zoe\u{308} Hall", " Zoë Hall\u{a0}", "Zoë  Hall")
   expect refusal(start + "marshal \"Zoë Hall\"\nmarshal \"{again}\"")

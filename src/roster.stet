@@ -57,10 +57,6 @@ spec fn are_booked(booked: [Booking], plan: Plan, park: Park, shifts: [Shift]) -
 spec fn ends_at(plan: Plan, shift: Shift, instant: Int) -> Bool {
   if shift.until is :time(end) { return instant == end * 60_000 }
   if shift.until is :clear_of(pass) { return instant == pass.ends }
-  if not plan.routes.any(route => route.passes.any(pass => pass.post == shift.post)) {
-    return instant == shift.start * 60_000
-  }
-
   walkers.is_open(plan.routes, shift.post, instant - 1) and every route in plan.routes {
     every pass in route.passes {
       pass.post != shift.post or walkers.closes(route, pass.at) <= instant
