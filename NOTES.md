@@ -43,6 +43,7 @@ Where SPEC.md is silent, the program takes the answer given here.
 13. No plan is accepted with a wave before 05:00 and another more than six hours after it.
 14. From a junior's first shift until they leave their last post, every minute is listed as alone or
     is on an adult's sheet.
+15. No plan is accepted with a shift `until clear` at a post that's on no route.
 
 ## Other rules
 - A rest stop at the same distance as a post keeps walkers at that post.
@@ -87,8 +88,9 @@ Where SPEC.md is silent, the program takes the answer given here.
   first, so one that isn't closed is reported ahead of any other mistake.
 - Once the whole plan is read, its waves are checked, then its shifts, and then moves are timed. Of
   the shifts, the first one written is reported, whether it starts too early, names a route or pass
-  that isn't there (`pass 0` included), or has a worked-out start that's out of range or isn't
-  before its typed end.
+  that isn't there (`pass 0` included), has a worked-out start that's out of range or isn't before
+  its typed end, or is `until clear` at a post on no route. A shift's start is checked before its
+  end.
 - In names, capitals pair as in English, so Turkish İ isn't i, nor I ı.
 - Only LF or CR LF ends a line. Any other line break, such as a lone CR, counts as a space, but does
   end a comment.

@@ -2,7 +2,9 @@
 // once the whole plan has been read.
 import ./line { Mistake, WholeNumber }
 import ./minutes
-import ./plan { Clearance, Marshal, Minutes, Pace, Pass, PostId, Route, Shift, Until, is_too_early }
+import ./plan {
+  Clearance, Marshal, Minutes, Pace, Pass, PostId, Route, Shift, Until, is_on_a_route, is_too_early,
+}
 import ./spans { Span }
 import ./walkers
 
@@ -27,6 +29,12 @@ pub data DraftMarshal {
 
 // The plan's routes, by the keys of their names.
 pub type Routes = Map<Text, Route>
+
+pub fn is_passed(routes: Routes, post: PostId) -> Bool {
+  claim result == is_on_a_route(routes.values(), post)
+
+  routes.any((_, route) => route.passes.any(pass => pass.post == post))
+}
 
 // The pass of the post that a start is counted from, which is the first unless it has a number.
 pub spec fn PassName.opening(self, route: Route, post: PostId) -> Pass? {
@@ -58,7 +66,7 @@ spec fn DraftShift.fits(self, routes: Routes) -> Bool {
     and not is_too_early(routes.values(), start * 60_000)
     and match @until {
       :time(end) => end > start
-      :clear => true
+      :clear => is_on_a_route(routes.values(), @post)
       :clear_of(name) =>
         routes.get(name.key) is some(route) and name.closing(route, @post) is not none
     }
@@ -151,6 +159,10 @@ fn DraftShift.settle(self, routes: Routes, first_wave: Minutes) -> Shift {
       "a shift has to end after it starts, and this one's start works out to {minutes.clock(start)}"
     )
     :time(end) => :time(end)
+    :clear if not is_passed(routes, @post) => fail @mistake(
+      "no route passes this shift's post, so it needs a clock time, "
+        + `such as "until 10:30", in place of "until clear"`
+    )
     :clear => :clear
     :clear_of(name) => :clear_of(@clearance(routes, name))
   }

@@ -1369,7 +1369,7 @@ test "any one problem is enough for exit code 1" with scenarios {
 
 test "a move that can't be timed is refused" with scenarios {
   more =
-    "junction Shed\nmarshal Ann\nshift Gate from 8:00 until 9:00\nshift Shed from 9:00 until clear"
+    "junction Shed\nmarshal Ann\nshift Gate from 8:00 until 9:00\nshift Shed from 9:00 until 9:30"
   with_tool(() => {
     expect run_command("-", input: walk + more)
       == refused(`"Ann" has to go from "Gate" to "Shed", but no route or path joins them`)

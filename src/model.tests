@@ -56,6 +56,10 @@ fn draw_course(edit rng: random.Rng) -> Course {
   }
 }
 
+fn is_walked(courses: [Course], post: Int) -> Bool {
+  courses.any(course => not course.visits(post).is_empty())
+}
+
 // Now and then, picks a pass of the post to tie a shift to.
 fn draw_tie(edit rng: random.Rng, courses: [Course], post: Int) -> Tie? {
   course = rng.below(courses.size)
@@ -81,7 +85,7 @@ fn draw_shift(edit rng: random.Rng, courses: [Course]) -> Shift {
 
   until: End = if draw_tie(edit rng, courses, post) is some(tie) {
     :clear_of(tie)
-  } else if rng.below(3) == 0 {
+  } else if rng.below(3) == 0 and is_walked(courses, post) {
     :clear
   } else {
     :time(from + draw(edit rng, 1, 15))
@@ -105,8 +109,10 @@ fn draw_companion(edit rng: random.Rng, courses: [Course], partner: Person) -> P
   for edit shift in shifts {
     match rng.below(8) {
       // Another post may not have the pass that a shift is tied to.
-      0 if shift.lead is none and shift.until is not :clear_of(_) =>
-        shift.post = draw(edit rng, 0, 2)
+      0 if shift.lead is none and shift.until is not :clear_of(_) => {
+        post = draw(edit rng, 0, 2)
+        if shift.until is not :clear or is_walked(courses, post) { shift.post = post }
+      }
       1 => shift.from = draw(edit rng, 0, shift.from)
       2 => shift.until = :time(shift.from + draw(edit rng, 1, 15))
       else => {}

@@ -84,6 +84,7 @@ const every_form = """
   pace 10:00 to 20:00 per km
   pass Gate at 1 km
   rest at 2 km for 0 to 15 min
+  pass Road at 2 km
   marshal Ann
   pace 9:00 per km
   pack 5 min
@@ -271,13 +272,14 @@ test "a start that's neither a time nor whole minutes is refused" {
 const misfits: List<Text> = [
   "shift Gate from 1:15 until clear",
   "shift Gate from 5 min before Lop until clear",
-  "shift Pond from 5 min before Loop until clear",
+  "shift Pond from 5 min before Loop until 12:00",
   "shift Gate from 5 min before Loop pass 0 until clear",
   "shift Gate from 5 min before Loop pass 2 until clear",
   "shift Gate from 191 min before Loop until clear",
   "shift Gate from 6000 min before Loop until clear",
   "shift Gate from 5 min before Loop until 09:05",
   "shift Gate from 12:00 until clear of Lop",
+  "shift Pond from 12:00 until clear",
   "shift Pond from 12:00 until clear of Loop",
   "shift Gate from 12:00 until clear of Loop pass 2",
 ]

@@ -139,9 +139,8 @@ fn release_time(plan: Plan, shift: Shift) -> Instant {
   match shift.until {
     :time(end) => end * ms_per_minute
     :clear_of(pass) => pass.ends
-    // A post that's on no route is clear from the start.
     :clear => walkers.windows(plan.routes, shift.post).map(span => span.end).max()
-      else shift.start * ms_per_minute
+      else panic("a shift until clear is at a post that walkers pass")
   }
 }
 

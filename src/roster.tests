@@ -1,3 +1,4 @@
+import ./line { Mistake }
 import ./reader
 
 // The last walker leaves Gate at 09:20, and again at 10:40, and leaves Pond at 10:00.
@@ -28,7 +29,7 @@ fn duty(shifts: Str, post: PostId) -> List<(Int, Int)> {
 test "a post is clear after its last pass" {
   expect duty("shift Gate from 09:00 until clear", 0) == [(0, 100)]
   expect duty("shift Gate from 11:00 until clear", 0) == []
-  expect duty("shift Shed from 09:00 until clear", 2) == []
+  expect duty("shift Shed from 09:00 until clear", 2) fails Mistake { line: some(15), .. }
 }
 
 test "a shift until clear of a route waits for that pass alone, which is its last unless named" {
