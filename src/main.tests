@@ -1344,6 +1344,16 @@ test "a shift until clear where no walker goes doesn't hide a lone junior" with 
   })
 }
 
+test "a crossing whose pass was forgotten isn't called covered" with scenarios {
+  plan_text = one_gate.replace("route", "crossing Road needs 2\nroute")
+    + "marshal Ann\n  shift Gate from 09:00 until clear\n"
+  with_tool(() => {
+    expect run_command(each("-", "--sheets -"), input: plan_text) == refused(
+      `line 2: no route passes crossing "Road" (add a pass to each route that crosses it)`
+    )
+  })
+}
+
 test "any one problem is enough for exit code 1" with scenarios {
   covered = walk + """
     marshal Ann
