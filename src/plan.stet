@@ -65,6 +65,10 @@ pub spec fn is_on_a_route(routes: [Route], post: PostId) -> Bool {
   }
 }
 
+pub spec fn are_crossings_on_routes(posts: [Post], routes: [Route]) -> Bool {
+  every id, post in posts { post.kind is :junction or is_on_a_route(routes, id) }
+}
+
 // Whether the instant is more than three hours before every wave of every route.
 pub spec fn is_too_early(routes: [Route], instant: Int) -> Bool {
   every route in routes {

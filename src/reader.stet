@@ -5,7 +5,7 @@ import ./line { Line, Mistake, WholeNumber }
 import ./minutes
 import ./plan {
   Footpath, Headcount, Kind, Minutes, Pace, Pass, Plan, Post, PostId, Rest, Route,
-  has_wave_on_wrong_clock, is_on_a_route, is_too_early,
+  are_crossings_on_routes, has_wave_on_wrong_clock, is_on_a_route, is_too_early,
 }
 
 const default_crossing_needs = 2
@@ -61,6 +61,7 @@ pub fn read(text: Str) -> Plan {
   }
 
   claim if succeeds { not has_wave_on_wrong_clock(result.routes) }
+  claim if succeeds { are_crossings_on_routes(result.posts, result.routes) }
 
   // Nobody waits for walkers who never come.
   claim if succeeds {

@@ -393,6 +393,33 @@ test "the first shift until clear at a post on no route is refused, whoever has 
   }
 }
 
+test "the first crossing on no route is refused, even if it's staffed" (seed: u64) {
+  var rng = random.new(seed), lines = List<Text>()
+  var forgotten = List<Int>()
+  (routes, passed) = draw_routes(edit rng)
+  for post in 0..5 {
+    if post == 4 { lines.append(routes) }
+    if rng.below(3) == 0 { lines.push("# A comment has a line number too") }
+    is_crossing = rng.below(3) == 0
+    lines.push(if is_crossing { "crossing P{post} needs 1" } else { "junction P{post}" })
+    if is_crossing and not passed.has(post) { forgotten.push(lines.size) }
+    if rng.below(2) == 0 {
+      lines.append([
+        "path P0 to P{post} 5 m",
+        "marshal M{post}",
+        "shift P{post} from 8:00 until 12:00",
+      ])
+    }
+  }
+
+  answer = refusal(lines.join("\n"))
+  if forgotten.first() is some(number) {
+    expect answer.starts_with("{number}: no route passes crossing")
+  } else {
+    expect answer == "accepted"
+  }
+}
+
 test "one person can't be listed twice by spelling their name another way" {
   again = each("ZOË HALL", "Zoe\u{308} Hall", " Zoë Hall\u{a0}", "Zoë  Hall")
   expect refusal(start + "marshal \"Zoë Hall\"\nmarshal \"{again}\"")
