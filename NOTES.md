@@ -44,6 +44,7 @@ Where SPEC.md is silent, the program takes the answer given here.
 14. From a junior's first shift until they leave their last post, every minute is listed as alone or
     is on an adult's sheet.
 15. No plan is accepted with a shift `until clear` at a post that's on no route.
+16. No plan is accepted with a crossing that no route passes.
 
 ## Other rules
 - A rest stop at the same distance as a post keeps walkers at that post.
@@ -78,7 +79,7 @@ Where SPEC.md is silent, the program takes the answer given here.
 - An adult's table of juniors is grouped and ordered in the same way, so "first visited" is by the
   junior. If a junior has company for only part of a minute, it can be on a sheet and be listed as
   alone too.
-- A post that's on no route is shown as never in use, which isn't a problem.
+- A junction that's on no route is shown as never in use, which isn't a problem.
 - In the table of moves, times of leaving and arriving are rounded up, and spare time down.
 - A post that a route lists twice at one distance has two passes there.
 - A sheet gives a typed end as a clock time, so `9:30` is `09:30`. A control character in its title
@@ -86,11 +87,11 @@ Where SPEC.md is silent, the program takes the answer given here.
 - A plan is refused, at its first mistake, if it has no routes, gives two posts, routes or
   volunteers one name, or moves a marshal between posts that nothing joins. Quotes are checked
   first, so one that isn't closed is reported ahead of any other mistake.
-- Once the whole plan is read, its waves are checked, then its shifts, and then moves are timed. Of
-  the shifts, the first one written is reported, whether it starts too early, names a route or pass
-  that isn't there (`pass 0` included), has a worked-out start that's out of range or isn't before
-  its typed end, or is `until clear` at a post on no route. A shift's start is checked before its
-  end.
+- Once the whole plan is read, its waves are checked, then its crossings, then its shifts, and then
+  moves are timed. Of the crossings on no route, the first one declared is reported.
+- Of the shifts, the first one written is reported, whether it starts too early, names a route or
+  pass that isn't there (`pass 0` included), has a worked-out start that's out of range or isn't
+  before its typed end, or is `until clear` at a post on no route. Its start is checked first.
 - In names, capitals pair as in English, so Turkish İ isn't i, nor I ı.
 - Only LF or CR LF ends a line. Any other line break, such as a lone CR, counts as a space, but does
   end a comment.

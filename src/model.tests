@@ -143,7 +143,11 @@ pub fn World.new(seed: u64) -> World {
   var rng = random.new(seed)
   courses = List.filled_by(draw(edit rng, 1, 3), _ => draw_course(edit rng))
   World {
-    needs: List.filled_by(post_count, _ => draw(edit rng, 0, 3)),
+    needs: List.filled_by(post_count, post => if is_walked(courses, post) {
+      draw(edit rng, 0, 3)
+    } else {
+      0
+    }),
     paths: [(0, 1, 250 * draw(edit rng, 0, 5)), (2, 1, 250 * draw(edit rng, 0, 5))],
     courses,
     people: draw_people(edit rng, courses),

@@ -21,6 +21,7 @@ type Reader {
   lines: Deque<Line>,  // those that are left, without the blank ones
   posts: List<Post> = [],
   post_ids: Map<Text, PostId> = Map(),
+  post_lines: List<Int> = [],  // the line that declares each post
   routes: Routes = Map(),
   wave_lines: Map<Minutes, Int> = Map(),  // the first line that has a wave at each time
   paths: List<Footpath> = [],
@@ -101,6 +102,7 @@ pub fn read(text: Str) -> Plan {
   }
 
   reader.check_waves()
+  reader.check_crossings()
   marshals = draft.settle(reader.routes, reader.marshals)
   Plan { posts: reader.posts, routes: reader.routes.values(), paths: reader.paths, marshals }
 }
@@ -119,6 +121,21 @@ fn Reader.check_waves(self) {
       message: "the wave at {minutes.clock(first)} is before 05:00, and more than six hours "
         + "before the one at {minutes.clock(last)} (times are on the 24-hour clock, "
         + "so write 1:30 pm as 13:30, and 00:15 after midnight as 24:15)",
+    }
+  }
+}
+
+// A crossing whose pass was forgotten would never be in use, and so would need nobody.
+fn Reader.check_crossings(self) {
+  claim succeeds == are_crossings_on_routes(@posts, @routes.values())
+
+  for id, post in @posts {
+    if post.kind is :crossing(_) and not draft.is_passed(@routes, id) {
+      fail Mistake {
+        line: @post_lines[id],
+        message: "no route passes crossing \"{post.name}\" "
+          + "(add a pass to each route that crosses it)",
+      }
     }
   }
 }
@@ -172,6 +189,7 @@ fn Reader.read_post(edit self, take line: Line, is_crossing: Bool) {
   if @post_ids.has(key) { fail line.mistake("there's already a post named \"{name}\"") }
   @post_ids[key] = @posts.size
   @posts.push(Post { name, kind })
+  @post_lines.push(line.number)
 }
 
 fn read_needs(edit line: Line) -> Headcount {

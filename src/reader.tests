@@ -85,6 +85,7 @@ const every_form = """
   pass Gate at 1 km
   rest at 2 km for 0 to 15 min
   pass Road at 2 km
+  pass Lane at 3 km
   marshal Ann
   pace 9:00 per km
   pack 5 min
@@ -420,6 +421,16 @@ test "the first crossing on no route is refused, even if it's staffed" (seed: u6
   }
 }
 
+test "waves are checked first, then crossings, and then shifts, wherever they're written" {
+  plan_text = "junction Shed\nmarshal Ann\nshift Shed from 2:00 until clear\ncrossing Road\n"
+    + start
+    + "waves 1:30"
+  expect refusal(plan_text).starts_with("10: the wave at 01:30")
+  expect refusal(plan_text.replace("1:30", "13:30")).starts_with("4: no route passes crossing")
+  expect refusal(plan_text.replace("1:30", "13:30").replace("crossing", "junction"))
+    .starts_with("3: this shift starts")
+}
+
 test "one person can't be listed twice by spelling their name another way" {
   again = each("ZOË HALL", "Zoe\u{308} Hall", " Zoë Hall\u{a0}", "Zoë  Hall")
   expect refusal(start + "marshal \"Zoë Hall\"\nmarshal \"{again}\"")
@@ -494,7 +505,8 @@ test "curly quotes don't join words into one name" {
 }
 
 test "a crossing needs two marshals unless it says otherwise" {
-  posts = read(start + "crossing Lane\ncrossing Road needs 3").posts
+  crossed = start.replace("route", "crossing Lane\ncrossing Road needs 3\nroute")
+  posts = read(crossed + "pass Lane at 2 km\npass Road at 3 km").posts
   expect posts.map(post => post.kind) == [:junction, :crossing(2), :crossing(3)]
   expect refusal(start + "crossing Road needs " + each("0", "-1", "two", ""))
     .starts_with("6: expected a number of marshals")
