@@ -1354,6 +1354,66 @@ test "a crossing whose pass was forgotten isn't called covered" with scenarios {
   })
 }
 
+test "a rest at 500 km that was meant for 500 m doesn't hide a gap" with scenarios {
+  more = """
+      rest at 500 km for 0 to 30 min
+    marshal Ann
+      shift Gate from 09:10 until 09:20
+    """
+  with_tool(() => {
+    expect run_command(each("-", "--sheets -"), input: one_gate + more) == refused(
+      "line 6: this rest, at 500,000 m, is further along than its route's last pass, at 1,000 m"
+    )
+    expect run_command("-", input: one_gate + more.replace("500 km", "500 m")).stdout
+      .contains("Gate  09:20-09:50  30 min  Loop\n")
+  })
+}
+
+test "a plan that stops just short of being refused is checked as usual" with scenarios {
+  plan_text = """
+    junction Gate
+    junction CarPark
+    junction Hut
+    route Loop
+      waves 10:59
+      pace 10:00 to 20:00 per km
+      rest at 1000 m for 0 to 30 min
+      pass Gate at 1.000 km
+    route Dawn
+      waves 04:59
+      pace 10:00 to 20:00 per km
+      pass Gate at 1.000 km
+    marshal Ann
+      shift Gate from 05:00 until clear
+    junior Cy
+      shift CarPark from 08:00 until 09:00
+    """
+  expected = """
+    Posts in use
+      Post     Time         Routes
+      Gate     05:09-05:19  Dawn
+      Gate     11:09-11:49  Loop
+      CarPark  never        none
+      Hut      never        none
+
+    Moves between posts: none
+
+    Uncovered periods: none
+
+    Understaffed road crossings: none
+
+    Juniors left alone
+      Junior  Time         Length  Post
+      Cy      08:00-09:00  60 min  CarPark
+
+    Problems: 1 unsupervised period.
+
+    """
+  with_tool(() => {
+    expect run_command("-", input: plan_text) == CommandResult { exit_code: 1, stdout: expected }
+  })
+}
+
 test "any one problem is enough for exit code 1" with scenarios {
   covered = walk + """
     marshal Ann
