@@ -69,6 +69,13 @@ pub spec fn are_crossings_on_routes(posts: [Post], routes: [Route]) -> Bool {
   every id, post in posts { post.kind is :junction or is_on_a_route(routes, id) }
 }
 
+// Whether each rest holds walkers up at a post, or on the way to one.
+pub spec fn do_rests_count(rests: [Rest], passes: [Pass]) -> Bool {
+  every rest in rests {
+    any pass in passes { rest.at <= pass.at }
+  }
+}
+
 // Whether the instant is more than three hours before every wave of every route.
 pub spec fn is_too_early(routes: [Route], instant: Int) -> Bool {
   every route in routes {

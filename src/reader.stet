@@ -5,7 +5,7 @@ import ./line { Line, Mistake, WholeNumber }
 import ./minutes
 import ./plan {
   Footpath, Headcount, Kind, Minutes, Pace, Pass, Plan, Post, PostId, Rest, Route,
-  are_crossings_on_routes, has_wave_on_wrong_clock, is_on_a_route, is_too_early,
+  are_crossings_on_routes, do_rests_count, has_wave_on_wrong_clock, is_on_a_route, is_too_early,
 }
 
 const default_crossing_needs = 2
@@ -63,6 +63,9 @@ pub fn read(text: Str) -> Plan {
 
   claim if succeeds { not has_wave_on_wrong_clock(result.routes) }
   claim if succeeds { are_crossings_on_routes(result.posts, result.routes) }
+  claim if succeeds {
+    every route in result.routes { do_rests_count(route.rests, route.passes) }
+  }
 
   // Nobody waits for walkers who never come.
   claim if succeeds {

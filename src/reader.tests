@@ -421,6 +421,36 @@ test "the first crossing on no route is refused, even if it's staffed" (seed: u6
   }
 }
 
+test "the first rest beyond its own route's last pass is refused, in any layout" (seed: u64) {
+  var rng = random.new(seed), lines: List<Text> = ["junction Gate"]
+  var strays = List<Int>()
+  for id in 0..=rng.below(3) {
+    lines.append(["route R{id}", "waves 09:00", "pace 9:00 to 9:00 per km"])
+    var keywords = ["pass", "pass", "rest", "rest"], rests = List<(Int, Int)>()  // line, metres
+    var walked = 1000 * rng.below(2)
+    rng.shuffle(edit keywords)
+    for keyword in keywords {
+      if keyword == "pass" {
+        walked += 1000 * rng.below(2)
+        lines.push("pass Gate at {walked} m")
+      } else {
+        metres = 1000 * rng.below(3) + rng.below(2)
+        lines.push("rest at {metres} m for 0 to {rng.below(3)} min")
+        rests.push((lines.size, metres))
+      }
+    }
+
+    strays.append(rests.filter(rest => rest.1 > walked).map(rest => rest.0))
+  }
+
+  answer = refusal(lines.join("\n"))
+  if strays.first() is some(number) {
+    expect answer.starts_with("{number}: this rest")
+  } else {
+    expect answer == "accepted"
+  }
+}
+
 test "waves are checked first, then crossings, and then shifts, wherever they're written" {
   plan_text = "junction Shed\nmarshal Ann\nshift Shed from 2:00 until clear\ncrossing Road\n"
     + start
