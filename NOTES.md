@@ -45,6 +45,7 @@ Where SPEC.md is silent, the program takes the answer given here.
     is on an adult's sheet.
 15. No plan is accepted with a shift `until clear` at a post that's on no route.
 16. No plan is accepted with a crossing that no route passes.
+17. No plan is accepted with a rest that's further along than its route's last pass.
 
 ## Other rules
 - A rest stop at the same distance as a post keeps walkers at that post.
@@ -86,7 +87,9 @@ Where SPEC.md is silent, the program takes the answer given here.
   is shown as U+FFFD, as it is in any table.
 - A plan is refused, at its first mistake, if it has no routes, gives two posts, routes or
   volunteers one name, or moves a marshal between posts that nothing joins. Quotes are checked
-  first, so one that isn't closed is reported ahead of any other mistake.
+  first, so one that isn't closed is reported ahead of any other mistake. A route's rests are
+  checked where the route ends, after its other lines and before anything below it, and the first
+  one written is reported.
 - Once the whole plan is read, its waves are checked, then its crossings, then its shifts, and then
   moves are timed. Of the crossings on no route, the first one declared is reported.
 - Of the shifts, the first one written is reported, whether it starts too early, names a route or

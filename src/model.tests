@@ -44,6 +44,7 @@ fn draw_course(edit rng: random.Rng) -> Course {
   var passes =
     List.filled_by(draw(edit rng, 1, 4), _ => (draw(edit rng, 0, 2), 250 * draw(edit rng, 0, 8)))
   passes.sort_by(pass => pass.1)
+  last = passes[passes.size - 1].1
   Course {
     waves: List.filled_by(draw(edit rng, 1, 3), _ => draw(edit rng, 0, 15)),
     fastest,
@@ -51,7 +52,7 @@ fn draw_course(edit rng: random.Rng) -> Course {
     passes,
     rests: List.filled_by(
       draw(edit rng, 0, 2),
-      _ => (250 * draw(edit rng, 0, 8), draw(edit rng, 0, 2), draw(edit rng, 2, 5)),
+      _ => (250 * draw(edit rng, 0, last / 250), draw(edit rng, 0, 2), draw(edit rng, 2, 5)),
     ),
   }
 }

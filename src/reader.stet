@@ -232,6 +232,7 @@ fn Reader.read_route(edit self, take heading: Line) {
   }
 
   var waves = List<Minutes>(), passes = List<Pass>(), rests = List<Rest>()
+  var rest_lines = List<Int>()
   var paces: (Pace, Pace)? = none
   loop {
     invariant none_is_lost(old @lines.items(), @lines.items())
@@ -244,6 +245,7 @@ fn Reader.read_route(edit self, take heading: Line) {
     } else if @next_line("pass") is some(line) {
       passes.push(@read_pass(line, passes.last()))
     } else if @next_line("rest") is some(line) {
+      rest_lines.push(line.number)
       rests.push(read_rest(line))
     } else {
       break
@@ -254,7 +256,24 @@ fn Reader.read_route(edit self, take heading: Line) {
   (fastest, slowest) = paces else fail heading.mistake("route \"{name}\" has no pace")
   if waves.is_empty() { fail heading.mistake("route \"{name}\" has no waves") }
   if passes.is_empty() { fail heading.mistake("route \"{name}\" passes no posts") }
+  check_rests(rests, rest_lines, passes)
   @routes[key] = Route { name, waves, fastest, slowest, passes, rests }
+}
+
+// A rest at 500 km that was meant for 500 m would delay nobody.
+fn check_rests(rests: [Rest], rest_lines: [Int], passes: [Pass]) {
+  claim succeeds == do_rests_count(rests, passes)
+
+  last = passes.map(pass => pass.at).max() else panic("a route has a pass")
+  for index, rest in rests {
+    if rest.at > last {
+      fail Mistake {
+        line: rest_lines[index],
+        message: "this rest, at {rest.at.with_commas()} m, is further along than its route's "
+          + "last pass, at {last.with_commas()} m",
+      }
+    }
+  }
 }
 
 // Points to a misspelled line, before it's missed from the section that it was meant for.
