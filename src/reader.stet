@@ -28,6 +28,7 @@ type Reader {
   marshals: List<DraftMarshal> = [],
   marshal_names: Set<Text> = Set(),
 }
+  claim every _, route in @routes { do_rests_count(route.rests, route.passes) }
 
 // Whether the line with this number was found to have no words left.
 spec fn is_finished(number: Int) -> Bool {
