@@ -141,10 +141,18 @@ pub fn lone_moves(junior: Volunteer, volunteers: [Volunteer]) -> List<Move> {
 
 // Returns the minutes in which, at some instant, this adult is the junior's company at the post.
 pub fn accompanied(junior: Volunteer, adult: Volunteer, post: PostId) -> List<Period> {
+  claim every minute: Int {
+    minutes.lists(result, minute) == is_accompanied_at(junior, adult, post, minute)
+  }
+
   minutes.short_of(spans_accompanied(junior, adult, post), [], wanted: 1)
 }
 
 fn spans_accompanied(junior: Volunteer, adult: Volunteer, post: PostId) -> List<Span> {
+  claim every instant: Int {
+    spans.includes(result, instant) == has_company(junior, adult, post, instant)
+  }
+
   duty = adult.day.duty_at(post)
   spans.common(junior.day.duty_at(post), duty)
     + spans.common(junior.day.off_duty_at(post), duty + adult.day.off_duty_at(post))
@@ -152,6 +160,10 @@ fn spans_accompanied(junior: Volunteer, adult: Volunteer, post: PostId) -> List<
 
 // Returns the junior's moves that this adult makes with them, in order.
 pub fn shared_moves(junior: Volunteer, adult: Volunteer) -> List<Move> {
+  claim every move: Move {
+    result.has(move) == (junior.day.makes(move) and adult.day.makes(move))
+  }
+
   escorted = adult.day.moves()
   junior.day.moves().filter(move => escorted.has(move))
 }
@@ -207,6 +219,39 @@ pub spec fn is_alone_at(
 pub spec fn is_alone_on_the_way(junior: Volunteer, volunteers: [Volunteer], minute: Int) -> Bool {
   any move: Move {
     moves_alone(junior, volunteers, move)
+      and move.time.start < (minute + 1) * 60_000
+      and minute * 60_000 < move.time.end
+  }
+}
+
+// Whether this adult is enough to keep the junior from being alone at the post.
+pub spec fn has_company(junior: Volunteer, adult: Volunteer, post: PostId, instant: Int) -> Bool {
+  (junior.day.covers(post, instant) and adult.day.covers(post, instant))
+    or (junior.day.is_off_duty_at(post, instant)
+      and (adult.day.covers(post, instant) or adult.day.is_off_duty_at(post, instant)))
+}
+
+// Whether this adult is the junior's company anywhere, at some instant of the minute.
+pub spec fn is_accompanied_in(junior: Volunteer, adult: Volunteer, minute: Int) -> Bool {
+  (any post: PostId { is_accompanied_at(junior, adult, post, minute) })
+    or is_accompanied_on_the_way(junior, adult, minute)
+}
+
+pub spec fn is_accompanied_at(
+  junior: Volunteer,
+  adult: Volunteer,
+  post: PostId,
+  minute: Int,
+) -> Bool {
+  any instant in minute * 60_000..(minute + 1) * 60_000 {
+    has_company(junior, adult, post, instant)
+  }
+}
+
+pub spec fn is_accompanied_on_the_way(junior: Volunteer, adult: Volunteer, minute: Int) -> Bool {
+  any move: Move {
+    junior.day.makes(move)
+      and adult.day.makes(move)
       and move.time.start < (minute + 1) * 60_000
       and minute * 60_000 < move.time.end
   }

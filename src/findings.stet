@@ -173,10 +173,26 @@ fn on_the_way(plan: Plan, junior: Volunteer, move: Move) -> Finding {
   }
 }
 
+// Whether the minutes that each junior among `people` spends in the adult's company are listed
+// under their name, and no others are.
+spec fn lists_accompanied(found: [Finding], people: [Volunteer], adult: Volunteer) -> Bool {
+  every name: Text {
+    every minute: Int {
+      lists(found, name, minute) == any person in people {
+        person.name == name and person.is_junior and cover.is_accompanied_in(person, adult, minute)
+      }
+    }
+  }
+}
+
 // Returns the times when this adult is a junior's company, whoever else is there.
 pub fn accompanied(plan: Plan, volunteers: [Volunteer], adult: Volunteer) -> List<Finding> {
+  claim lists_accompanied(result, volunteers, adult)
+
   var found = List<Finding>()
-  for volunteer in volunteers {
+  for at, volunteer in volunteers {
+    invariant lists_accompanied(found, volunteers[..at], adult)
+
     // In a large walk, most pairs never meet, and this is the quickest way to tell.
     if volunteer.is_junior and volunteer.day.shares_a_post(adult.day) {
       found.append(times_accompanied(plan, volunteer, adult))
@@ -186,15 +202,48 @@ pub fn accompanied(plan: Plan, volunteers: [Volunteer], adult: Volunteer) -> Lis
   found
 }
 
-// These are in the same order as a junior's times alone.
 fn times_accompanied(plan: Plan, junior: Volunteer, adult: Volunteer) -> List<Finding> {
+  claim every name: Text {
+    every minute: Int {
+      lists(result, name, minute)
+        == (junior.name == name and cover.is_accompanied_in(junior, adult, minute))
+    }
+  }
+
+  // These are in the same order as a junior's times alone.
+  accompanied_at_posts(plan, junior, adult) + accompanied_on_the_way(plan, junior, adult)
+}
+
+fn accompanied_at_posts(plan: Plan, junior: Volunteer, adult: Volunteer) -> List<Finding> {
+  claim every finding in result { finding.subject == junior.name }
+  claim every minute: Int {
+    lists(result, junior.name, minute)
+      == any post: PostId { cover.is_accompanied_at(junior, adult, post, minute) }
+  }
+
   var found = List<Finding>()
-  for post in junior.day.posts() {
+  posts = junior.day.posts()
+  for at, post in posts {
+    invariant every finding in found { finding.subject == junior.name }
+    invariant every minute: Int {
+      lists(found, junior.name, minute)
+        == any done in posts[..at] { cover.is_accompanied_at(junior, adult, done, minute) }
+    }
+
     found.append(cover.accompanied(junior, adult, post)
       .map(period => Finding { subject: junior.name, period, detail: plan.posts[post].name }))
   }
 
-  found + cover.shared_moves(junior, adult).map(move => on_the_way(plan, junior, move))
+  found
+}
+
+fn accompanied_on_the_way(plan: Plan, junior: Volunteer, adult: Volunteer) -> List<Finding> {
+  claim every finding in result { finding.subject == junior.name }
+  claim every minute: Int {
+    lists(result, junior.name, minute) == cover.is_accompanied_on_the_way(junior, adult, minute)
+  }
+
+  cover.shared_moves(junior, adult).map(move => on_the_way(plan, junior, move))
 }
 
 // Whether the two are at one post, or side by side between posts.
@@ -228,6 +277,34 @@ pub proof fn no_junior_is_missed(
   itinerary.day_has_no_holes(junior.day, instant)
   if not cover.is_alone_in(junior, volunteers, instant.floor_div(60_000)) {
     prove every post: PostId { not cover.lacks_adult(junior, volunteers, post, instant) }
+  }
+}
+
+// Each minute of a junior's day is listed as alone, or else some adult is told of it.
+pub proof fn no_junior_is_forgotten(
+  plan: Plan,
+  volunteers: [Volunteer],
+  junior: Volunteer,
+  instant: Int,
+) {
+  require volunteers.has(junior), junior.is_junior, junior.day.includes(instant)
+
+  spec minute = instant.floor_div(60_000)
+  claim if alone(plan, volunteers) returns found {
+    lists(found, junior.name, minute) or any adult in volunteers {
+      not adult.is_junior
+        and if accompanied(plan, volunteers, adult) returns told {
+          lists(told, junior.name, minute)
+        }
+    }
+  }
+
+  itinerary.day_has_no_holes(junior.day, instant)
+  if not cover.is_alone_in(junior, volunteers, minute) {
+    prove every post: PostId { not cover.lacks_adult(junior, volunteers, post, instant) }
+    prove any adult in volunteers {
+      not adult.is_junior and cover.is_accompanied_in(junior, adult, minute)
+    }
   }
 }
 

@@ -32,6 +32,14 @@ pub fn write(plan: Plan, volunteers: [Volunteer]) -> Report {
 }
 
 fn sheet(plan: Plan, volunteers: [Volunteer], marshal: Marshal, volunteer: Volunteer) -> Text {
+  // An adult's sheet ends with a table of all the times when they're a junior's company.
+  spec found = findings.accompanied(plan, volunteers, volunteer)
+  claim if not volunteer.is_junior and not found.is_empty() {
+    result.ends_with(
+      report.section(juniors_title, report.junior_headings, report.earliest_first(found))
+    )
+  }
+
   shifts = report.section(title(volunteer), headings, rows(plan, marshal, volunteer))
   if volunteer.is_junior { shifts } else { shifts + juniors_table(plan, volunteers, volunteer) }
 }

@@ -47,6 +47,10 @@ pub fn lowest_count(spans: [Span], within: Span) -> Size {
 
 // Returns the times that are in both lists, in no particular order.
 pub fn common(ones: [Span], others: [Span]) -> List<Span> {
+  claim every instant: Int {
+    includes(result, instant) == (includes(ones, instant) and includes(others, instant))
+  }
+
   var found = List<Span>()
   for one in ones {
     for other in others {
