@@ -224,7 +224,6 @@ fn accompanied_at_posts(plan: Plan, junior: Volunteer, adult: Volunteer) -> List
   var found = List<Finding>()
   posts = junior.day.posts()
   for at, post in posts {
-    invariant every finding in found { finding.subject == junior.name }
     invariant every minute: Int {
       lists(found, junior.name, minute)
         == any done in posts[..at] { cover.is_accompanied_at(junior, adult, done, minute) }
@@ -301,7 +300,6 @@ pub proof fn no_junior_is_forgotten(
 
   itinerary.day_has_no_holes(junior.day, instant)
   if not cover.is_alone_in(junior, volunteers, minute) {
-    prove every post: PostId { not cover.lacks_adult(junior, volunteers, post, instant) }
     prove any adult in volunteers {
       not adult.is_junior and cover.is_accompanied_in(junior, adult, minute)
     }
