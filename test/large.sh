@@ -44,3 +44,12 @@ code=0
 test "$code" = 1
 test "$(grep -c '^  P0  *-  *06:00  -  .* 06:15  *106:14$' out)" = 1990
 test "$(tail -n 1 out)" = 'Problems: 199 uncovered periods, 1,990 late arrivals.'
+
+# The same 2,000 with every other one a junior. They all meet at dawn, so each of the 1,000 adults
+# is told of all 1,000 juniors.
+awk '/^marshal / && ++count % 2 == 0 { $1 = "junior" } { print }' plan > mixed
+code=0
+"$PROGRAM" --sheets mixed > out || code=$?
+test "$code" = 1
+test "$(grep -c "^Don't leave these juniors without an adult$" out)" = 1000
+test "$(grep -c '^  M[0-9-]*  *06:00-.* P0$' out)" = 1000000
