@@ -3,13 +3,6 @@
 ## Open questions
 Where SPEC.md is silent, the program takes the answer given here.
 
-- **Is a junior who packs up with no adult listed?** Yes. The ticket for `pack` asks for no new
-  rows, but rule 6 comes first, and juniors are checked until they leave their last post. So those
-  minutes go under "Juniors left alone", at that post, after their last shift too. Any adult who's
-  on duty, waiting or packing there will do.
-- **Does an adult who's packing up look after a junior?** As much as one who's waiting does. They're
-  still at the post, so they're company for a junior who's waiting or packing there. They aren't on
-  duty, so a junior who is needs somebody else.
 - **Does a post need cover in the lull between two waves of one route?** Yes. A pass lasts from the
   first wave's fastest walker to the last wave's slowest. Separate passes don't fill the time
   between them.

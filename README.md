@@ -114,7 +114,10 @@ sets off as soon as a shift is over and they've packed up, and waits at the next
 | Waiting for a shift, or packing up | Is on duty, waiting or packing up at that post. An adult is nowhere before their first shift, or once they've left their last post. |
 | Moving | Goes between the same two posts, leaving and arriving at the same instants. Otherwise the whole move is listed, as `Gate to Pond`. A move that takes no time needs nobody. |
 
-So a pair who walk together need the same pace, and the same `pack` if their shifts end together. A
+A junior who packs up alone is listed, after their last shift too. An adult who's packing is company
+just as one who's waiting is.
+
+A pair who walk together need the same pace, and the same `pack` if their shifts end together. A
 plan can't tell if a junior goes home between shifts, so that time is checked as a wait at their
 next post.
 
