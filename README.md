@@ -37,21 +37,20 @@ place of the report.
 | Line | Meaning |
 |-|-|
 | `junction` | A post that needs one marshal. |
-| `crossing` | A road crossing. It needs two marshals if `needs` is left out. |
+| `crossing` | A road crossing, which some route has to pass. It needs two marshals if `needs` is left out. |
 | `path` | Optional. A shortcut for marshals, who can also follow any route in either direction. |
 | `route` | Begins a route, which needs `waves`, a `pace` and at least one `pass`. |
-| `waves` | The times when groups set off. |
+| `waves` | The times when groups set off, in any order. |
 | `pace` | In minutes and seconds. A route has its fastest and its slowest. A marshal's is for moving between posts, and is the slowest walker's if it's left out. |
 | `pass` | A post and its distance from the start, in walking order. List a post each time it's passed. |
-| `rest` | A rest stop, with the shortest and the longest stay. Write 0 if walkers can skip it. |
+| `rest` | A rest stop, with the shortest and the longest stay. Write 0 if walkers can skip it. It can be anywhere among its route's lines. |
 | `marshal`, `junior` | Begins a volunteer's shifts. |
 | `pack` | Optional. The whole minutes, up to 5,999, that a volunteer takes to [pack up a post](#packing-up). |
 | `shift` | `until clear` means until the day's last walker has left that post. Either end can also be [tied to one pass](#tying-a-shift-to-the-walkers). |
 
 Times are on the 24-hour clock, and go on counting after midnight, so 01:30 the next morning is
-25:30. A shift from `1:15` starts at night and not after lunch, so a plan is refused if any shift
-starts more than three hours before the earliest wave of any route. A mistyped time within those
-three hours, or later, isn't caught.
+25:30. A shift from `1:15` starts at night and not after lunch.
+[Some such slips are refused](#slips-that-are-refused).
 
 Distances are in `km` or `m`. Indentation and capitals don't matter.
 
@@ -60,6 +59,29 @@ their words, in invisible characters, or in these five marks: `'` `‘` `’` `�
 `"Kings Road"` finds `"King's Road"`, and a plan that lists both `O'Neill` and `O’Neill` is refused.
 No other near match is looked for, so somebody who's listed as `Ann` and as `Anne` counts twice.
 Reports spell a name as it was declared. Only straight double quotes join words into one name.
+
+## Slips that are refused
+Each of these could hide a problem, so the plan gets exit code 2, and no report or sheets.
+
+| Refused | The line that's given |
+|-|-|
+| The earliest wave of any route is before 05:00, and the latest is more than six hours after it. Write 1:30 pm as `13:30`, and 00:15 after midnight as `24:15`. | The first that has the earliest wave |
+| A shift starts more than three hours before the earliest wave of any route. | The shift's |
+| A shift is `until clear` at a post that's on no route. Give it a clock time. Such a junction is fine with typed times, or with no shifts. | The shift's |
+| No route passes a crossing. | The one that declares it |
+| A rest is further along than its own route's last pass. One at just that distance is fine. | The rest's |
+
+These checks can't catch the following, so read "Posts in use" and the sheets against the real walk.
+
+- A crossing that's left off only one route, or off one pass of a route that crosses it twice.
+- A junction that's left off its routes. If it's on none, it's shown as "never" in use.
+- A wave on the wrong clock that's typed as 05:00 or later, such as `6:00` for 18:00, or that has no
+  other more than six hours after it, such as `1:30` for 13:30 beside a wave at 07:00.
+- A mistyped shift that starts no more than three hours before the earliest wave, such as `7:00` for
+  19:00 when there's a wave at 09:00.
+- A rest at the wrong distance that's still within its route, or a pass that's typed too far along.
+- A shift `until clear` that starts after its post's last walker has gone. It ends as it starts, so
+  a junior who's sent there needs no adult for it.
 
 ## Tying a shift to the walkers
 
@@ -104,6 +126,17 @@ order worked. It ends with the report's last line, and has the report's exit cod
 Distance is from their previous post, and Margin is as in the report's table of moves. Leaves is
 when they really leave, rounded up to a whole minute.
 
+The check counts on an adult staying with a junior, even between shifts. So straight under an
+adult's shifts come the minutes in which, at some instant, they count as
+[a junior's company](#juniors), whether or not other adults are there too.
+
+    Don't leave these juniors without an adult
+      Junior  Time         Length   Post
+      Cy      09:00-16:00  420 min  Gate
+
+These rows are grouped, rounded and ordered as in "Juniors left alone", but aren't problems. An
+adult with no such minutes has no table.
+
 ## Juniors
 A junior is checked from the start of their first shift until they leave their last post. Everyone
 sets off as soon as a shift is over and they've packed up, and waits at the next post.
@@ -130,14 +163,16 @@ The rest hold for any plan, as it was read. They take its times and distances as
 that everyone, adult or junior, goes straight to their next post and waits there.
 
 - **Early shifts.** No plan is accepted with a shift that starts more than three hours before the
-  earliest wave. Waves get no such check, so one typed as `1:30` for 13:30 lets a shift from `1:15`
-  count as cover all morning.
+  earliest wave.
+- **Other slips.** No plan is accepted with a wave before 05:00 and another more than six hours
+  later, a shift `until clear` at a post on no route, a crossing on no route, or a rest beyond its
+  route's last pass. Each of those checks refuses nothing else.
 - **Tied shifts.** A tied start or end is worked out from just the pass that it names. A volunteer
   whose shift runs from before a pass until clear of it is on duty throughout that pass, or is late
   for that shift.
 - **Refused shifts.** A shift is refused if it starts too early or outside 00:00 to 99:59, if its
-  typed end isn't after its start, or if it names a route or pass that isn't there. Checking shifts
-  against the routes refuses no others.
+  typed end isn't after its start, if it names a route or pass that isn't there, or if it's
+  `until clear` at a post on no route. Checking shifts against the routes refuses no others.
 - **Walkers.** Take a walker in any wave of any route, at any mix of allowed paces and rests. For as
   long as they're at a post, it's listed as in use. They find a marshal there, and enough marshals
   at a crossing, or else that time is listed. A marshal whose shift ends just as they leave counts,
@@ -158,6 +193,9 @@ that everyone, adult or junior, goes straight to their next post and waits there
 - **Juniors.** A minute is listed for a junior exactly if, at some instant in it, they're without
   [the adult that they need](#juniors). So from their first shift until they leave their last post,
   an adult is with them, or else that minute is listed.
+- **Company.** A minute is listed for a junior on an adult's sheet exactly if, at some instant in
+  it, that adult is their company. From a junior's first shift until they leave their last post,
+  every minute is listed as alone or is listed on an adult's sheet.
 - **Lateness.** Every late arrival has a row with the marshal, the post and the minutes, rounded up.
 - **The verdict.** If no post is uncovered, no crossing is understaffed, no junior is alone and
   nobody is late, the last line is "No problems found." and the exit code is 0. Otherwise that line
@@ -168,13 +206,15 @@ that everyone, adult or junior, goes straight to their next post and waits there
   report's last line, and have its exit code.
 
 The proofs stop short of the printed page. "Listed" means that what was found reaches the right
-section of the report. It's only tested that its row then shows the right name and times, that a
-table shows all of its rows, and that a sheet has the rows that were made for it.
+section of the report, or the adult's table of juniors. It's only tested that its row then shows the
+right name and times, that a table shows all of its rows, and that a sheet has the rows that were
+made for its shifts.
 
 ## What's only tested
 - **How a line is split into words, what they mean,** and which plans are refused. Every form of
   line is tried with a word added, left out and replaced. Which shift's line is given is tried with
-  early shifts in any layout, and with every pair of ways for a shift not to fit the routes.
+  early shifts in any layout, and with every pair of ways for a shift not to fit the routes. The
+  line that's given for each of the other slips is tried in generated plans.
 - **That nobody is listed twice.** The proofs take each entry as a different person. Names are tried
   with other capitals, spaces, invisible characters and quote marks.
 - **The shortest way between two posts.** It's compared with a slow search, in generated parks.
@@ -183,7 +223,7 @@ table shows all of its rows, and that a sheet has the rows that were made for it
   figure, the rest of the table of moves, and the counts in the last line. Whole reports for
   generated walks are compared with those of a slow, separate model.
 - **The rest of a sheet:** its title, Distance, Margin and Until, that Leaves allows for packing,
-  and that its times are no wider than they need be. Whole sheets are compared with the same
-  model's.
+  that its times are no wider than they need be, and the posts, grouping and order in a table of
+  juniors. Whole sheets are compared with the same model's.
 
 Overflow and indexes are checked at run time.
