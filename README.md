@@ -80,6 +80,10 @@ These checks can't catch the following, so read "Posts in use" and the sheets ag
 - A mistyped shift that starts no more than three hours before the earliest wave, such as `7:00` for
   19:00 when there's a wave at 09:00.
 - A rest at the wrong distance that's still within its route, or a pass that's typed too far along.
+- A rest that's written twice. It's taken twice, so the first walkers can reach the posts after it
+  sooner than the report says.
+- Shifts that are left under the wrong volunteer. If only a `marshal` or `junior` line is taken out,
+  its shifts go to the volunteer above, and only that person's sheet may show it.
 - A shift `until clear` that starts after its post's last walker has gone. It ends as it starts, so
   a junior who's sent there needs no adult for it.
 
