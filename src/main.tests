@@ -1469,6 +1469,285 @@ test "a report that's lost has its own exit code" with scenarios {
   })
 }
 
+test "a plan is read from a file, with CR LF, comments and any capitals" with scenarios {
+  plan_text = """
+    # Saturday
+    Crossing "Mill Road"
+
+    route Loop
+      waves 9:40  # the late group
+      pace 10:00 to 15:00 per km
+      waves 9:00
+      pass "mill road" at 1 km
+    marshal Ann
+      shift "Mill Road" from 9:05 until 9:20
+      shift "Mill Road" from 9:45 until clear
+    marshal Bob
+      shift "Mill Road" from 9:10 until 9:30
+      shift "Mill Road" from 9:45 until 9:55
+
+    """
+  expected = """
+    Posts in use
+      Post       Time         Routes
+      Mill Road  09:10-09:55  Loop
+
+    Moves between posts: none
+
+    Uncovered periods
+      Post       Time         Length  Routes
+      Mill Road  09:30-09:45  15 min  Loop
+
+    Understaffed road crossings
+      Crossing   Time         Length  Marshals
+      Mill Road  09:20-09:45  25 min  as few as 0 of 2
+
+    Juniors left alone: none
+
+    Problems: 1 uncovered period, 1 understaffed period.
+
+    """
+  with_tool(() => {
+    write_file("walk.plan", plan_text.replace("\n", "\r\n"))
+    expect run_command("walk.plan") == CommandResult { exit_code: 1, stdout: expected }
+  })
+}
+
+test "a wave after midnight needs a marshal to see it off too" with scenarios {
+  plan_text = """
+    junction Start
+    junction "Side Gate"
+    junction Hut
+    path Start to Hut 500 m
+    route Night
+      waves 23:50 24:20
+      pace 10:00 to 20:00 per km
+      pass Start at 0.000 km
+    route Stroll
+      waves 24:00
+      pace 10:00 to 20:00 per km
+      pass "Side Gate" at 0.000 km
+    marshal Ann
+      pace 10:00 per km
+      shift Start from 23:30 until clear
+      shift Hut from 24:25 until 24:40
+    marshal Bob
+      shift "Side Gate" from 23:30 until 24:00
+    """
+  expected = """
+    Posts in use
+      Post       Time         Routes
+      Start      23:50-24:21  Night
+      Side Gate  24:00-24:01  Stroll
+      Hut        never        none
+
+    Moves between posts
+      Marshal  From   To   Distance  Leaves  Arrives  Due    Margin
+      Ann      Start  Hut  500 m     24:21   24:26    24:25  LATE by 1 min
+
+    Uncovered periods
+      Post       Time         Length  Routes
+      Side Gate  24:00-24:01  1 min   Stroll
+
+    Understaffed road crossings: none
+
+    Juniors left alone: none
+
+    Problems: 1 uncovered period, 1 late arrival.
+
+    """
+  with_tool(() => {
+    expect run_command("-", input: plan_text) == CommandResult { exit_code: 1, stdout: expected }
+  })
+}
+
+test "a marshal takes the shortest way, along any routes and paths" with scenarios {
+  plan_text = """
+    junction Gate
+    junction Pond
+    junction Oak
+    junction Hut
+    path Gate to Hut 700 m
+    route Loop
+      waves 09:00
+      pace 10:00 to 12:00 per km
+      pass Gate at 0.100 km
+      pass Pond at 1.000 km
+      pass Oak at 1.500 km
+      pass Gate at 1.700 km
+    route Spur
+      waves 10:00
+      pace 15:00 to 25:00 per km
+      pass Hut at 0.200 km
+      pass Oak at 0.600 km
+    marshal Ann
+      shift Gate from 09:00 until clear
+      shift Hut from 09:36 until clear
+    marshal Bob
+      pace 06:00 per km
+      shift Pond from 09:00 until clear
+      shift Oak from 09:15 until clear
+    """
+  expected = """
+    Posts in use
+      Post  Time         Routes
+      Gate  09:01-09:02  Loop
+      Gate  09:17-09:21  Loop
+      Pond  09:10-09:12  Loop
+      Oak   09:15-09:18  Loop
+      Oak   10:09-10:15  Spur
+      Hut   10:03-10:05  Spur
+
+    Moves between posts
+      Marshal  From  To   Distance  Leaves  Arrives  Due    Margin
+      Ann      Gate  Hut  600 m     09:21   09:36    09:36  0 min spare
+      Bob      Pond  Oak  500 m     09:12   09:15    09:15  0 min spare
+
+    Uncovered periods: none
+
+    Understaffed road crossings: none
+
+    Juniors left alone: none
+
+    No problems found.
+
+    """
+  with_tool(() => {
+    expect run_command("-", input: plan_text) == CommandResult { exit_code: 0, stdout: expected }
+  })
+}
+
+test "a sheet is in the order worked, and each shift keeps its own Until" with scenarios {
+  plan_text = """
+    junction Gate
+    junction Pond
+    route Loop
+      waves 09:00
+      pace 10:00 to 20:00 per km
+      pass Gate at 1.000 km
+      pass Pond at 1.500 km
+      pass Gate at 3.000 km
+    marshal Ann
+      pace 04:00 per km
+      shift Gate from 09:45 until clear
+      shift Gate from 09:05 until clear of Loop pass 1
+      shift Pond from 10 min before Loop until 09:30
+      shift Gate from 09:40 until 09:50
+    """
+  expected = """
+    Ann
+      Post  Distance  Due    Margin          Until                 Leaves
+      Gate  -         09:05  -               clear of Loop pass 1  09:20
+      Pond  500 m     09:05  LATE by 17 min  09:30                 09:30
+      Gate  500 m     09:40  8 min spare     09:50                 09:50
+      Gate  0 m       09:45  LATE by 5 min   clear                 10:00
+
+    Problems: 2 uncovered periods, 2 late arrivals.
+
+    """
+  with_tool(() => {
+    expect run_command("--sheets -", input: plan_text)
+      == CommandResult { exit_code: 1, stdout: expected }
+  })
+}
+
+test "an adult's table is in order of time, then of the juniors as written, with posts first"
+    with scenarios {
+  plan_text = """
+    junction Gate
+    junction Shed
+    path Gate to Shed 10 m
+    route Loop
+      waves 09:00
+      pace 10:00 to 20:00 per km
+      pass Gate at 1.000 km
+    junior Eve
+      shift Shed from 09:30 until 09:40
+    junior Cy
+      shift Gate from 09:00 until 09:30
+      shift Shed from 09:31 until 09:35
+      shift Gate from 09:36 until 09:50
+    marshal Ann
+      shift Gate from 09:00 until 09:30
+      shift Shed from 09:31 until 09:35
+      shift Gate from 09:36 until 09:45
+    """
+  expected = """
+    Eve (junior)
+      Post  Distance  Due    Margin  Until  Leaves
+      Shed  -         09:30  -       09:40  09:40
+
+    Cy (junior)
+      Post  Distance  Due    Margin       Until  Leaves
+      Gate  -         09:00  -            09:30  09:30
+      Shed  10 m      09:31  0 min spare  09:35  09:35
+      Gate  10 m      09:36  0 min spare  09:50  09:50
+
+    Ann
+      Post  Distance  Due    Margin       Until  Leaves
+      Gate  -         09:00  -            09:30  09:30
+      Shed  10 m      09:31  0 min spare  09:35  09:35
+      Gate  10 m      09:36  0 min spare  09:45  09:45
+    Don't leave these juniors without an adult
+      Junior  Time         Length  Post
+      Cy      09:00-09:30  30 min  Gate
+      Cy      09:30-09:35  5 min   Shed
+      Cy      09:30-09:31  1 min   Gate to Shed
+      Eve     09:31-09:35  4 min   Shed
+      Cy      09:35-09:45  10 min  Gate
+      Cy      09:35-09:36  1 min   Shed to Gate
+
+    Problems: 3 unsupervised periods.
+
+    """
+  with_tool(() => {
+    expect run_command("--sheets -", input: plan_text)
+      == CommandResult { exit_code: 1, stdout: expected }
+  })
+}
+
+test "a typed end before a typed start is reported ahead of a shift that's too early"
+    with scenarios {
+  more = """
+    marshal Ann
+      shift Gate from 1:15 until clear
+      shift Gate from 23:00 until 01:00
+    """
+  with_tool(() => {
+    expect run_command("-", input: one_gate + more) == refused(
+      "line 8: a shift has to end after it starts (after midnight, write 01:00 as 25:00)"
+    )
+  })
+}
+
+test "a crossing on no route is reported ahead of a shift that's written above it" with scenarios {
+  more = """
+    junction Shed
+    marshal Ann
+      shift Shed from 08:00 until clear
+    crossing Road
+    """
+  with_tool(() => {
+    expect run_command("-", input: one_gate + more) == refused(
+      `line 9: no route passes crossing "Road" (add a pass to each route that crosses it)`
+    )
+  })
+}
+
+test "a shift at a post that nothing leads to is refused, if the marshal has to move there"
+    with scenarios {
+  more = """
+    junction Shed
+    marshal Ann
+      shift Gate from 09:00 until clear
+      shift Shed from 10:00 until 11:00
+    """
+  with_tool(() => {
+    expect run_command("-", input: one_gate + more)
+      == refused(`"Ann" has to go from "Gate" to "Shed", but no route or path joins them`)
+  })
+}
+
 fn squeezed(text: Str) -> Text {
   text.lines().map(row => row.words().list().join(" ")).join("\n")
 }
