@@ -116,7 +116,7 @@ pub fn left_alone(junior: Volunteer, volunteers: [Volunteer], post: PostId) -> L
     minutes.lists(result, minute) == is_alone_at(junior, volunteers, post, minute)
   }
 
-  minutes.short_of(spans_alone(junior, volunteers, post), [], wanted: 1)
+  minutes.covering(spans_alone(junior, volunteers, post))
 }
 
 // Returns the exact times, first those on duty and then those spent waiting or packing.
@@ -145,7 +145,7 @@ pub fn accompanied(junior: Volunteer, adult: Volunteer, post: PostId) -> List<Pe
     minutes.lists(result, minute) == is_accompanied_at(junior, adult, post, minute)
   }
 
-  minutes.short_of(spans_accompanied(junior, adult, post), [], wanted: 1)
+  minutes.covering(spans_accompanied(junior, adult, post))
 }
 
 fn spans_accompanied(junior: Volunteer, adult: Volunteer, post: PostId) -> List<Span> {

@@ -41,7 +41,7 @@ pub spec fn encloses(periods: [Period], instant: Int) -> Bool {
   any period in periods { period.start * 60_000 <= instant <= period.end * 60_000 }
 }
 
-pub spec fn touches(exact: [Span], minute: Int) -> Bool {
+spec fn touches(exact: [Span], minute: Int) -> Bool {
   any span in exact {
     span.start < (minute + 1) * 60_000 and minute * 60_000 < span.end
   }
@@ -51,26 +51,38 @@ pub spec fn are_apart(periods: [Period]) -> Bool {
   every at in 1..periods.size { periods[at - 1].end < periods[at].start }
 }
 
-// Returns each minute that a span touches, with neighboring minutes joined into one period.
+// Returns each minute that a span touches, with neighboring minutes joined into one period. The
+// spans can overlap, and can be in any order.
 pub fn covering(exact: [Span]) -> List<Period> {
-  proved require spans.is_in_order(exact)
   claim are_apart(result)
-  claim every minute: Int { lists(result, minute) == touches(exact, minute) }
+  claim result.is_empty() == every instant: Int { not spans.includes(exact, instant) }
+  claim every minute: Int {
+    lists(result, minute)
+      == any instant in minute * 60_000..(minute + 1) * 60_000 { spans.includes(exact, instant) }
+  }
+
+  prove every span in exact { spans.includes(exact, span.start) }
+  prove every minute: Int {
+    every span in exact {
+      if span.start < (minute + 1) * 60_000 and minute * 60_000 < span.end {
+        spans.includes(exact, max(span.start, minute * 60_000))
+      }
+    }
+  }
 
   var periods = List<Period>()
-  for at, span in exact {
+  in_order = exact.sorted_by(span => span.start)
+  for at, span in in_order {
     // The periods so far hold just the minutes of the spans so far.
-    invariant every minute: Int { lists(periods, minute) == touches(exact[..at], minute) }
+    invariant every minute: Int { lists(periods, minute) == touches(in_order[..at], minute) }
     invariant if at > 0 {
-      (periods[periods.size - 1].end - 1) * 60_000
-        < exact[at - 1].end
-        <= periods[periods.size - 1].end * 60_000
+      periods[periods.size - 1].start * 60_000 <= in_order[at - 1].start
     }
 
     start = round_down(span.start)
     end = round_up(span.end)
     if edit periods.last() is some(last) and start <= last.end {
-      last.end = end
+      last.end = max(last.end, end)
     } else {
       periods.push(Period { start, end })
     }
@@ -98,16 +110,7 @@ pub fn short_of(needed: [Span], present: [Span], wanted: Int) -> List<Period> {
     }
   }
 
-  exact = spans.shortages(needed, present, wanted)
-  prove every minute: Int {
-    every span in exact {
-      if span.start < (minute + 1) * 60_000 and minute * 60_000 < span.end {
-        is_short(needed, present, wanted, max(span.start, minute * 60_000))
-      }
-    }
-  }
-
-  covering(exact)
+  covering(spans.shortages(needed, present, wanted))
 }
 
 pub spec fn is_short(needed: [Span], present: [Span], wanted: Int, instant: Int) -> Bool {

@@ -15,3 +15,8 @@ test "gaps in the same or the next minute are joined" {
 test "rounding doesn't invent a gap" {
   expect short_of([seconds(40, 100)], [seconds(20, 100)], 1) == []
 }
+
+test "spans are rounded and joined in any order, even if one is inside another" {
+  exact = [seconds(400, 410), seconds(70, 80), seconds(10, 200), seconds(235, 240)]
+  expect covering(exact) == [period(0, 4), period(6, 7)]
+}
