@@ -1,11 +1,11 @@
 // The checks that are made of each post.
 import ./draft { DraftShift, Routes }
-import ./itinerary { Move }
+import ./juniors
 import ./minutes { Period }
 import ./park { Park }
 import ./plan { Marshal, Minutes, Pass, Plan, PostId, Route, Shift }
 import ./roster { Volunteer }
-import ./spans { Instant, Span }
+import ./spans { Instant }
 import ./walkers { Walker }
 
 // Whether a walker can be at the post, on any pass of any route.
@@ -109,168 +109,11 @@ pub fn fewest_present(plan: Plan, volunteers: [Volunteer], post: PostId, period:
     else panic("the post is in use in the period")
 }
 
-// Returns the minutes in which, at some instant, the junior is at the post without an adult.
-pub fn left_alone(junior: Volunteer, volunteers: [Volunteer], post: PostId) -> List<Period> {
-  claim result.is_empty() == is_supervised(junior, volunteers, post)
-  claim every minute: Int {
-    minutes.lists(result, minute) == is_alone_at(junior, volunteers, post, minute)
-  }
-
-  minutes.covering(spans_alone(junior, volunteers, post))
-}
-
-// Returns the exact times, first those on duty and then those spent waiting or packing.
-fn spans_alone(junior: Volunteer, volunteers: [Volunteer], post: PostId) -> List<Span> {
-  claim every instant: Int {
-    spans.includes(result, instant) == lacks_adult(junior, volunteers, post, instant)
-  }
-
-  adults = roster.adults_on_duty(volunteers, post)
-  company = adults + roster.adults_off_duty(volunteers, post)
-  spans.shortages(junior.day.duty_at(post), adults, wanted: 1)
-    + spans.shortages(junior.day.off_duty_at(post), company, wanted: 1)
-}
-
-// Returns the junior's moves that no adult makes with them, in order.
-pub fn lone_moves(junior: Volunteer, volunteers: [Volunteer]) -> List<Move> {
-  claim every move: Move { result.has(move) == moves_alone(junior, volunteers, move) }
-
-  escorted = roster.adults_moves(volunteers)
-  junior.day.moves().filter(move => not escorted.has(move))
-}
-
-// Returns the minutes in which, at some instant, this adult is the junior's company at the post.
-pub fn accompanied(junior: Volunteer, adult: Volunteer, post: PostId) -> List<Period> {
-  claim every minute: Int {
-    minutes.lists(result, minute) == is_accompanied_at(junior, adult, post, minute)
-  }
-
-  minutes.covering(spans_accompanied(junior, adult, post))
-}
-
-fn spans_accompanied(junior: Volunteer, adult: Volunteer, post: PostId) -> List<Span> {
-  claim every instant: Int {
-    spans.includes(result, instant) == has_company(junior, adult, post, instant)
-  }
-
-  duty = adult.day.duty_at(post)
-  spans.common(junior.day.duty_at(post), duty)
-    + spans.common(junior.day.off_duty_at(post), duty + adult.day.off_duty_at(post))
-}
-
-// Returns the junior's moves that this adult makes with them, in order.
-pub fn shared_moves(junior: Volunteer, adult: Volunteer) -> List<Move> {
-  claim every move: Move {
-    result.has(move) == (junior.day.makes(move) and adult.day.makes(move))
-  }
-
-  escorted = adult.day.moves()
-  junior.day.moves().filter(move => escorted.has(move))
-}
-
-pub spec fn has_adult(volunteers: [Volunteer], post: PostId, instant: Int) -> Bool {
-  any volunteer in volunteers {
-    not volunteer.is_junior and volunteer.day.covers(post, instant)
-  }
-}
-
-pub spec fn has_off_duty_adult(volunteers: [Volunteer], post: PostId, instant: Int) -> Bool {
-  any volunteer in volunteers {
-    not volunteer.is_junior and volunteer.day.is_off_duty_at(post, instant)
-  }
-}
-
-// An adult on duty looks after any junior at the post. One who's waiting or packing only looks
-// after a junior who's off duty too.
-pub spec fn lacks_adult(
-  junior: Volunteer,
-  volunteers: [Volunteer],
-  post: PostId,
-  instant: Int,
-) -> Bool {
-  not has_adult(volunteers, post, instant)
-    and (junior.day.covers(post, instant)
-      or (junior.day.is_off_duty_at(post, instant)
-        and not has_off_duty_adult(volunteers, post, instant)))
-}
-
-pub spec fn moves_alone(junior: Volunteer, volunteers: [Volunteer], move: Move) -> Bool {
-  junior.day.makes(move)
-    and not any volunteer in volunteers { not volunteer.is_junior and volunteer.day.makes(move) }
-}
-
-// Whether the junior is anywhere without an adult, at some instant of the minute.
-pub spec fn is_alone_in(junior: Volunteer, volunteers: [Volunteer], minute: Int) -> Bool {
-  (any post: PostId { is_alone_at(junior, volunteers, post, minute) })
-    or is_alone_on_the_way(junior, volunteers, minute)
-}
-
-pub spec fn is_alone_at(
-  junior: Volunteer,
-  volunteers: [Volunteer],
-  post: PostId,
-  minute: Int,
-) -> Bool {
-  any instant in minute * 60_000..(minute + 1) * 60_000 {
-    lacks_adult(junior, volunteers, post, instant)
-  }
-}
-
-pub spec fn is_alone_on_the_way(junior: Volunteer, volunteers: [Volunteer], minute: Int) -> Bool {
-  any move: Move {
-    moves_alone(junior, volunteers, move)
-      and move.time.start < (minute + 1) * 60_000
-      and minute * 60_000 < move.time.end
-  }
-}
-
-// Whether this adult is enough to keep the junior from being alone at the post.
-pub spec fn has_company(junior: Volunteer, adult: Volunteer, post: PostId, instant: Int) -> Bool {
-  (junior.day.covers(post, instant) and adult.day.covers(post, instant))
-    or (junior.day.is_off_duty_at(post, instant)
-      and (adult.day.covers(post, instant) or adult.day.is_off_duty_at(post, instant)))
-}
-
-// Whether this adult is the junior's company anywhere, at some instant of the minute.
-pub spec fn is_accompanied_in(junior: Volunteer, adult: Volunteer, minute: Int) -> Bool {
-  (any post: PostId { is_accompanied_at(junior, adult, post, minute) })
-    or is_accompanied_on_the_way(junior, adult, minute)
-}
-
-pub spec fn is_accompanied_at(
-  junior: Volunteer,
-  adult: Volunteer,
-  post: PostId,
-  minute: Int,
-) -> Bool {
-  any instant in minute * 60_000..(minute + 1) * 60_000 {
-    has_company(junior, adult, post, instant)
-  }
-}
-
-pub spec fn is_accompanied_on_the_way(junior: Volunteer, adult: Volunteer, minute: Int) -> Bool {
-  any move: Move {
-    junior.day.makes(move)
-      and adult.day.makes(move)
-      and move.time.start < (minute + 1) * 60_000
-      and minute * 60_000 < move.time.end
-  }
-}
-
-pub spec fn is_supervised(junior: Volunteer, volunteers: [Volunteer], post: PostId) -> Bool {
-  every instant: Int { not lacks_adult(junior, volunteers, post, instant) }
-}
-
-pub spec fn is_always_supervised(junior: Volunteer, volunteers: [Volunteer]) -> Bool {
-  (every post: PostId { is_supervised(junior, volunteers, post) })
-    and every move: Move { not moves_alone(junior, volunteers, move) }
-}
-
 // The verdict, in SPEC.md's terms and with no rounding.
 pub spec fn is_all_well(plan: Plan, volunteers: [Volunteer]) -> Bool {
   are_posts_covered(plan, volunteers)
     and are_crossings_staffed(plan, volunteers)
-    and are_juniors_supervised(volunteers)
+    and juniors.are_juniors_supervised(volunteers)
     and are_all_in_time(volunteers)
 }
 
@@ -281,12 +124,6 @@ pub spec fn are_posts_covered(plan: Plan, volunteers: [Volunteer]) -> Bool {
 pub spec fn are_crossings_staffed(plan: Plan, volunteers: [Volunteer]) -> Bool {
   every id, post in plan.posts {
     if post.kind is :crossing(needs) { is_staffed(plan, volunteers, id, needs) }
-  }
-}
-
-pub spec fn are_juniors_supervised(volunteers: [Volunteer]) -> Bool {
-  every volunteer in volunteers {
-    if volunteer.is_junior { is_always_supervised(volunteer, volunteers) }
   }
 }
 

@@ -3,6 +3,7 @@ import unicode
 import ./cover
 import ./findings { Finding }
 import ./itinerary { Stay }
+import ./juniors
 import ./minutes { Period, clock }
 import ./plan { Plan }
 import ./roster { Volunteer }
@@ -39,11 +40,11 @@ pub fn write(plan: Plan, volunteers: [Volunteer]) -> Report {
     "Understaffed road crossings",
     earliest_first(findings.understaffed(plan, volunteers)),
   )
-  claim shows(result.text, "Juniors left alone", earliest_first(findings.alone(plan, volunteers)))
+  claim shows(result.text, "Juniors left alone", earliest_first(juniors.alone(plan, volunteers)))
 
   uncovered = findings.uncovered(plan, volunteers)
   understaffed = findings.understaffed(plan, volunteers)
-  alone = findings.alone(plan, volunteers)
+  alone = juniors.alone(plan, volunteers)
   problems = [
     (uncovered.size, "uncovered period"),
     (understaffed.size, "understaffed period"),

@@ -1,5 +1,5 @@
 // Works out where the roster really puts each marshal, once they've had to walk between posts.
-import ./itinerary { Booking, Itinerary, Move }
+import ./itinerary { Booking, Itinerary }
 import ./minutes { ms_per_minute }
 import ./park { Park }
 import ./plan { Marshal, Metres, Pace, Plan, PostId, Shift }
@@ -154,50 +154,6 @@ pub fn on_duty(volunteers: [Volunteer], post: PostId) -> List<Span> {
   var duty = List<Span>()
   for volunteer in volunteers { duty.append(volunteer.day.duty_at(post)) }
   duty
-}
-
-pub fn adults_on_duty(volunteers: [Volunteer], post: PostId) -> List<Span> {
-  claim every instant: Int {
-    spans.headcount(result, instant) == volunteers.count(
-      volunteer => not volunteer.is_junior and volunteer.day.covers(post, instant)
-    )
-  }
-
-  var duty = List<Span>()
-  for volunteer in volunteers {
-    if not volunteer.is_junior { duty.append(volunteer.day.duty_at(post)) }
-  }
-
-  duty
-}
-
-pub fn adults_off_duty(volunteers: [Volunteer], post: PostId) -> List<Span> {
-  claim every instant: Int {
-    spans.includes(result, instant) == any volunteer in volunteers {
-      not volunteer.is_junior and volunteer.day.is_off_duty_at(post, instant)
-    }
-  }
-
-  var off_duty = List<Span>()
-  for volunteer in volunteers {
-    if not volunteer.is_junior { off_duty.append(volunteer.day.off_duty_at(post)) }
-  }
-
-  off_duty
-}
-
-pub fn adults_moves(volunteers: [Volunteer]) -> List<Move> {
-  claim every move: Move {
-    result.has(move)
-      == any volunteer in volunteers { not volunteer.is_junior and volunteer.day.makes(move) }
-  }
-
-  var moves = List<Move>()
-  for volunteer in volunteers {
-    if not volunteer.is_junior { moves.append(volunteer.day.moves()) }
-  }
-
-  moves
 }
 
 pub proof fn nobody_leaves_before_their_pass_ends(

@@ -1,8 +1,8 @@
 // Lays out each volunteer's day, to be handed out.
 import unicode
 import ./cover
-import ./findings
 import ./itinerary { Stay }
+import ./juniors
 import ./minutes { clock }
 import ./plan { Marshal, Plan, Until }
 import ./report { Report, Row }
@@ -33,7 +33,7 @@ pub fn write(plan: Plan, volunteers: [Volunteer]) -> Report {
 
 fn sheet(plan: Plan, volunteers: [Volunteer], marshal: Marshal, volunteer: Volunteer) -> Text {
   // An adult's sheet ends with a table of all the times when they're a junior's company.
-  spec found = findings.accompanied(plan, volunteers, volunteer)
+  spec found = juniors.accompanied(plan, volunteers, volunteer)
   claim if not volunteer.is_junior and not found.is_empty() {
     result.ends_with(
       report.section(juniors_title, report.junior_headings, report.earliest_first(found))
@@ -45,7 +45,7 @@ fn sheet(plan: Plan, volunteers: [Volunteer], marshal: Marshal, volunteer: Volun
 }
 
 fn juniors_table(plan: Plan, volunteers: [Volunteer], adult: Volunteer) -> Text {
-  found = findings.accompanied(plan, volunteers, adult)
+  found = juniors.accompanied(plan, volunteers, adult)
   if found.is_empty() { return "" }
   report.section(juniors_title, report.junior_headings, report.earliest_first(found))
 }
