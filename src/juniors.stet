@@ -7,6 +7,10 @@ import ./plan { Plan, PostId }
 import ./roster { Volunteer }
 import ./spans { Span }
 
+// The two parts of a junior's day that are listed: the time without any of the walk's adults, and
+// the time with one adult, whoever else is there.
+type Company = no_adult(volunteers: [Volunteer]) | adult(read Volunteer)
+
 spec fn has_adult(volunteers: [Volunteer], post: PostId, instant: Int) -> Bool {
   any volunteer in volunteers {
     not volunteer.is_junior and volunteer.day.covers(post, instant)
@@ -38,41 +42,6 @@ spec fn moves_alone(junior: Volunteer, volunteers: [Volunteer], move: Move) -> B
     and not any volunteer in volunteers { not volunteer.is_junior and volunteer.day.makes(move) }
 }
 
-// Whether the junior is anywhere without an adult, at some instant of the minute.
-spec fn is_alone_in(junior: Volunteer, volunteers: [Volunteer], minute: Int) -> Bool {
-  (any post: PostId { is_alone_at(junior, volunteers, post, minute) })
-    or is_alone_on_the_way(junior, volunteers, minute)
-}
-
-spec fn is_alone_at(junior: Volunteer, volunteers: [Volunteer], post: PostId, minute: Int) -> Bool {
-  any instant in minute * 60_000..(minute + 1) * 60_000 {
-    lacks_adult(junior, volunteers, post, instant)
-  }
-}
-
-spec fn is_alone_on_the_way(junior: Volunteer, volunteers: [Volunteer], minute: Int) -> Bool {
-  any move: Move {
-    moves_alone(junior, volunteers, move)
-      and move.time.start < (minute + 1) * 60_000
-      and minute * 60_000 < move.time.end
-  }
-}
-
-spec fn is_supervised(junior: Volunteer, volunteers: [Volunteer], post: PostId) -> Bool {
-  every instant: Int { not lacks_adult(junior, volunteers, post, instant) }
-}
-
-spec fn is_always_supervised(junior: Volunteer, volunteers: [Volunteer]) -> Bool {
-  (every post: PostId { is_supervised(junior, volunteers, post) })
-    and every move: Move { not moves_alone(junior, volunteers, move) }
-}
-
-pub spec fn are_juniors_supervised(volunteers: [Volunteer]) -> Bool {
-  every volunteer in volunteers {
-    if volunteer.is_junior { is_always_supervised(volunteer, volunteers) }
-  }
-}
-
 // Whether this adult is enough to keep the junior from being alone at the post.
 spec fn has_company(junior: Volunteer, adult: Volunteer, post: PostId, instant: Int) -> Bool {
   (junior.day.covers(post, instant) and adult.day.covers(post, instant))
@@ -80,112 +49,184 @@ spec fn has_company(junior: Volunteer, adult: Volunteer, post: PostId, instant: 
       and (adult.day.covers(post, instant) or adult.day.is_off_duty_at(post, instant)))
 }
 
-// Whether this adult is the junior's company anywhere, at some instant of the minute.
-spec fn is_accompanied_in(junior: Volunteer, adult: Volunteer, minute: Int) -> Bool {
-  (any post: PostId { is_accompanied_at(junior, adult, post, minute) })
-    or is_accompanied_on_the_way(junior, adult, minute)
-}
-
-spec fn is_accompanied_at(junior: Volunteer, adult: Volunteer, post: PostId, minute: Int) -> Bool {
-  any instant in minute * 60_000..(minute + 1) * 60_000 {
-    has_company(junior, adult, post, instant)
+// Whether the junior is at the post with this company.
+spec fn is_at_post(junior: Volunteer, company: Company, post: PostId, instant: Int) -> Bool {
+  match company {
+    :no_adult(volunteers) => lacks_adult(junior, volunteers, post, instant)
+    :adult(adult) => has_company(junior, adult, post, instant)
   }
 }
 
-spec fn is_accompanied_on_the_way(junior: Volunteer, adult: Volunteer, minute: Int) -> Bool {
+// Whether the junior makes the move with this company.
+spec fn is_on_move(junior: Volunteer, company: Company, move: Move) -> Bool {
+  match company {
+    :no_adult(volunteers) => moves_alone(junior, volunteers, move)
+    :adult(adult) => junior.day.makes(move) and adult.day.makes(move)
+  }
+}
+
+spec fn is_at_post_in(junior: Volunteer, company: Company, post: PostId, minute: Int) -> Bool {
+  any instant in minute * 60_000..(minute + 1) * 60_000 {
+    is_at_post(junior, company, post, instant)
+  }
+}
+
+spec fn is_on_the_way_in(junior: Volunteer, company: Company, minute: Int) -> Bool {
   any move: Move {
-    junior.day.makes(move)
-      and adult.day.makes(move)
+    is_on_move(junior, company, move)
       and move.time.start < (minute + 1) * 60_000
       and minute * 60_000 < move.time.end
   }
 }
 
-// Whether the minutes that each junior among `people` spends alone are listed under their name, and
-// no others are.
-spec fn lists_alone(found: [Finding], people: [Volunteer], volunteers: [Volunteer]) -> Bool {
+// Whether the junior has this company anywhere, at some instant of the minute.
+spec fn is_anywhere_in(junior: Volunteer, company: Company, minute: Int) -> Bool {
+  (any post: PostId { is_at_post_in(junior, company, post, minute) })
+    or is_on_the_way_in(junior, company, minute)
+}
+
+spec fn is_never_at_post(junior: Volunteer, company: Company, post: PostId) -> Bool {
+  every instant: Int { not is_at_post(junior, company, post, instant) }
+}
+
+spec fn is_never_anywhere(junior: Volunteer, company: Company) -> Bool {
+  (every post: PostId { is_never_at_post(junior, company, post) })
+    and every move: Move { not is_on_move(junior, company, move) }
+}
+
+pub spec fn are_juniors_supervised(volunteers: [Volunteer]) -> Bool {
+  every volunteer in volunteers {
+    if volunteer.is_junior { is_never_anywhere(volunteer, :no_adult(volunteers)) }
+  }
+}
+
+// Whether the minutes in which each junior among `people` has this company are listed under their
+// name, and no others are.
+spec fn lists_juniors(found: [Finding], people: [Volunteer], company: Company) -> Bool {
   every name: Text {
     every minute: Int {
       lists(found, name, minute) == any person in people {
-        person.name == name and person.is_junior and is_alone_in(person, volunteers, minute)
+        person.name == name and person.is_junior and is_anywhere_in(person, company, minute)
       }
     }
   }
 }
 
+// Returns the times when a junior is without an adult.
 pub fn alone(plan: Plan, volunteers: [Volunteer]) -> List<Finding> {
   claim result.is_empty() == are_juniors_supervised(volunteers)
-  claim lists_alone(result, volunteers, volunteers)
+  claim lists_juniors(result, volunteers, :no_adult(volunteers))
 
   var found = List<Finding>()
   for at, volunteer in volunteers {
     invariant found.is_empty() == every done in volunteers[..at] {
-      if done.is_junior { is_always_supervised(done, volunteers) }
+      if done.is_junior { is_never_anywhere(done, :no_adult(volunteers)) }
     }
 
-    if volunteer.is_junior { found.append(times_alone(plan, volunteers, volunteer)) }
+    if volunteer.is_junior { found.append(times(plan, volunteer, :no_adult(volunteers))) }
   }
 
   found
 }
 
-fn times_alone(plan: Plan, volunteers: [Volunteer], junior: Volunteer) -> List<Finding> {
-  claim result.is_empty() == is_always_supervised(junior, volunteers)
-  claim every name: Text {
-    every minute: Int {
-      lists(result, name, minute)
-        == (junior.name == name and is_alone_in(junior, volunteers, minute))
+// Returns the times when this adult is a junior's company, whoever else is there.
+pub fn accompanied(plan: Plan, volunteers: [Volunteer], adult: Volunteer) -> List<Finding> {
+  claim lists_juniors(result, volunteers, :adult(adult))
+
+  var found = List<Finding>()
+  for at, volunteer in volunteers {
+    invariant lists_juniors(found, volunteers[..at], :adult(adult))
+
+    // In a large walk, most pairs never meet, and this is the quickest way to tell.
+    if volunteer.is_junior and volunteer.day.shares_a_post(adult.day) {
+      found.append(times(plan, volunteer, :adult(adult)))
     }
   }
 
-  // The report keeps this order for rows that start in the same minute.
-  alone_at_posts(plan, volunteers, junior) + alone_on_the_way(plan, volunteers, junior)
+  found
 }
 
-fn alone_at_posts(plan: Plan, volunteers: [Volunteer], junior: Volunteer) -> List<Finding> {
-  claim result.is_empty() == every post: PostId { is_supervised(junior, volunteers, post) }
+// Returns the times when the junior has this company. Both tables of juniors keep this order for
+// rows that start in the same minute.
+fn times(plan: Plan, junior: Volunteer, company: Company) -> List<Finding> {
+  claim result.is_empty() == is_never_anywhere(junior, company)
+  claim every name: Text {
+    every minute: Int {
+      lists(result, name, minute)
+        == (junior.name == name and is_anywhere_in(junior, company, minute))
+    }
+  }
+
+  times_at_posts(plan, junior, company) + times_on_the_way(plan, junior, company)
+}
+
+// The posts are in the order that the junior first visits them.
+fn times_at_posts(plan: Plan, junior: Volunteer, company: Company) -> List<Finding> {
+  claim result.is_empty() == every post: PostId { is_never_at_post(junior, company, post) }
   claim every finding in result { finding.subject == junior.name }
   claim every minute: Int {
     lists(result, junior.name, minute)
-      == any post: PostId { is_alone_at(junior, volunteers, post, minute) }
+      == any post: PostId { is_at_post_in(junior, company, post, minute) }
   }
 
   var found = List<Finding>()
   posts = junior.day.posts()
   for at, post in posts {
     invariant found.is_empty()
-      == every done in posts[..at] { is_supervised(junior, volunteers, done) }
+      == every done in posts[..at] { is_never_at_post(junior, company, done) }
     invariant every finding in found { finding.subject == junior.name }
     invariant every minute: Int {
       lists(found, junior.name, minute)
-        == any done in posts[..at] { is_alone_at(junior, volunteers, done, minute) }
+        == any done in posts[..at] { is_at_post_in(junior, company, done, minute) }
     }
 
-    found.append(left_alone(junior, volunteers, post)
+    found.append(periods_at(junior, company, post)
       .map(period => Finding { subject: junior.name, period, detail: plan.posts[post].name }))
   }
 
   found
 }
 
-fn alone_on_the_way(plan: Plan, volunteers: [Volunteer], junior: Volunteer) -> List<Finding> {
-  claim result.is_empty() == every move: Move { not moves_alone(junior, volunteers, move) }
+// The moves are in the order that they're made.
+fn times_on_the_way(plan: Plan, junior: Volunteer, company: Company) -> List<Finding> {
+  claim result.is_empty() == every move: Move { not is_on_move(junior, company, move) }
   claim every finding in result { finding.subject == junior.name }
   claim every minute: Int {
-    lists(result, junior.name, minute) == is_alone_on_the_way(junior, volunteers, minute)
+    lists(result, junior.name, minute) == is_on_the_way_in(junior, company, minute)
   }
 
-  lone_moves(junior, volunteers).map(move => on_the_way(plan, junior, move))
+  moves_in(junior, company).map(move => Finding {
+    subject: junior.name,
+    period: minutes.round_out(move.time),
+    detail: "{plan.posts[move.from].name} to {plan.posts[move.to].name}",
+  })
 }
 
-// Returns the minutes in which, at some instant, the junior is at the post without an adult.
-fn left_alone(junior: Volunteer, volunteers: [Volunteer], post: PostId) -> List<Period> {
-  claim result.is_empty() == is_supervised(junior, volunteers, post)
+fn periods_at(junior: Volunteer, company: Company, post: PostId) -> List<Period> {
+  claim result.is_empty() == is_never_at_post(junior, company, post)
   claim every minute: Int {
-    minutes.lists(result, minute) == is_alone_at(junior, volunteers, post, minute)
+    minutes.lists(result, minute) == is_at_post_in(junior, company, post, minute)
   }
 
-  minutes.covering(spans_alone(junior, volunteers, post))
+  minutes.covering(match company {
+    :no_adult(volunteers) => spans_alone(junior, volunteers, post)
+    :adult(adult) => spans_accompanied(junior, adult, post)
+  })
+}
+
+fn moves_in(junior: Volunteer, company: Company) -> List<Move> {
+  claim every move: Move { result.has(move) == is_on_move(junior, company, move) }
+
+  match company {
+    :no_adult(volunteers) => {
+      escorted = adults_moves(volunteers)
+      junior.day.moves().filter(move => not escorted.has(move))
+    }
+    :adult(adult) => {
+      escorted = adult.day.moves()
+      junior.day.moves().filter(move => escorted.has(move))
+    }
+  }
 }
 
 // Returns the exact times, first those on duty and then those spent waiting or packing.
@@ -200,12 +241,14 @@ fn spans_alone(junior: Volunteer, volunteers: [Volunteer], post: PostId) -> List
     + spans.shortages(junior.day.off_duty_at(post), company, wanted: 1)
 }
 
-// Returns the junior's moves that no adult makes with them, in order.
-fn lone_moves(junior: Volunteer, volunteers: [Volunteer]) -> List<Move> {
-  claim every move: Move { result.has(move) == moves_alone(junior, volunteers, move) }
+fn spans_accompanied(junior: Volunteer, adult: Volunteer, post: PostId) -> List<Span> {
+  claim every instant: Int {
+    spans.includes(result, instant) == has_company(junior, adult, post, instant)
+  }
 
-  escorted = adults_moves(volunteers)
-  junior.day.moves().filter(move => not escorted.has(move))
+  duty = adult.day.duty_at(post)
+  spans.common(junior.day.duty_at(post), duty)
+    + spans.common(junior.day.off_duty_at(post), duty + adult.day.off_duty_at(post))
 }
 
 fn adults_on_duty(volunteers: [Volunteer], post: PostId) -> List<Span> {
@@ -252,115 +295,6 @@ fn adults_moves(volunteers: [Volunteer]) -> List<Move> {
   moves
 }
 
-// Whether the minutes that each junior among `people` spends in the adult's company are listed
-// under their name, and no others are.
-spec fn lists_accompanied(found: [Finding], people: [Volunteer], adult: Volunteer) -> Bool {
-  every name: Text {
-    every minute: Int {
-      lists(found, name, minute) == any person in people {
-        person.name == name and person.is_junior and is_accompanied_in(person, adult, minute)
-      }
-    }
-  }
-}
-
-// Returns the times when this adult is a junior's company, whoever else is there.
-pub fn accompanied(plan: Plan, volunteers: [Volunteer], adult: Volunteer) -> List<Finding> {
-  claim lists_accompanied(result, volunteers, adult)
-
-  var found = List<Finding>()
-  for at, volunteer in volunteers {
-    invariant lists_accompanied(found, volunteers[..at], adult)
-
-    // In a large walk, most pairs never meet, and this is the quickest way to tell.
-    if volunteer.is_junior and volunteer.day.shares_a_post(adult.day) {
-      found.append(times_accompanied(plan, volunteer, adult))
-    }
-  }
-
-  found
-}
-
-fn times_accompanied(plan: Plan, junior: Volunteer, adult: Volunteer) -> List<Finding> {
-  claim every name: Text {
-    every minute: Int {
-      lists(result, name, minute)
-        == (junior.name == name and is_accompanied_in(junior, adult, minute))
-    }
-  }
-
-  // These are in the same order as a junior's times alone.
-  accompanied_at_posts(plan, junior, adult) + accompanied_on_the_way(plan, junior, adult)
-}
-
-fn accompanied_at_posts(plan: Plan, junior: Volunteer, adult: Volunteer) -> List<Finding> {
-  claim every finding in result { finding.subject == junior.name }
-  claim every minute: Int {
-    lists(result, junior.name, minute)
-      == any post: PostId { is_accompanied_at(junior, adult, post, minute) }
-  }
-
-  var found = List<Finding>()
-  posts = junior.day.posts()
-  for at, post in posts {
-    invariant every minute: Int {
-      lists(found, junior.name, minute)
-        == any done in posts[..at] { is_accompanied_at(junior, adult, done, minute) }
-    }
-
-    found.append(in_company(junior, adult, post)
-      .map(period => Finding { subject: junior.name, period, detail: plan.posts[post].name }))
-  }
-
-  found
-}
-
-fn accompanied_on_the_way(plan: Plan, junior: Volunteer, adult: Volunteer) -> List<Finding> {
-  claim every finding in result { finding.subject == junior.name }
-  claim every minute: Int {
-    lists(result, junior.name, minute) == is_accompanied_on_the_way(junior, adult, minute)
-  }
-
-  shared_moves(junior, adult).map(move => on_the_way(plan, junior, move))
-}
-
-// Returns the minutes in which, at some instant, this adult is the junior's company at the post.
-fn in_company(junior: Volunteer, adult: Volunteer, post: PostId) -> List<Period> {
-  claim every minute: Int {
-    minutes.lists(result, minute) == is_accompanied_at(junior, adult, post, minute)
-  }
-
-  minutes.covering(spans_accompanied(junior, adult, post))
-}
-
-fn spans_accompanied(junior: Volunteer, adult: Volunteer, post: PostId) -> List<Span> {
-  claim every instant: Int {
-    spans.includes(result, instant) == has_company(junior, adult, post, instant)
-  }
-
-  duty = adult.day.duty_at(post)
-  spans.common(junior.day.duty_at(post), duty)
-    + spans.common(junior.day.off_duty_at(post), duty + adult.day.off_duty_at(post))
-}
-
-// Returns the junior's moves that this adult makes with them, in order.
-fn shared_moves(junior: Volunteer, adult: Volunteer) -> List<Move> {
-  claim every move: Move {
-    result.has(move) == (junior.day.makes(move) and adult.day.makes(move))
-  }
-
-  escorted = adult.day.moves()
-  junior.day.moves().filter(move => escorted.has(move))
-}
-
-fn on_the_way(plan: Plan, junior: Volunteer, move: Move) -> Finding {
-  Finding {
-    subject: junior.name,
-    period: minutes.round_out(move.time),
-    detail: "{plan.posts[move.from].name} to {plan.posts[move.to].name}",
-  }
-}
-
 // Whether the two are at one post, or side by side between posts.
 spec fn are_together(one: Itinerary, other: Itinerary, instant: Int) -> Bool {
   (any own in one.stays {
@@ -376,7 +310,7 @@ spec fn are_together(one: Itinerary, other: Itinerary, instant: Int) -> Bool {
 
 // Whatever a junior is doing at any instant of their day, an adult is with them, or else that
 // minute is listed.
-pub proof fn no_junior_is_missed(
+pub proof fn junior_is_listed_or_with_an_adult(
   plan: Plan,
   volunteers: [Volunteer],
   junior: Volunteer,
@@ -390,13 +324,13 @@ pub proof fn no_junior_is_missed(
   }
 
   itinerary.day_has_no_holes(junior.day, instant)
-  if not is_alone_in(junior, volunteers, instant.floor_div(60_000)) {
+  if not is_anywhere_in(junior, :no_adult(volunteers), instant.floor_div(60_000)) {
     prove every post: PostId { not lacks_adult(junior, volunteers, post, instant) }
   }
 }
 
 // Each minute of a junior's day is listed as alone, or else some adult is told of it.
-pub proof fn no_junior_is_forgotten(
+pub proof fn junior_is_listed_or_on_a_sheet(
   plan: Plan,
   volunteers: [Volunteer],
   junior: Volunteer,
@@ -415,9 +349,9 @@ pub proof fn no_junior_is_forgotten(
   }
 
   itinerary.day_has_no_holes(junior.day, instant)
-  if not is_alone_in(junior, volunteers, minute) {
+  if not is_anywhere_in(junior, :no_adult(volunteers), minute) {
     prove any adult in volunteers {
-      not adult.is_junior and is_accompanied_in(junior, adult, minute)
+      not adult.is_junior and is_anywhere_in(junior, :adult(adult), minute)
     }
   }
 }
