@@ -1,9 +1,6 @@
 // The checks that are made of each post.
-import ./draft { DraftShift, Routes }
-import ./juniors
 import ./minutes { Period }
-import ./park { Park }
-import ./plan { Marshal, Minutes, Pass, Plan, PostId, Route, Shift }
+import ./plan { Minutes, Pass, Plan, PostId, Route }
 import ./roster { Volunteer }
 import ./spans { Instant }
 import ./walkers { Walker }
@@ -109,14 +106,6 @@ pub fn fewest_present(plan: Plan, volunteers: [Volunteer], post: PostId, period:
     else panic("the post is in use in the period")
 }
 
-// The verdict, in SPEC.md's terms and with no rounding.
-pub spec fn is_all_well(plan: Plan, volunteers: [Volunteer]) -> Bool {
-  are_posts_covered(plan, volunteers)
-    and are_crossings_staffed(plan, volunteers)
-    and juniors.are_juniors_supervised(volunteers)
-    and are_all_in_time(volunteers)
-}
-
 pub spec fn are_posts_covered(plan: Plan, volunteers: [Volunteer]) -> Bool {
   every post in 0..plan.posts.size { is_staffed(plan, volunteers, post, 1) }
 }
@@ -124,12 +113,6 @@ pub spec fn are_posts_covered(plan: Plan, volunteers: [Volunteer]) -> Bool {
 pub spec fn are_crossings_staffed(plan: Plan, volunteers: [Volunteer]) -> Bool {
   every id, post in plan.posts {
     if post.kind is :crossing(needs) { is_staffed(plan, volunteers, id, needs) }
-  }
-}
-
-pub spec fn are_all_in_time(volunteers: [Volunteer]) -> Bool {
-  every volunteer in volunteers {
-    every stay in volunteer.day.stays { stay.arrives <= stay.booking.due }
   }
 }
 
@@ -196,52 +179,4 @@ pub proof fn no_wave_is_missed(
   }
 
   prove needs_cover(plan, pass.post, instant)
-}
-
-// Whether the shift is written to run from before this pass of the route until clear of it. Either
-// end may name another of the route's passes, further out.
-spec fn runs_through(written: DraftShift, routes: Routes, route: Route, pass: Pass) -> Bool {
-  pass.post == written.post
-    and written.from is :before(_, from)
-    and written.until is :clear_of(until)
-    and routes.get(from.key) == route
-    and routes.get(until.key) == route
-    and from.opening(route, pass.post) is some(first)
-    and until.closing(route, pass.post) is some(last)
-    and first.at <= pass.at <= last.at
-}
-
-// Whatever the waves, paces and rests, whoever has such a shift is on duty throughout the pass, or
-// else is late for that shift.
-pub proof fn no_tied_pass_is_missed(
-  plan: Plan,
-  park: Park,
-  marshal: Marshal,
-  volunteer: Volunteer,
-  routes: Routes,
-  written: DraftShift,
-  shift: Shift,
-  route: Route,
-  pass: Pass,
-) {
-  require roster.is_marshal(volunteer, plan, park, marshal), marshal.shifts.has(shift)
-  require written.is_settled_as(routes, shift), runs_through(written, routes, route, pass)
-  claim any stay in volunteer.day.stays {
-    stay.booking.post == pass.post
-      and stay.booking.due == shift.start * 60_000
-      and (stay.minutes_late() is not none
-        or every instant in walkers.opens(route, pass.at)..walkers.closes(route, pass.at) {
-          stay.covers(pass.post, instant)
-        })
-  }
-
-  if written.from is :before(_, from) and from.opening(route, pass.post) is some(first) {
-    walkers.windows_are_in_walking_order(route, first.at, pass.at)
-  }
-
-  if written.until is :clear_of(until) and until.closing(route, pass.post) is some(last) {
-    walkers.windows_are_in_walking_order(route, pass.at, last.at)
-  }
-
-  roster.nobody_leaves_before_their_pass_ends(plan, park, marshal, volunteer, shift)
 }

@@ -1,4 +1,4 @@
-// Gathers the problems of every post, and counts the late arrivals.
+// Gathers the problems of every post.
 import ./cover
 import ./minutes { Period }
 import ./plan { Plan, Post, PostId }
@@ -12,12 +12,6 @@ spec fn Finding.has_minute(self, minute: Int) -> Bool { @period.start <= minute 
 
 pub spec fn lists(found: [Finding], subject: Text, minute: Int) -> Bool {
   any finding in found { finding.subject == subject and finding.has_minute(minute) }
-}
-
-pub fn count_late(volunteers: [Volunteer]) -> Int {
-  claim result >= 0 and (result == 0) == cover.are_all_in_time(volunteers)
-
-  volunteers.sum(volunteer => volunteer.day.stays.count(stay => stay.minutes_late() is not none))
 }
 
 // Whether each post's uncovered minutes are listed under its name, and no others are.

@@ -5,13 +5,13 @@
 import cli
 import io
 import system
-import ./cover
 import ./line { Mistake }
 import ./plan { is_too_early }
 import ./reader
 import ./report { Report }
 import ./roster { BadMove }
 import ./sheets
+import ./verdict
 
 // Checks that a charity walk's marshals cover every post while walkers can be there.
 data Options {
@@ -37,7 +37,7 @@ fn check(text: Str, as_sheets: Bool = false) -> Report {
       and roster.follow(plan) returns volunteers
       and result
         == (if as_sheets { sheets.write(plan, volunteers) } else { report.write(plan, volunteers) })
-      and result.has_problems == not cover.is_all_well(plan, volunteers)
+      and result.has_problems == not verdict.is_all_well(plan, volunteers)
   }
 
   // Nobody is counted as cover from more than three hours before the walk.

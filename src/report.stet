@@ -7,6 +7,7 @@ import ./juniors
 import ./minutes { Period, clock }
 import ./plan { Plan }
 import ./roster { Volunteer }
+import ./verdict
 
 pub type Row = List<Text>
 
@@ -22,7 +23,7 @@ spec fn shows(text: Str, title: Str, rows: [Row]) -> Bool {
 }
 
 pub fn write(plan: Plan, volunteers: [Volunteer]) -> Report {
-  claim result.has_problems == not cover.is_all_well(plan, volunteers)
+  claim result.has_problems == not verdict.is_all_well(plan, volunteers)
   claim result.text.ends_with(result.last_line)
   claim result.last_line.starts_with(
     if result.has_problems { "Problems: " } else { "No problems found." }
@@ -49,10 +50,10 @@ pub fn write(plan: Plan, volunteers: [Volunteer]) -> Report {
     (uncovered.size, "uncovered period"),
     (understaffed.size, "understaffed period"),
     (alone.size, "unsupervised period"),
-    (findings.count_late(volunteers), "late arrival"),
+    (verdict.count_late(volunteers), "late arrival"),
   ].filter_map(((count, noun)) => if count > 0 { count.with_noun(noun) } else { none })
 
-  last_line = verdict(problems)
+  last_line = verdict_line(problems)
   parts: List<Text> = [
     section("Posts in use", ["Post", "Time", "Routes"], in_use_rows(plan)),
     section(
@@ -80,7 +81,7 @@ pub proof fn join_keeps_parts(parts: [Text], separator: Str) {
   if parts.size > 1 { join_keeps_parts(parts[..parts.size - 1], separator) }
 }
 
-fn verdict(problems: [Text]) -> Text {
+fn verdict_line(problems: [Text]) -> Text {
   if problems.is_empty() { "No problems found.\n" } else { "Problems: {problems.join(", ")}.\n" }
 }
 

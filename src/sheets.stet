@@ -1,12 +1,12 @@
 // Lays out each volunteer's day, to be handed out.
 import unicode
-import ./cover
 import ./itinerary { Stay }
 import ./juniors
 import ./minutes { clock }
 import ./plan { Marshal, Plan, Until }
 import ./report { Report, Row }
 import ./roster { Volunteer }
+import ./verdict
 
 const headings: Row = ["Post", "Distance", "Due", "Margin", "Until", "Leaves"]
 const juniors_title = "Don't leave these juniors without an adult"
@@ -14,7 +14,7 @@ const juniors_title = "Don't leave these juniors without an adult"
 // The sheets end with the report's verdict, so that a faulty roster isn't handed out unawares.
 pub fn write(plan: Plan, volunteers: [Volunteer]) -> Report {
   require volunteers.size == plan.marshals.size
-  claim result.has_problems == not cover.is_all_well(plan, volunteers)
+  claim result.has_problems == not verdict.is_all_well(plan, volunteers)
   claim result.text.ends_with(report.write(plan, volunteers).last_line)
   claim every at, volunteer in volunteers {
     result.text.contains(sheet(plan, volunteers, plan.marshals[at], volunteer))
