@@ -1,6 +1,7 @@
 // These tests run the real main on a simulated machine.
 import server/scenarios { CommandResult, run_command, start_command, write_file }
 import ./model
+import ./parks { one_gate }
 
 // Walkers can be at Gate 09:10-09:35 and 09:50-10:55, and at Pond 09:30-10:15.
 const walk = """
@@ -1173,16 +1174,6 @@ test "a packing time that's repeated, too long or under a route is refused" with
     expect run.stderr.starts_with("marshal-check: line {number}: ")
   })
 }
-
-// Walkers can be at Gate 09:10-09:20.
-const one_gate = """
-  junction Gate
-  route Loop
-    waves 09:00
-    pace 10:00 to 20:00 per km
-    pass Gate at 1.000 km
-
-  """
 
 const clock_hint = "(times are on the 24-hour clock, so write 1:30 pm as 13:30, "
   + "and 00:15 after midnight as 24:15)"

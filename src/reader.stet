@@ -1,8 +1,8 @@
 // Reads a plan from its text. README.md describes the format.
-import unicode
 import ./draft { DraftMarshal, DraftShift, End, PassName, Routes, Start }
 import ./line { Line, Mistake, WholeNumber }
 import ./minutes
+import ./names
 import ./plan {
   Footpath, Headcount, Kind, Minutes, Pace, Pass, Plan, Post, PostId, Rest, Route,
   are_crossings_on_routes, do_rests_count, has_wave_on_wrong_clock, is_on_a_route, is_too_early,
@@ -162,19 +162,6 @@ fn Reader.read_entry(edit self, take line: Line) {
   }
 }
 
-// Pasted names can have no-break spaces and invisible marks, which the organizer can't see, and
-// editors curl quotes without being asked.
-fn name_key(name: Str) -> Text {
-  var kept = ""
-  for c in name.chars {
-    if not (unicode.is_default_ignorable(c) or is_quote_mark(c)) { kept.push_char(c) }
-  }
-
-  unicode.words(unicode.name_key(kept)).join(" ")
-}
-
-fn is_quote_mark(c: Char) -> Bool { c is '\'' | '‘' | '’' | '“' | '”' }
-
 fn entry_names() -> Text { "one of " + Entry.all.map(entry => entry.name).join(", ") }
 
 // Takes the next line if it begins with the keyword, and steps over that word.
@@ -189,7 +176,7 @@ fn Reader.read_post(edit self, take line: Line, is_crossing: Bool) {
   name = line.name()
   kind: Kind = if is_crossing { :crossing(read_needs(edit line)) } else { :junction }
   line.finish()
-  key = name_key(name)
+  key = names.key(name)
   if @post_ids.has(key) { fail line.mistake("there's already a post named \"{name}\"") }
   @post_ids[key] = @posts.size
   @posts.push(Post { name, kind })
@@ -203,7 +190,7 @@ fn read_needs(edit line: Line) -> Headcount {
 
 fn Reader.read_post_id(self, edit line: Line) -> PostId {
   name = line.name()
-  @post_ids.get(name_key(name))
+  @post_ids.get(names.key(name))
     else fail line.mistake("no junction or crossing named \"{name}\" is listed above")
 }
 
@@ -227,7 +214,7 @@ fn Reader.read_route(edit self, take heading: Line) {
 
   name = heading.name()
   heading.finish()
-  key = name_key(name)
+  key = names.key(name)
   if @routes.has(key) {
     fail heading.mistake("there's already a route named \"{name}\"")
   }
@@ -351,7 +338,7 @@ fn Reader.read_marshal(edit self, take heading: Line, is_junior: Bool) {
   heading.finish()
 
   // Somebody who was listed twice could be counted at two posts at once.
-  if not @marshal_names.add(name_key(name)) {
+  if not @marshal_names.add(names.key(name)) {
     fail heading.mistake("there's already a marshal named \"{name}\"")
   }
 
@@ -439,5 +426,5 @@ fn read_pass_name(edit line: Line) -> PassName {
     none
   }
 
-  PassName { route, key: name_key(route), number }
+  PassName { route, key: names.key(route), number }
 }

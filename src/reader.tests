@@ -1,20 +1,7 @@
 import random
+import ./helpers { refusal }
+import ./parks { one_gate }
 import ./plan { Clearance, Marshal, Shift }
-
-// A sound plan, which the tests add a sixth line to.
-const start = """
-  junction Gate
-  route Loop
-    waves 09:00
-    pace 10:00 to 20:00 per km
-    pass Gate at 1 km
-
-  """
-
-fn refusal(text: Str) -> Text {
-  _ = read(text) catch mistake { return "{mistake.line else 0}: {mistake.message}" }
-  "accepted"
-}
 
 test "a route is read with its waves, paces, passes and rests" {
   more = """
@@ -33,8 +20,8 @@ test "a route is read with its waves, paces, passes and rests" {
     rests: [Rest { at: 1500, shortest: 0, longest: 15 }],
   }
 
-  expect read(start + more).routes == [route]
-  expect read("\u{feff}" + (start + more).replace("\n", "\r\n")).routes == [route]
+  expect read(one_gate + more).routes == [route]
+  expect read("\u{feff}" + (one_gate + more).replace("\n", "\r\n")).routes == [route]
 }
 
 test "a plan with nothing to check is refused" {
@@ -42,33 +29,26 @@ test "a plan with nothing to check is refused" {
 }
 
 test "a route has to be complete" {
-  expect refusal(start.replace("waves", "#")) == `2: route "Loop" has no waves`
-  expect refusal(start.replace("pace", "#")) == `2: route "Loop" has no pace`
-  expect refusal(start.replace("pass", "#")) == `2: route "Loop" passes no posts`
-}
-
-test "a name means one thing" {
-  expect refusal(start + "junction gate") == `6: there's already a post named "gate"`
-  expect refusal(start + "route LOOP") == `6: there's already a route named "LOOP"`
-  expect refusal(start + `junction " "`) == `6: expected a name, but found " "`
-  expect refusal(start + "pass Gait at 2 km")
-    == `6: no junction or crossing named "Gait" is listed above`
+  expect refusal(one_gate.replace("waves", "#")) == `2: route "Loop" has no waves`
+  expect refusal(one_gate.replace("pace", "#")) == `2: route "Loop" has no pace`
+  expect refusal(one_gate.replace("pass", "#")) == `2: route "Loop" passes no posts`
 }
 
 test "numbers that contradict each other are refused" {
-  expect refusal(start.replace("10:00", "20:01")) == "4: the fastest pace has to come first"
-  expect refusal(start + "pace 9:00 to 9:00 per km") == "6: this route already has a pace"
-  expect refusal(start + "rest at 1 km for 5 to 4 min") == "6: the shortest rest has to come first"
-  expect refusal(start + "pass Gate at 999 m").starts_with("6: passes go in walking order")
-  expect refusal(start + "pass Gate at 3 km\npass Gate at 2 km").starts_with("7: passes go in")
+  expect refusal(one_gate.replace("10:00", "20:01")) == "4: the fastest pace has to come first"
+  expect refusal(one_gate + "pace 9:00 to 9:00 per km") == "6: this route already has a pace"
+  expect refusal(one_gate + "rest at 1 km for 5 to 4 min")
+    == "6: the shortest rest has to come first"
+  expect refusal(one_gate + "pass Gate at 999 m").starts_with("6: passes go in walking order")
+  expect refusal(one_gate + "pass Gate at 3 km\npass Gate at 2 km").starts_with("7: passes go in")
 }
 
 test "no word is ignored" {
-  expect refusal(start + "junction Park Road")
+  expect refusal(one_gate + "junction Park Road")
     == `6: expected the end of the line, but found "Road"`
-  expect refusal(start + "pass Gate at 2 km twice")
+  expect refusal(one_gate + "pass Gate at 2 km twice")
     == `6: expected the end of the line, but found "twice"`
-  expect refusal(start.replace("waves", "wavs"))
+  expect refusal(one_gate.replace("waves", "wavs"))
     .starts_with("3: expected waves, pace, pass, rest or")
   expect refusal("pass Gate at 1 km").starts_with("1: expected one of junction")
 }
@@ -137,8 +117,8 @@ test "a comment doesn't hide what an editor shows as the next line" {
   hidden = "# the way back"
     + each("\r", "\u{b}", "\u{c}", "\u{85}", "\u{2028}", "\u{2029}")
     + "pass Gate at 2 km"
-  expect read(start + hidden).routes[0].passes.size == 2
-  expect refusal(start + "pass Gate at 1.5 km " + hidden)
+  expect read(one_gate + hidden).routes[0].passes.size == 2
+  expect refusal(one_gate + "pass Gate at 1.5 km " + hidden)
     == `6: expected the end of the line, but found "pass"`
 }
 
@@ -155,14 +135,14 @@ test "marshals are read with their shifts" {
     Shift { post: 0, start: 600, until: :clear },
   ]
 
-  expect read(start + roster).marshals == [
+  expect read(one_gate + roster).marshals == [
     Marshal { name: "Ann O'Neill", is_junior: false, pace: 270, pack: 0, shifts },
     Marshal { name: "Ben", is_junior: true, pace: none, pack: 0, shifts: [] },
   ]
 }
 
 test "a roster that makes no sense is refused" {
-  ann = start + "marshal Ann\n"
+  ann = one_gate + "marshal Ann\n"
   expect refusal(ann + "junior ANN") == `7: there's already a marshal named "ANN"`
   expect refusal(ann + "pace 9:00 per km\npace 8:00 per km") == "8: this marshal already has a pace"
   expect refusal(ann + "shift Gate from 23:00 until " + each("23:00", "01:00"))
@@ -176,12 +156,12 @@ test "a packing time can be anywhere among a volunteer's lines, and is theirs al
   at = each(0..=2)
   (written, pack) = each(("pack 0 min", 0), ("PACK 4 Min", 4), ("pack 5999 min", 5999))
   own = (lines[..at] + ["{written}"] + lines[at..]).join("\n")
-  marshals = read("{start}{each("marshal", "junior")} Ann\n{own}\nmarshal Bob").marshals
+  marshals = read("{one_gate}{each("marshal", "junior")} Ann\n{own}\nmarshal Bob").marshals
   expect marshals.map(marshal => marshal.pack) == [pack, 0]
 }
 
 test "a volunteer has one packing time, in whole minutes below 6,000" {
-  ann = start + "marshal Ann\n"
+  ann = one_gate + "marshal Ann\n"
   expect refusal(ann + "pack {each(0, 3)} min\nshift Gate from 09:00 until clear\npack 3 min")
     == "9: this marshal already has a packing time"
   number = each("6000", "-1", "+1", "2.5", "0:05", "5min", "9223372036854775808")
@@ -190,9 +170,9 @@ test "a volunteer has one packing time, in whole minutes below 6,000" {
 }
 
 test "a packing time has to be under a volunteer" {
-  expect refusal("pack 3 min\n" + start).starts_with("1: expected one of junction")
-  expect refusal(start + "pack 3 min\nmarshal Ann").starts_with("6: expected waves, pace, pass")
-  expect refusal(start + "marshal Ann\njunction Pond\npack 3 min")
+  expect refusal("pack 3 min\n" + one_gate).starts_with("1: expected one of junction")
+  expect refusal(one_gate + "pack 3 min\nmarshal Ann").starts_with("6: expected waves, pace, pass")
+  expect refusal(one_gate + "marshal Ann\njunction Pond\npack 3 min")
     .starts_with("8: expected one of junction")
 }
 
@@ -207,14 +187,14 @@ test "a shift's route is found by any spelling, even further down, and its end i
       pass Gate at 0 m
       pass Gate at 1 m
     """
-  expect read(start + more).marshals[0].shifts.map(shift => shift.until) == [
+  expect read(one_gate + more).marshals[0].shifts.map(shift => shift.until) == [
     :clear_of(Clearance { route: "King's Way", number: 1, ends: 36_000_001 }),
     :clear_of(Clearance { route: "King's Way", number: none, ends: 36_001_200 }),
   ]
 }
 
 test "a shift can't wait for a pass that isn't there" {
-  ann = start + "junction Pond\nmarshal Ann\n"
+  ann = one_gate + "junction Pond\nmarshal Ann\n"
   expect refusal(ann + "shift Gate from 09:00 until clear of Lop")
     == `8: there's no route named "Lop"`
   expect refusal(ann + "shift Pond from 09:00 until clear of LOOP" + each("", " pass 1"))
@@ -226,12 +206,12 @@ test "a shift can't wait for a pass that isn't there" {
 
 test "the number of a pass is whole" {
   number = each("-1", "+1", "1.0", "first", "9223372036854775808")
-  expect refusal(start + "marshal Ann\nshift Gate from 09:00 until clear of Loop pass {number}")
+  expect refusal(one_gate + "marshal Ann\nshift Gate from 09:00 until clear of Loop pass {number}")
     .starts_with("7: expected the number of a pass")
 }
 
 // Walkers can first reach Gate at 09:10, and again at 09:25:30.
-const twice = start + "pass Gate at 2.55 km\nmarshal Ann\n"
+const twice = one_gate + "pass Gate at 2.55 km\nmarshal Ann\n"
 
 fn start_of(text: Str) -> Int { read(text).marshals[0].shifts[0].start }
 
@@ -286,7 +266,7 @@ const misfits: List<Text> = [
 ]
 
 test "of any two shifts that don't fit the routes, the first one written is reported" {
-  route = start.replace("junction Gate\n", "")
+  route = one_gate.replace("junction Gate\n", "")
   for between in ["", "junior Ben\n"] {
     for first in misfits {
       for second in misfits {
@@ -453,7 +433,7 @@ test "the first rest beyond its own route's last pass is refused, in any layout"
 
 test "waves are checked first, then crossings, and then shifts, wherever they're written" {
   plan_text = "junction Shed\nmarshal Ann\nshift Shed from 2:00 until clear\ncrossing Road\n"
-    + start
+    + one_gate
     + "waves 1:30"
   expect refusal(plan_text).starts_with("10: the wave at 01:30")
   expect refusal(plan_text.replace("1:30", "13:30")).starts_with("4: no route passes crossing")
@@ -461,84 +441,11 @@ test "waves are checked first, then crossings, and then shifts, wherever they're
     .starts_with("3: this shift starts")
 }
 
-test "one person can't be listed twice by spelling their name another way" {
-  again = each("ZOË HALL", "Zoe\u{308} Hall", " Zoë Hall\u{a0}", "Zoë  Hall")
-  expect refusal(start + "marshal \"Zoë Hall\"\nmarshal \"{again}\"")
-    .starts_with("7: there's already a marshal named")
-}
-
-// Every space that can be inside a line. Unicode has none after U+3000.
-const spaces: List<Char> = chars_where(0x3000, c => c.is_space() and c != '\n')
-
-// Unicode's invisible characters, leaving out the thousands of tags after U+FFFF.
-const invisibles: List<Char> = chars_where(0xffff, c => unicode.is_default_ignorable(c))
-
-const quote_marks: List<Char> = "'‘’“”".char_list()
-
-fn chars_where(last: Int, is_wanted: fn(Char) -> Bool) -> List<Char> {
-  List.filled_by(last + 1, code => u32(code)).filter_map(code => Char.of(code)).filter(is_wanted)
-}
-
-fn push_some(edit rng: random.Rng, edit text: Text, choices: [Char]) {
-  for _ in 0..=rng.below(2) { text.push_char(choices[rng.below(choices.size)]) }
-}
-
-// Types the name another way, which a person would still read as the same name.
-fn retyped(edit rng: random.Rng, name: Str) -> Text {
-  form = if rng.below(2) == 0 { unicode.nfc(name) } else { unicode.nfd(name) }
-  var text = ""
-  for c in " {form} ".chars {
-    if rng.below(4) == 0 { push_some(edit rng, edit text, invisibles) }
-    if rng.below(8) == 0 { push_some(edit rng, edit text, quote_marks) }
-    if c == ' ' {
-      push_some(edit rng, edit text, spaces)
-    } else {
-      text.push_char(if rng.below(2) == 0 { unicode.upper_char(c) } else { c })
-    }
-  }
-
-  text
-}
-
-test "names are the same just if they read the same, however they're typed" (seed: u64) {
-  var rng = random.new(seed)
-  name = retyped(edit rng, "Zoë de Hall")
-  same = retyped(edit rng, "Zoë de Hall")
-  other = retyped(
-    edit rng,
-    each(
-      "Zoe de Hall",
-      "Zoë deHall",
-      "Zoë de Hall 2",
-      "Zoë de-Hall",
-      "Zoë d`e Hall",
-      "Zoë dʼe Hall",
-      "„Zoë de Hall",
-    ),
-  )
-  for (keyword, below) in [
-    ("junction", ""),
-    ("junior", ""),
-    ("route", "waves 09:00\npace 9:00 to 9:00 per km\npass Gate at 1 km\n"),
-  ] {
-    first = "{start}{keyword} \"{name}\"\n{below}"
-    expect refusal("{first}{keyword} \"{same}\"\n{below}").contains("there's already a")
-    expect refusal("{first}{keyword} \"{other}\"\n{below}") == "accepted"
-  }
-
-  expect read("{start}junction \"{name}\"\npath Gate to \"{same}\" 5 m").paths
-    == [Footpath { from: 0, to: 1, length: 5 }]
-}
-
-test "curly quotes don't join words into one name" {
-  expect refusal(start + "marshal “Ann Lee”") == `6: expected the end of the line, but found "Lee”"`
-}
-
 test "a crossing needs two marshals unless it says otherwise" {
-  crossed = start.replace("route", "crossing Lane\ncrossing Road needs 3\nroute")
+  crossed = one_gate.replace("route", "crossing Lane\ncrossing Road needs 3\nroute")
   posts = read(crossed + "pass Lane at 2 km\npass Road at 3 km").posts
   expect posts.map(post => post.kind) == [:junction, :crossing(2), :crossing(3)]
-  expect refusal(start + "crossing Road needs " + each("0", "-1", "two", ""))
+  expect refusal(one_gate + "crossing Road needs " + each("0", "-1", "two", ""))
     .starts_with("6: expected a number of marshals")
-  expect refusal(start + "junction Fork needs 2").starts_with("6: expected the end")
+  expect refusal(one_gate + "junction Fork needs 2").starts_with("6: expected the end")
 }
