@@ -1,6 +1,6 @@
 // The roster as it's written. Routes may follow it in the plan, so its shifts can only be settled
 // once the whole plan has been read.
-import ./line { Mistake, WholeNumber }
+import ./line { WholeNumber, Written }
 import ./minutes
 import ./plan {
   Clearance, Marshal, Minutes, Pace, Pass, PostId, Route, Shift, Until, is_on_a_route, is_too_early,
@@ -16,15 +16,14 @@ pub data PassName { route: Text, key: Text, number: WholeNumber? }
 pub type Start = time(Minutes) | before(lead: WholeNumber, PassName)
 pub type End = time(Minutes) | clear | clear_of(PassName)
 
-// `line` is where the shift is written in the plan.
-pub data DraftShift { line: Int, post: PostId, from: Start, until: End }
+pub data DraftShift { post: PostId, from: Start, until: End }
 
 pub data DraftMarshal {
   name: Text,
   is_junior: Bool,
   pace: Pace?,
   pack: Minutes,
-  shifts: List<DraftShift>,
+  shifts: List<Written<DraftShift>>,
 }
 
 // The plan's routes, by the keys of their names.
@@ -73,7 +72,7 @@ spec fn DraftShift.fits(self, routes: Routes) -> Bool {
 }
 
 spec fn DraftMarshal.fits(self, routes: Routes) -> Bool {
-  every shift in @shifts { shift.fits(routes) }
+  every shift in @shifts { shift.value.fits(routes) }
 }
 
 pub spec fn DraftShift.is_settled_as(self, routes: Routes, shift: Shift) -> Bool {
@@ -98,7 +97,7 @@ pub spec fn DraftMarshal.is_settled_as(self, routes: Routes, marshal: Marshal) -
     and marshal.pace == @pace
     and marshal.pack == @pack
     and marshal.shifts.size == @shifts.size
-    and every at, shift in @shifts { shift.is_settled_as(routes, marshal.shifts[at]) }
+    and every at, shift in @shifts { shift.value.is_settled_as(routes, marshal.shifts[at]) }
 }
 
 // Fails at the first shift written that doesn't fit the routes.
@@ -133,76 +132,74 @@ fn DraftMarshal.settle(self, routes: Routes, first_wave: Minutes) -> Marshal {
   claim if succeeds { @is_settled_as(routes, result) }
 
   var shifts = List<Shift>()
-  for shift in @shifts { shifts.push(shift.settle(routes, first_wave)) }
+  for shift in @shifts { shifts.push(settle_shift(shift, routes, first_wave)) }
   Marshal { name: @name, is_junior: @is_junior, pace: @pace, pack: @pack, shifts }
 }
 
-fn DraftShift.settle(self, routes: Routes, first_wave: Minutes) -> Shift {
+fn settle_shift(shift: Written<DraftShift>, routes: Routes, first_wave: Minutes) -> Shift {
   proved require is_first_wave(routes.values(), first_wave)
-  claim succeeds == @fits(routes)
-  claim if succeeds { @is_settled_as(routes, result) }
+  claim succeeds == shift.value.fits(routes)
+  claim if succeeds { shift.value.is_settled_as(routes, result) }
 
-  start = @start(routes)
+  start = start_of(shift, routes)
 
   // A shift from 1:15 that was meant for after lunch would count as cover all morning.
   if first_wave - start > max_minutes_before_first_wave {
-    hint: Text = match @from {
+    hint: Text = match shift.value.from {
       :time(_) => "times are on the 24-hour clock, so write 1:15 pm as 13:15"
       :before(_, _) => "its start works out to {minutes.clock(start)}"
     }
 
-    fail @mistake("this shift starts more than three hours before the first wave ({hint})")
+    fail shift.mistake("this shift starts more than three hours before the first wave ({hint})")
   }
 
-  until: Until = match @until {
-    :time(end) if end <= start => fail @mistake(
+  until: Until = match shift.value.until {
+    :time(end) if end <= start => fail shift.mistake(
       "a shift has to end after it starts, and this one's start works out to {minutes.clock(start)}"
     )
     :time(end) => :time(end)
-    :clear if not is_passed(routes, @post) => fail @mistake(
+    :clear if not is_passed(routes, shift.value.post) => fail shift.mistake(
       "no route passes this shift's post, so it needs a clock time, "
         + `such as "until 10:30", in place of "until clear"`
     )
     :clear => :clear
-    :clear_of(name) => :clear_of(@clearance(routes, name))
+    :clear_of(name) => :clear_of(clearance_of(shift, routes, name))
   }
 
-  Shift { post: @post, start, until }
+  Shift { post: shift.value.post, start, until }
 }
 
-fn DraftShift.start(self, routes: Routes) -> Minutes {
-  match @from {
+fn start_of(shift: Written<DraftShift>, routes: Routes) -> Minutes {
+  match shift.value.from {
     :time(start) => start
     :before(lead, name) => {
-      arrival = @window(@route(routes, name), name.number else 1).start
+      arrival = window_of(shift, route_of(shift, routes, name), name.number else 1).start
       Minutes.of(minutes.round_down(arrival) - lead)
-        else fail @mistake("this shift's start works out to a time outside 00:00 to 99:59")
+        else fail shift.mistake("this shift's start works out to a time outside 00:00 to 99:59")
     }
   }
 }
 
-fn DraftShift.clearance(self, routes: Routes, name: PassName) -> Clearance {
-  route = @route(routes, name)
-  number = name.number else route.passes.count(pass => pass.post == @post)
-  Clearance { route: route.name, number: name.number, ends: @window(route, number).end }
+fn clearance_of(shift: Written<DraftShift>, routes: Routes, name: PassName) -> Clearance {
+  route = route_of(shift, routes, name)
+  number = name.number else route.passes.count(pass => pass.post == shift.value.post)
+  Clearance { route: route.name, number: name.number, ends: window_of(shift, route, number).end }
 }
 
-fn DraftShift.route(self, routes: Routes, name: PassName) -> read Route {
-  routes.get(name.key) else fail @mistake("there's no route named \"{name.route}\"")
+fn route_of(shift: Written<DraftShift>, routes: Routes, name: PassName) -> read Route {
+  routes.get(name.key) else fail shift.mistake("there's no route named \"{name.route}\"")
 }
 
 // Returns the window of one of the route's passes of this shift's post, counting from 1.
-fn DraftShift.window(self, route: Route, number: WholeNumber) -> Span {
-  passes = route.passes.filter(pass => pass.post == @post)
+fn window_of(shift: Written<DraftShift>, route: Route, number: WholeNumber) -> Span {
+  passes = route.passes.filter(pass => pass.post == shift.value.post)
   if passes.is_empty() {
-    fail @mistake("route \"{route.name}\" doesn't pass this shift's post")
+    fail shift.mistake("route \"{route.name}\" doesn't pass this shift's post")
   }
 
-  pass = passes.get(number - 1) else fail @mistake(
+  pass = passes.get(number - 1) else fail shift.mistake(
     "route \"{route.name}\" has no pass {number} of this shift's post, "
       + "which it passes {passes.size.with_noun("time")}"
   )
   walkers.window(route, pass.at)
 }
-
-fn DraftShift.mistake(self, message: Str) -> Mistake { Mistake { line: @line, message } }

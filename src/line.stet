@@ -9,6 +9,11 @@ pub type WholeNumber = Int where it >= 0
 // Why a plan was refused. There's no line if the mistake is in the plan as a whole.
 pub data Mistake { line: Int?, message: Text }
 
+// Something that can still be refused after its line has been read, with that line's number.
+pub data Written<T> { line: Int, value: T }
+
+pub fn Written.mistake(self, message: Str) -> Mistake { Mistake { line: @line, message } }
+
 pub type Line { pub readonly number: Int, words: List<Text>, position: Size = 0 }
 
 // Splits the text at spaces. Double quotes keep a name together, and # begins a comment.

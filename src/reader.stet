@@ -1,6 +1,6 @@
 // Reads a plan from its text. README.md describes the format.
 import ./draft { DraftMarshal, DraftShift, End, PassName, Routes, Start }
-import ./line { Line, Mistake, WholeNumber }
+import ./line { Line, Mistake, WholeNumber, Written }
 import ./minutes
 import ./names
 import ./plan {
@@ -19,11 +19,10 @@ type Entry = junction | crossing | path | route | marshal | junior
 // don't matter.
 type Reader {
   lines: Deque<Line>,  // those that are left, without the blank ones
-  posts: List<Post> = [],
+  posts: List<Written<Post>> = [],
   post_ids: Map<Text, PostId> = Map(),
-  post_lines: List<Int> = [],  // the line that declares each post
   routes: Routes = Map(),
-  wave_lines: Map<Minutes, Int> = Map(),  // the first line that has a wave at each time
+  waves: List<Written<Minutes>> = [],  // of every route
   paths: List<Footpath> = [],
   marshals: List<DraftMarshal> = [],
   marshal_names: Set<Text> = Set(),
@@ -108,7 +107,8 @@ pub fn read(text: Str) -> Plan {
   reader.check_waves()
   reader.check_crossings()
   marshals = draft.settle(reader.routes, reader.marshals)
-  Plan { posts: reader.posts, routes: reader.routes.values(), paths: reader.paths, marshals }
+  posts = reader.posts.map(post => post.value)
+  Plan { posts, routes: reader.routes.values(), paths: reader.paths, marshals }
 }
 
 // A wave at 1:30 that was meant for after lunch would let a shift from 1:15 count as cover all
@@ -120,26 +120,25 @@ fn Reader.check_waves(self) {
   first = waves.min() else panic("a plan has a wave")
   last = waves.max() else panic("a plan has a wave")
   if first < night_ends and last - first > max_minutes_after_night_wave {
-    fail Mistake {
-      line: @wave_lines.get(first) else panic("each wave's line was kept"),
-      message: "the wave at {minutes.clock(first)} is before 05:00, and more than six hours "
+    written = @waves.first_where(wave => wave.value == first) else panic("each wave was kept")
+    fail written.mistake(
+      "the wave at {minutes.clock(first)} is before 05:00, and more than six hours "
         + "before the one at {minutes.clock(last)} (times are on the 24-hour clock, "
-        + "so write 1:30 pm as 13:30, and 00:15 after midnight as 24:15)",
-    }
+        + "so write 1:30 pm as 13:30, and 00:15 after midnight as 24:15)"
+    )
   }
 }
 
 // A crossing whose pass was forgotten would never be in use, and so would need nobody.
 fn Reader.check_crossings(self) {
-  claim succeeds == are_crossings_on_routes(@posts, @routes.values())
+  claim succeeds == are_crossings_on_routes(@posts.map(post => post.value), @routes.values())
 
   for id, post in @posts {
-    if post.kind is :crossing(_) and not draft.is_passed(@routes, id) {
-      fail Mistake {
-        line: @post_lines[id],
-        message: "no route passes crossing \"{post.name}\" "
-          + "(add a pass to each route that crosses it)",
-      }
+    if post.value.kind is :crossing(_) and not draft.is_passed(@routes, id) {
+      fail post.mistake(
+        "no route passes crossing \"{post.value.name}\" "
+          + "(add a pass to each route that crosses it)"
+      )
     }
   }
 }
@@ -179,8 +178,7 @@ fn Reader.read_post(edit self, take line: Line, is_crossing: Bool) {
   key = names.key(name)
   if @post_ids.has(key) { fail line.mistake("there's already a post named \"{name}\"") }
   @post_ids[key] = @posts.size
-  @posts.push(Post { name, kind })
-  @post_lines.push(line.number)
+  @posts.push(Written { line: line.number, value: Post { name, kind } })
 }
 
 fn read_needs(edit line: Line) -> Headcount {
@@ -219,8 +217,7 @@ fn Reader.read_route(edit self, take heading: Line) {
     fail heading.mistake("there's already a route named \"{name}\"")
   }
 
-  var waves = List<Minutes>(), passes = List<Pass>(), rests = List<Rest>()
-  var rest_lines = List<Int>()
+  var waves = List<Minutes>(), passes = List<Pass>(), rests = List<Written<Rest>>()
   var paces: (Pace, Pace)? = none
   loop {
     invariant none_is_lost(old @lines.items(), @lines.items())
@@ -233,7 +230,6 @@ fn Reader.read_route(edit self, take heading: Line) {
     } else if @next_line("pass") is some(line) {
       passes.push(@read_pass(line, passes.last()))
     } else if @next_line("rest") is some(line) {
-      rest_lines.push(line.number)
       rests.push(read_rest(line))
     } else {
       break
@@ -244,22 +240,28 @@ fn Reader.read_route(edit self, take heading: Line) {
   (fastest, slowest) = paces else fail heading.mistake("route \"{name}\" has no pace")
   if waves.is_empty() { fail heading.mistake("route \"{name}\" has no waves") }
   if passes.is_empty() { fail heading.mistake("route \"{name}\" passes no posts") }
-  check_rests(rests, rest_lines, passes)
-  @routes[key] = Route { name, waves, fastest, slowest, passes, rests }
+  check_rests(rests, passes)
+  @routes[key] = Route {
+    name,
+    waves,
+    fastest,
+    slowest,
+    passes,
+    rests: rests.map(rest => rest.value),
+  }
 }
 
 // A rest at 500 km that was meant for 500 m would delay nobody.
-fn check_rests(rests: [Rest], rest_lines: [Int], passes: [Pass]) {
-  claim succeeds == do_rests_count(rests, passes)
+fn check_rests(rests: [Written<Rest>], passes: [Pass]) {
+  claim succeeds == do_rests_count(rests.map(rest => rest.value), passes)
 
   last = passes.map(pass => pass.at).max() else panic("a route has a pass")
-  for index, rest in rests {
-    if rest.at > last {
-      fail Mistake {
-        line: rest_lines[index],
-        message: "this rest, at {rest.at.with_commas()} m, is further along than its route's "
-          + "last pass, at {last.with_commas()} m",
-      }
+  for rest in rests {
+    if rest.value.at > last {
+      fail rest.mistake(
+        "this rest, at {rest.value.at.with_commas()} m, is further along than its route's "
+          + "last pass, at {last.with_commas()} m"
+      )
     }
   }
 }
@@ -279,7 +281,7 @@ fn Reader.read_waves(edit self, take line: Line) -> List<Minutes> {
   var waves: List<Minutes> = [line.time()]
   while not line.is_at_end() { waves.push(line.time()) }
   line.finish()
-  for wave in waves { _ = @wave_lines.get_or_insert(wave, line.number) }
+  for wave in waves { @waves.push(Written { line: line.number, value: wave }) }
   waves
 }
 
@@ -313,7 +315,7 @@ fn Reader.read_pass(self, take line: Line, previous: Pass?) -> Pass {
 }
 
 // rest at 2 km for 0 to 15 min
-fn read_rest(take line: Line) -> Rest {
+fn read_rest(take line: Line) -> Written<Rest> {
   claim if succeeds { is_finished(old line.number) }
 
   line.keyword("at")
@@ -325,7 +327,7 @@ fn read_rest(take line: Line) -> Rest {
   line.keyword("min")
   line.finish()
   if shortest > longest { fail line.mistake("the shortest rest has to come first") }
-  Rest { at, shortest, longest }
+  Written { line: line.number, value: Rest { at, shortest, longest } }
 }
 
 // Reads a marshal, with the lines below their name that belong to them.
@@ -342,7 +344,7 @@ fn Reader.read_marshal(edit self, take heading: Line, is_junior: Bool) {
     fail heading.mistake("there's already a marshal named \"{name}\"")
   }
 
-  var shifts = List<DraftShift>()
+  var shifts = List<Written<DraftShift>>()
   var pace: Pace? = none
   var pack: Minutes? = none
   loop {
@@ -385,7 +387,7 @@ fn read_pack(take line: Line) -> Minutes {
 }
 
 // shift Bandstand from 09:00 until 10:30
-fn Reader.read_shift(self, take line: Line) -> DraftShift {
+fn Reader.read_shift(self, take line: Line) -> Written<DraftShift> {
   claim if succeeds { is_finished(old line.number) }
 
   post = @read_post_id(edit line)
@@ -398,7 +400,7 @@ fn Reader.read_shift(self, take line: Line) -> DraftShift {
     fail line.mistake("a shift has to end after it starts (after midnight, write 01:00 as 25:00)")
   }
 
-  DraftShift { line: line.number, post, from, until }
+  Written { line: line.number, value: DraftShift { post, from, until } }
 }
 
 // 09:00, or 5 min before Family
