@@ -1,14 +1,14 @@
-// The roster as it's written. Routes may follow it in the plan, so its shifts can only be settled
-// once the whole plan has been read.
-import ./line { WholeNumber, Written }
+// The plan as it's written. A route can come below the shifts that name it, so those can only be
+// settled, and most slips only be found, once the whole plan has been read.
+import ./line { Mistake, WholeNumber, Written }
 import ./minutes
 import ./plan {
-  Clearance, Marshal, Minutes, Pace, Pass, PostId, Route, Shift, Until, is_on_a_route, is_too_early,
+  Clearance, Footpath, Marshal, Minutes, Pace, Pass, Plan, Post, PostId, Route, Routes, Shift,
+  Until, are_crossings_on_routes, has_wave_on_wrong_clock, is_on_a_route, is_too_early,
 }
+import ./slips { is_first_wave }
 import ./spans { Span }
 import ./walkers
-
-const max_minutes_before_first_wave = 180
 
 // `ROUTE` or `ROUTE pass K`, with the route's name as it's typed there, and the key to find it by.
 pub data PassName { route: Text, key: Text, number: WholeNumber? }
@@ -26,13 +26,12 @@ pub data DraftMarshal {
   shifts: List<Written<DraftShift>>,
 }
 
-// The plan's routes, by the keys of their names.
-pub type Routes = Map<Text, Route>
-
-pub fn is_passed(routes: Routes, post: PostId) -> Bool {
-  claim result == is_on_a_route(routes.values(), post)
-
-  routes.any((_, route) => route.passes.any(pass => pass.post == post))
+pub data Draft {
+  posts: List<Written<Post>> = [],
+  routes: Routes = Map(),
+  waves: List<Written<Minutes>> = [],  // those of every route
+  paths: List<Footpath> = [],
+  marshals: List<DraftMarshal> = [],
 }
 
 // The pass of the post that a start is counted from, which is the first unless it has a number.
@@ -91,7 +90,7 @@ pub spec fn DraftShift.is_settled_as(self, routes: Routes, shift: Shift) -> Bool
     }
 }
 
-pub spec fn DraftMarshal.is_settled_as(self, routes: Routes, marshal: Marshal) -> Bool {
+spec fn DraftMarshal.is_settled_as(self, routes: Routes, marshal: Marshal) -> Bool {
   marshal.name == @name
     and marshal.is_junior == @is_junior
     and marshal.pace == @pace
@@ -100,8 +99,31 @@ pub spec fn DraftMarshal.is_settled_as(self, routes: Routes, marshal: Marshal) -
     and every at, shift in @shifts { shift.value.is_settled_as(routes, marshal.shifts[at]) }
 }
 
+// Makes the checks that need the whole plan. Only the first mistake is reported, so their order is
+// one of the rules in NOTES.md. The mistakes in single lines, and stray rests, have been refused by
+// now, and moves are timed later, by `roster.follow`.
+pub fn Draft.settle(self) -> Plan {
+  claim if succeeds { result.routes == @routes.values() }
+  claim if succeeds { not has_wave_on_wrong_clock(result.routes) }
+  claim if succeeds { are_crossings_on_routes(result.posts, result.routes) }
+
+  // Its roster is the one that was settled against its own routes.
+  claim if succeeds {
+    settle_roster(@routes, @marshals) returns marshals and result.marshals == marshals
+  }
+
+  if @routes.is_empty() {
+    fail Mistake { line: none, message: "the plan has no routes" }
+  }
+
+  slips.check_waves(@routes, @waves)
+  slips.check_crossings(@routes, @posts)
+  marshals = settle_roster(@routes, @marshals)
+  Plan { posts: @posts.map(post => post.value), routes: @routes.values(), paths: @paths, marshals }
+}
+
 // Fails at the first shift written that doesn't fit the routes.
-pub fn settle(routes: Routes, drafts: [DraftMarshal]) -> List<Marshal> {
+fn settle_roster(routes: Routes, drafts: [DraftMarshal]) -> List<Marshal> {
   claim succeeds == every draft in drafts { draft.fits(routes) }
   claim if succeeds {
     result.size == drafts.size
@@ -114,16 +136,10 @@ pub fn settle(routes: Routes, drafts: [DraftMarshal]) -> List<Marshal> {
     }
   }
 
-  first_wave = routes.values().flat_map(route => route.waves).min() else panic("a plan has a wave")
+  first_wave = slips.find_first_wave(routes)
   var marshals = List<Marshal>()
   for draft in drafts { marshals.push(draft.settle(routes, first_wave)) }
   marshals
-}
-
-spec fn is_first_wave(routes: [Route], first: Minutes) -> Bool {
-  (any route in routes { route.waves.has(first) }) and every route in routes {
-    every wave in route.waves { first <= wave }
-  }
 }
 
 fn DraftMarshal.settle(self, routes: Routes, first_wave: Minutes) -> Marshal {
@@ -141,32 +157,24 @@ fn settle_shift(shift: Written<DraftShift>, routes: Routes, first_wave: Minutes)
   claim succeeds == shift.value.fits(routes)
   claim if succeeds { shift.value.is_settled_as(routes, result) }
 
+  (line, post) = (shift.line, shift.value.post)
   start = start_of(shift, routes)
-
-  // A shift from 1:15 that was meant for after lunch would count as cover all morning.
-  if first_wave - start > max_minutes_before_first_wave {
-    hint: Text = match shift.value.from {
-      :time(_) => "times are on the 24-hour clock, so write 1:15 pm as 13:15"
-      :before(_, _) => "its start works out to {minutes.clock(start)}"
-    }
-
-    fail shift.mistake("this shift starts more than three hours before the first wave ({hint})")
-  }
-
+  is_typed = shift.value.from is :time(_)
+  slips.check_start(routes, first_wave, Written { line, value: start }, is_typed)
   until: Until = match shift.value.until {
+    // `read_shift` has already compared a typed start. A worked-out one wasn't known until now.
     :time(end) if end <= start => fail shift.mistake(
       "a shift has to end after it starts, and this one's start works out to {minutes.clock(start)}"
     )
     :time(end) => :time(end)
-    :clear if not is_passed(routes, shift.value.post) => fail shift.mistake(
-      "no route passes this shift's post, so it needs a clock time, "
-        + `such as "until 10:30", in place of "until clear"`
-    )
-    :clear => :clear
+    :clear => {
+      slips.check_until_clear(routes, Written { line, value: post })
+      :clear
+    }
     :clear_of(name) => :clear_of(clearance_of(shift, routes, name))
   }
 
-  Shift { post: shift.value.post, start, until }
+  Shift { post, start, until }
 }
 
 fn start_of(shift: Written<DraftShift>, routes: Routes) -> Minutes {

@@ -31,6 +31,9 @@ pub data Route {
   rests: List<Rest>,
 } where waves.size > 0 and fastest <= slowest
 
+// The plan's routes, by the keys of their names.
+pub type Routes = Map<Text, Route>
+
 // A way between two posts that marshals can take, besides the routes.
 pub data Footpath { from: PostId, to: PostId, length: Metres }
 

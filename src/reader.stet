@@ -1,33 +1,25 @@
 // Reads a plan from its text. README.md describes the format.
-import ./draft { DraftMarshal, DraftShift, End, PassName, Routes, Start }
-import ./line { Line, Mistake, WholeNumber, Written }
-import ./minutes
+import ./draft { Draft, DraftMarshal, DraftShift, End, PassName, Start }
+import ./line { Line, WholeNumber, Written }
 import ./names
 import ./plan {
   Footpath, Headcount, Kind, Minutes, Pace, Pass, Plan, Post, PostId, Rest, Route,
   are_crossings_on_routes, do_rests_count, has_wave_on_wrong_clock, is_on_a_route, is_too_early,
 }
+import ./slips
 
 const default_crossing_needs = 2
-const night_ends = 5 * 60
-const max_minutes_after_night_wave = 6 * 60
 
 // The first word of a line that doesn't belong to the lines above it.
 type Entry = junction | crossing | path | route | marshal | junior
 
-// What has been read so far. Names are kept by their keys, so that case, spacing and quote marks
-// don't matter.
 type Reader {
-  lines: Deque<Line>,  // those that are left, without the blank ones
-  posts: List<Written<Post>> = [],
-  post_ids: Map<Text, PostId> = Map(),
-  routes: Routes = Map(),
-  waves: List<Written<Minutes>> = [],  // of every route
-  paths: List<Footpath> = [],
-  marshals: List<DraftMarshal> = [],
-  marshal_names: Set<Text> = Set(),
+  lines: Deque<Line>,                   // those that are left, without the blank ones
+  draft: Draft = Draft {},              // what has been read so far
+  post_ids: Map<Text, PostId> = Map(),  // by the keys of their names
+  marshal_keys: Set<Text> = Set(),
 }
-  claim every _, route in @routes { do_rests_count(route.rests, route.passes) }
+  claim every _, route in @draft.routes { do_rests_count(route.rests, route.passes) }
 
 // Whether the line with this number was found to have no words left.
 spec fn is_finished(number: Int) -> Bool {
@@ -76,11 +68,9 @@ pub fn read(text: Str) -> Plan {
     }
   }
 
-  // Its roster is the one that was settled against its own routes.
+  // It's the plan that a draft was settled as.
   claim if succeeds {
-    any draft.settle(routes, _) returned marshals {
-      result.routes == routes.values() and result.marshals == marshals
-    }
+    any Draft.settle(_) returned settled { result == settled }
   }
 
   var reader = Reader { lines: Deque() }
@@ -100,47 +90,7 @@ pub fn read(text: Str) -> Plan {
     reader.read_entry(line)
   }
 
-  if reader.routes.is_empty() {
-    fail Mistake { line: none, message: "the plan has no routes" }
-  }
-
-  reader.check_waves()
-  reader.check_crossings()
-  marshals = draft.settle(reader.routes, reader.marshals)
-  posts = reader.posts.map(post => post.value)
-  Plan { posts, routes: reader.routes.values(), paths: reader.paths, marshals }
-}
-
-// A wave at 1:30 that was meant for after lunch would let a shift from 1:15 count as cover all
-// morning.
-fn Reader.check_waves(self) {
-  claim succeeds == not has_wave_on_wrong_clock(@routes.values())
-
-  waves = @routes.values().flat_map(route => route.waves)
-  first = waves.min() else panic("a plan has a wave")
-  last = waves.max() else panic("a plan has a wave")
-  if first < night_ends and last - first > max_minutes_after_night_wave {
-    written = @waves.first_where(wave => wave.value == first) else panic("each wave was kept")
-    fail written.mistake(
-      "the wave at {minutes.clock(first)} is before 05:00, and more than six hours "
-        + "before the one at {minutes.clock(last)} (times are on the 24-hour clock, "
-        + "so write 1:30 pm as 13:30, and 00:15 after midnight as 24:15)"
-    )
-  }
-}
-
-// A crossing whose pass was forgotten would never be in use, and so would need nobody.
-fn Reader.check_crossings(self) {
-  claim succeeds == are_crossings_on_routes(@posts.map(post => post.value), @routes.values())
-
-  for id, post in @posts {
-    if post.value.kind is :crossing(_) and not draft.is_passed(@routes, id) {
-      fail post.mistake(
-        "no route passes crossing \"{post.value.name}\" "
-          + "(add a pass to each route that crosses it)"
-      )
-    }
-  }
+  reader.draft.settle()
 }
 
 fn Reader.read_entry(edit self, take line: Line) {
@@ -177,8 +127,8 @@ fn Reader.read_post(edit self, take line: Line, is_crossing: Bool) {
   line.finish()
   key = names.key(name)
   if @post_ids.has(key) { fail line.mistake("there's already a post named \"{name}\"") }
-  @post_ids[key] = @posts.size
-  @posts.push(Written { line: line.number, value: Post { name, kind } })
+  @post_ids[key] = @draft.posts.size
+  @draft.posts.push(Written { line: line.number, value: Post { name, kind } })
 }
 
 fn read_needs(edit line: Line) -> Headcount {
@@ -201,7 +151,7 @@ fn Reader.read_path(edit self, take line: Line) {
   to = @read_post_id(edit line)
   length = line.distance()
   line.finish()
-  @paths.push(Footpath { from, to, length })
+  @draft.paths.push(Footpath { from, to, length })
 }
 
 // Reads a route, with the lines below its heading that belong to it.
@@ -213,7 +163,7 @@ fn Reader.read_route(edit self, take heading: Line) {
   name = heading.name()
   heading.finish()
   key = names.key(name)
-  if @routes.has(key) {
+  if @draft.routes.has(key) {
     fail heading.mistake("there's already a route named \"{name}\"")
   }
 
@@ -240,29 +190,16 @@ fn Reader.read_route(edit self, take heading: Line) {
   (fastest, slowest) = paces else fail heading.mistake("route \"{name}\" has no pace")
   if waves.is_empty() { fail heading.mistake("route \"{name}\" has no waves") }
   if passes.is_empty() { fail heading.mistake("route \"{name}\" passes no posts") }
-  check_rests(rests, passes)
-  @routes[key] = Route {
+
+  // This slip needs nothing but its own route, and is reported ahead of any mistake below it.
+  slips.check_rests(rests, passes)
+  @draft.routes[key] = Route {
     name,
     waves,
     fastest,
     slowest,
     passes,
     rests: rests.map(rest => rest.value),
-  }
-}
-
-// A rest at 500 km that was meant for 500 m would delay nobody.
-fn check_rests(rests: [Written<Rest>], passes: [Pass]) {
-  claim succeeds == do_rests_count(rests.map(rest => rest.value), passes)
-
-  last = passes.map(pass => pass.at).max() else panic("a route has a pass")
-  for rest in rests {
-    if rest.value.at > last {
-      fail rest.mistake(
-        "this rest, at {rest.value.at.with_commas()} m, is further along than its route's "
-          + "last pass, at {last.with_commas()} m"
-      )
-    }
   }
 }
 
@@ -281,7 +218,10 @@ fn Reader.read_waves(edit self, take line: Line) -> List<Minutes> {
   var waves: List<Minutes> = [line.time()]
   while not line.is_at_end() { waves.push(line.time()) }
   line.finish()
-  for wave in waves { @waves.push(Written { line: line.number, value: wave }) }
+  for wave in waves {
+    @draft.waves.push(Written { line: line.number, value: wave })
+  }
+
   waves
 }
 
@@ -340,7 +280,7 @@ fn Reader.read_marshal(edit self, take heading: Line, is_junior: Bool) {
   heading.finish()
 
   // Somebody who was listed twice could be counted at two posts at once.
-  if not @marshal_names.add(names.key(name)) {
+  if not @marshal_keys.add(names.key(name)) {
     fail heading.mistake("there's already a marshal named \"{name}\"")
   }
 
@@ -362,7 +302,7 @@ fn Reader.read_marshal(edit self, take heading: Line, is_junior: Bool) {
   }
 
   @check_section_ends("shift, pace, pack")
-  @marshals.push(DraftMarshal { name, is_junior, pace, pack: pack else 0, shifts })
+  @draft.marshals.push(DraftMarshal { name, is_junior, pace, pack: pack else 0, shifts })
 }
 
 // pace 12:00 per km
@@ -396,6 +336,9 @@ fn Reader.read_shift(self, take line: Line) -> Written<DraftShift> {
   line.keyword("until")
   until = read_end(edit line)
   line.finish()
+
+  // With two typed times, the mistake is in this line alone, so it's reported ahead of any below
+  // it. A start that's tied to a pass can't be compared until the draft is settled.
   if from is :time(start) and until is :time(end) and end <= start {
     fail line.mistake("a shift has to end after it starts (after midnight, write 01:00 as 25:00)")
   }

@@ -1,8 +1,8 @@
 // Proves what tying a shift to a pass is for. The proof follows a shift from the draft, where its
 // times are worked out, to the roster, where it's worked.
-import ./draft { DraftShift, Routes }
+import ./draft { DraftShift }
 import ./park { Park }
-import ./plan { Marshal, Pass, Plan, Route, Shift }
+import ./plan { Marshal, Pass, Plan, Route, Routes, Shift }
 import ./roster { Volunteer }
 import ./walkers
 
