@@ -1,7 +1,7 @@
 // The checks that are made of each post.
 import ./minutes { Period }
 import ./plan { Minutes, Pass, Plan, PostId, Route }
-import ./roster { Volunteer }
+import ./roster { WorkingVolunteer }
 import ./spans { Instant }
 import ./walkers { Walker }
 
@@ -20,12 +20,17 @@ pub fn in_use(plan: Plan, post: PostId) -> List<Period> {
 }
 
 // How many of the volunteers are on duty at the post.
-pub spec fn staff(volunteers: [Volunteer], post: PostId, instant: Int) -> Int {
+pub spec fn staff(volunteers: [WorkingVolunteer], post: PostId, instant: Int) -> Int {
   volunteers.count(volunteer => volunteer.day.covers(post, instant))
 }
 
 // Whether walkers always find at least `wanted` marshals at the post.
-pub spec fn is_staffed(plan: Plan, volunteers: [Volunteer], post: PostId, wanted: Int) -> Bool {
+pub spec fn is_staffed(
+  plan: Plan,
+  volunteers: [WorkingVolunteer],
+  post: PostId,
+  wanted: Int,
+) -> Bool {
   every instant: Int {
     if needs_cover(plan, post, instant) { staff(volunteers, post, instant) >= wanted }
   }
@@ -34,7 +39,7 @@ pub spec fn is_staffed(plan: Plan, volunteers: [Volunteer], post: PostId, wanted
 // Whether walkers can find fewer than `wanted` marshals at the post, at some instant of the minute.
 pub spec fn is_short_in(
   plan: Plan,
-  volunteers: [Volunteer],
+  volunteers: [WorkingVolunteer],
   post: PostId,
   wanted: Int,
   minute: Int,
@@ -45,7 +50,7 @@ pub spec fn is_short_in(
 }
 
 // Returns the minutes in which, at some instant, walkers can find fewer than `wanted` marshals.
-fn short_of(plan: Plan, volunteers: [Volunteer], post: PostId, wanted: Int) -> List<Period> {
+fn short_of(plan: Plan, volunteers: [WorkingVolunteer], post: PostId, wanted: Int) -> List<Period> {
   claim result.is_empty() == is_staffed(plan, volunteers, post, wanted)
   claim every minute: Int {
     minutes.lists(result, minute) == is_short_in(plan, volunteers, post, wanted, minute)
@@ -54,7 +59,7 @@ fn short_of(plan: Plan, volunteers: [Volunteer], post: PostId, wanted: Int) -> L
   minutes.short_of(walkers.windows(plan.routes, post), roster.on_duty(volunteers, post), wanted)
 }
 
-pub fn uncovered(plan: Plan, volunteers: [Volunteer], post: PostId) -> List<Period> {
+pub fn uncovered(plan: Plan, volunteers: [WorkingVolunteer], post: PostId) -> List<Period> {
   claim result.is_empty() == is_staffed(plan, volunteers, post, 1)
   claim every minute: Int {
     minutes.lists(result, minute) == is_short_in(plan, volunteers, post, 1, minute)
@@ -76,7 +81,7 @@ pub fn uncovered(plan: Plan, volunteers: [Volunteer], post: PostId) -> List<Peri
 }
 
 // Returns the minutes in which a road crossing has too few marshals, including those with none.
-pub fn understaffed(plan: Plan, volunteers: [Volunteer], post: PostId) -> List<Period> {
+pub fn understaffed(plan: Plan, volunteers: [WorkingVolunteer], post: PostId) -> List<Period> {
   require post < plan.posts.size
   claim if plan.posts[post].kind is :junction { result.is_empty() }
   claim if plan.posts[post].kind is :crossing(needs) {
@@ -96,7 +101,12 @@ pub fn understaffed(plan: Plan, volunteers: [Volunteer], post: PostId) -> List<P
 }
 
 // Returns the fewest marshals that walkers can find at the post, in a period when it's in use.
-pub fn fewest_present(plan: Plan, volunteers: [Volunteer], post: PostId, period: Period) -> Int {
+pub fn fewest_present(
+  plan: Plan,
+  volunteers: [WorkingVolunteer],
+  post: PostId,
+  period: Period,
+) -> Int {
   present = roster.on_duty(volunteers, post)
   within = period.span()
   walkers.windows(plan.routes, post)
@@ -106,18 +116,18 @@ pub fn fewest_present(plan: Plan, volunteers: [Volunteer], post: PostId, period:
     else panic("the post is in use in the period")
 }
 
-pub spec fn are_posts_covered(plan: Plan, volunteers: [Volunteer]) -> Bool {
+pub spec fn are_posts_covered(plan: Plan, volunteers: [WorkingVolunteer]) -> Bool {
   every post in 0..plan.posts.size { is_staffed(plan, volunteers, post, 1) }
 }
 
-pub spec fn are_crossings_staffed(plan: Plan, volunteers: [Volunteer]) -> Bool {
+pub spec fn are_crossings_staffed(plan: Plan, volunteers: [WorkingVolunteer]) -> Bool {
   every id, post in plan.posts {
     if post.kind is :crossing(needs) { is_staffed(plan, volunteers, id, needs) }
   }
 }
 
 // How many of the volunteers are at the post for a shift, counting those who are just finishing.
-pub spec fn in_sight(volunteers: [Volunteer], post: PostId, instant: Int) -> Int {
+pub spec fn in_sight(volunteers: [WorkingVolunteer], post: PostId, instant: Int) -> Int {
   volunteers.count(volunteer => any stay in volunteer.day.stays {
     stay.booking.post == post and max(stay.arrives, stay.booking.due) <= instant <= stay.finishes
   })
@@ -127,7 +137,7 @@ pub spec fn in_sight(volunteers: [Volunteer], post: PostId, instant: Int) -> Int
 // departure.
 pub proof fn no_walker_is_missed(
   plan: Plan,
-  volunteers: [Volunteer],
+  volunteers: [WorkingVolunteer],
   route: Route,
   pass: Pass,
   walker: Walker,
@@ -162,7 +172,7 @@ pub proof fn no_walker_is_missed(
 // listed. One whose shift ends at that instant doesn't count, since they'd see none of the wave.
 pub proof fn no_wave_is_missed(
   plan: Plan,
-  volunteers: [Volunteer],
+  volunteers: [WorkingVolunteer],
   route: Route,
   pass: Pass,
   wave: Minutes,

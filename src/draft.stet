@@ -3,8 +3,8 @@
 import ./line { Mistake, WholeNumber, Written }
 import ./minutes
 import ./plan {
-  Clearance, Footpath, Marshal, Minutes, Pace, Pass, Plan, Post, PostId, Route, Routes, Shift,
-  Until, are_crossings_on_routes, has_wave_on_wrong_clock, is_on_a_route, is_too_early,
+  Clearance, Footpath, PlannedVolunteer, Minutes, Pace, Pass, Plan, Post, PostId, Route, Routes,
+  Shift, Until, are_crossings_on_routes, has_wave_on_wrong_clock, is_on_a_route, is_too_early,
 }
 import ./slips { is_first_wave }
 import ./spans { Span }
@@ -18,7 +18,7 @@ pub type End = time(Minutes) | clear | clear_of(PassName)
 
 pub data DraftShift { post: PostId, from: Start, until: End }
 
-pub data DraftMarshal {
+pub data DraftVolunteer {
   name: Text,
   is_junior: Bool,
   pace: Pace?,
@@ -31,7 +31,7 @@ pub data Draft {
   routes: Routes = Map(),
   waves: List<Written<Minutes>> = [],  // those of every route
   paths: List<Footpath> = [],
-  marshals: List<DraftMarshal> = [],
+  volunteers: List<DraftVolunteer> = [],
 }
 
 // The pass of the post that a start is counted from, which is the first unless it has a number.
@@ -70,7 +70,7 @@ spec fn DraftShift.fits(self, routes: Routes) -> Bool {
     }
 }
 
-spec fn DraftMarshal.fits(self, routes: Routes) -> Bool {
+spec fn DraftVolunteer.fits(self, routes: Routes) -> Bool {
   every shift in @shifts { shift.value.fits(routes) }
 }
 
@@ -90,13 +90,13 @@ pub spec fn DraftShift.is_settled_as(self, routes: Routes, shift: Shift) -> Bool
     }
 }
 
-spec fn DraftMarshal.is_settled_as(self, routes: Routes, marshal: Marshal) -> Bool {
-  marshal.name == @name
-    and marshal.is_junior == @is_junior
-    and marshal.pace == @pace
-    and marshal.pack == @pack
-    and marshal.shifts.size == @shifts.size
-    and every at, shift in @shifts { shift.value.is_settled_as(routes, marshal.shifts[at]) }
+spec fn DraftVolunteer.is_settled_as(self, routes: Routes, volunteer: PlannedVolunteer) -> Bool {
+  volunteer.name == @name
+    and volunteer.is_junior == @is_junior
+    and volunteer.pace == @pace
+    and volunteer.pack == @pack
+    and volunteer.shifts.size == @shifts.size
+    and every at, shift in @shifts { shift.value.is_settled_as(routes, volunteer.shifts[at]) }
 }
 
 // Makes the checks that need the whole plan. Only the first mistake is reported, so their order is
@@ -109,7 +109,7 @@ pub fn Draft.settle(self) -> Plan {
 
   // Its roster is the one that was settled against its own routes.
   claim if succeeds {
-    settle_roster(@routes, @marshals) returns marshals and result.marshals == marshals
+    settle_roster(@routes, @volunteers) returns volunteers and result.volunteers == volunteers
   }
 
   if @routes.is_empty() {
@@ -118,12 +118,17 @@ pub fn Draft.settle(self) -> Plan {
 
   slips.check_waves(@routes, @waves)
   slips.check_crossings(@routes, @posts)
-  marshals = settle_roster(@routes, @marshals)
-  Plan { posts: @posts.map(post => post.value), routes: @routes.values(), paths: @paths, marshals }
+  volunteers = settle_roster(@routes, @volunteers)
+  Plan {
+    posts: @posts.map(post => post.value),
+    routes: @routes.values(),
+    paths: @paths,
+    volunteers: volunteers,
+  }
 }
 
 // Fails at the first shift written that doesn't fit the routes.
-fn settle_roster(routes: Routes, drafts: [DraftMarshal]) -> List<Marshal> {
+fn settle_roster(routes: Routes, drafts: [DraftVolunteer]) -> List<PlannedVolunteer> {
   claim succeeds == every draft in drafts { draft.fits(routes) }
   claim if succeeds {
     result.size == drafts.size
@@ -131,25 +136,25 @@ fn settle_roster(routes: Routes, drafts: [DraftMarshal]) -> List<Marshal> {
   }
 
   claim if succeeds {
-    every marshal in result {
-      every shift in marshal.shifts { not is_too_early(routes.values(), shift.start * 60_000) }
+    every volunteer in result {
+      every shift in volunteer.shifts { not is_too_early(routes.values(), shift.start * 60_000) }
     }
   }
 
   first_wave = slips.find_first_wave(routes)
-  var marshals = List<Marshal>()
-  for draft in drafts { marshals.push(draft.settle(routes, first_wave)) }
-  marshals
+  var volunteers = List<PlannedVolunteer>()
+  for draft in drafts { volunteers.push(draft.settle(routes, first_wave)) }
+  volunteers
 }
 
-fn DraftMarshal.settle(self, routes: Routes, first_wave: Minutes) -> Marshal {
+fn DraftVolunteer.settle(self, routes: Routes, first_wave: Minutes) -> PlannedVolunteer {
   proved require is_first_wave(routes.values(), first_wave)
   claim succeeds == @fits(routes)
   claim if succeeds { @is_settled_as(routes, result) }
 
   var shifts = List<Shift>()
   for shift in @shifts { shifts.push(settle_shift(shift, routes, first_wave)) }
-  Marshal { name: @name, is_junior: @is_junior, pace: @pace, pack: @pack, shifts }
+  PlannedVolunteer { name: @name, is_junior: @is_junior, pace: @pace, pack: @pack, shifts }
 }
 
 fn settle_shift(shift: Written<DraftShift>, routes: Routes, first_wave: Minutes) -> Shift {

@@ -2,7 +2,7 @@
 import ./cover
 import ./minutes { Period }
 import ./plan { Plan, Post, PostId }
-import ./roster { Volunteer }
+import ./roster { WorkingVolunteer }
 import ./walkers
 
 // A time that's listed for a post or a junior, who is its subject.
@@ -19,7 +19,7 @@ spec fn lists_uncovered(
   found: [Finding],
   posts: [Post],
   plan: Plan,
-  volunteers: [Volunteer],
+  volunteers: [WorkingVolunteer],
 ) -> Bool {
   every name: Text {
     every minute: Int {
@@ -30,7 +30,7 @@ spec fn lists_uncovered(
   }
 }
 
-pub fn uncovered(plan: Plan, volunteers: [Volunteer]) -> List<Finding> {
+pub fn uncovered(plan: Plan, volunteers: [WorkingVolunteer]) -> List<Finding> {
   claim result.is_empty() == cover.are_posts_covered(plan, volunteers)
   claim lists_uncovered(result, plan.posts, plan, volunteers)
 
@@ -50,7 +50,7 @@ spec fn lists_understaffed(
   found: [Finding],
   posts: [Post],
   plan: Plan,
-  volunteers: [Volunteer],
+  volunteers: [WorkingVolunteer],
 ) -> Bool {
   every name: Text {
     every minute: Int {
@@ -63,7 +63,7 @@ spec fn lists_understaffed(
   }
 }
 
-pub fn understaffed(plan: Plan, volunteers: [Volunteer]) -> List<Finding> {
+pub fn understaffed(plan: Plan, volunteers: [WorkingVolunteer]) -> List<Finding> {
   claim result.is_empty() == cover.are_crossings_staffed(plan, volunteers)
   claim lists_understaffed(result, plan.posts, plan, volunteers)
 

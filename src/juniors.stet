@@ -4,20 +4,20 @@ import ./findings { Finding, lists }
 import ./itinerary { Itinerary, Move }
 import ./minutes { Period }
 import ./plan { Plan, PostId }
-import ./roster { Volunteer }
+import ./roster { WorkingVolunteer }
 import ./spans { Span }
 
 // The two parts of a junior's day that are listed: the time without any of the walk's adults, and
 // the time with one adult, whoever else is there.
-type Company = no_adult(volunteers: [Volunteer]) | adult(read Volunteer)
+type Company = no_adult(volunteers: [WorkingVolunteer]) | adult(read WorkingVolunteer)
 
-spec fn has_adult(volunteers: [Volunteer], post: PostId, instant: Int) -> Bool {
+spec fn has_adult(volunteers: [WorkingVolunteer], post: PostId, instant: Int) -> Bool {
   any volunteer in volunteers {
     not volunteer.is_junior and volunteer.day.covers(post, instant)
   }
 }
 
-spec fn has_off_duty_adult(volunteers: [Volunteer], post: PostId, instant: Int) -> Bool {
+spec fn has_off_duty_adult(volunteers: [WorkingVolunteer], post: PostId, instant: Int) -> Bool {
   any volunteer in volunteers {
     not volunteer.is_junior and volunteer.day.is_off_duty_at(post, instant)
   }
@@ -26,8 +26,8 @@ spec fn has_off_duty_adult(volunteers: [Volunteer], post: PostId, instant: Int) 
 // An adult on duty looks after any junior at the post. One who's waiting or packing only looks
 // after a junior who's off duty too.
 spec fn lacks_adult(
-  junior: Volunteer,
-  volunteers: [Volunteer],
+  junior: WorkingVolunteer,
+  volunteers: [WorkingVolunteer],
   post: PostId,
   instant: Int,
 ) -> Bool {
@@ -37,20 +37,25 @@ spec fn lacks_adult(
         and not has_off_duty_adult(volunteers, post, instant)))
 }
 
-spec fn moves_alone(junior: Volunteer, volunteers: [Volunteer], move: Move) -> Bool {
+spec fn moves_alone(junior: WorkingVolunteer, volunteers: [WorkingVolunteer], move: Move) -> Bool {
   junior.day.makes(move)
     and not any volunteer in volunteers { not volunteer.is_junior and volunteer.day.makes(move) }
 }
 
 // Whether this adult is enough to keep the junior from being alone at the post.
-spec fn has_company(junior: Volunteer, adult: Volunteer, post: PostId, instant: Int) -> Bool {
+spec fn has_company(
+  junior: WorkingVolunteer,
+  adult: WorkingVolunteer,
+  post: PostId,
+  instant: Int,
+) -> Bool {
   (junior.day.covers(post, instant) and adult.day.covers(post, instant))
     or (junior.day.is_off_duty_at(post, instant)
       and (adult.day.covers(post, instant) or adult.day.is_off_duty_at(post, instant)))
 }
 
 // Whether the junior is at the post with this company.
-spec fn is_at_post(junior: Volunteer, company: Company, post: PostId, instant: Int) -> Bool {
+spec fn is_at_post(junior: WorkingVolunteer, company: Company, post: PostId, instant: Int) -> Bool {
   match company {
     :no_adult(volunteers) => lacks_adult(junior, volunteers, post, instant)
     :adult(adult) => has_company(junior, adult, post, instant)
@@ -58,20 +63,25 @@ spec fn is_at_post(junior: Volunteer, company: Company, post: PostId, instant: I
 }
 
 // Whether the junior makes the move with this company.
-spec fn is_on_move(junior: Volunteer, company: Company, move: Move) -> Bool {
+spec fn is_on_move(junior: WorkingVolunteer, company: Company, move: Move) -> Bool {
   match company {
     :no_adult(volunteers) => moves_alone(junior, volunteers, move)
     :adult(adult) => junior.day.makes(move) and adult.day.makes(move)
   }
 }
 
-spec fn is_at_post_in(junior: Volunteer, company: Company, post: PostId, minute: Int) -> Bool {
+spec fn is_at_post_in(
+  junior: WorkingVolunteer,
+  company: Company,
+  post: PostId,
+  minute: Int,
+) -> Bool {
   any instant in minute * 60_000..(minute + 1) * 60_000 {
     is_at_post(junior, company, post, instant)
   }
 }
 
-spec fn is_on_the_way_in(junior: Volunteer, company: Company, minute: Int) -> Bool {
+spec fn is_on_the_way_in(junior: WorkingVolunteer, company: Company, minute: Int) -> Bool {
   any move: Move {
     is_on_move(junior, company, move)
       and move.time.start < (minute + 1) * 60_000
@@ -80,21 +90,21 @@ spec fn is_on_the_way_in(junior: Volunteer, company: Company, minute: Int) -> Bo
 }
 
 // Whether the junior has this company anywhere, at some instant of the minute.
-spec fn is_anywhere_in(junior: Volunteer, company: Company, minute: Int) -> Bool {
+spec fn is_anywhere_in(junior: WorkingVolunteer, company: Company, minute: Int) -> Bool {
   (any post: PostId { is_at_post_in(junior, company, post, minute) })
     or is_on_the_way_in(junior, company, minute)
 }
 
-spec fn is_never_at_post(junior: Volunteer, company: Company, post: PostId) -> Bool {
+spec fn is_never_at_post(junior: WorkingVolunteer, company: Company, post: PostId) -> Bool {
   every instant: Int { not is_at_post(junior, company, post, instant) }
 }
 
-spec fn is_never_anywhere(junior: Volunteer, company: Company) -> Bool {
+spec fn is_never_anywhere(junior: WorkingVolunteer, company: Company) -> Bool {
   (every post: PostId { is_never_at_post(junior, company, post) })
     and every move: Move { not is_on_move(junior, company, move) }
 }
 
-pub spec fn are_juniors_supervised(volunteers: [Volunteer]) -> Bool {
+pub spec fn are_juniors_supervised(volunteers: [WorkingVolunteer]) -> Bool {
   every volunteer in volunteers {
     if volunteer.is_junior { is_never_anywhere(volunteer, :no_adult(volunteers)) }
   }
@@ -102,7 +112,7 @@ pub spec fn are_juniors_supervised(volunteers: [Volunteer]) -> Bool {
 
 // Whether the minutes in which each junior among `people` has this company are listed under their
 // name, and no others are.
-spec fn lists_juniors(found: [Finding], people: [Volunteer], company: Company) -> Bool {
+spec fn lists_juniors(found: [Finding], people: [WorkingVolunteer], company: Company) -> Bool {
   every name: Text {
     every minute: Int {
       lists(found, name, minute) == any person in people {
@@ -113,7 +123,7 @@ spec fn lists_juniors(found: [Finding], people: [Volunteer], company: Company) -
 }
 
 // Returns the times when a junior is without an adult.
-pub fn alone(plan: Plan, volunteers: [Volunteer]) -> List<Finding> {
+pub fn alone(plan: Plan, volunteers: [WorkingVolunteer]) -> List<Finding> {
   claim result.is_empty() == are_juniors_supervised(volunteers)
   claim lists_juniors(result, volunteers, :no_adult(volunteers))
 
@@ -130,7 +140,11 @@ pub fn alone(plan: Plan, volunteers: [Volunteer]) -> List<Finding> {
 }
 
 // Returns the times when this adult is a junior's company, whoever else is there.
-pub fn accompanied(plan: Plan, volunteers: [Volunteer], adult: Volunteer) -> List<Finding> {
+pub fn accompanied(
+  plan: Plan,
+  volunteers: [WorkingVolunteer],
+  adult: WorkingVolunteer,
+) -> List<Finding> {
   claim lists_juniors(result, volunteers, :adult(adult))
 
   var found = List<Finding>()
@@ -148,7 +162,7 @@ pub fn accompanied(plan: Plan, volunteers: [Volunteer], adult: Volunteer) -> Lis
 
 // Returns the times when the junior has this company. Both tables of juniors keep this order for
 // rows that start in the same minute.
-fn times(plan: Plan, junior: Volunteer, company: Company) -> List<Finding> {
+fn times(plan: Plan, junior: WorkingVolunteer, company: Company) -> List<Finding> {
   claim result.is_empty() == is_never_anywhere(junior, company)
   claim every name: Text {
     every minute: Int {
@@ -161,7 +175,7 @@ fn times(plan: Plan, junior: Volunteer, company: Company) -> List<Finding> {
 }
 
 // The posts are in the order that the junior first visits them.
-fn times_at_posts(plan: Plan, junior: Volunteer, company: Company) -> List<Finding> {
+fn times_at_posts(plan: Plan, junior: WorkingVolunteer, company: Company) -> List<Finding> {
   claim result.is_empty() == every post: PostId { is_never_at_post(junior, company, post) }
   claim every finding in result { finding.subject == junior.name }
   claim every minute: Int {
@@ -188,7 +202,7 @@ fn times_at_posts(plan: Plan, junior: Volunteer, company: Company) -> List<Findi
 }
 
 // The moves are in the order that they're made.
-fn times_on_the_way(plan: Plan, junior: Volunteer, company: Company) -> List<Finding> {
+fn times_on_the_way(plan: Plan, junior: WorkingVolunteer, company: Company) -> List<Finding> {
   claim result.is_empty() == every move: Move { not is_on_move(junior, company, move) }
   claim every finding in result { finding.subject == junior.name }
   claim every minute: Int {
@@ -202,7 +216,7 @@ fn times_on_the_way(plan: Plan, junior: Volunteer, company: Company) -> List<Fin
   })
 }
 
-fn periods_at(junior: Volunteer, company: Company, post: PostId) -> List<Period> {
+fn periods_at(junior: WorkingVolunteer, company: Company, post: PostId) -> List<Period> {
   claim result.is_empty() == is_never_at_post(junior, company, post)
   claim every minute: Int {
     minutes.lists(result, minute) == is_at_post_in(junior, company, post, minute)
@@ -214,7 +228,7 @@ fn periods_at(junior: Volunteer, company: Company, post: PostId) -> List<Period>
   })
 }
 
-fn moves_in(junior: Volunteer, company: Company) -> List<Move> {
+fn moves_in(junior: WorkingVolunteer, company: Company) -> List<Move> {
   claim every move: Move { result.has(move) == is_on_move(junior, company, move) }
 
   match company {
@@ -230,7 +244,11 @@ fn moves_in(junior: Volunteer, company: Company) -> List<Move> {
 }
 
 // Returns the exact times, first those on duty and then those spent waiting or packing.
-fn spans_alone(junior: Volunteer, volunteers: [Volunteer], post: PostId) -> List<Span> {
+fn spans_alone(
+  junior: WorkingVolunteer,
+  volunteers: [WorkingVolunteer],
+  post: PostId,
+) -> List<Span> {
   claim every instant: Int {
     spans.includes(result, instant) == lacks_adult(junior, volunteers, post, instant)
   }
@@ -241,7 +259,11 @@ fn spans_alone(junior: Volunteer, volunteers: [Volunteer], post: PostId) -> List
     + spans.shortages(junior.day.off_duty_at(post), company, wanted: 1)
 }
 
-fn spans_accompanied(junior: Volunteer, adult: Volunteer, post: PostId) -> List<Span> {
+fn spans_accompanied(
+  junior: WorkingVolunteer,
+  adult: WorkingVolunteer,
+  post: PostId,
+) -> List<Span> {
   claim every instant: Int {
     spans.includes(result, instant) == has_company(junior, adult, post, instant)
   }
@@ -251,7 +273,7 @@ fn spans_accompanied(junior: Volunteer, adult: Volunteer, post: PostId) -> List<
     + spans.common(junior.day.off_duty_at(post), duty + adult.day.off_duty_at(post))
 }
 
-fn adults_on_duty(volunteers: [Volunteer], post: PostId) -> List<Span> {
+fn adults_on_duty(volunteers: [WorkingVolunteer], post: PostId) -> List<Span> {
   claim every instant: Int {
     spans.headcount(result, instant) == volunteers.count(
       volunteer => not volunteer.is_junior and volunteer.day.covers(post, instant)
@@ -266,7 +288,7 @@ fn adults_on_duty(volunteers: [Volunteer], post: PostId) -> List<Span> {
   duty
 }
 
-fn adults_off_duty(volunteers: [Volunteer], post: PostId) -> List<Span> {
+fn adults_off_duty(volunteers: [WorkingVolunteer], post: PostId) -> List<Span> {
   claim every instant: Int {
     spans.includes(result, instant) == any volunteer in volunteers {
       not volunteer.is_junior and volunteer.day.is_off_duty_at(post, instant)
@@ -281,7 +303,7 @@ fn adults_off_duty(volunteers: [Volunteer], post: PostId) -> List<Span> {
   off_duty
 }
 
-fn adults_moves(volunteers: [Volunteer]) -> List<Move> {
+fn adults_moves(volunteers: [WorkingVolunteer]) -> List<Move> {
   claim every move: Move {
     result.has(move)
       == any volunteer in volunteers { not volunteer.is_junior and volunteer.day.makes(move) }
@@ -312,8 +334,8 @@ spec fn are_together(one: Itinerary, other: Itinerary, instant: Int) -> Bool {
 // minute is listed.
 pub proof fn junior_is_listed_or_with_an_adult(
   plan: Plan,
-  volunteers: [Volunteer],
-  junior: Volunteer,
+  volunteers: [WorkingVolunteer],
+  junior: WorkingVolunteer,
   instant: Int,
 ) {
   require volunteers.has(junior), junior.is_junior, junior.day.includes(instant)
@@ -332,8 +354,8 @@ pub proof fn junior_is_listed_or_with_an_adult(
 // Each minute of a junior's day is listed as alone, or else some adult is told of it.
 pub proof fn junior_is_listed_or_on_a_sheet(
   plan: Plan,
-  volunteers: [Volunteer],
-  junior: Volunteer,
+  volunteers: [WorkingVolunteer],
+  junior: WorkingVolunteer,
   instant: Int,
 ) {
   require volunteers.has(junior), junior.is_junior, junior.day.includes(instant)

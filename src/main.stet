@@ -58,7 +58,7 @@ fn bad_move_text(move: BadMove) -> Text {
     :too_far => "they're 10,000 km or more apart"
   }
 
-  "\"{move.marshal}\" has to go from \"{move.from}\" to \"{move.to}\", but {trouble}"
+  "\"{move.volunteer}\" has to go from \"{move.from}\" to \"{move.to}\", but {trouble}"
 }
 
 // Prints the message on standard error, with any control characters escaped, and returns the code.

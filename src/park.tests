@@ -69,7 +69,7 @@ fn made_up_plan(seed: u64) -> Plan {
     posts: List.filled(post_count, Post { name: "", kind: :junction }),
     routes,
     paths,
-    marshals: [],
+    volunteers: [],
   }
 }
 

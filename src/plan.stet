@@ -47,7 +47,8 @@ pub type Until = time(Minutes) | clear | clear_of(Clearance)
 // `start` is as it was typed, or as it was worked out from a pass.
 pub data Shift { post: PostId, start: Minutes, until: Until }
 
-pub data Marshal {
+// An adult or a junior, with the shifts that the plan gives them.
+pub data PlannedVolunteer {
   name: Text,
   is_junior: Bool,
   pace: Pace?,          // between posts
@@ -59,7 +60,7 @@ pub data Plan {
   posts: List<Post>,
   routes: List<Route>,
   paths: List<Footpath>,
-  marshals: List<Marshal>,
+  volunteers: List<PlannedVolunteer>,
 }
 
 pub spec fn is_on_a_route(routes: [Route], post: PostId) -> Bool {

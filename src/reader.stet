@@ -1,5 +1,5 @@
 // Reads a plan from its text. README.md describes the format.
-import ./draft { Draft, DraftMarshal, DraftShift, End, PassName, Start }
+import ./draft { Draft, DraftVolunteer, DraftShift, End, PassName, Start }
 import ./line { Line, WholeNumber, Written }
 import ./names
 import ./plan {
@@ -17,7 +17,7 @@ type Reader {
   lines: Deque<Line>,                   // those that are left, without the blank ones
   draft: Draft = Draft {},              // what has been read so far
   post_ids: Map<Text, PostId> = Map(),  // by the keys of their names
-  marshal_keys: Set<Text> = Set(),
+  volunteer_keys: Set<Text> = Set(),
 }
   claim every _, route in @draft.routes { do_rests_count(route.rests, route.passes) }
 
@@ -48,8 +48,8 @@ pub fn read(text: Str) -> Plan {
   }
 
   claim if succeeds {
-    every marshal in result.marshals {
-      every shift in marshal.shifts { not is_too_early(result.routes, shift.start * 60_000) }
+    every volunteer in result.volunteers {
+      every shift in volunteer.shifts { not is_too_early(result.routes, shift.start * 60_000) }
     }
   }
 
@@ -61,8 +61,8 @@ pub fn read(text: Str) -> Plan {
 
   // Nobody waits for walkers who never come.
   claim if succeeds {
-    every marshal in result.marshals {
-      every shift in marshal.shifts {
+    every volunteer in result.volunteers {
+      every shift in volunteer.shifts {
         if shift.until is :clear { is_on_a_route(result.routes, shift.post) }
       }
     }
@@ -106,8 +106,8 @@ fn Reader.read_entry(edit self, take line: Line) {
     :crossing => @read_post(line, is_crossing: true)
     :path => @read_path(line)
     :route => @read_route(line)
-    :marshal => @read_marshal(line, is_junior: false)
-    :junior => @read_marshal(line, is_junior: true)
+    :marshal => @read_volunteer(line, is_junior: false)
+    :junior => @read_volunteer(line, is_junior: true)
   }
 }
 
@@ -270,8 +270,8 @@ fn read_rest(take line: Line) -> Written<Rest> {
   Written { line: line.number, value: Rest { at, shortest, longest } }
 }
 
-// Reads a marshal, with the lines below their name that belong to them.
-fn Reader.read_marshal(edit self, take heading: Line, is_junior: Bool) {
+// Reads a volunteer, with the lines below their name that belong to them.
+fn Reader.read_volunteer(edit self, take heading: Line, is_junior: Bool) {
   claim if succeeds {
     is_finished(old heading.number) and none_is_lost(old @lines.items(), @lines.items())
   }
@@ -280,7 +280,7 @@ fn Reader.read_marshal(edit self, take heading: Line, is_junior: Bool) {
   heading.finish()
 
   // Somebody who was listed twice could be counted at two posts at once.
-  if not @marshal_keys.add(names.key(name)) {
+  if not @volunteer_keys.add(names.key(name)) {
     fail heading.mistake("there's already a marshal named \"{name}\"")
   }
 
@@ -292,7 +292,7 @@ fn Reader.read_marshal(edit self, take heading: Line, is_junior: Bool) {
       shifts.push(@read_shift(line))
     } else if @next_line("pace") is some(line) {
       if pace is not none { fail line.mistake("this marshal already has a pace") }
-      pace = read_marshal_pace(line)
+      pace = read_volunteer_pace(line)
     } else if @next_line("pack") is some(line) {
       if pack is not none { fail line.mistake("this marshal already has a packing time") }
       pack = read_pack(line)
@@ -302,11 +302,11 @@ fn Reader.read_marshal(edit self, take heading: Line, is_junior: Bool) {
   }
 
   @check_section_ends("shift, pace, pack")
-  @draft.marshals.push(DraftMarshal { name, is_junior, pace, pack: pack else 0, shifts })
+  @draft.volunteers.push(DraftVolunteer { name, is_junior, pace, pack: pack else 0, shifts })
 }
 
 // pace 12:00 per km
-fn read_marshal_pace(take line: Line) -> Pace {
+fn read_volunteer_pace(take line: Line) -> Pace {
   claim if succeeds { is_finished(old line.number) }
 
   pace = line.pace()

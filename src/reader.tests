@@ -1,7 +1,7 @@
 import random
 import ./helpers { refusal }
 import ./parks { one_gate }
-import ./plan { Clearance, Marshal, Shift }
+import ./plan { Clearance, PlannedVolunteer, Shift }
 
 test "a route is read with its waves, paces, passes and rests" {
   more = """
@@ -135,9 +135,9 @@ test "marshals are read with their shifts" {
     Shift { post: 0, start: 600, until: :clear },
   ]
 
-  expect read(one_gate + roster).marshals == [
-    Marshal { name: "Ann O'Neill", is_junior: false, pace: 270, pack: 0, shifts },
-    Marshal { name: "Ben", is_junior: true, pace: none, pack: 0, shifts: [] },
+  expect read(one_gate + roster).volunteers == [
+    PlannedVolunteer { name: "Ann O'Neill", is_junior: false, pace: 270, pack: 0, shifts },
+    PlannedVolunteer { name: "Ben", is_junior: true, pace: none, pack: 0, shifts: [] },
   ]
 }
 
@@ -156,7 +156,7 @@ test "a packing time can be anywhere among a volunteer's lines, and is theirs al
   at = each(0..=2)
   (written, pack) = each(("pack 0 min", 0), ("PACK 4 Min", 4), ("pack 5999 min", 5999))
   own = (lines[..at] + ["{written}"] + lines[at..]).join("\n")
-  marshals = read("{one_gate}{each("marshal", "junior")} Ann\n{own}\nmarshal Bob").marshals
+  marshals = read("{one_gate}{each("marshal", "junior")} Ann\n{own}\nmarshal Bob").volunteers
   expect marshals.map(marshal => marshal.pack) == [pack, 0]
 }
 
@@ -187,7 +187,7 @@ test "a shift's route is found by any spelling, even further down, and its end i
       pass Gate at 0 m
       pass Gate at 1 m
     """
-  expect read(one_gate + more).marshals[0].shifts.map(shift => shift.until) == [
+  expect read(one_gate + more).volunteers[0].shifts.map(shift => shift.until) == [
     :clear_of(Clearance { route: "King's Way", number: 1, ends: 36_000_001 }),
     :clear_of(Clearance { route: "King's Way", number: none, ends: 36_001_200 }),
   ]
@@ -213,7 +213,7 @@ test "the number of a pass is whole" {
 // Walkers can first reach Gate at 09:10, and again at 09:25:30.
 const twice = one_gate + "pass Gate at 2.55 km\nmarshal Ann\n"
 
-fn start_of(text: Str) -> Int { read(text).marshals[0].shifts[0].start }
+fn start_of(text: Str) -> Int { read(text).volunteers[0].shifts[0].start }
 
 test "a start is counted back from the whole minute of a pass, which is the first unless named" {
   expect start_of(twice + "shift Gate from 0 min before Loop until clear") == 550

@@ -6,7 +6,7 @@ import ./itinerary { Stay }
 import ./juniors
 import ./minutes { Period, clock }
 import ./plan { Plan }
-import ./roster { Volunteer }
+import ./roster { WorkingVolunteer }
 import ./verdict
 
 pub type Row = List<Text>
@@ -22,7 +22,7 @@ spec fn shows(text: Str, title: Str, rows: [Row]) -> Bool {
   }
 }
 
-pub fn write(plan: Plan, volunteers: [Volunteer]) -> Report {
+pub fn write(plan: Plan, volunteers: [WorkingVolunteer]) -> Report {
   claim result.has_problems == not verdict.is_all_well(plan, volunteers)
   claim result.text.ends_with(result.last_line)
   claim result.last_line.starts_with(
@@ -107,7 +107,7 @@ fn in_use_rows(plan: Plan) -> List<Row> {
 }
 
 // Whether, if the volunteer is late for this stay, a row says who is late, where, and by how much.
-spec fn lists_if_late(rows: [Row], plan: Plan, volunteer: Volunteer, stay: Stay) -> Bool {
+spec fn lists_if_late(rows: [Row], plan: Plan, volunteer: WorkingVolunteer, stay: Stay) -> Bool {
   late = (stay.arrives - stay.booking.due).ceil_div(60_000)
   late <= 0 or any row in rows {
     row is [name, _, to, _, _, _, _, margin]
@@ -118,7 +118,7 @@ spec fn lists_if_late(rows: [Row], plan: Plan, volunteer: Volunteer, stay: Stay)
   }
 }
 
-fn move_rows(plan: Plan, volunteers: [Volunteer]) -> List<Row> {
+fn move_rows(plan: Plan, volunteers: [WorkingVolunteer]) -> List<Row> {
   claim every volunteer in volunteers {
     every stay in volunteer.day.stays { lists_if_late(result, plan, volunteer, stay) }
   }
@@ -126,7 +126,7 @@ fn move_rows(plan: Plan, volunteers: [Volunteer]) -> List<Row> {
   volunteers.flat_map(volunteer => moves_of(plan, volunteer))
 }
 
-fn moves_of(plan: Plan, volunteer: Volunteer) -> List<Row> {
+fn moves_of(plan: Plan, volunteer: WorkingVolunteer) -> List<Row> {
   claim every stay in volunteer.day.stays { lists_if_late(result, plan, volunteer, stay) }
 
   var rows = List<Row>()

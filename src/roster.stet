@@ -2,40 +2,47 @@
 import ./itinerary { Booking, Itinerary }
 import ./minutes { ms_per_minute }
 import ./park { Park }
-import ./plan { Marshal, Metres, Pace, Plan, PostId, Shift }
+import ./plan { PlannedVolunteer, Metres, Pace, Plan, PostId, Shift }
 import ./spans { Instant, Span }
 import ./walkers
 
-pub data Volunteer { name: Text, is_junior: Bool, day: Itinerary }
+// An adult or a junior, with the day that they really work, after walking and packing.
+pub data WorkingVolunteer { name: Text, is_junior: Bool, day: Itinerary }
 
 // A move that can't be timed, so that the plan can't be checked.
-pub data BadMove { marshal: Text, from: Text, to: Text, reason: Reason }
+pub data BadMove { volunteer: Text, from: Text, to: Text, reason: Reason }
 pub type Reason = no_way | too_far
 
-// Whether the volunteers are the plan's marshals, each of them once, working just their own shifts.
-pub spec fn is_roster_of(volunteers: [Volunteer], plan: Plan, park: Park) -> Bool {
-  volunteers.size == plan.marshals.size
-    and every at, volunteer in volunteers { is_marshal(volunteer, plan, park, plan.marshals[at]) }
+// Whether these are the plan's volunteers, each of them once, working just their own shifts.
+pub spec fn is_roster_of(volunteers: [WorkingVolunteer], plan: Plan, park: Park) -> Bool {
+  volunteers.size == plan.volunteers.size and every at, volunteer in volunteers {
+    works_as_planned(volunteer, plan, park, plan.volunteers[at])
+  }
 }
 
-pub spec fn is_marshal(volunteer: Volunteer, plan: Plan, park: Park, marshal: Marshal) -> Bool {
-  volunteer.name == marshal.name
-    and volunteer.is_junior == marshal.is_junior
+pub spec fn works_as_planned(
+  volunteer: WorkingVolunteer,
+  plan: Plan,
+  park: Park,
+  planned: PlannedVolunteer,
+) -> Bool {
+  volunteer.name == planned.name
+    and volunteer.is_junior == planned.is_junior
     and are_booked(
       volunteer.day.stays.map(stay => stay.booking),
       plan,
       park,
-      working_order(marshal),
+      working_order(planned),
     )
-    and volunteer.day.is_packed_in(marshal.pack)
+    and volunteer.day.is_packed_in(planned.pack)
     and any pace: Pace {
-      is_pace_of(pace, plan, marshal) and volunteer.day.is_walked_at(pace)
+      is_pace_of(pace, plan, planned) and volunteer.day.is_walked_at(pace)
     }
 }
 
 // A marshal goes at their own pace, or else at the slowest walker's.
-spec fn is_pace_of(pace: Pace, plan: Plan, marshal: Marshal) -> Bool {
-  if marshal.pace is some(own) { return pace == own }
+spec fn is_pace_of(pace: Pace, plan: Plan, planned: PlannedVolunteer) -> Bool {
+  if planned.pace is some(own) { return pace == own }
   plan.routes.any(route => route.slowest == pace)
     and plan.routes.all(route => route.slowest <= pace)
 }
@@ -71,18 +78,18 @@ spec fn has_bad_move(park: Park, shifts: [Shift]) -> Bool {
   }
 }
 
-pub fn follow(plan: Plan) -> List<Volunteer> {
+pub fn follow(plan: Plan) -> List<WorkingVolunteer> {
   claim if succeeds { is_roster_of(result, plan, Park(plan)) }
   claim if fails {
-    any marshal in plan.marshals { has_bad_move(Park(plan), working_order(marshal)) }
+    any planned in plan.volunteers { has_bad_move(Park(plan), working_order(planned)) }
   }
 
   park = Park(plan)
-  var volunteers = List<Volunteer>()
-  for marshal in plan.marshals {
-    pace = marshal.pace else slowest_pace(plan)
-    day = Itinerary(bookings(plan, park, marshal), pace, marshal.pack)
-    volunteers.push(Volunteer { name: marshal.name, is_junior: marshal.is_junior, day })
+  var volunteers = List<WorkingVolunteer>()
+  for planned in plan.volunteers {
+    pace = planned.pace else slowest_pace(plan)
+    day = Itinerary(bookings(plan, park, planned), pace, planned.pack)
+    volunteers.push(WorkingVolunteer { name: planned.name, is_junior: planned.is_junior, day })
   }
 
   volunteers
@@ -92,40 +99,46 @@ fn slowest_pace(plan: Plan) -> Pace {
   plan.routes.map(route => route.slowest).max() else panic("a plan has a route")
 }
 
-pub fn working_order(marshal: Marshal) -> List<Shift> {
+pub fn working_order(planned: PlannedVolunteer) -> List<Shift> {
   // Each shift appears once, in order of starting time, and ties stay in the order written.
-  claim is_permutation(result, marshal.shifts)
+  claim is_permutation(result, planned.shifts)
   claim every at in 1..result.size { result[at - 1].start <= result[at].start }
-  claim keeps_ties(result, marshal.shifts, (a, b) => a.start < b.start)
+  claim keeps_ties(result, planned.shifts, (a, b) => a.start < b.start)
 
-  marshal.shifts.sorted_by(shift => shift.start)
+  planned.shifts.sorted_by(shift => shift.start)
 }
 
-fn bookings(plan: Plan, park: Park, marshal: Marshal) -> List<Booking> {
-  claim if succeeds { are_booked(result, plan, park, working_order(marshal)) }
-  claim if fails { has_bad_move(park, working_order(marshal)) }
+fn bookings(plan: Plan, park: Park, planned: PlannedVolunteer) -> List<Booking> {
+  claim if succeeds { are_booked(result, plan, park, working_order(planned)) }
+  claim if fails { has_bad_move(park, working_order(planned)) }
 
   var booked = List<Booking>()
-  shifts = working_order(marshal)
+  shifts = working_order(planned)
   for done, shift in shifts {
     invariant are_booked(booked, plan, park, shifts[..done])
 
     from = booked.last()?.post else shift.post
     distance =
-      park.distance(from, shift.post) else fail bad_move(plan, marshal, from, shift.post, :no_way)
+      park.distance(from, shift.post) else fail bad_move(plan, planned, from, shift.post, :no_way)
     booked.push(Booking {
       post: shift.post,
       due: shift.start * ms_per_minute,
       released: release_time(plan, shift),
-      distance: Metres.of(distance) else fail bad_move(plan, marshal, from, shift.post, :too_far),
+      distance: Metres.of(distance) else fail bad_move(plan, planned, from, shift.post, :too_far),
     })
   }
 
   booked
 }
 
-fn bad_move(plan: Plan, marshal: Marshal, from: PostId, to: PostId, reason: Reason) -> BadMove {
-  BadMove { marshal: marshal.name, from: plan.posts[from].name, to: plan.posts[to].name, reason }
+fn bad_move(
+  plan: Plan,
+  planned: PlannedVolunteer,
+  from: PostId,
+  to: PostId,
+  reason: Reason,
+) -> BadMove {
+  BadMove { volunteer: planned.name, from: plan.posts[from].name, to: plan.posts[to].name, reason }
 }
 
 fn release_time(plan: Plan, shift: Shift) -> Instant {
@@ -145,7 +158,7 @@ fn release_time(plan: Plan, shift: Shift) -> Instant {
 }
 
 // Returns a span for each time that one of the volunteers is on duty at the post.
-pub fn on_duty(volunteers: [Volunteer], post: PostId) -> List<Span> {
+pub fn on_duty(volunteers: [WorkingVolunteer], post: PostId) -> List<Span> {
   claim every instant: Int {
     spans.headcount(result, instant)
       == volunteers.count(volunteer => volunteer.day.covers(post, instant))
@@ -159,11 +172,11 @@ pub fn on_duty(volunteers: [Volunteer], post: PostId) -> List<Span> {
 pub proof fn nobody_leaves_before_their_pass_ends(
   plan: Plan,
   park: Park,
-  marshal: Marshal,
-  volunteer: Volunteer,
+  planned: PlannedVolunteer,
+  volunteer: WorkingVolunteer,
   shift: Shift,
 ) {
-  require is_marshal(volunteer, plan, park, marshal), marshal.shifts.has(shift)
+  require works_as_planned(volunteer, plan, park, planned), planned.shifts.has(shift)
   claim any stay in volunteer.day.stays {
     stay.booking.post == shift.post
       and stay.booking.due == shift.start * 60_000
@@ -174,13 +187,13 @@ pub proof fn nobody_leaves_before_their_pass_ends(
 pub proof fn nobody_is_counted_outside_their_shifts(
   plan: Plan,
   park: Park,
-  marshal: Marshal,
-  volunteer: Volunteer,
+  planned: PlannedVolunteer,
+  volunteer: WorkingVolunteer,
   post: PostId,
   instant: Int,
 ) {
-  require is_marshal(volunteer, plan, park, marshal), volunteer.day.covers(post, instant)
-  claim any shift in marshal.shifts {
+  require works_as_planned(volunteer, plan, park, planned), volunteer.day.covers(post, instant)
+  claim any shift in planned.shifts {
     shift.post == post
       and shift.start * 60_000 <= instant
       and (if shift.until is :time(end) { instant < end * 60_000 })
@@ -193,19 +206,19 @@ pub proof fn nobody_is_counted_outside_their_shifts(
 pub proof fn nobody_arrives_before_packing_and_walking(
   plan: Plan,
   park: Park,
-  marshal: Marshal,
-  volunteer: Volunteer,
+  planned: PlannedVolunteer,
+  volunteer: WorkingVolunteer,
   next: Int,
 ) {
-  require is_marshal(volunteer, plan, park, marshal), 1 <= next < volunteer.day.stays.size
+  require works_as_planned(volunteer, plan, park, planned), 1 <= next < volunteer.day.stays.size
 
   spec from = volunteer.day.stays[next - 1]
   spec to = volunteer.day.stays[next]
   claim if from.booking.post != to.booking.post {
     park.distance(from.booking.post, to.booking.post) is some(metres) and any pace: Pace {
-      is_pace_of(pace, plan, marshal)
+      is_pace_of(pace, plan, planned)
         and max(from.arrives, max(from.booking.due, from.booking.released))
-            + marshal.pack * 60_000
+            + planned.pack * 60_000
             + metres * pace
           <= to.arrives
     }

@@ -63,6 +63,12 @@ test "shifts that start together are worked in the order written" {
 
 test "a move that can't be timed isn't guessed at" {
   shifts = "shift Gate from 09:00 until 10:00\nshift Shed from 11:00 until 12:00\n"
-  expect duty(shifts, 0) fails BadMove { marshal: "Ann", from: "Gate", to: "Shed", reason: :no_way }
+  expect duty(shifts, 0) fails BadMove {
+    volunteer: "Ann",
+    from: "Gate",
+    to: "Shed",
+    reason: :no_way,
+  }
+
   expect duty(shifts + "path Pond to Shed 9999 km", 0) fails BadMove { reason: :too_far, .. }
 }

@@ -3,26 +3,26 @@ import unicode
 import ./itinerary { Stay }
 import ./juniors
 import ./minutes { clock }
-import ./plan { Marshal, Plan, Until }
+import ./plan { PlannedVolunteer, Plan, Until }
 import ./report { Report, Row }
-import ./roster { Volunteer }
+import ./roster { WorkingVolunteer }
 import ./verdict
 
 const headings: Row = ["Post", "Distance", "Due", "Margin", "Until", "Leaves"]
 const juniors_title = "Don't leave these juniors without an adult"
 
 // The sheets end with the report's verdict, so that a faulty roster isn't handed out unawares.
-pub fn write(plan: Plan, volunteers: [Volunteer]) -> Report {
-  require volunteers.size == plan.marshals.size
+pub fn write(plan: Plan, volunteers: [WorkingVolunteer]) -> Report {
+  require volunteers.size == plan.volunteers.size
   claim result.has_problems == not verdict.is_all_well(plan, volunteers)
   claim result.text.ends_with(report.write(plan, volunteers).last_line)
   claim every at, volunteer in volunteers {
-    result.text.contains(sheet(plan, volunteers, plan.marshals[at], volunteer))
+    result.text.contains(sheet(plan, volunteers, plan.volunteers[at], volunteer))
   }
 
   var parts = List<Text>()
   for at, volunteer in volunteers {
-    parts.push(sheet(plan, volunteers, plan.marshals[at], volunteer))
+    parts.push(sheet(plan, volunteers, plan.volunteers[at], volunteer))
   }
 
   full = report.write(plan, volunteers)
@@ -31,7 +31,12 @@ pub fn write(plan: Plan, volunteers: [Volunteer]) -> Report {
   Report { ..full, text: parts.join("\n") }
 }
 
-fn sheet(plan: Plan, volunteers: [Volunteer], marshal: Marshal, volunteer: Volunteer) -> Text {
+fn sheet(
+  plan: Plan,
+  volunteers: [WorkingVolunteer],
+  planned: PlannedVolunteer,
+  volunteer: WorkingVolunteer,
+) -> Text {
   // An adult's sheet ends with a table of all the times when they're a junior's company.
   spec found = juniors.accompanied(plan, volunteers, volunteer)
   claim if not volunteer.is_junior and not found.is_empty() {
@@ -40,17 +45,17 @@ fn sheet(plan: Plan, volunteers: [Volunteer], marshal: Marshal, volunteer: Volun
     )
   }
 
-  shifts = report.section(title(volunteer), headings, rows(plan, marshal, volunteer))
+  shifts = report.section(title(volunteer), headings, rows(plan, planned, volunteer))
   if volunteer.is_junior { shifts } else { shifts + juniors_table(plan, volunteers, volunteer) }
 }
 
-fn juniors_table(plan: Plan, volunteers: [Volunteer], adult: Volunteer) -> Text {
+fn juniors_table(plan: Plan, volunteers: [WorkingVolunteer], adult: WorkingVolunteer) -> Text {
   found = juniors.accompanied(plan, volunteers, adult)
   if found.is_empty() { return "" }
   report.section(juniors_title, report.junior_headings, report.earliest_first(found))
 }
 
-fn title(volunteer: Volunteer) -> Text {
+fn title(volunteer: WorkingVolunteer) -> Text {
   // As a table's cell, so that control characters in the name are replaced, as in the report.
   name = unicode.format_table([[volunteer.name]], [])
   name.trim_suffix("\n") + if volunteer.is_junior { " (junior)" } else { "" }
@@ -70,12 +75,12 @@ spec fn encloses(row: Row, plan: Plan, stay: Stay) -> Bool {
     }
 }
 
-fn rows(plan: Plan, marshal: Marshal, volunteer: Volunteer) -> List<Row> {
-  claim result.size == marshal.shifts.size
+fn rows(plan: Plan, planned: PlannedVolunteer, volunteer: WorkingVolunteer) -> List<Row> {
+  claim result.size == planned.shifts.size
   claim every at, laid_out in result { encloses(laid_out, plan, volunteer.day.stays[at]) }
 
   var laid_out = List<Row>()
-  for at, shift in roster.working_order(marshal) {
+  for at, shift in roster.working_order(planned) {
     laid_out.push(row(plan, volunteer.day.stays[at], shift.until, is_first: at == 0))
   }
 

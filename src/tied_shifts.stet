@@ -2,8 +2,8 @@
 // times are worked out, to the roster, where it's worked.
 import ./draft { DraftShift }
 import ./park { Park }
-import ./plan { Marshal, Pass, Plan, Route, Routes, Shift }
-import ./roster { Volunteer }
+import ./plan { PlannedVolunteer, Pass, Plan, Route, Routes, Shift }
+import ./roster { WorkingVolunteer }
 import ./walkers
 
 // Whether the shift is written to run from before this pass of the route until clear of it. Either
@@ -24,15 +24,15 @@ spec fn runs_through(written: DraftShift, routes: Routes, route: Route, pass: Pa
 pub proof fn no_tied_pass_is_missed(
   plan: Plan,
   park: Park,
-  marshal: Marshal,
-  volunteer: Volunteer,
+  planned: PlannedVolunteer,
+  volunteer: WorkingVolunteer,
   routes: Routes,
   written: DraftShift,
   shift: Shift,
   route: Route,
   pass: Pass,
 ) {
-  require roster.is_marshal(volunteer, plan, park, marshal), marshal.shifts.has(shift)
+  require roster.works_as_planned(volunteer, plan, park, planned), planned.shifts.has(shift)
   require written.is_settled_as(routes, shift), runs_through(written, routes, route, pass)
   claim any stay in volunteer.day.stays {
     stay.booking.post == pass.post
@@ -51,5 +51,5 @@ pub proof fn no_tied_pass_is_missed(
     walkers.windows_are_in_walking_order(route, pass.at, last.at)
   }
 
-  roster.nobody_leaves_before_their_pass_ends(plan, park, marshal, volunteer, shift)
+  roster.nobody_leaves_before_their_pass_ends(plan, park, planned, volunteer, shift)
 }
