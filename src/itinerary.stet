@@ -1,10 +1,18 @@
 // Follows one marshal through the day, from each post to the next.
 import ./minutes { ms_per_minute }
-import ./plan { Metres, Minutes, Pace, PostId }
+import ./plan { Metres, Minutes, Pace, PostId, Until }
 import ./spans { Instant, Span }
 
-// A shift, once its end and the distance from the shift before it have been worked out.
-pub data Booking { post: PostId, due: Instant, released: Instant, distance: Metres } where due >= 0
+// A shift, once its end and the distance from the shift before it have been worked out. `until` is
+// its end as planned, and `released` is the instant when that comes. It's behind a pointer
+// because every stay is scanned for every post, which takes half as long again with larger stays.
+pub data Booking {
+  post: PostId,
+  due: Instant,
+  until: Frozen<Until>,
+  released: Instant,
+  distance: Metres,
+} where due >= 0
 
 // What comes of a booking. A marshal who's early waits until they're due, and one who's too late
 // for all of it finishes as they arrive. From then until they leave, they're packing up.
@@ -173,8 +181,12 @@ pub fn Itinerary.posts(self) -> List<PostId> {
   Set.of(@stays.map(stay => stay.booking.post)).keys()
 }
 
+pub fn Itinerary.visits(self, post: PostId) -> Bool {
+  @stays.any(stay => stay.booking.post == post)
+}
+
 pub fn Itinerary.shares_a_post(self, other: Itinerary) -> Bool {
-  @stays.any(own => other.stays.any(theirs => own.booking.post == theirs.booking.post))
+  @stays.any(own => other.visits(own.booking.post))
 }
 
 // Whether the instant is between the start of the first shift and leaving the last post.

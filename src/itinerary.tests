@@ -1,5 +1,11 @@
 fn booking(post: PostId, due: Int, released: Int, distance: Metres = 0) -> Booking {
-  Booking { post, due: due * 60_000, released: released * 60_000, distance }
+  Booking {
+    post,
+    due: due * 60_000,
+    until: Frozen.of(:clear),
+    released: released * 60_000,
+    distance,
+  }
 }
 
 fn span(start: Int, end: Int) -> Span { Span { start: start * 60_000, end: end * 60_000 } }

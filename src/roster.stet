@@ -53,6 +53,7 @@ spec fn are_booked(booked: [Booking], plan: Plan, park: Park, shifts: [Shift]) -
   booked.size == shifts.size and every at, shift in shifts {
     booked[at].post == shift.post
       and booked[at].due == shift.start * 60_000
+      and booked[at].until.value == shift.until
       and ends_at(plan, shift, booked[at].released)
       and park.distance(shifts[max(at - 1, 0)].post, shift.post) is some(metres)
       and booked[at].distance == metres
@@ -80,6 +81,10 @@ spec fn has_bad_move(park: Park, shifts: [Shift]) -> Bool {
 
 pub fn follow(plan: Plan) -> List<WorkingVolunteer> {
   claim if succeeds { is_roster_of(result, plan, Park(plan)) }
+  claim if succeeds {
+    every at, volunteer in result { volunteer.day.stays.size == plan.volunteers[at].shifts.size }
+  }
+
   claim if fails {
     any planned in plan.volunteers { has_bad_move(Park(plan), working_order(planned)) }
   }
@@ -99,7 +104,7 @@ fn slowest_pace(plan: Plan) -> Pace {
   plan.routes.map(route => route.slowest).max() else panic("a plan has a route")
 }
 
-pub fn working_order(planned: PlannedVolunteer) -> List<Shift> {
+fn working_order(planned: PlannedVolunteer) -> List<Shift> {
   // Each shift appears once, in order of starting time, and ties stay in the order written.
   claim is_permutation(result, planned.shifts)
   claim every at in 1..result.size { result[at - 1].start <= result[at].start }
@@ -123,6 +128,7 @@ fn bookings(plan: Plan, park: Park, planned: PlannedVolunteer) -> List<Booking> 
     booked.push(Booking {
       post: shift.post,
       due: shift.start * ms_per_minute,
+      until: Frozen.of(shift.until),
       released: release_time(plan, shift),
       distance: Metres.of(distance) else fail bad_move(plan, planned, from, shift.post, :too_far),
     })
@@ -165,7 +171,11 @@ pub fn on_duty(volunteers: [WorkingVolunteer], post: PostId) -> List<Span> {
   }
 
   var duty = List<Span>()
-  for volunteer in volunteers { duty.append(volunteer.day.duty_at(post)) }
+  for volunteer in volunteers {
+    // In a large walk, most never go to the post, and this is the quickest way to tell.
+    if volunteer.day.visits(post) { duty.append(volunteer.day.duty_at(post)) }
+  }
+
   duty
 }
 

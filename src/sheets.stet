@@ -1,9 +1,9 @@
 // Lays out each volunteer's day, to be handed out.
 import unicode
-import ./itinerary { Stay }
+import ./itinerary { Itinerary, Stay }
 import ./juniors
 import ./minutes { clock }
-import ./plan { PlannedVolunteer, Plan, Until }
+import ./plan { Plan, Until }
 import ./report { Report, Row }
 import ./roster { WorkingVolunteer }
 import ./verdict
@@ -13,30 +13,18 @@ const juniors_title = "Don't leave these juniors without an adult"
 
 // The sheets end with the report's verdict, so that a faulty roster isn't handed out unawares.
 pub fn write(plan: Plan, volunteers: [WorkingVolunteer]) -> Report {
-  require volunteers.size == plan.volunteers.size
   claim result.has_problems == not verdict.is_all_well(plan, volunteers)
   claim result.text.ends_with(report.write(plan, volunteers).last_line)
-  claim every at, volunteer in volunteers {
-    result.text.contains(sheet(plan, volunteers, plan.volunteers[at], volunteer))
-  }
+  claim every volunteer in volunteers { result.text.contains(sheet(plan, volunteers, volunteer)) }
 
-  var parts = List<Text>()
-  for at, volunteer in volunteers {
-    parts.push(sheet(plan, volunteers, plan.volunteers[at], volunteer))
-  }
-
+  var parts = volunteers.map(volunteer => sheet(plan, volunteers, volunteer))
   full = report.write(plan, volunteers)
   parts.push(full.last_line)
   proof report.join_keeps_parts(parts, "\n")
   Report { ..full, text: parts.join("\n") }
 }
 
-fn sheet(
-  plan: Plan,
-  volunteers: [WorkingVolunteer],
-  planned: PlannedVolunteer,
-  volunteer: WorkingVolunteer,
-) -> Text {
+fn sheet(plan: Plan, volunteers: [WorkingVolunteer], volunteer: WorkingVolunteer) -> Text {
   // An adult's sheet ends with a table of all the times when they're a junior's company.
   spec found = juniors.accompanied(plan, volunteers, volunteer)
   claim if not volunteer.is_junior and not found.is_empty() {
@@ -45,7 +33,7 @@ fn sheet(
     )
   }
 
-  shifts = report.section(title(volunteer), headings, rows(plan, planned, volunteer))
+  shifts = report.section(title(volunteer), headings, rows(plan, volunteer.day))
   if volunteer.is_junior { shifts } else { shifts + juniors_table(plan, volunteers, volunteer) }
 }
 
@@ -75,19 +63,16 @@ spec fn encloses(row: Row, plan: Plan, stay: Stay) -> Bool {
     }
 }
 
-fn rows(plan: Plan, planned: PlannedVolunteer, volunteer: WorkingVolunteer) -> List<Row> {
-  claim result.size == planned.shifts.size
-  claim every at, laid_out in result { encloses(laid_out, plan, volunteer.day.stays[at]) }
+fn rows(plan: Plan, day: Itinerary) -> List<Row> {
+  claim result.size == day.stays.size
+  claim every at, laid_out in result { encloses(laid_out, plan, day.stays[at]) }
 
   var laid_out = List<Row>()
-  for at, shift in roster.working_order(planned) {
-    laid_out.push(row(plan, volunteer.day.stays[at], shift.until, is_first: at == 0))
-  }
-
+  for at, stay in day.stays { laid_out.push(row(plan, stay, is_first: at == 0)) }
   laid_out
 }
 
-fn row(plan: Plan, stay: Stay, until: Until, is_first: Bool) -> Row {
+fn row(plan: Plan, stay: Stay, is_first: Bool) -> Row {
   claim if stay.leaves >= 0 { encloses(result, plan, stay) }
   claim if not is_first and stay.minutes_late() is some(late) {
     result is [_, _, _, margin, _, _] and margin == "LATE by {late} min"
@@ -98,7 +83,7 @@ fn row(plan: Plan, stay: Stay, until: Until, is_first: Bool) -> Row {
     if is_first { "-" } else { "{stay.booking.distance} m" },
     clock(minutes.round_down(stay.booking.due)),
     if is_first { "-" } else { report.margin_text(stay) },
-    until_text(until),
+    until_text(stay.booking.until.value),
     clock(minutes.round_up(stay.leaves)),
   ]
 }
