@@ -5,10 +5,11 @@
 import cli
 import io
 import system
+import ./layout { Printout }
 import ./line { Mistake }
 import ./plan { is_too_early }
 import ./reader
-import ./report { Report }
+import ./report
 import ./roster { BadMove }
 import ./sheets
 import ./verdict
@@ -30,7 +31,7 @@ fn read_text(file: cli.FileOrDash) -> Text {
     else fail Mistake { line: none, message: "the plan isn't UTF-8 text" }
 }
 
-fn check(text: Str, as_sheets: Bool = false) -> Report {
+fn check(text: Str, as_sheets: Bool = false) -> Printout {
   claim succeeds == (reader.read(text) returns plan and roster.follow(plan) succeeds)
   claim if succeeds {
     reader.read(text) returns plan

@@ -1,19 +1,15 @@
-// Lays out the results of the checks for the organizer.
-import unicode
+// Lays out the report, which has the results of the checks for the organizer.
 import ./cover
-import ./findings { Finding }
+import ./findings
 import ./itinerary { Stay }
 import ./juniors
-import ./minutes { Period, clock }
+import ./layout {
+  Printout, Row, earliest_first, junior_headings, margin_text, period_text, section,
+}
+import ./minutes { clock }
 import ./plan { Plan }
 import ./roster { WorkingVolunteer }
-import ./verdict
-
-pub type Row = List<Text>
-
-pub const junior_headings: Row = ["Junior", "Time", "Length", "Post"]
-
-pub data Report { text: Text, last_line: Text, has_problems: Bool }
+import ./verdict { Verdict }
 
 // Whether the text has a section with this title, which was made from just these rows.
 spec fn shows(text: Str, title: Str, rows: [Row]) -> Bool {
@@ -22,13 +18,9 @@ spec fn shows(text: Str, title: Str, rows: [Row]) -> Bool {
   }
 }
 
-pub fn write(plan: Plan, volunteers: [WorkingVolunteer]) -> Report {
+pub fn write(plan: Plan, volunteers: [WorkingVolunteer]) -> Printout {
   claim result.has_problems == not verdict.is_all_well(plan, volunteers)
-  claim result.text.ends_with(result.last_line)
-  claim result.last_line.starts_with(
-    if result.has_problems { "Problems: " } else { "No problems found." }
-  )
-
+  claim result.text.ends_with(Verdict(plan, volunteers).last_line)
   claim shows(result.text, "Posts in use", in_use_rows(plan))
   claim shows(result.text, "Moves between posts", move_rows(plan, volunteers))
   claim shows(
@@ -43,17 +35,7 @@ pub fn write(plan: Plan, volunteers: [WorkingVolunteer]) -> Report {
   )
   claim shows(result.text, "Juniors left alone", earliest_first(juniors.alone(plan, volunteers)))
 
-  uncovered = findings.uncovered(plan, volunteers)
-  understaffed = findings.understaffed(plan, volunteers)
-  alone = juniors.alone(plan, volunteers)
-  problems = [
-    (uncovered.size, "uncovered period"),
-    (understaffed.size, "understaffed period"),
-    (alone.size, "unsupervised period"),
-    (verdict.count_late(volunteers), "late arrival"),
-  ].filter_map(((count, noun)) => if count > 0 { count.with_noun(noun) } else { none })
-
-  last_line = verdict_line(problems)
+  found = Verdict(plan, volunteers)
   parts: List<Text> = [
     section("Posts in use", ["Post", "Time", "Routes"], in_use_rows(plan)),
     section(
@@ -61,28 +43,20 @@ pub fn write(plan: Plan, volunteers: [WorkingVolunteer]) -> Report {
       ["Marshal", "From", "To", "Distance", "Leaves", "Arrives", "Due", "Margin"],
       move_rows(plan, volunteers),
     ),
-    section("Uncovered periods", ["Post", "Time", "Length", "Routes"], earliest_first(uncovered)),
+    section(
+      "Uncovered periods",
+      ["Post", "Time", "Length", "Routes"],
+      earliest_first(found.uncovered),
+    ),
     section(
       "Understaffed road crossings",
       ["Crossing", "Time", "Length", "Marshals"],
-      earliest_first(understaffed),
+      earliest_first(found.understaffed),
     ),
-    section("Juniors left alone", junior_headings, earliest_first(alone)),
-    last_line,
+    section("Juniors left alone", junior_headings, earliest_first(found.alone)),
   ]
 
-  proof join_keeps_parts(parts, "\n")
-  Report { text: parts.join("\n"), last_line, has_problems: not problems.is_empty() }
-}
-
-pub proof fn join_keeps_parts(parts: [Text], separator: Str) {
-  claim every part in parts { parts.join(separator).contains(part) }
-
-  if parts.size > 1 { join_keeps_parts(parts[..parts.size - 1], separator) }
-}
-
-fn verdict_line(problems: [Text]) -> Text {
-  if problems.is_empty() { "No problems found.\n" } else { "Problems: {problems.join(", ")}.\n" }
+  Printout(parts, found)
 }
 
 fn in_use_rows(plan: Plan) -> List<Row> {
@@ -152,27 +126,3 @@ fn moves_of(plan: Plan, volunteer: WorkingVolunteer) -> List<Row> {
 
   rows
 }
-
-pub fn margin_text(stay: Stay) -> Text {
-  if stay.minutes_late() is some(late) { return "LATE by {late} min" }
-  "{minutes.round_down(stay.booking.due - stay.arrives)} min spare"
-}
-
-fn finding_row(finding: Finding) -> Row {
-  [finding.subject, period_text(finding.period), "{finding.period.length()} min", finding.detail]
-}
-
-pub fn earliest_first(found: [Finding]) -> List<Row> {
-  claim is_permutation(result, found.map(finding => finding_row(finding)))
-
-  found.sorted_by(finding => finding.period.start).map(finding => finding_row(finding))
-}
-
-pub fn section(title: Str, headings: Row, rows: [Row]) -> Text {
-  if rows.is_empty() { return "{title}: none\n" }
-  var text = "{title}\n"
-  for line in unicode.format_table([headings] + rows, []).lines() { text.add("  {line}\n") }
-  text
-}
-
-fn period_text(period: Period) -> Text { "{clock(period.start)}-{clock(period.end)}" }

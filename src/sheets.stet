@@ -2,45 +2,40 @@
 import unicode
 import ./itinerary { Itinerary, Stay }
 import ./juniors
+import ./layout { Printout, Row, earliest_first, junior_headings, margin_text, section }
 import ./minutes { clock }
 import ./plan { Plan, Until }
-import ./report { Report, Row }
 import ./roster { WorkingVolunteer }
-import ./verdict
+import ./verdict { Verdict }
 
 const headings: Row = ["Post", "Distance", "Due", "Margin", "Until", "Leaves"]
 const juniors_title = "Don't leave these juniors without an adult"
 
 // The sheets end with the report's verdict, so that a faulty roster isn't handed out unawares.
-pub fn write(plan: Plan, volunteers: [WorkingVolunteer]) -> Report {
+pub fn write(plan: Plan, volunteers: [WorkingVolunteer]) -> Printout {
   claim result.has_problems == not verdict.is_all_well(plan, volunteers)
-  claim result.text.ends_with(report.write(plan, volunteers).last_line)
+  claim result.text.ends_with(Verdict(plan, volunteers).last_line)
   claim every volunteer in volunteers { result.text.contains(sheet(plan, volunteers, volunteer)) }
 
-  var parts = volunteers.map(volunteer => sheet(plan, volunteers, volunteer))
-  full = report.write(plan, volunteers)
-  parts.push(full.last_line)
-  proof report.join_keeps_parts(parts, "\n")
-  Report { ..full, text: parts.join("\n") }
+  parts = volunteers.map(volunteer => sheet(plan, volunteers, volunteer))
+  Printout(parts, Verdict(plan, volunteers))
 }
 
 fn sheet(plan: Plan, volunteers: [WorkingVolunteer], volunteer: WorkingVolunteer) -> Text {
   // An adult's sheet ends with a table of all the times when they're a junior's company.
   spec found = juniors.accompanied(plan, volunteers, volunteer)
   claim if not volunteer.is_junior and not found.is_empty() {
-    result.ends_with(
-      report.section(juniors_title, report.junior_headings, report.earliest_first(found))
-    )
+    result.ends_with(section(juniors_title, junior_headings, earliest_first(found)))
   }
 
-  shifts = report.section(title(volunteer), headings, rows(plan, volunteer.day))
+  shifts = section(title(volunteer), headings, rows(plan, volunteer.day))
   if volunteer.is_junior { shifts } else { shifts + juniors_table(plan, volunteers, volunteer) }
 }
 
 fn juniors_table(plan: Plan, volunteers: [WorkingVolunteer], adult: WorkingVolunteer) -> Text {
   found = juniors.accompanied(plan, volunteers, adult)
   if found.is_empty() { return "" }
-  report.section(juniors_title, report.junior_headings, report.earliest_first(found))
+  section(juniors_title, junior_headings, earliest_first(found))
 }
 
 fn title(volunteer: WorkingVolunteer) -> Text {
@@ -82,7 +77,7 @@ fn row(plan: Plan, stay: Stay, is_first: Bool) -> Row {
     plan.posts[stay.booking.post].name,
     if is_first { "-" } else { "{stay.booking.distance} m" },
     clock(minutes.round_down(stay.booking.due)),
-    if is_first { "-" } else { report.margin_text(stay) },
+    if is_first { "-" } else { margin_text(stay) },
     until_text(stay.booking.until.value),
     clock(minutes.round_up(stay.leaves)),
   ]
