@@ -1,5 +1,5 @@
 // These tests run the real main on a simulated machine.
-import server/scenarios { CommandResult, run_command, start_command, write_file }
+import server/scenarios { CommandResult, run_command, start_command }
 import ./model
 import ./parks { one_gate }
 
@@ -19,19 +19,25 @@ const walk = """
 const example_plan: [u8] = embed "../examples/park-walk.plan"
 const example_report: Str = embed "../examples/park-walk.report"
 
-fn with_tool(scene: fn()) {
-  scenarios.run(main, autostart: false, files: [("walk", walk)], scene)
+// Runs the real main on a new simulated machine that has just these files.
+fn run_tool(arguments: Str, input: [u8] = [], files: [(Str, [u8])] = []) -> CommandResult {
+  var ended = CommandResult {}
+  scenarios.run(main, autostart: false, files: files, () => {
+    ended = run_command(arguments, input)
+  })
+
+  ended
 }
+
+fn printed(stdout: Str, exit_code: Int) -> CommandResult { CommandResult { exit_code, stdout } }
 
 fn refused(message: Str) -> CommandResult {
   CommandResult { exit_code: 2, stderr: "marshal-check: {message}\n" }
 }
 
 test "the example has every kind of problem" with scenarios {
-  with_tool(() => {
-    write_file("example", example_plan)
-    expect run_command("example") == CommandResult { exit_code: 1, stdout: example_report }
-  })
+  expect run_tool("example", files: [("example", example_plan)])
+    == printed(example_report, exit_code: 1)
 }
 
 test "in the example, a shift that's tied to Park Road's first pass ends at 09:40" {
@@ -88,9 +94,7 @@ test "each post's times are listed, with the routes that use it" with scenarios 
       Shed  never        none
 
     """
-  with_tool(() => {
-    expect run_command("-", input: walk + more).stdout.starts_with(expected)
-  })
+  expect run_tool("-", input: walk + more).stdout.starts_with(expected)
 }
 
 test "a marshal who moves on in time leaves no gap" with scenarios {
@@ -111,11 +115,9 @@ test "a marshal who moves on in time leaves no gap" with scenarios {
       Cat      Pond  Gate  2000 m    09:30   09:45    09:50  5 min spare
 
     """
-  with_tool(() => {
-    run = run_command("-", input: walk + roster_text)
-    expect run.stdout.contains(moves + "\nUncovered periods: none\n")
-    expect run.stdout.ends_with("\nNo problems found.\n") and run.exit_code == 0
-  })
+  run = run_tool("-", input: walk + roster_text)
+  expect run.stdout.contains(moves + "\nUncovered periods: none\n")
+  expect run.stdout.ends_with("\nNo problems found.\n") and run.exit_code == 0
 }
 
 test "a marshal can leave with the last walker, and no sooner" {
@@ -203,12 +205,10 @@ test "a marshal in transit covers nothing" with scenarios {
       Gate  10:50-10:55  5 min   Loop
 
     """
-  with_tool(() => {
-    run = run_command("-", input: walk + roster_text)
-    expect run.stdout.contains(expected)
-    expect run.stdout.ends_with("\nProblems: 3 uncovered periods, 1 late arrival.\n")
-      and run.exit_code == 1
-  })
+  run = run_tool("-", input: walk + roster_text)
+  expect run.stdout.contains(expected)
+  expect run.stdout.ends_with("\nProblems: 3 uncovered periods, 1 late arrival.\n")
+    and run.exit_code == 1
 }
 
 test "a crossing is understaffed whenever walkers can find too few marshals" with scenarios {
@@ -228,11 +228,9 @@ test "a crossing is understaffed whenever walkers can find too few marshals" wit
       Gate      10:45-10:55  10 min  as few as 0 of 2
 
     """
-  with_tool(() => {
-    run = run_command("-", input: walk.replace("junction Gate", "crossing Gate") + roster_text)
-    expect run.stdout.contains(expected) and run.exit_code == 1
-    expect run.stdout.ends_with("\nProblems: 1 uncovered period, 2 understaffed periods.\n")
-  })
+  run = run_tool("-", input: walk.replace("junction Gate", "crossing Gate") + roster_text)
+  expect run.stdout.contains(expected) and run.exit_code == 1
+  expect run.stdout.ends_with("\nProblems: 1 uncovered period, 2 understaffed periods.\n")
 }
 
 test "an afternoon shift that's written as 1:15 doesn't hide a gap" with scenarios {
@@ -247,12 +245,10 @@ test "an afternoon shift that's written as 1:15 doesn't hide a gap" with scenari
     marshal Bob
       shift Road from 1:15 until clear
     """
-  with_tool(() => {
-    expect run_command("-", input: plan_text) == refused(
-      "line 9: this shift starts more than three hours before the first wave "
-        + "(times are on the 24-hour clock, so write 1:15 pm as 13:15)"
-    )
-  })
+  expect run_tool("-", input: plan_text) == refused(
+    "line 9: this shift starts more than three hours before the first wave "
+      + "(times are on the 24-hour clock, so write 1:15 pm as 13:15)"
+  )
 }
 
 test "a shift can start exactly three hours before the earliest wave of any route" with scenarios {
@@ -289,11 +285,9 @@ test "a shift can start exactly three hours before the earliest wave of any rout
     Problems: 1 understaffed period.
 
     """
-  with_tool(() => {
-    expect run_command("-", input: plan_text) == CommandResult { exit_code: 1, stdout: expected }
-    run = run_command("-", input: plan_text.replace("09:00", "08:59"))
-    expect run.exit_code == 2 and run.stderr.starts_with("marshal-check: line 11: this shift")
-  })
+  expect run_tool("-", input: plan_text) == printed(expected, exit_code: 1)
+  run = run_tool("-", input: plan_text.replace("09:00", "08:59"))
+  expect run.exit_code == 2 and run.stderr.starts_with("marshal-check: line 11: this shift")
 }
 
 test "a marshal whose name was pasted in again doesn't staff a crossing twice" with scenarios {
@@ -306,11 +300,9 @@ test "a marshal whose name was pasted in again doesn't staff a crossing twice" w
     marshal Bob
       shift Pond from 09:30 until clear
     """
-  with_tool(() => {
-    run = run_command("-", input: walk.replace("junction Gate", "crossing Gate") + roster_text)
-    expect run.exit_code == 2 and run.stdout == ""
-    expect run.stderr.starts_with("marshal-check: line 11: there's already a marshal named")
-  })
+  run = run_tool("-", input: walk.replace("junction Gate", "crossing Gate") + roster_text)
+  expect run.exit_code == 2 and run.stdout == ""
+  expect run.stderr.starts_with("marshal-check: line 11: there's already a marshal named")
 }
 
 test "a marshal whose apostrophe is curly the second time doesn't count twice" with scenarios {
@@ -325,10 +317,8 @@ test "a marshal whose apostrophe is curly the second time doesn't count twice" w
     marshal O’Neill
       shift Road from 12:30 until clear
     """
-  with_tool(() => {
-    expect run_command("-", input: plan_text)
-      == refused(`line 8: there's already a marshal named "O’Neill"`)
-  })
+  expect run_tool("-", input: plan_text)
+    == refused(`line 8: there's already a marshal named "O’Neill"`)
 }
 
 test "a post is found with any apostrophe or none, and is spelled as declared" with scenarios {
@@ -359,9 +349,7 @@ test "a post is found with any apostrophe or none, and is spelled as declared" w
     No problems found.
 
     """
-  with_tool(() => {
-    expect run_command("-", input: plan_text) == CommandResult { exit_code: 0, stdout: expected }
-  })
+  expect run_tool("-", input: plan_text) == printed(expected, exit_code: 0)
 }
 
 test "a junior is alone without an adult, whoever else is or isn't there" with scenarios {
@@ -387,10 +375,8 @@ test "a junior is alone without an adult, whoever else is or isn't there" with s
     Problems: 4 unsupervised periods.
 
     """
-  with_tool(() => {
-    run = run_command("-", input: walk + roster_text)
-    expect run.stdout.ends_with(expected) and run.exit_code == 1
-  })
+  run = run_tool("-", input: walk + roster_text)
+  expect run.stdout.ends_with(expected) and run.exit_code == 1
 }
 
 test "a junior who moves on and waits without an adult is alone" with scenarios {
@@ -434,9 +420,7 @@ test "a junior who moves on and waits without an adult is alone" with scenarios 
     Problems: 2 unsupervised periods.
 
     """
-  with_tool(() => {
-    expect run_command("-", input: plan_text) == CommandResult { exit_code: 1, stdout: expected }
-  })
+  expect run_tool("-", input: plan_text) == printed(expected, exit_code: 1)
 }
 
 // It takes 8.6 minutes to go from Gate to Pond at the slowest walker's pace.
@@ -481,10 +465,7 @@ test "a junior who moves on and waits with an adult isn't alone" with scenarios 
     No problems found.
 
     """
-  with_tool(() => {
-    expect run_command("-", input: short_hop + roster_text)
-      == CommandResult { exit_code: 0, stdout: expected }
-  })
+  expect run_tool("-", input: short_hop + roster_text) == printed(expected, exit_code: 0)
 }
 
 test "an adult who goes faster, or is still waiting, leaves a junior alone" with scenarios {
@@ -520,10 +501,7 @@ test "an adult who goes faster, or is still waiting, leaves a junior alone" with
     Problems: 2 unsupervised periods.
 
     """
-  with_tool(() => {
-    expect run_command("-", input: short_hop + roster_text)
-      == CommandResult { exit_code: 1, stdout: expected }
-  })
+  expect run_tool("-", input: short_hop + roster_text) == printed(expected, exit_code: 1)
 }
 
 test "a junior's minutes at one post run together, and a move has its own row" with scenarios {
@@ -567,10 +545,7 @@ test "a junior's minutes at one post run together, and a move has its own row" w
     Problems: 6 unsupervised periods.
 
     """
-  with_tool(() => {
-    expect run_command("-", input: short_hop + roster_text)
-      == CommandResult { exit_code: 1, stdout: expected }
-  })
+  expect run_tool("-", input: short_hop + roster_text) == printed(expected, exit_code: 1)
 }
 
 test "a junior's rows that start together have posts first, and then moves as they're made" {
@@ -655,9 +630,7 @@ test "tied shifts are worked in order of their worked-out starts" with scenarios
     No problems found.
 
     """
-  with_tool(() => {
-    expect run_command("-", input: tied_round) == CommandResult { exit_code: 0, stdout: expected }
-  })
+  expect run_tool("-", input: tied_round) == printed(expected, exit_code: 0)
 }
 
 test "other walkers don't hold a marshal back, and the gap is listed" with scenarios {
@@ -702,9 +675,7 @@ test "other walkers don't hold a marshal back, and the gap is listed" with scena
     Problems: 2 uncovered periods, 1 late arrival.
 
     """
-  with_tool(() => {
-    expect run_command("-", input: plan_text) == CommandResult { exit_code: 1, stdout: expected }
-  })
+  expect run_tool("-", input: plan_text) == printed(expected, exit_code: 1)
 }
 
 const fun_run = """
@@ -758,9 +729,7 @@ test "any start goes with any end, for juniors too" with scenarios {
     Problems: 1 uncovered period, 1 unsupervised period.
 
     """
-  with_tool(() => {
-    expect run_command("-", input: fun_run) == CommandResult { exit_code: 1, stdout: expected }
-  })
+  expect run_tool("-", input: fun_run) == printed(expected, exit_code: 1)
 }
 
 const out_and_back = """
@@ -782,10 +751,8 @@ test "a missing pass is reported ahead of a later shift that's too early" with s
     shift Pond from 09:00 until clear of Long pass 2
     shift Gate from 1:15 until clear
     """
-  with_tool(() => {
-    expect run_command("-", input: out_and_back + shifts)
-      == refused(`line 11: route "Long" has no pass 2 of this shift's post, which it passes 1 time`)
-  })
+  expect run_tool("-", input: out_and_back + shifts)
+    == refused(`line 11: route "Long" has no pass 2 of this shift's post, which it passes 1 time`)
 }
 
 test "a typed end has to be after a worked-out start" with scenarios {
@@ -794,11 +761,9 @@ test "a typed end has to be after a worked-out start" with scenarios {
     marshal Bo
       shift Pond from 5 min before Long until 09:15
     """
-  with_tool(() => {
-    expect run_command("-", input: out_and_back + shifts) == refused(
-      "line 12: a shift has to end after it starts, and this one's start works out to 09:15"
-    )
-  })
+  expect run_tool("-", input: out_and_back + shifts) == refused(
+    "line 12: a shift has to end after it starts, and this one's start works out to 09:15"
+  )
 }
 
 test "a sheet's times move with the waves" with scenarios {
@@ -813,10 +778,7 @@ test "a sheet's times move with the waves" with scenarios {
     No problems found.
 
     """
-  with_tool(() => {
-    expect run_command("--sheets -", input: plan_text)
-      == CommandResult { exit_code: 0, stdout: expected }
-  })
+  expect run_tool("--sheets -", input: plan_text) == printed(expected, exit_code: 0)
 }
 
 test "everyone has a sheet, and the report's verdict follows them" with scenarios {
@@ -847,10 +809,7 @@ test "everyone has a sheet, and the report's verdict follows them" with scenario
     Problems: 1 uncovered period, 1 unsupervised period.
 
     """
-  with_tool(() => {
-    expect run_command("--sheets -", input: fun_run)
-      == CommandResult { exit_code: 1, stdout: expected }
-  })
+  expect run_tool("--sheets -", input: fun_run) == printed(expected, exit_code: 1)
 }
 
 test "a refused plan gets no sheets" with scenarios {
@@ -858,12 +817,10 @@ test "a refused plan gets no sheets" with scenarios {
     shift Gate from 190 min before Long until 06:30
     shift Gate from 191 min before Long until clear
     """
-  with_tool(() => {
-    expect run_command("--sheets -", input: out_and_back + shifts) == refused(
-      "line 11: this shift starts more than three hours before the first wave "
-        + "(its start works out to 05:59)"
-    )
-  })
+  expect run_tool("--sheets -", input: out_and_back + shifts) == refused(
+    "line 11: this shift starts more than three hours before the first wave "
+      + "(its start works out to 05:59)"
+  )
 }
 
 test "a sheet shows lateness, and when a late marshal really leaves" {
@@ -937,10 +894,7 @@ test "packing starts at the exact end of a shift, and uses up the time to spare"
     No problems found.
 
     """
-  with_tool(() => {
-    expect run_command("-", input: family + packing_dev)
-      == CommandResult { exit_code: 0, stdout: expected }
-  })
+  expect run_tool("-", input: family + packing_dev) == printed(expected, exit_code: 0)
 }
 
 test "packing can make a marshal late, and leave a gap at their next post" with scenarios {
@@ -965,10 +919,8 @@ test "packing can make a marshal late, and leave a gap at their next post" with 
     Problems: 1 uncovered period, 1 late arrival.
 
     """
-  with_tool(() => {
-    expect run_command("-", input: family + packing_dev.replace("3 min", "15 min"))
-      == CommandResult { exit_code: 1, stdout: expected }
-  })
+  expect run_tool("-", input: family + packing_dev.replace("3 min", "15 min"))
+    == printed(expected, exit_code: 1)
 }
 
 test "a sheet's Leaves is when packing ends, and its Due and Until don't change" with scenarios {
@@ -1003,10 +955,7 @@ test "a sheet's Leaves is when packing ends, and its Due and Until don't change"
     No problems found.
 
     """
-  with_tool(() => {
-    expect run_command("--sheets -", input: family + roster_text)
-      == CommandResult { exit_code: 0, stdout: expected }
-  })
+  expect run_tool("--sheets -", input: family + roster_text) == printed(expected, exit_code: 0)
 }
 
 test "packing isn't cover, and is needed for a post that's 0 m away" with scenarios {
@@ -1051,9 +1000,7 @@ test "packing isn't cover, and is needed for a post that's 0 m away" with scenar
     Problems: 1 uncovered period, 1 late arrival.
 
     """
-  with_tool(() => {
-    expect run_command("-", input: plan_text) == CommandResult { exit_code: 1, stdout: expected }
-  })
+  expect run_tool("-", input: plan_text) == printed(expected, exit_code: 1)
 }
 
 test "a junior who packs up and moves on with an adult isn't alone" with scenarios {
@@ -1088,10 +1035,7 @@ test "a junior who packs up and moves on with an adult isn't alone" with scenari
     No problems found.
 
     """
-  with_tool(() => {
-    expect run_command("--sheets -", input: family + roster_text)
-      == CommandResult { exit_code: 0, stdout: expected }
-  })
+  expect run_tool("--sheets -", input: family + roster_text) == printed(expected, exit_code: 0)
 }
 
 // Returns the rows under "Juniors left alone", for a roster at the family's walk.
@@ -1120,10 +1064,8 @@ test "a junior who's left to pack up is alone, even after their last shift" with
     Problems: 1 unsupervised period.
 
     """
-  with_tool(() => {
-    run = run_command("-", input: family + roster_text)
-    expect run.stdout.ends_with(expected) and run.exit_code == 1
-  })
+  run = run_tool("-", input: family + roster_text)
+  expect run.stdout.ends_with(expected) and run.exit_code == 1
 }
 
 test "a junior who's packing has company in any adult at that post, and in nobody else" {
@@ -1168,11 +1110,9 @@ test "a packing time that's repeated, too long or under a route is refused" with
     (family + packing_dev.replace("3 min", "6000 min"), 11),
     (family + "  pack 3 min\n" + packing_dev.replace("  pack 3 min\n", ""), 9),
   )
-  with_tool(() => {
-    run = run_command("-", input: plan_text)
-    expect run.exit_code == 2 and run.stdout == ""
-    expect run.stderr.starts_with("marshal-check: line {number}: ")
-  })
+  run = run_tool("-", input: plan_text)
+  expect run.exit_code == 2 and run.stdout == ""
+  expect run.stderr.starts_with("marshal-check: line {number}: ")
 }
 
 const clock_hint = "(times are on the 24-hour clock, so write 1:30 pm as 13:30, "
@@ -1187,12 +1127,10 @@ test "an afternoon wave that's written as 1:30 doesn't hide a gap" with scenario
     marshal Ann
       shift Gate from 1:15 until clear
     """
-  with_tool(() => {
-    expect run_command(each("-", "--sheets -"), input: one_gate + more) == refused(
-      "line 7: the wave at 01:30 is before 05:00, and more than six hours before the one at 09:00 "
-        + clock_hint
-    )
-  })
+  expect run_tool(each("-", "--sheets -"), input: one_gate + more) == refused(
+    "line 7: the wave at 01:30 is before 05:00, and more than six hours before the one at 09:00 "
+      + clock_hint
+  )
 }
 
 test "a wave after midnight that's written as 00:15 doesn't hide a gap" with scenarios {
@@ -1205,13 +1143,11 @@ test "a wave after midnight that's written as 00:15 doesn't hide a gap" with sce
     marshal Ann
       shift Gate from 0 min before Night until clear
     """
-  with_tool(() => {
-    expect run_command(each("-", "--sheets -"), input: plan_text) == refused(
-      "line 3: the wave at 00:15 is before 05:00, and more than six hours before the one at 23:30 "
-        + clock_hint
-    )
-    expect run_command("-", input: plan_text.replace("00:15", "24:15")).exit_code == 0
-  })
+  expect run_tool(each("-", "--sheets -"), input: plan_text) == refused(
+    "line 3: the wave at 00:15 is before 05:00, and more than six hours before the one at 23:30 "
+      + clock_hint
+  )
+  expect run_tool("-", input: plan_text.replace("00:15", "24:15")).exit_code == 0
 }
 
 test "an adult's sheet says to stay with a junior between shifts" with scenarios {
@@ -1240,10 +1176,7 @@ test "an adult's sheet says to stay with a junior between shifts" with scenarios
     No problems found.
 
     """
-  with_tool(() => {
-    expect run_command("--sheets -", input: one_gate + roster_text)
-      == CommandResult { exit_code: 0, stdout: expected }
-  })
+  expect run_tool("--sheets -", input: one_gate + roster_text) == printed(expected, exit_code: 0)
 }
 
 test "each adult's sheet has the minutes when they're company, whoever else is" with scenarios {
@@ -1313,10 +1246,7 @@ test "each adult's sheet has the minutes when they're company, whoever else is" 
     Problems: 2 unsupervised periods.
 
     """
-  with_tool(() => {
-    expect run_command("--sheets -", input: plan_text)
-      == CommandResult { exit_code: 1, stdout: expected }
-  })
+  expect run_tool("--sheets -", input: plan_text) == printed(expected, exit_code: 1)
 }
 
 test "a shift until clear where no walker goes doesn't hide a lone junior" with scenarios {
@@ -1327,22 +1257,17 @@ test "a shift until clear where no walker goes doesn't hide a lone junior" with 
       shift CarPark from 08:00 until clear
     """
   plan_text = one_gate.replace("route", "junction CarPark\nroute") + roster_text
-  with_tool(() => {
-    expect run_command(each("-", "--sheets -"), input: plan_text) == refused(
-      "line 10: no route passes this shift's post, so it needs a clock time, such as "
-        + `"until 10:30", in place of "until clear"`
-    )
-  })
+  expect run_tool(each("-", "--sheets -"), input: plan_text) == refused(
+    "line 10: no route passes this shift's post, so it needs a clock time, such as "
+      + `"until 10:30", in place of "until clear"`
+  )
 }
 
 test "a crossing whose pass was forgotten isn't called covered" with scenarios {
   plan_text = one_gate.replace("route", "crossing Road needs 2\nroute")
     + "marshal Ann\n  shift Gate from 09:00 until clear\n"
-  with_tool(() => {
-    expect run_command(each("-", "--sheets -"), input: plan_text) == refused(
-      `line 2: no route passes crossing "Road" (add a pass to each route that crosses it)`
-    )
-  })
+  expect run_tool(each("-", "--sheets -"), input: plan_text)
+    == refused(`line 2: no route passes crossing "Road" (add a pass to each route that crosses it)`)
 }
 
 test "a rest at 500 km that was meant for 500 m doesn't hide a gap" with scenarios {
@@ -1351,13 +1276,11 @@ test "a rest at 500 km that was meant for 500 m doesn't hide a gap" with scenari
     marshal Ann
       shift Gate from 09:10 until 09:20
     """
-  with_tool(() => {
-    expect run_command(each("-", "--sheets -"), input: one_gate + more) == refused(
-      "line 6: this rest, at 500,000 m, is further along than its route's last pass, at 1,000 m"
-    )
-    expect run_command("-", input: one_gate + more.replace("500 km", "500 m")).stdout
-      .contains("Gate  09:20-09:50  30 min  Loop\n")
-  })
+  expect run_tool(each("-", "--sheets -"), input: one_gate + more) == refused(
+    "line 6: this rest, at 500,000 m, is further along than its route's last pass, at 1,000 m"
+  )
+  expect run_tool("-", input: one_gate + more.replace("500 km", "500 m")).stdout
+    .contains("Gate  09:20-09:50  30 min  Loop\n")
 }
 
 test "a plan that stops just short of being refused is checked as usual" with scenarios {
@@ -1400,9 +1323,7 @@ test "a plan that stops just short of being refused is checked as usual" with sc
     Problems: 1 unsupervised period.
 
     """
-  with_tool(() => {
-    expect run_command("-", input: plan_text) == CommandResult { exit_code: 1, stdout: expected }
-  })
+  expect run_tool("-", input: plan_text) == printed(expected, exit_code: 1)
 }
 
 test "any one problem is enough for exit code 1" with scenarios {
@@ -1422,38 +1343,31 @@ test "any one problem is enough for exit code 1" with scenarios {
     (covered + late, "Problems: 1 late arrival.", 1),
     (covered + late.replace("10:09", "10:10"), "No problems found.", 0),
   )
-  with_tool(() => {
-    run = run_command("-", input: plan_text)
-    expect run.stdout.ends_with("\n{last_line}\n") and run.exit_code == exit_code
-  })
+  run = run_tool("-", input: plan_text)
+  expect run.stdout.ends_with("\n{last_line}\n") and run.exit_code == exit_code
 }
 
 test "a move that can't be timed is refused" with scenarios {
   more =
     "junction Shed\nmarshal Ann\nshift Gate from 8:00 until 9:00\nshift Shed from 9:00 until 9:30"
-  with_tool(() => {
-    expect run_command("-", input: walk + more)
-      == refused(`"Ann" has to go from "Gate" to "Shed", but no route or path joins them`)
-    expect run_command("-", input: walk + more + "\npath Pond to Shed 9998 km")
-      == refused(`"Ann" has to go from "Gate" to "Shed", but they're 10,000 km or more apart`)
-  })
+  expect run_tool("-", input: walk + more)
+    == refused(`"Ann" has to go from "Gate" to "Shed", but no route or path joins them`)
+  expect run_tool("-", input: walk + more + "\npath Pond to Shed 9998 km")
+    == refused(`"Ann" has to go from "Gate" to "Shed", but they're 10,000 km or more apart`)
 }
 
 test "a plan that can't be read gets a message and no report" with scenarios {
-  with_tool(() => {
-    write_file("latin", [0xe9])
-    expect run_command("latin") == refused("the plan isn't UTF-8 text")
-    expect run_command("x") == refused(`"x": no such file or folder`)
-    expect run_command("-", input: "") == refused("the plan has no routes")
-    expect run_command("-", input: walk + "waves \u{1b}")
-      == refused(`line 9: expected a time such as 09:30, but found "\x1b"`)
-    expect run_command("").exit_code == 2
-    expect run_command("--help").stdout.contains("usage")
-  })
+  expect run_tool("latin", files: [("latin", [0xe9])]) == refused("the plan isn't UTF-8 text")
+  expect run_tool("x") == refused(`"x": no such file or folder`)
+  expect run_tool("-", input: "") == refused("the plan has no routes")
+  expect run_tool("-", input: walk + "waves \u{1b}")
+    == refused(`line 9: expected a time such as 09:30, but found "\x1b"`)
+  expect run_tool("").exit_code == 2
+  expect run_tool("--help").stdout.contains("usage")
 }
 
 test "a report that's lost has its own exit code" with scenarios {
-  with_tool(() => {
+  scenarios.run(main, autostart: false, files: [("walk", walk)], () => {
     process = start_command(each("walk", "--sheets walk"))
     process.close_output()
     expect process.wait_for_exit(1m) == 3
@@ -1498,10 +1412,8 @@ test "a plan is read from a file, with CR LF, comments and any capitals" with sc
     Problems: 1 uncovered period, 1 understaffed period.
 
     """
-  with_tool(() => {
-    write_file("walk.plan", plan_text.replace("\n", "\r\n"))
-    expect run_command("walk.plan") == CommandResult { exit_code: 1, stdout: expected }
-  })
+  saved = plan_text.replace("\n", "\r\n")
+  expect run_tool("walk.plan", files: [("walk.plan", saved)]) == printed(expected, exit_code: 1)
 }
 
 test "a wave after midnight needs a marshal to see it off too" with scenarios {
@@ -1547,9 +1459,7 @@ test "a wave after midnight needs a marshal to see it off too" with scenarios {
     Problems: 1 uncovered period, 1 late arrival.
 
     """
-  with_tool(() => {
-    expect run_command("-", input: plan_text) == CommandResult { exit_code: 1, stdout: expected }
-  })
+  expect run_tool("-", input: plan_text) == printed(expected, exit_code: 1)
 }
 
 test "a marshal takes the shortest way, along any routes and paths" with scenarios {
@@ -1603,9 +1513,7 @@ test "a marshal takes the shortest way, along any routes and paths" with scenari
     No problems found.
 
     """
-  with_tool(() => {
-    expect run_command("-", input: plan_text) == CommandResult { exit_code: 0, stdout: expected }
-  })
+  expect run_tool("-", input: plan_text) == printed(expected, exit_code: 0)
 }
 
 test "a sheet is in the order worked, and each shift keeps its own Until" with scenarios {
@@ -1636,10 +1544,7 @@ test "a sheet is in the order worked, and each shift keeps its own Until" with s
     Problems: 2 uncovered periods, 2 late arrivals.
 
     """
-  with_tool(() => {
-    expect run_command("--sheets -", input: plan_text)
-      == CommandResult { exit_code: 1, stdout: expected }
-  })
+  expect run_tool("--sheets -", input: plan_text) == printed(expected, exit_code: 1)
 }
 
 test "an adult's table is in order of time, then of the juniors as written, with posts first"
@@ -1691,10 +1596,7 @@ test "an adult's table is in order of time, then of the juniors as written, with
     Problems: 3 unsupervised periods.
 
     """
-  with_tool(() => {
-    expect run_command("--sheets -", input: plan_text)
-      == CommandResult { exit_code: 1, stdout: expected }
-  })
+  expect run_tool("--sheets -", input: plan_text) == printed(expected, exit_code: 1)
 }
 
 test "a typed end before a typed start is reported ahead of a shift that's too early"
@@ -1704,11 +1606,8 @@ test "a typed end before a typed start is reported ahead of a shift that's too e
       shift Gate from 1:15 until clear
       shift Gate from 23:00 until 01:00
     """
-  with_tool(() => {
-    expect run_command("-", input: one_gate + more) == refused(
-      "line 8: a shift has to end after it starts (after midnight, write 01:00 as 25:00)"
-    )
-  })
+  expect run_tool("-", input: one_gate + more)
+    == refused("line 8: a shift has to end after it starts (after midnight, write 01:00 as 25:00)")
 }
 
 test "a crossing on no route is reported ahead of a shift that's written above it" with scenarios {
@@ -1718,11 +1617,8 @@ test "a crossing on no route is reported ahead of a shift that's written above i
       shift Shed from 08:00 until clear
     crossing Road
     """
-  with_tool(() => {
-    expect run_command("-", input: one_gate + more) == refused(
-      `line 9: no route passes crossing "Road" (add a pass to each route that crosses it)`
-    )
-  })
+  expect run_tool("-", input: one_gate + more)
+    == refused(`line 9: no route passes crossing "Road" (add a pass to each route that crosses it)`)
 }
 
 test "a shift at a post that nothing leads to is refused, if the marshal has to move there"
@@ -1733,10 +1629,8 @@ test "a shift at a post that nothing leads to is refused, if the marshal has to 
       shift Gate from 09:00 until clear
       shift Shed from 10:00 until 11:00
     """
-  with_tool(() => {
-    expect run_command("-", input: one_gate + more)
-      == refused(`"Ann" has to go from "Gate" to "Shed", but no route or path joins them`)
-  })
+  expect run_tool("-", input: one_gate + more)
+    == refused(`"Ann" has to go from "Gate" to "Shed", but no route or path joins them`)
 }
 
 fn squeezed(text: Str) -> Text {
