@@ -1,26 +1,14 @@
 // These tests run the real main on a simulated machine.
 import server/scenarios { CommandResult, run_command, start_command }
+import ./helpers { printed, refused, squeezed }
 import ./model
-import ./parks { one_gate }
-
-// Walkers can be at Gate 09:10-09:35 and 09:50-10:55, and at Pond 09:30-10:15.
-const walk = """
-  junction Gate
-  junction Pond
-  route Loop
-    waves 09:00 09:15
-    pace 10:00 to 20:00 per km
-    pass Gate at 1 km
-    pass Pond at 3 km
-    pass Gate at 5 km
-
-  """
+import ./parks { family, fun_run, one_gate, out_and_back, short_hop, tied_round, walk }
 
 const example_plan: [u8] = embed "../examples/park-walk.plan"
 const example_report: Str = embed "../examples/park-walk.report"
 
 // Runs the real main on a new simulated machine that has just these files.
-fn run_tool(arguments: Str, input: [u8] = [], files: [(Str, [u8])] = []) -> CommandResult {
+pub fn run_tool(arguments: Str, input: [u8] = [], files: [(Str, [u8])] = []) -> CommandResult {
   var ended = CommandResult {}
   scenarios.run(main, autostart: false, files: files, () => {
     ended = run_command(arguments, input)
@@ -29,11 +17,9 @@ fn run_tool(arguments: Str, input: [u8] = [], files: [(Str, [u8])] = []) -> Comm
   ended
 }
 
-fn printed(stdout: Str, exit_code: Int) -> CommandResult { CommandResult { exit_code, stdout } }
-
-fn refused(message: Str) -> CommandResult {
-  CommandResult { exit_code: 2, stderr: "marshal-check: {message}\n" }
-}
+// These skip the machine, for a test that only looks at what's laid out.
+pub fn report_for(plan_text: Str) -> Printout { check(plan_text) }
+pub fn sheets_for(plan_text: Str) -> Printout { check(plan_text, as_sheets: true) }
 
 test "the example has every kind of problem" with scenarios {
   expect run_tool("example", files: [("example", example_plan)])
@@ -423,19 +409,6 @@ test "a junior who moves on and waits without an adult is alone" with scenarios 
   expect run_tool("-", input: plan_text) == printed(expected, exit_code: 1)
 }
 
-// It takes 8.6 minutes to go from Gate to Pond at the slowest walker's pace.
-const short_hop = """
-  junction Gate
-  junction Pond
-  path Gate to Pond 430 m
-  route Long
-    waves 09:00
-    pace 10:00 to 20:00 per km
-    pass Gate at 1.000 km
-    pass Pond at 6.000 km
-
-  """
-
 test "a junior who moves on and waits with an adult isn't alone" with scenarios {
   roster_text = """
     marshal Ann
@@ -591,23 +564,6 @@ test "a move that takes no time needs no adult, but a wait at the same post does
     .contains("Post\n  Cy      09:42-09:47  5 min   Shed\n\n")
 }
 
-const tied_round = """
-  junction Gate
-  junction Pond
-  path Gate to Pond 300 m
-  route Long
-    waves 09:00 09:10
-    pace 09:30 to 14:10 per km
-    pass Gate at 1.000 km
-    pass Pond at 4.000 km
-    pass Gate at 9.000 km
-  marshal Ann
-    pace 10:00 per km
-    shift Gate from 5 min before Long pass 2 until clear of Long
-    shift Pond from 5 min before Long until clear of Long
-    shift Gate from 5 min before Long until clear of Long pass 1
-  """
-
 test "tied shifts are worked in order of their worked-out starts" with scenarios {
   expected = """
     Posts in use
@@ -678,30 +634,6 @@ test "other walkers don't hold a marshal back, and the gap is listed" with scena
   expect run_tool("-", input: plan_text) == printed(expected, exit_code: 1)
 }
 
-const fun_run = """
-  junction Gate
-  crossing "Mill Road" needs 2
-  route "Fun Run"
-    waves 09:00
-    pace 06:30 to 10:10 per km
-    pass Gate at 1.000 km
-    pass "Mill Road" at 3.000 km
-    pass Gate at 8.000 km
-  marshal Di
-    pace 04:00 per km
-    shift Gate from 10 min before "Fun Run" until clear of "Fun Run" pass 1
-    shift "Mill Road" from 0 min before "Fun Run" until clear of "Fun Run"
-    shift Gate from 2 min before "Fun Run" pass 2 until 10:00
-    shift Gate from 10:05 until clear
-  junior Cy
-    pace 04:00 per km
-    shift Gate from 15 min before "Fun Run" pass 1 until clear of "Fun Run" pass 1
-    shift "Mill Road" from 0 min before "Fun Run" until clear
-  junior Eve
-  marshal Flo
-    shift Gate from 10:00 until clear of "Fun Run" pass 1
-  """
-
 test "any start goes with any end, for juniors too" with scenarios {
   expected = """
     Posts in use
@@ -731,19 +663,6 @@ test "any start goes with any end, for juniors too" with scenarios {
     """
   expect run_tool("-", input: fun_run) == printed(expected, exit_code: 1)
 }
-
-const out_and_back = """
-  junction Gate
-  junction Pond
-  route Long
-    waves 09:00
-    pace 10:00 to 15:00 per km
-    pass Gate at 1 km
-    pass Pond at 2 km
-    pass Gate at 3 km
-  marshal Ann
-
-  """
 
 test "a missing pass is reported ahead of a later shift that's too early" with scenarios {
   shifts = """
@@ -851,19 +770,6 @@ test "a name can't put control characters in a sheet's title" {
   expect check(walk + "junior \"Zoë\r\u{1b}[8m\"", as_sheets: true).text
     .starts_with("Zoë\u{fffd}\u{fffd}[8m (junior): none\n\n")
 }
-
-// Walkers can be at Gate 09:05-09:07:30, and at Pond 09:25-09:37:30.
-const family = """
-  junction Gate
-  junction Pond
-  path Gate to Pond 400 m
-  route Family
-    waves 09:00
-    pace 10:00 to 15:00 per km
-    pass Gate at 0.500 km
-    pass Pond at 2.500 km
-
-  """
 
 const packing_dev = """
   marshal Dev
@@ -1631,10 +1537,6 @@ test "a shift at a post that nothing leads to is refused, if the marshal has to 
     """
   expect run_tool("-", input: one_gate + more)
     == refused(`"Ann" has to go from "Gate" to "Shed", but no route or path joins them`)
-}
-
-fn squeezed(text: Str) -> Text {
-  text.lines().map(row => row.words().list().join(" ")).join("\n")
 }
 
 test "the whole report matches a slow model's" (seed: u64) {
