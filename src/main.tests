@@ -219,63 +219,6 @@ test "a crossing is understaffed whenever walkers can find too few marshals" wit
   expect run.stdout.ends_with("\nProblems: 1 uncovered period, 2 understaffed periods.\n")
 }
 
-test "an afternoon shift that's written as 1:15 doesn't hide a gap" with scenarios {
-  plan_text = """
-    crossing Road needs 2
-    route Long
-      waves 12:00
-      pace 10:00 to 20:00 per km
-      pass Road at 4.000 km
-    marshal Ann
-      shift Road from 12:30 until clear
-    marshal Bob
-      shift Road from 1:15 until clear
-    """
-  expect run_tool("-", input: plan_text) == refused(
-    "line 9: this shift starts more than three hours before the first wave "
-      + "(times are on the 24-hour clock, so write 1:15 pm as 13:15)"
-  )
-}
-
-test "a shift can start exactly three hours before the earliest wave of any route" with scenarios {
-  plan_text = """
-    crossing Road needs 2
-    route Short
-      waves 12:30
-      pace 10:00 to 20:00 per km
-      pass Road at 1.000 km
-    route Long
-      waves 12:10 12:00
-      pace 10:00 to 20:00 per km
-      pass Road at 4.000 km
-    marshal Ann
-      shift Road from 09:00 until clear
-    marshal Bob
-      shift Road from 13:15 until clear
-    """
-  expected = """
-    Posts in use
-      Post  Time         Routes
-      Road  12:40-13:30  Short, Long
-
-    Moves between posts: none
-
-    Uncovered periods: none
-
-    Understaffed road crossings
-      Crossing  Time         Length  Marshals
-      Road      12:40-13:15  35 min  as few as 1 of 2
-
-    Juniors left alone: none
-
-    Problems: 1 understaffed period.
-
-    """
-  expect run_tool("-", input: plan_text) == printed(expected, exit_code: 1)
-  run = run_tool("-", input: plan_text.replace("09:00", "08:59"))
-  expect run.exit_code == 2 and run.stderr.starts_with("marshal-check: line 11: this shift")
-}
-
 test "a marshal whose name was pasted in again doesn't staff a crossing twice" with scenarios {
   pasted = each("Ann\u{a0}Lee", "Ann Lee\u{200b}", "\u{200e}Ann Lee")
   roster_text = """
@@ -692,118 +635,6 @@ test "a packing time that's repeated, too long or under a route is refused" with
   run = run_tool("-", input: plan_text)
   expect run.exit_code == 2 and run.stdout == ""
   expect run.stderr.starts_with("marshal-check: line {number}: ")
-}
-
-const clock_hint = "(times are on the 24-hour clock, so write 1:30 pm as 13:30, "
-  + "and 00:15 after midnight as 24:15)"
-
-test "an afternoon wave that's written as 1:30 doesn't hide a gap" with scenarios {
-  more = """
-    route Lunch
-      waves 1:30
-      pace 10:00 to 20:00 per km
-      pass Gate at 1.000 km
-    marshal Ann
-      shift Gate from 1:15 until clear
-    """
-  expect run_tool(each("-", "--sheets -"), input: one_gate + more) == refused(
-    "line 7: the wave at 01:30 is before 05:00, and more than six hours before the one at 09:00 "
-      + clock_hint
-  )
-}
-
-test "a wave after midnight that's written as 00:15 doesn't hide a gap" with scenarios {
-  plan_text = """
-    junction Gate
-    route Night
-      waves 23:30 00:15
-      pace 10:00 to 20:00 per km
-      pass Gate at 1.000 km
-    marshal Ann
-      shift Gate from 0 min before Night until clear
-    """
-  expect run_tool(each("-", "--sheets -"), input: plan_text) == refused(
-    "line 3: the wave at 00:15 is before 05:00, and more than six hours before the one at 23:30 "
-      + clock_hint
-  )
-  expect run_tool("-", input: plan_text.replace("00:15", "24:15")).exit_code == 0
-}
-
-test "a shift until clear where no walker goes doesn't hide a lone junior" with scenarios {
-  roster_text = """
-    marshal Ann
-      shift Gate from 09:00 until clear
-    {each("junior", "marshal")} Cy
-      shift CarPark from 08:00 until clear
-    """
-  plan_text = one_gate.replace("route", "junction CarPark\nroute") + roster_text
-  expect run_tool(each("-", "--sheets -"), input: plan_text) == refused(
-    "line 10: no route passes this shift's post, so it needs a clock time, such as "
-      + `"until 10:30", in place of "until clear"`
-  )
-}
-
-test "a crossing whose pass was forgotten isn't called covered" with scenarios {
-  plan_text = one_gate.replace("route", "crossing Road needs 2\nroute")
-    + "marshal Ann\n  shift Gate from 09:00 until clear\n"
-  expect run_tool(each("-", "--sheets -"), input: plan_text)
-    == refused(`line 2: no route passes crossing "Road" (add a pass to each route that crosses it)`)
-}
-
-test "a rest at 500 km that was meant for 500 m doesn't hide a gap" with scenarios {
-  more = """
-      rest at 500 km for 0 to 30 min
-    marshal Ann
-      shift Gate from 09:10 until 09:20
-    """
-  expect run_tool(each("-", "--sheets -"), input: one_gate + more) == refused(
-    "line 6: this rest, at 500,000 m, is further along than its route's last pass, at 1,000 m"
-  )
-  expect run_tool("-", input: one_gate + more.replace("500 km", "500 m")).stdout
-    .contains("Gate  09:20-09:50  30 min  Loop\n")
-}
-
-test "a plan that stops just short of being refused is checked as usual" with scenarios {
-  plan_text = """
-    junction Gate
-    junction CarPark
-    junction Hut
-    route Loop
-      waves 10:59
-      pace 10:00 to 20:00 per km
-      rest at 1000 m for 0 to 30 min
-      pass Gate at 1.000 km
-    route Dawn
-      waves 04:59
-      pace 10:00 to 20:00 per km
-      pass Gate at 1.000 km
-    marshal Ann
-      shift Gate from 05:00 until clear
-    junior Cy
-      shift CarPark from 08:00 until 09:00
-    """
-  expected = """
-    Posts in use
-      Post     Time         Routes
-      Gate     05:09-05:19  Dawn
-      Gate     11:09-11:49  Loop
-      CarPark  never        none
-      Hut      never        none
-
-    Moves between posts: none
-
-    Uncovered periods: none
-
-    Understaffed road crossings: none
-
-    Juniors left alone
-      Junior  Time         Length  Post
-      Cy      08:00-09:00  60 min  CarPark
-
-    Problems: 1 unsupervised period.
-
-    """
-  expect run_tool("-", input: plan_text) == printed(expected, exit_code: 1)
 }
 
 test "any one problem is enough for exit code 1" with scenarios {

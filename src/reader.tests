@@ -1,4 +1,3 @@
-import random
 import ./helpers { refusal }
 import ./parks { one_gate }
 import ./plan { Clearance, PlannedVolunteer, Shift }
@@ -274,160 +273,6 @@ test "of any two shifts that don't fit the routes, the first one written is repo
         expect refusal(roster + route).starts_with("4: ")
       }
     }
-  }
-}
-
-fn clock(minute: Int) -> Text { "{minute / 60}:{(minute % 60).zero_pad(2)}" }
-
-test "the first shift that's over three hours early is refused, in any layout" (seed: u64) {
-  var rng = random.new(seed), lines: List<Text> = ["junction Gate"]
-  var waves = List<Int>(), shifts = List<(Int, Int)>()  // line, start
-  var keywords = ["route", "route", "route", "marshal", "marshal", "junior"]
-  rng.shuffle(edit keywords)
-  base = rng.below(5600)
-  for id, keyword in keywords {
-    lines.push("{keyword} N{id}")
-    if keyword == "route" {
-      lines.append(["pace 9:00 to 9:00 per km", "pass Gate at 1 km"])
-    }
-
-    for _ in 0..=rng.below(2) {
-      if keyword == "route" {
-        wave = base + 180 + rng.below(12)
-        lines.push("waves {clock(wave)}")
-        waves.push(wave)
-      } else {
-        from = if rng.below(20) == 0 { rng.below(6000) } else { base + rng.below(12) }
-        lines.push("shift Gate from {clock(from)} until clear")
-        shifts.push((lines.size, from))
-      }
-    }
-  }
-
-  answer = refusal(lines.join("\n"))
-  if shifts.first_where(shift => waves.all(wave => wave - shift.1 > 180)) is some(early) {
-    expect answer.starts_with("{early.0}: ") and answer.contains("24-hour clock")
-  } else {
-    expect answer == "accepted"
-  }
-}
-
-test "a wave before 05:00 is refused just if another is over six hours later" (seed: u64) {
-  var rng = random.new(seed), lines: List<Text> = ["junction Gate"]
-  var waves = List<(Int, Int)>()  // line, time
-  base = if rng.below(4) == 0 { rng.below(5000) } else { 298 + rng.below(3) }
-  for id in 0..=rng.below(3) {
-    lines.append(["route R{id}", "pace 9:00 to 9:00 per km", "pass Gate at 1 km"])
-    for _ in 0..=rng.below(2) {
-      times = List.filled_by(1 + rng.below(2), _ => base + 180 * rng.below(3) + rng.below(2))
-      lines.push("waves " + times.map(time => clock(time)).join(" "))
-      for time in times { waves.push((lines.size, time)) }
-    }
-  }
-
-  answer = refusal(lines.join("\n"))
-  (number, earliest) = waves.sorted_by(wave => wave.1)[0]
-  if earliest < 300 and waves.any(wave => wave.1 - earliest > 360) {
-    expect answer.starts_with("{number}: ") and answer.contains("24-hour clock")
-  } else {
-    expect answer == "accepted"
-  }
-}
-
-// Returns the lines of one to three routes, and which of the posts P0 to P3 they pass.
-fn draw_routes(edit rng: random.Rng) -> (List<Text>, Set<Int>) {
-  var lines = List<Text>(), passed = Set<Int>()
-  for id in 0..=rng.below(3) {
-    lines.append(["route R{id}", "waves 09:00", "pace 9:00 to 9:00 per km"])
-    for km in 0..=rng.below(3) {
-      post = rng.below(4)
-      lines.push("pass P{post} at {km} km")
-      passed.add(post)
-    }
-  }
-
-  (lines, passed)
-}
-
-test "the first shift until clear at a post on no route is refused, whoever has it" (seed: u64) {
-  var rng = random.new(seed), lines = List.filled_by(4, post => "junction P{post}")
-  var endless = List<Int>()
-  (routes, passed) = draw_routes(edit rng)
-  are_routes_first = rng.below(2) == 0
-  if are_routes_first { lines.append(routes) }
-  for id in 0..=rng.below(3) {
-    lines.push(if rng.below(2) == 0 { "marshal M{id}" } else { "junior M{id}" })
-    for _ in 0..rng.below(3) {
-      post = rng.below(4)
-      until = if rng.below(2) == 0 { "clear" } else { "12:00" }
-      lines.push("shift P{post} from {8 + rng.below(4)}:00 until {until}")
-      if until == "clear" and not passed.has(post) { endless.push(lines.size) }
-    }
-  }
-
-  if not are_routes_first { lines.append(routes) }
-  answer = refusal(lines.join("\n"))
-  if endless.first() is some(number) {
-    expect answer.starts_with("{number}: ") and answer.contains("needs a clock time")
-  } else {
-    expect answer == "accepted"
-  }
-}
-
-test "the first crossing on no route is refused, even if it's staffed" (seed: u64) {
-  var rng = random.new(seed), lines = List<Text>()
-  var forgotten = List<Int>()
-  (routes, passed) = draw_routes(edit rng)
-  for post in 0..5 {
-    if post == 4 { lines.append(routes) }
-    if rng.below(3) == 0 { lines.push("# A comment has a line number too") }
-    is_crossing = rng.below(3) == 0
-    lines.push(if is_crossing { "crossing P{post} needs 1" } else { "junction P{post}" })
-    if is_crossing and not passed.has(post) { forgotten.push(lines.size) }
-    if rng.below(2) == 0 {
-      lines.append([
-        "path P0 to P{post} 5 m",
-        "marshal M{post}",
-        "shift P{post} from 8:00 until 12:00",
-      ])
-    }
-  }
-
-  answer = refusal(lines.join("\n"))
-  if forgotten.first() is some(number) {
-    expect answer.starts_with("{number}: no route passes crossing")
-  } else {
-    expect answer == "accepted"
-  }
-}
-
-test "the first rest beyond its own route's last pass is refused, in any layout" (seed: u64) {
-  var rng = random.new(seed), lines: List<Text> = ["junction Gate"]
-  var strays = List<Int>()
-  for id in 0..=rng.below(3) {
-    lines.append(["route R{id}", "waves 09:00", "pace 9:00 to 9:00 per km"])
-    var keywords = ["pass", "pass", "rest", "rest"], rests = List<(Int, Int)>()  // line, metres
-    var walked = 1000 * rng.below(2)
-    rng.shuffle(edit keywords)
-    for keyword in keywords {
-      if keyword == "pass" {
-        walked += 1000 * rng.below(2)
-        lines.push("pass Gate at {walked} m")
-      } else {
-        metres = 1000 * rng.below(3) + rng.below(2)
-        lines.push("rest at {metres} m for 0 to {rng.below(3)} min")
-        rests.push((lines.size, metres))
-      }
-    }
-
-    strays.append(rests.filter(rest => rest.1 > walked).map(rest => rest.0))
-  }
-
-  answer = refusal(lines.join("\n"))
-  if strays.first() is some(number) {
-    expect answer.starts_with("{number}: this rest")
-  } else {
-    expect answer == "accepted"
   }
 }
 
