@@ -26,6 +26,17 @@ fn draw_routes(edit rng: random.Rng) -> (List<Text>, Set<Int>) {
   (lines, passed)
 }
 
+// Expects the plan to be refused at this line, with a message that has this opening and this hint.
+// If there's no such line, it has to be accepted.
+fn expect_refused_at(line_number: Int?, lines: [Text], opening: Str, hint: Str = "") {
+  answer = refusal(lines.join("\n"))
+  if line_number is some(number) {
+    expect answer.starts_with("{number}: {opening}") and answer.contains(hint)
+  } else {
+    expect answer == "accepted"
+  }
+}
+
 // A wave on the wrong clock
 
 test "an afternoon wave that's written as 1:30 doesn't hide a gap" with scenarios {
@@ -73,13 +84,14 @@ test "a wave before 05:00 is refused just if another is over six hours later" (s
     }
   }
 
-  answer = refusal(lines.join("\n"))
   (number, earliest) = waves.sorted_by(wave => wave.1)[0]
-  if earliest < 300 and waves.any(wave => wave.1 - earliest > 360) {
-    expect answer.starts_with("{number}: ") and answer.contains("24-hour clock")
-  } else {
-    expect answer == "accepted"
-  }
+  is_wrong = earliest < 300 and waves.any(wave => wave.1 - earliest > 360)
+  expect_refused_at(
+    if is_wrong { number } else { none },
+    lines,
+    "the wave at",
+    hint: "24-hour clock",
+  )
 }
 
 // A shift that starts too early
@@ -166,12 +178,8 @@ test "the first shift that's over three hours early is refused, in any layout" (
     }
   }
 
-  answer = refusal(lines.join("\n"))
-  if shifts.first_where(shift => waves.all(wave => wave - shift.1 > 180)) is some(early) {
-    expect answer.starts_with("{early.0}: ") and answer.contains("24-hour clock")
-  } else {
-    expect answer == "accepted"
-  }
+  early = shifts.first_where(shift => waves.all(wave => wave - shift.1 > 180))
+  expect_refused_at(early.map(shift => shift.0), lines, "this shift starts", hint: "24-hour clock")
 }
 
 // A shift until clear at a post on no route
@@ -207,12 +215,7 @@ test "the first shift until clear at a post on no route is refused, whoever has 
   }
 
   if not are_routes_first { lines.append(routes) }
-  answer = refusal(lines.join("\n"))
-  if endless.first() is some(number) {
-    expect answer.starts_with("{number}: ") and answer.contains("needs a clock time")
-  } else {
-    expect answer == "accepted"
-  }
+  expect_refused_at(endless.first(), lines, "no route passes", hint: "needs a clock time")
 }
 
 // A crossing on no route
@@ -243,12 +246,7 @@ test "the first crossing on no route is refused, even if it's staffed" (seed: u6
     }
   }
 
-  answer = refusal(lines.join("\n"))
-  if forgotten.first() is some(number) {
-    expect answer.starts_with("{number}: no route passes crossing")
-  } else {
-    expect answer == "accepted"
-  }
+  expect_refused_at(forgotten.first(), lines, "no route passes crossing")
 }
 
 // A rest beyond its route's last pass
@@ -288,12 +286,7 @@ test "the first rest beyond its own route's last pass is refused, in any layout"
     strays.append(rests.filter(rest => rest.1 > walked).map(rest => rest.0))
   }
 
-  answer = refusal(lines.join("\n"))
-  if strays.first() is some(number) {
-    expect answer.starts_with("{number}: this rest")
-  } else {
-    expect answer == "accepted"
-  }
+  expect_refused_at(strays.first(), lines, "this rest")
 }
 
 // All five
