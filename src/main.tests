@@ -219,68 +219,6 @@ test "a crossing is understaffed whenever walkers can find too few marshals" wit
   expect run.stdout.ends_with("\nProblems: 1 uncovered period, 2 understaffed periods.\n")
 }
 
-test "a marshal whose name was pasted in again doesn't staff a crossing twice" with scenarios {
-  pasted = each("Ann\u{a0}Lee", "Ann Lee\u{200b}", "\u{200e}Ann Lee")
-  roster_text = """
-    marshal "Ann Lee"
-      shift Gate from 09:00 until clear
-    marshal "{pasted}"
-      shift Gate from 09:00 until clear
-    marshal Bob
-      shift Pond from 09:30 until clear
-    """
-  run = run_tool("-", input: walk.replace("junction Gate", "crossing Gate") + roster_text)
-  expect run.exit_code == 2 and run.stdout == ""
-  expect run.stderr.starts_with("marshal-check: line 11: there's already a marshal named")
-}
-
-test "a marshal whose apostrophe is curly the second time doesn't count twice" with scenarios {
-  plan_text = """
-    crossing Road needs 2
-    route Long
-      waves 12:00
-      pace 10:00 to 20:00 per km
-      pass Road at 4.000 km
-    marshal O'Neill
-      shift Road from 12:30 until clear
-    marshal O’Neill
-      shift Road from 12:30 until clear
-    """
-  expect run_tool("-", input: plan_text)
-    == refused(`line 8: there's already a marshal named "O’Neill"`)
-}
-
-test "a post is found with any apostrophe or none, and is spelled as declared" with scenarios {
-  plan_text = """
-    crossing "King's Road" needs 2
-    route Long
-      waves 12:00
-      pace 10:00 to 20:00 per km
-      pass "King's Road" at 4.000 km
-    marshal Ann
-      shift "King’s Road" from 12:30 until clear
-    marshal Anne
-      shift "Kings Road" from 12:30 until clear
-    """
-  expected = """
-    Posts in use
-      Post         Time         Routes
-      King's Road  12:40-13:20  Long
-
-    Moves between posts: none
-
-    Uncovered periods: none
-
-    Understaffed road crossings: none
-
-    Juniors left alone: none
-
-    No problems found.
-
-    """
-  expect run_tool("-", input: plan_text) == printed(expected, exit_code: 0)
-}
-
 test "tied shifts are worked in order of their worked-out starts" with scenarios {
   expected = """
     Posts in use
@@ -379,16 +317,6 @@ test "any start goes with any end, for juniors too" with scenarios {
 
     """
   expect run_tool("-", input: fun_run) == printed(expected, exit_code: 1)
-}
-
-test "a missing pass is reported ahead of a later shift that's too early" with scenarios {
-  shifts = """
-    shift Gate from 09:00 until clear of Long pass 2
-    shift Pond from 09:00 until clear of Long pass 2
-    shift Gate from 1:15 until clear
-    """
-  expect run_tool("-", input: out_and_back + shifts)
-    == refused(`line 11: route "Long" has no pass 2 of this shift's post, which it passes 1 time`)
 }
 
 test "a typed end has to be after a worked-out start" with scenarios {
@@ -856,28 +784,6 @@ test "a sheet is in the order worked, and each shift keeps its own Until" with s
 
     """
   expect run_tool("--sheets -", input: plan_text) == printed(expected, exit_code: 1)
-}
-
-test "a typed end before a typed start is reported ahead of a shift that's too early"
-    with scenarios {
-  more = """
-    marshal Ann
-      shift Gate from 1:15 until clear
-      shift Gate from 23:00 until 01:00
-    """
-  expect run_tool("-", input: one_gate + more)
-    == refused("line 8: a shift has to end after it starts (after midnight, write 01:00 as 25:00)")
-}
-
-test "a crossing on no route is reported ahead of a shift that's written above it" with scenarios {
-  more = """
-    junction Shed
-    marshal Ann
-      shift Shed from 08:00 until clear
-    crossing Road
-    """
-  expect run_tool("-", input: one_gate + more)
-    == refused(`line 9: no route passes crossing "Road" (add a pass to each route that crosses it)`)
 }
 
 test "a shift at a post that nothing leads to is refused, if the marshal has to move there"

@@ -1,6 +1,8 @@
 import random
-import ./helpers { refusal }
-import ./parks { one_gate }
+import server/scenarios
+import ./helpers { printed, refusal, refused }
+import ./main { run_tool }
+import ./parks { one_gate, walk }
 import ./plan { Footpath }
 import ./reader
 
@@ -84,4 +86,66 @@ test "names are the same just if they read the same, however they're typed" (see
 
   expect reader.read("{one_gate}junction \"{name}\"\npath Gate to \"{same}\" 5 m").paths
     == [Footpath { from: 0, to: 1, length: 5 }]
+}
+
+test "a marshal whose name was pasted in again doesn't staff a crossing twice" with scenarios {
+  pasted = each("Ann\u{a0}Lee", "Ann Lee\u{200b}", "\u{200e}Ann Lee")
+  roster_text = """
+    marshal "Ann Lee"
+      shift Gate from 09:00 until clear
+    marshal "{pasted}"
+      shift Gate from 09:00 until clear
+    marshal Bob
+      shift Pond from 09:30 until clear
+    """
+  run = run_tool("-", input: walk.replace("junction Gate", "crossing Gate") + roster_text)
+  expect run.exit_code == 2 and run.stdout == ""
+  expect run.stderr.starts_with("marshal-check: line 11: there's already a marshal named")
+}
+
+test "a marshal whose apostrophe is curly the second time doesn't count twice" with scenarios {
+  plan_text = """
+    crossing Road needs 2
+    route Long
+      waves 12:00
+      pace 10:00 to 20:00 per km
+      pass Road at 4.000 km
+    marshal O'Neill
+      shift Road from 12:30 until clear
+    marshal O’Neill
+      shift Road from 12:30 until clear
+    """
+  expect run_tool("-", input: plan_text)
+    == refused(`line 8: there's already a marshal named "O’Neill"`)
+}
+
+test "a post is found with any apostrophe or none, and is spelled as declared" with scenarios {
+  plan_text = """
+    crossing "King's Road" needs 2
+    route Long
+      waves 12:00
+      pace 10:00 to 20:00 per km
+      pass "King's Road" at 4.000 km
+    marshal Ann
+      shift "King’s Road" from 12:30 until clear
+    marshal Anne
+      shift "Kings Road" from 12:30 until clear
+    """
+  expected = """
+    Posts in use
+      Post         Time         Routes
+      King's Road  12:40-13:20  Long
+
+    Moves between posts: none
+
+    Uncovered periods: none
+
+    Understaffed road crossings: none
+
+    Juniors left alone: none
+
+    No problems found.
+
+    """
+  expect run_tool("-", input: plan_text) == printed(expected, exit_code: 0)
 }

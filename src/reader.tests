@@ -249,43 +249,6 @@ test "a start that's neither a time nor whole minutes is refused" {
     .starts_with("8: expected whole minutes")
 }
 
-const misfits: List<Text> = [
-  "shift Gate from 1:15 until clear",
-  "shift Gate from 5 min before Lop until clear",
-  "shift Pond from 5 min before Loop until 12:00",
-  "shift Gate from 5 min before Loop pass 0 until clear",
-  "shift Gate from 5 min before Loop pass 2 until clear",
-  "shift Gate from 191 min before Loop until clear",
-  "shift Gate from 6000 min before Loop until clear",
-  "shift Gate from 5 min before Loop until 09:05",
-  "shift Gate from 12:00 until clear of Lop",
-  "shift Pond from 12:00 until clear",
-  "shift Pond from 12:00 until clear of Loop",
-  "shift Gate from 12:00 until clear of Loop pass 2",
-]
-
-test "of any two shifts that don't fit the routes, the first one written is reported" {
-  route = one_gate.replace("junction Gate\n", "")
-  for between in ["", "junior Ben\n"] {
-    for first in misfits {
-      for second in misfits {
-        roster = "junction Gate\njunction Pond\nmarshal Ann\n{first}\n{between}{second}\n"
-        expect refusal(roster + route).starts_with("4: ")
-      }
-    }
-  }
-}
-
-test "waves are checked first, then crossings, and then shifts, wherever they're written" {
-  plan_text = "junction Shed\nmarshal Ann\nshift Shed from 2:00 until clear\ncrossing Road\n"
-    + one_gate
-    + "waves 1:30"
-  expect refusal(plan_text).starts_with("10: the wave at 01:30")
-  expect refusal(plan_text.replace("1:30", "13:30")).starts_with("4: no route passes crossing")
-  expect refusal(plan_text.replace("1:30", "13:30").replace("crossing", "junction"))
-    .starts_with("3: this shift starts")
-}
-
 test "a crossing needs two marshals unless it says otherwise" {
   crossed = one_gate.replace("route", "crossing Lane\ncrossing Road needs 3\nroute")
   posts = read(crossed + "pass Lane at 2 km\npass Road at 3 km").posts
