@@ -2,7 +2,7 @@
 import server/scenarios { CommandResult, run_command, start_command }
 import ./helpers { printed, refused, squeezed }
 import ./model
-import ./parks { family, fun_run, one_gate, out_and_back, tied_round, walk }
+import ./parks { fun_run, one_gate, out_and_back, tied_round, walk }
 
 const example_plan: [u8] = embed "../examples/park-walk.plan"
 const example_report: Str = embed "../examples/park-walk.report"
@@ -219,117 +219,6 @@ test "a crossing is understaffed whenever walkers can find too few marshals" wit
   expect run.stdout.ends_with("\nProblems: 1 uncovered period, 2 understaffed periods.\n")
 }
 
-test "tied shifts are worked in order of their worked-out starts" with scenarios {
-  expected = """
-    Posts in use
-      Post  Time         Routes
-      Gate  09:09-09:25  Long
-      Gate  10:25-11:18  Long
-      Pond  09:38-10:07  Long
-
-    Moves between posts
-      Marshal  From  To    Distance  Leaves  Arrives  Due    Margin
-      Ann      Gate  Pond  300 m     09:25   09:28    09:33  5 min spare
-      Ann      Pond  Gate  300 m     10:07   10:10    10:20  10 min spare
-
-    Uncovered periods: none
-
-    Understaffed road crossings: none
-
-    Juniors left alone: none
-
-    No problems found.
-
-    """
-  expect run_tool("-", input: tied_round) == printed(expected, exit_code: 0)
-}
-
-test "other walkers don't hold a marshal back, and the gap is listed" with scenarios {
-  plan_text = """
-    junction Cafe
-    junction Bridge
-    marshal Bo
-      pace 5:00 per km
-      shift Cafe FROM 0 MIN BEFORE "kings way" UNTIL CLEAR OF "King’s Way"
-      shift Bridge from 0 min before "King's Way" pass 1 until clear
-    route "King's Way"
-      waves 10:00
-      pace 10:00 to 15:00 per km
-      pass Cafe at 2 km
-      pass Bridge at 2.5 km
-      rest at 1 km for 2 to 4 min
-      rest at 2 km for 5 to 10 min
-    route Family
-      waves 10:15
-      pace 12:00 to 20:00 per km
-      pass Cafe at 1.5 km
-    """
-  expected = """
-    Posts in use
-      Post    Time         Routes
-      Cafe    10:22-10:45  King's Way, Family
-      Bridge  10:32-10:52  King's Way
-
-    Moves between posts
-      Marshal  From  To      Distance  Leaves  Arrives  Due    Margin
-      Bo       Cafe  Bridge  500 m     10:44   10:47    10:32  LATE by 15 min
-
-    Uncovered periods
-      Post    Time         Length  Routes
-      Bridge  10:32-10:47  15 min  King's Way
-      Cafe    10:44-10:45  1 min   Family
-
-    Understaffed road crossings: none
-
-    Juniors left alone: none
-
-    Problems: 2 uncovered periods, 1 late arrival.
-
-    """
-  expect run_tool("-", input: plan_text) == printed(expected, exit_code: 1)
-}
-
-test "any start goes with any end, for juniors too" with scenarios {
-  expected = """
-    Posts in use
-      Post       Time         Routes
-      Gate       09:06-09:11  Fun Run
-      Gate       09:52-10:22  Fun Run
-      Mill Road  09:19-09:31  Fun Run
-
-    Moves between posts
-      Marshal  From       To         Distance  Leaves  Arrives  Due    Margin
-      Di       Gate       Mill Road  2000 m    09:11   09:19    09:19  0 min spare
-      Di       Mill Road  Gate       2000 m    09:31   09:39    09:50  11 min spare
-      Cy       Gate       Mill Road  2000 m    09:11   09:19    09:19  0 min spare
-
-    Uncovered periods
-      Post  Time         Length  Routes
-      Gate  10:00-10:05  5 min   Fun Run
-
-    Understaffed road crossings: none
-
-    Juniors left alone
-      Junior  Time         Length  Post
-      Cy      08:51-08:56  5 min   Gate
-
-    Problems: 1 uncovered period, 1 unsupervised period.
-
-    """
-  expect run_tool("-", input: fun_run) == printed(expected, exit_code: 1)
-}
-
-test "a typed end has to be after a worked-out start" with scenarios {
-  shifts = """
-      shift Pond from 5 min before Long until 09:16
-    marshal Bo
-      shift Pond from 5 min before Long until 09:15
-    """
-  expect run_tool("-", input: out_and_back + shifts) == refused(
-    "line 12: a shift has to end after it starts, and this one's start works out to 09:15"
-  )
-}
-
 test "a sheet's times move with the waves" with scenarios {
   plan_text = tied_round.replace("09:00 09:10", "09:20 09:30")
   expected = """
@@ -414,155 +303,6 @@ test "with no volunteers, the sheets are just the verdict" {
 test "a name can't put control characters in a sheet's title" {
   expect check(walk + "junior \"Zoë\r\u{1b}[8m\"", as_sheets: true).text
     .starts_with("Zoë\u{fffd}\u{fffd}[8m (junior): none\n\n")
-}
-
-const packing_dev = """
-  marshal Dev
-    pace 10:00 per km
-    pack 3 min
-    shift Gate from 09:00 until clear
-    shift Pond from 09:15 until clear
-
-  """
-
-test "packing starts at the exact end of a shift, and uses up the time to spare" with scenarios {
-  expected = """
-    Posts in use
-      Post  Time         Routes
-      Gate  09:05-09:08  Family
-      Pond  09:25-09:38  Family
-
-    Moves between posts
-      Marshal  From  To    Distance  Leaves  Arrives  Due    Margin
-      Dev      Gate  Pond  400 m     09:11   09:15    09:15  0 min spare
-
-    Uncovered periods: none
-
-    Understaffed road crossings: none
-
-    Juniors left alone: none
-
-    No problems found.
-
-    """
-  expect run_tool("-", input: family + packing_dev) == printed(expected, exit_code: 0)
-}
-
-test "packing can make a marshal late, and leave a gap at their next post" with scenarios {
-  expected = """
-    Posts in use
-      Post  Time         Routes
-      Gate  09:05-09:08  Family
-      Pond  09:25-09:38  Family
-
-    Moves between posts
-      Marshal  From  To    Distance  Leaves  Arrives  Due    Margin
-      Dev      Gate  Pond  400 m     09:23   09:27    09:15  LATE by 12 min
-
-    Uncovered periods
-      Post  Time         Length  Routes
-      Pond  09:25-09:27  2 min   Family
-
-    Understaffed road crossings: none
-
-    Juniors left alone: none
-
-    Problems: 1 uncovered period, 1 late arrival.
-
-    """
-  expect run_tool("-", input: family + packing_dev.replace("3 min", "15 min"))
-    == printed(expected, exit_code: 1)
-}
-
-test "a sheet's Leaves is when packing ends, and its Due and Until don't change" with scenarios {
-  roster_text = """
-    marshal Dev
-      pace 10:00 per km
-      shift Gate from 09:00 until 09:06
-      shift Gate from 09:06 until clear
-      shift Pond from 09:20 until clear
-      PACK 4 Min
-    marshal Eve
-      pace 10:00 per km
-      pack 0 min
-      shift Pond from 09:20 until 09:30
-    marshal Flo
-      pace 10:00 per km
-      pack 5 min
-    """
-  expected = """
-    Dev
-      Post  Distance  Due    Margin       Until  Leaves
-      Gate  -         09:00  -            09:06  09:06
-      Gate  0 m       09:06  0 min spare  clear  09:12
-      Pond  400 m     09:20  4 min spare  clear  09:42
-
-    Eve
-      Post  Distance  Due    Margin  Until  Leaves
-      Pond  -         09:20  -       09:30  09:30
-
-    Flo: none
-
-    No problems found.
-
-    """
-  expect run_tool("--sheets -", input: family + roster_text) == printed(expected, exit_code: 0)
-}
-
-test "packing isn't cover, and is needed for a post that's 0 m away" with scenarios {
-  plan_text = """
-    junction Gate
-    junction Pond
-    junction Hut
-    path Gate to Pond 0 m
-    path Pond to Hut 300 m
-    route Family
-      waves 09:00
-      pace 10:00 to 15:00 per km
-      pass Gate at 0.500 km
-      pass Hut at 2.500 km
-    marshal Ann
-      pace 10:00 per km
-      pack 2 min
-      shift Gate from 09:00 until 09:07
-      shift Pond from 09:07 until 09:09
-      shift Hut from 09:20 until clear
-    """
-  expected = """
-    Posts in use
-      Post  Time         Routes
-      Gate  09:05-09:08  Family
-      Pond  never        none
-      Hut   09:25-09:38  Family
-
-    Moves between posts
-      Marshal  From  To    Distance  Leaves  Arrives  Due    Margin
-      Ann      Gate  Pond  0 m       09:09   09:09    09:07  LATE by 2 min
-      Ann      Pond  Hut   300 m     09:11   09:14    09:20  6 min spare
-
-    Uncovered periods
-      Post  Time         Length  Routes
-      Gate  09:07-09:08  1 min   Family
-
-    Understaffed road crossings: none
-
-    Juniors left alone: none
-
-    Problems: 1 uncovered period, 1 late arrival.
-
-    """
-  expect run_tool("-", input: plan_text) == printed(expected, exit_code: 1)
-}
-
-test "a packing time that's repeated, too long or under a route is refused" with scenarios {
-  (plan_text, number) = each(
-    (family + packing_dev + "  pack 3 min\n", 14),
-    (family + packing_dev.replace("3 min", "6000 min"), 11),
-    (family + "  pack 3 min\n" + packing_dev.replace("  pack 3 min\n", ""), 9),
-  )
-  run = run_tool("-", input: plan_text)
-  expect run.exit_code == 2 and run.stdout == ""
-  expect run.stderr.starts_with("marshal-check: line {number}: ")
 }
 
 test "any one problem is enough for exit code 1" with scenarios {

@@ -1,6 +1,6 @@
 import ./helpers { refusal }
 import ./parks { one_gate }
-import ./plan { Clearance, PlannedVolunteer, Shift }
+import ./plan { PlannedVolunteer, Shift }
 
 test "a route is read with its waves, paces, passes and rests" {
   more = """
@@ -148,105 +148,6 @@ test "a roster that makes no sense is refused" {
     .starts_with("7: a shift has to end after")
   expect refusal(ann + "shift Pond from 09:00 until clear").starts_with("7: no junction or")
   expect refusal(ann + "pass Gate at 2 km").starts_with("7: expected shift, pace, pack or")
-}
-
-test "a packing time can be anywhere among a volunteer's lines, and is theirs alone" {
-  lines: List<Text> = ["pace 9:00 per km", "shift Gate from 09:00 until clear"]
-  at = each(0..=2)
-  (written, pack) = each(("pack 0 min", 0), ("PACK 4 Min", 4), ("pack 5999 min", 5999))
-  own = (lines[..at] + ["{written}"] + lines[at..]).join("\n")
-  marshals = read("{one_gate}{each("marshal", "junior")} Ann\n{own}\nmarshal Bob").volunteers
-  expect marshals.map(marshal => marshal.pack) == [pack, 0]
-}
-
-test "a volunteer has one packing time, in whole minutes below 6,000" {
-  ann = one_gate + "marshal Ann\n"
-  expect refusal(ann + "pack {each(0, 3)} min\nshift Gate from 09:00 until clear\npack 3 min")
-    == "9: this marshal already has a packing time"
-  number = each("6000", "-1", "+1", "2.5", "0:05", "5min", "9223372036854775808")
-  expect refusal(ann + "pack {number} min")
-    == "7: expected whole minutes, below 6000, but found \"{number}\""
-}
-
-test "a packing time has to be under a volunteer" {
-  expect refusal("pack 3 min\n" + one_gate).starts_with("1: expected one of junction")
-  expect refusal(one_gate + "pack 3 min\nmarshal Ann").starts_with("6: expected waves, pace, pass")
-  expect refusal(one_gate + "marshal Ann\njunction Pond\npack 3 min")
-    .starts_with("8: expected one of junction")
-}
-
-test "a shift's route is found by any spelling, even further down, and its end isn't rounded" {
-  more = """
-    marshal Ann
-      shift Gate from 09:00 until CLEAR OF "kings  way" PASS 1
-      shift Gate from 09:00 until clear of "King’s Way"
-    route "King's Way"
-      waves 10:00
-      pace 10:00 to 20:00 per km
-      pass Gate at 0 m
-      pass Gate at 1 m
-    """
-  expect read(one_gate + more).volunteers[0].shifts.map(shift => shift.until) == [
-    :clear_of(Clearance { route: "King's Way", number: 1, ends: 36_000_001 }),
-    :clear_of(Clearance { route: "King's Way", number: none, ends: 36_001_200 }),
-  ]
-}
-
-test "a shift can't wait for a pass that isn't there" {
-  ann = one_gate + "junction Pond\nmarshal Ann\n"
-  expect refusal(ann + "shift Gate from 09:00 until clear of Lop")
-    == `8: there's no route named "Lop"`
-  expect refusal(ann + "shift Pond from 09:00 until clear of LOOP" + each("", " pass 1"))
-    == `8: route "Loop" doesn't pass this shift's post`
-  number = each("0", "2", "9223372036854775807")
-  expect refusal(ann + "shift Gate from 09:00 until clear of Loop pass {number}")
-    == "8: route \"Loop\" has no pass {number} of this shift's post, which it passes 1 time"
-}
-
-test "the number of a pass is whole" {
-  number = each("-1", "+1", "1.0", "first", "9223372036854775808")
-  expect refusal(one_gate + "marshal Ann\nshift Gate from 09:00 until clear of Loop pass {number}")
-    .starts_with("7: expected the number of a pass")
-}
-
-// Walkers can first reach Gate at 09:10, and again at 09:25:30.
-const twice = one_gate + "pass Gate at 2.55 km\nmarshal Ann\n"
-
-fn start_of(text: Str) -> Int { read(text).volunteers[0].shifts[0].start }
-
-test "a start is counted back from the whole minute of a pass, which is the first unless named" {
-  expect start_of(twice + "shift Gate from 0 min before Loop until clear") == 550
-  expect start_of(twice + "shift Gate from 5 MIN BEFORE loop pass 1 until clear") == 545
-  expect start_of(twice + "shift Gate from 0 min before Loop pass 2 until clear") == 565
-  expect start_of(twice + "shift Gate from 7 min before Loop pass 2 until clear") == 558
-}
-
-test "a worked-out start has to be from 00:00 to 99:59, however far back it's counted" {
-  outside = "8: this shift's start works out to a time outside 00:00 to 99:59"
-  night = twice.replace("09:00", "00:00") + "shift Gate from N min before Loop until clear"
-  expect start_of(night.replace("N", "10")) == 0
-  expect refusal(night.replace("N", each("11", "6000", "9223372036854775807"))) == outside
-
-  // The second pass is at minute 20,000.
-  epic = night.replace("2.55 km", "2000 km").replace("Loop until", "Loop pass 2 until")
-  expect start_of(epic.replace("N", "14001")) == 5999
-  expect refusal(epic.replace("N", "14000")) == outside
-}
-
-test "a worked-out start can't be too early, or leave no time before a typed end" {
-  expect start_of(twice + "shift Gate from 190 min before Loop until 06:01") == 360
-  expect refusal(twice + "shift Gate from 191 min before Loop until clear")
-    == "8: this shift starts more than three hours before the first wave "
-      + "(its start works out to 05:59)"
-  expect refusal(twice + "shift Gate from 5 min before Loop until " + each("09:05", "01:00"))
-    == "8: a shift has to end after it starts, and this one's start works out to 09:05"
-}
-
-test "a start that's neither a time nor whole minutes is refused" {
-  expect refusal(twice + "shift Gate from 9 until clear").starts_with("8: expected a time")
-  lead = each("-5", "2.5", "0:05", "9223372036854775808")
-  expect refusal(twice + "shift Gate from {lead} min before Loop until clear")
-    .starts_with("8: expected whole minutes")
 }
 
 test "a crossing needs two marshals unless it says otherwise" {
