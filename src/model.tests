@@ -258,74 +258,79 @@ fn World.distance(self, from: Int, to: Int) -> Int {
   best[to]
 }
 
-// `way` is where they came from and when they set off, unless this is their first shift.
-data Duty {
-  person: Int,
-  post: Int,
-  way: (Int, Int)?,
-  arrived: Int,
-  from: Int,
-  until: Int,
-  packed: Int,
-  sheet_row: Text,
-}
+// How somebody got to a shift from the one before it: the post, when they set off, and how far.
+data Way { post: Int, left: Int, metres: Int }
 
-// Sends everyone round their shifts, and returns their duties and the rows for their moves.
-fn World.work(self) -> (List<Duty>, List<Text>) {
-  var duties = List<Duty>(), moves = List<Text>()
-  for id, person in @people {
-    pace = person.pace else @courses.map(course => course.slowest).sorted().reversed()[0]
-    var now = 0, place = 0
-    shifts = person.shifts.sorted_by(shift => shift.from)
-    for index, shift in shifts {
-      (post, due) = (shift.post, shift.from)
-      way: (Int, Int)? = if index > 0 { (place, now) } else { none }
-      var distance = "-", margin = "-"
-      if index > 0 {
-        left = now
-        metres = @distance(place, post)
-        distance = "{metres} m"
-        now += metres * pace
-        arrives = (now + minute - 1) / minute
-        margin = if arrives > due {
-          "LATE by {arrives - due} min"
-        } else {
-          "{due - arrives} min spare"
-        }
+// A shift as it's really worked. They're at its post from `arrived` to `packed`, and on duty from
+// `from` to `until`. Their first shift has no `way`.
+data Duty { person: Int, shift: Shift, way: Way?, arrived: Int, from: Int, until: Int, packed: Int }
 
-        times = "{clock((left + minute - 1) / minute)} {clock(arrives)} {clock(due)}"
-        if post != place or arrives > due {
-          moves.push("M{id} P{place} P{post} {distance} {times} {margin}")
-        }
-      }
-
-      place = post
-      arrived = if index > 0 { now } else { due * minute }
-      now = max(now, due * minute)
-      from = now
-      match shift.until {
-        :time(end) => now = max(now, end * minute)
-        :clear => for (_, last_walker) in @courses.flat_map(course => course.visits(post)) {
-          now = max(now, last_walker)
-        }
-        :clear_of(tie) => {
-          visits = @courses[tie.course].visits(post)
-          now = max(now, visits[(tie.number else visits.size) - 1].1)
-        }
-      }
-
-      until = now
-      if index == shifts.size - 1 or shifts[index + 1].post != post {
-        now += (person.pack else 0) * minute
-      }
-
-      leaves = clock((now + minute - 1) / minute)
-      sheet_row = "P{post} {distance} {clock(due)} {margin} {shift.until.words()} {leaves}"
-      duties.push(Duty { person: id, post, way, arrived, from, until, packed: now, sheet_row })
+// Returns the instant when the shift is over, even if nobody has got there yet.
+fn World.end_of(self, shift: Shift) -> Int {
+  match shift.until {
+    :time(end) => end * minute
+    :clear => @courses.flat_map(course => course.visits(shift.post)).map(visit => visit.1).max()
+      else panic("a shift until clear is only drawn at a post that's walked")
+    :clear_of(tie) => {
+      visits = @courses[tie.course].visits(shift.post)
+      visits[(tie.number else visits.size) - 1].1
     }
   }
+}
 
-  (duties, moves)
+// Sends one person round their shifts.
+fn World.day_of(self, id: Int) -> List<Duty> {
+  person = @people[id]
+  pace = person.pace else @courses.map(course => course.slowest).sorted().reversed()[0]
+  shifts = person.shifts.sorted_by(shift => shift.from)
+  var duties = List<Duty>()
+  for index, shift in shifts {
+    way = duties.last().map(last => Way {
+      post: last.shift.post,
+      left: last.packed,
+      metres: @distance(last.shift.post, shift.post),
+    })
+
+    arrived = if way is some(walk) { walk.left + walk.metres * pace } else { shift.from * minute }
+    from = max(arrived, shift.from * minute)
+    until = max(from, @end_of(shift))
+    is_leaving = index == shifts.size - 1 or shifts[index + 1].post != shift.post
+    packed = if is_leaving { until + (person.pack else 0) * minute } else { until }
+    duties.push(Duty { person: id, shift, way, arrived, from, until, packed })
+  }
+
+  duties
+}
+
+// Returns everyone's duties, in the order that the people are written.
+fn World.work(self) -> List<Duty> {
+  var duties = List<Duty>()
+  for id in 0..@people.size { duties.append(@day_of(id)) }
+  duties
+}
+
+fn rounded_up(instant: Int) -> Int { (instant + minute - 1) / minute }
+
+fn Duty.is_late(self) -> Bool { @arrived > @shift.from * minute }
+
+fn Duty.margin(self) -> Text {
+  spare = @shift.from - rounded_up(@arrived)
+  if @is_late() { "LATE by {-spare} min" } else { "{spare} min spare" }
+}
+
+// Somebody who stays at a post has no row in the table of moves, unless they're late.
+fn Duty.move_row(self) -> Text? {
+  way = try @way
+  if way.post == @shift.post and not @is_late() { return none }
+  times = "{clock(rounded_up(way.left))} {clock(rounded_up(@arrived))} {clock(@shift.from)}"
+  "M{@person} P{way.post} P{@shift.post} {way.metres} m {times} {@margin()}"
+}
+
+fn Duty.sheet_row(self) -> Text {
+  distance = @way.map(way => "{way.metres} m") else "-"
+  margin: Text = if @way is none { "-" } else { @margin() }
+  leaves = clock(rounded_up(@packed))
+  "P{@shift.post} {distance} {clock(@shift.from)} {margin} {@shift.until.words()} {leaves}"
 }
 
 fn instants(from: Int, to: Int) -> List<Int> {
@@ -373,15 +378,15 @@ fn Duty.is_on(self, now: Int) -> Bool { @from <= now < @until }
 fn Duty.is_there(self, now: Int) -> Bool { @arrived <= now < @packed }
 
 fn Duty.comes_with(self, other: Duty) -> Bool {
-  @way == other.way and @post == other.post and @arrived == other.arrived
+  @way == other.way and @shift.post == other.shift.post and @arrived == other.arrived
 }
 
 // Returns a junior's rows for each post, and then for each move.
 fn alone_rows(name: Str, own: [Duty], adults: [Duty]) -> List<(Int, Text)> {
   var rows = List<(Int, Text)>()
-  for post in Set.of(own.map(duty => duty.post)) {
+  for post in Set.of(own.map(duty => duty.shift.post)) {
     (here, others) =
-      (own.filter(duty => duty.post == post), adults.filter(duty => duty.post == post))
+      (own.filter(duty => duty.shift.post == post), adults.filter(duty => duty.shift.post == post))
     times = runs(now => if here.any(duty => duty.is_on(now)) {
       not others.any(duty => duty.is_on(now))
     } else {
@@ -392,10 +397,10 @@ fn alone_rows(name: Str, own: [Duty], adults: [Duty]) -> List<(Int, Text)> {
   }
 
   for duty in own {
-    (place, left) = duty.way else continue
+    way = duty.way else continue
     if adults.any(adult => adult.comes_with(duty)) { continue }
-    for (from, to) in runs(now => left <= now < duty.arrived) {
-      rows.push(row(name, from, to, "P{place} to P{duty.post}"))
+    for (from, to) in runs(now => way.left <= now < duty.arrived) {
+      rows.push(row(name, from, to, "P{way.post} to P{duty.shift.post}"))
     }
   }
 
@@ -405,8 +410,9 @@ fn alone_rows(name: Str, own: [Duty], adults: [Duty]) -> List<(Int, Text)> {
 // Returns the rows for the time that a junior has one adult's company, in the same order.
 fn company_rows(name: Str, own: [Duty], adult: [Duty]) -> List<(Int, Text)> {
   var rows = List<(Int, Text)>()
-  for post in Set.of(own.map(duty => duty.post)) {
-    (here, other) = (own.filter(duty => duty.post == post), adult.filter(duty => duty.post == post))
+  for post in Set.of(own.map(duty => duty.shift.post)) {
+    (here, other) =
+      (own.filter(duty => duty.shift.post == post), adult.filter(duty => duty.shift.post == post))
     times = runs(now => if here.any(duty => duty.is_on(now)) {
       other.any(duty => duty.is_on(now))
     } else {
@@ -417,10 +423,10 @@ fn company_rows(name: Str, own: [Duty], adult: [Duty]) -> List<(Int, Text)> {
   }
 
   for duty in own {
-    (place, left) = duty.way else continue
+    way = duty.way else continue
     if not adult.any(other => other.comes_with(duty)) { continue }
-    for (from, to) in runs(now => left <= now < duty.arrived) {
-      rows.push(row(name, from, to, "P{place} to P{duty.post}"))
+    for (from, to) in runs(now => way.left <= now < duty.arrived) {
+      rows.push(row(name, from, to, "P{way.post} to P{duty.shift.post}"))
     }
   }
 
@@ -429,12 +435,13 @@ fn company_rows(name: Str, own: [Duty], adult: [Duty]) -> List<(Int, Text)> {
 
 // Returns the report, with single spaces between its columns, and whether it has any problems.
 pub fn World.report(self) -> (Text, Bool) {
-  (duties, moves) = @work()
+  duties = @work()
+  moves = duties.filter_map(duty => duty.move_row())
   var in_use = List<Text>()
   var gaps = List<(Int, Text)>(), thin = List<(Int, Text)>(), alone = List<(Int, Text)>()
   for post, needs in @needs {
     visits = @courses.flat_map(course => course.visits(post))
-    staff = duties.filter(duty => duty.post == post).map(duty => (duty.from, duty.until))
+    staff = duties.filter(duty => duty.shift.post == post).map(duty => (duty.from, duty.until))
     if visits.is_empty() { in_use.push("P{post} never none") }
     for (from, to) in runs(now => is_during(visits, now)) {
       in_use.push("P{post} {clock(from)}-{clock(to)} {@routes_at(post, from, to)}")
@@ -460,7 +467,7 @@ pub fn World.report(self) -> (Text, Bool) {
   }
 
   var problems = List<Text>()
-  late = moves.count(move => move.contains("LATE"))
+  late = duties.count(duty => duty.is_late())
   if gaps.size > 0 { problems.push(gaps.size.with_noun("uncovered period")) }
   if thin.size > 0 { problems.push(thin.size.with_noun("understaffed period")) }
   if alone.size > 0 { problems.push(alone.size.with_noun("unsupervised period")) }
@@ -477,7 +484,7 @@ pub fn World.report(self) -> (Text, Bool) {
 
 // Returns the sheets, in the same form as the report.
 pub fn World.sheets(self) -> (Text, Bool) {
-  (duties, _) = @work()
+  duties = @work()
   var text = ""
   for id, person in @people {
     own = duties.filter(duty => duty.person == id)
@@ -489,7 +496,7 @@ pub fn World.sheets(self) -> (Text, Bool) {
       }
     }
 
-    var lines = own.map(duty => duty.sheet_row)
+    var lines = own.map(duty => duty.sheet_row())
     if not company.is_empty() {
       lines.append(["Don't leave these juniors without an adult", "Junior Time Length Post"])
       lines.append(by_time(company))
