@@ -353,6 +353,10 @@ fn is_during(visits: [(Int, Int)], instant: Int) -> Bool {
   visits.any(((from, to)) => from <= instant < to)
 }
 
+fn count_during(spans: [(Int, Int)], instant: Int) -> Int {
+  spans.count(((from, to)) => from <= instant < to)
+}
+
 fn World.routes_at(self, post: Int, from: Int, to: Int) -> Text {
   var names = List<Text>()
   for id, course in @courses {
@@ -367,8 +371,8 @@ fn row(subject: Str, from: Int, to: Int, details: Str) -> (Int, Text) {
   (from, "{subject} {clock(from)}-{clock(to)} {to - from} min {details}")
 }
 
-fn section(title: Str, headings: Str, rows: [Text]) -> Text {
-  if rows.is_empty() { "{title}: none\n\n" } else { "{title}\n{headings}\n{rows.join("\n")}\n\n" }
+fn titled(title: Str, headings: Str, rows: [Text]) -> Text {
+  if rows.is_empty() { "{title}: none\n" } else { "{title}\n{headings}\n{rows.join("\n")}\n" }
 }
 
 fn by_time(rows: [(Int, Text)]) -> List<Text> { rows.sorted_by(each => each.0).map(each => each.1) }
@@ -381,56 +385,47 @@ fn Duty.comes_with(self, other: Duty) -> Bool {
   @way == other.way and @shift.post == other.shift.post and @arrived == other.arrived
 }
 
-// Returns a junior's rows for each post, and then for each move.
-fn alone_rows(name: Str, own: [Duty], adults: [Duty]) -> List<(Int, Text)> {
+// Whether a junior at a post has the adult that they need, given both sides' duties there. On duty
+// that's one who's on duty too, and otherwise it's any who's there.
+fn has_adult(junior: [Duty], adults: [Duty], now: Int) -> Bool {
+  if junior.any(duty => duty.is_on(now)) {
+    adults.any(duty => duty.is_on(now))
+  } else {
+    adults.any(duty => duty.is_there(now))
+  }
+}
+
+// Returns the rows for the times that a junior is with one of these adults, or else for those that
+// they're with none. Each post comes first, and then each move.
+fn junior_rows(id: Int, own: [Duty], adults: [Duty], is_with: Bool) -> List<(Int, Text)> {
   var rows = List<(Int, Text)>()
   for post in Set.of(own.map(duty => duty.shift.post)) {
-    (here, others) =
-      (own.filter(duty => duty.shift.post == post), adults.filter(duty => duty.shift.post == post))
-    times = runs(now => if here.any(duty => duty.is_on(now)) {
-      not others.any(duty => duty.is_on(now))
-    } else {
-      here.any(duty => duty.is_there(now)) and not others.any(duty => duty.is_there(now))
-    })
-
-    for (from, to) in times { rows.push(row(name, from, to, "P{post}")) }
+    here = own.filter(duty => duty.shift.post == post)
+    others = adults.filter(duty => duty.shift.post == post)
+    times =
+      runs(now => here.any(duty => duty.is_there(now)) and has_adult(here, others, now) == is_with)
+    for (from, to) in times { rows.push(row("M{id}", from, to, "P{post}")) }
   }
 
   for duty in own {
     way = duty.way else continue
-    if adults.any(adult => adult.comes_with(duty)) { continue }
+    if adults.any(adult => adult.comes_with(duty)) != is_with { continue }
     for (from, to) in runs(now => way.left <= now < duty.arrived) {
-      rows.push(row(name, from, to, "P{way.post} to P{duty.shift.post}"))
+      rows.push(row("M{id}", from, to, "P{way.post} to P{duty.shift.post}"))
     }
   }
 
   rows
 }
 
-// Returns the rows for the time that a junior has one adult's company, in the same order.
-fn company_rows(name: Str, own: [Duty], adult: [Duty]) -> List<(Int, Text)> {
+// Returns those rows for every junior, earliest first.
+fn World.juniors_table(self, adults: [Duty], is_with: Bool) -> List<Text> {
   var rows = List<(Int, Text)>()
-  for post in Set.of(own.map(duty => duty.shift.post)) {
-    (here, other) =
-      (own.filter(duty => duty.shift.post == post), adult.filter(duty => duty.shift.post == post))
-    times = runs(now => if here.any(duty => duty.is_on(now)) {
-      other.any(duty => duty.is_on(now))
-    } else {
-      here.any(duty => duty.is_there(now)) and other.any(duty => duty.is_there(now))
-    })
-
-    for (from, to) in times { rows.push(row(name, from, to, "P{post}")) }
+  for id, person in @people {
+    if person.is_junior { rows.append(junior_rows(id, @day_of(id), adults, is_with)) }
   }
 
-  for duty in own {
-    way = duty.way else continue
-    if not adult.any(other => other.comes_with(duty)) { continue }
-    for (from, to) in runs(now => way.left <= now < duty.arrived) {
-      rows.push(row(name, from, to, "P{way.post} to P{duty.shift.post}"))
-    }
-  }
-
-  rows
+  by_time(rows)
 }
 
 // Returns the report, with single spaces between its columns, and whether it has any problems.
@@ -438,7 +433,7 @@ pub fn World.report(self) -> (Text, Bool) {
   duties = @work()
   moves = duties.filter_map(duty => duty.move_row())
   var in_use = List<Text>()
-  var gaps = List<(Int, Text)>(), thin = List<(Int, Text)>(), alone = List<(Int, Text)>()
+  var gaps = List<(Int, Text)>(), thin = List<(Int, Text)>()
   for post, needs in @needs {
     visits = @courses.flat_map(course => course.visits(post))
     staff = duties.filter(duty => duty.shift.post == post).map(duty => (duty.from, duty.until))
@@ -459,13 +454,7 @@ pub fn World.report(self) -> (Text, Bool) {
     }
   }
 
-  adult_duties = duties.filter(duty => not @people[duty.person].is_junior)
-  for id, person in @people {
-    if person.is_junior {
-      alone.append(alone_rows("M{id}", duties.filter(duty => duty.person == id), adult_duties))
-    }
-  }
-
+  alone = @juniors_table(duties.filter(duty => not @people[duty.person].is_junior), is_with: false)
   var problems = List<Text>()
   late = duties.count(duty => duty.is_late())
   if gaps.size > 0 { problems.push(gaps.size.with_noun("uncovered period")) }
@@ -473,43 +462,34 @@ pub fn World.report(self) -> (Text, Bool) {
   if alone.size > 0 { problems.push(alone.size.with_noun("unsupervised period")) }
   if late > 0 { problems.push(late.with_noun("late arrival")) }
 
-  text = section("Posts in use", "Post Time Routes", in_use)
-    + section("Moves between posts", "Marshal From To Distance Leaves Arrives Due Margin", moves)
-    + section("Uncovered periods", "Post Time Length Routes", by_time(gaps))
-    + section("Understaffed road crossings", "Crossing Time Length Marshals", by_time(thin))
-    + section("Juniors left alone", "Junior Time Length Post", by_time(alone))
-    + if problems.is_empty() { "No problems found." } else { "Problems: {problems.join(", ")}." }
-  (text, problems.size > 0)
+  parts: List<Text> = [
+    titled("Posts in use", "Post Time Routes", in_use),
+    titled("Moves between posts", "Marshal From To Distance Leaves Arrives Due Margin", moves),
+    titled("Uncovered periods", "Post Time Length Routes", by_time(gaps)),
+    titled("Understaffed road crossings", "Crossing Time Length Marshals", by_time(thin)),
+    titled("Juniors left alone", "Junior Time Length Post", alone),
+    if problems.is_empty() { "No problems found." } else { "Problems: {problems.join(", ")}." },
+  ]
+
+  (parts.join("\n"), problems.size > 0)
+}
+
+// Returns one person's table of shifts and, if any juniors have their company, the table of those.
+fn World.sheet(self, id: Int) -> Text {
+  own = @day_of(id)
+  is_junior = @people[id].is_junior
+  title = if is_junior { "M{id} (junior)" } else { "M{id}" }
+  shifts = titled(title, "Post Distance Due Margin Until Leaves", own.map(duty => duty.sheet_row()))
+  if is_junior { return shifts }
+  company = @juniors_table(own, is_with: true)
+  if company.is_empty() { return shifts }
+  shifts + titled("Don't leave these juniors without an adult", "Junior Time Length Post", company)
 }
 
 // Returns the sheets, in the same form as the report.
 pub fn World.sheets(self) -> (Text, Bool) {
-  duties = @work()
-  var text = ""
-  for id, person in @people {
-    own = duties.filter(duty => duty.person == id)
-    var company = List<(Int, Text)>()
-    for other_id, other in @people {
-      if other.is_junior and not person.is_junior {
-        theirs = duties.filter(duty => duty.person == other_id)
-        company.append(company_rows("M{other_id}", theirs, own))
-      }
-    }
-
-    var lines = own.map(duty => duty.sheet_row())
-    if not company.is_empty() {
-      lines.append(["Don't leave these juniors without an adult", "Junior Time Length Post"])
-      lines.append(by_time(company))
-    }
-
-    title = if person.is_junior { "M{id} (junior)" } else { "M{id}" }
-    text.add(section(title, "Post Distance Due Margin Until Leaves", lines))
-  }
-
+  var parts = List.filled_by(@people.size, id => @sheet(id))
   (report, has_problems) = @report()
-  (text + (report.lines().last() else panic("a report has a last line")), has_problems)
-}
-
-fn count_during(spans: [(Int, Int)], instant: Int) -> Int {
-  spans.count(((from, to)) => from <= instant < to)
+  parts.push(report.lines().last() else panic("a report has a last line"))
+  (parts.join("\n"), has_problems)
 }
