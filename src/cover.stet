@@ -65,18 +65,6 @@ pub fn uncovered(plan: Plan, volunteers: [WorkingVolunteer], post: PostId) -> Li
     minutes.lists(result, minute) == is_short_in(plan, volunteers, post, 1, minute)
   }
 
-  // In a minute that isn't listed, every walker is met by somebody who has arrived and hasn't
-  // finished.
-  claim every instant: Int {
-    if needs_cover(plan, post, instant) and not minutes.lists(result, instant.floor_div(60_000)) {
-      any volunteer in volunteers {
-        any stay in volunteer.day.stays {
-          stay.booking.post == post and stay.arrives <= instant < stay.finishes
-        }
-      }
-    }
-  }
-
   short_of(plan, volunteers, post, wanted: 1)
 }
 

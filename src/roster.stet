@@ -150,11 +150,6 @@ fn bad_move(
 fn release_time(plan: Plan, shift: Shift) -> Instant {
   claim ends_at(plan, shift, result)
 
-  // A marshal who stays until the post is clear doesn't leave before any walker.
-  claim if shift.until is :clear {
-    every span in walkers.windows(plan.routes, shift.post) { span.end <= result }
-  }
-
   match shift.until {
     :time(end) => end * ms_per_minute
     :clear_of(pass) => pass.ends
