@@ -1,52 +1,111 @@
 # Route Marshal Cover Checker
 
-Works out when walkers can be at each junction of a charity walk, and finds the minutes when the
-marshal roster leaves them unattended. It also lists understaffed road crossings, juniors who are
-left alone, and whether each marshal can reach their next post in time.
+This command checks the marshal roster of a charity walk. You give it a plan of the routes and the
+volunteers' shifts. It works out when walkers can be at each post, and lists the minutes when a post
+is unattended, a road crossing has too few marshals or a junior is left alone. It also says whether
+each volunteer can reach their next post in time, and can print a sheet for each of them.
 
-    stet build -o marshal-check
-    ./marshal-check examples/park-walk.plan
+Its main checks are [proved](#whats-proved) for every plan. How it reads a plan's words and how it
+lays out its pages are [only tested](#whats-only-tested).
 
-That prints [this report](examples/park-walk.report). Give `-` to read the plan from standard input.
-The exit code is 0 if there are no problems, 1 if there are some, 2 if the plan can't be checked and
-3 if the report couldn't be written. With `--sheets`, it prints [each volunteer's day](#sheets) in
-place of the report.
-
-## The plan
+## A first plan
+This plan is in [examples/short-walk.plan](examples/short-walk.plan). Ann sees the walkers through
+Gate, packs up, and then joins Ben, who is a junior, at the road crossing.
 
     # Posts come first. Put quotes around a name that has spaces.
-    junction Bandstand
+    junction Gate
     crossing "Park Road" needs 2
-    path Bandstand to "Park Road" 300 m
+    path Gate to "Park Road" 800 m
 
     route Family
       waves 10:00 10:15
       pace 12:00 to 20:00 per km
-      pass Bandstand at 0.8 km
+      pass Gate at 0.5 km
       rest at 1.5 km for 0 to 15 min
       pass "Park Road" at 3 km
 
     marshal Ann
       pace 10:00 per km
-      shift Bandstand from 10:00 until clear
-      shift "Park Road" from 10:35 until 11:30
+      pack 5 min
+      shift Gate from 10 min before Family until clear of Family
+      shift "Park Road" from 10:35 until clear
 
     junior Ben
-      shift "Park Road" from 10:35 until clear
+      shift "Park Road" from 10:30 until 11:30
+
+Build the program, and give it the plan.
+
+    stet build -o marshal-check
+    ./marshal-check examples/short-walk.plan
+
+It prints this report.
+
+    Posts in use
+      Post       Time         Routes
+      Gate       10:06-10:25  Family
+      Park Road  10:36-11:30  Family
+
+    Moves between posts
+      Marshal  From  To         Distance  Leaves  Arrives  Due    Margin
+      Ann      Gate  Park Road  800 m     10:30   10:38    10:35  LATE by 3 min
+
+    Uncovered periods: none
+
+    Understaffed road crossings
+      Crossing   Time         Length  Marshals
+      Park Road  10:36-10:38  2 min   as few as 1 of 2
+
+    Juniors left alone
+      Junior  Time         Length  Post
+      Ben     10:30-10:38  8 min   Park Road
+
+    Problems: 1 understaffed period, 1 unsupervised period, 1 late arrival.
+
+The last walker can be at Gate until 10:25. Ann then takes 5 minutes to pack up and 8 to walk, so
+she reaches Park Road at 10:38. By then the first walkers may have crossed, and Ben has been alone
+for 8 minutes. If Ann has `pack 2 min` and Ben starts at 10:35, no problems are found.
+
+To get a sheet for each volunteer in place of the report, add `--sheets`.
+
+    ./marshal-check --sheets examples/short-walk.plan
+
+It prints these sheets.
+
+    Ann
+      Post       Distance  Due    Margin         Until            Leaves
+      Gate       -         09:56  -              clear of Family  10:30
+      Park Road  800 m     10:35  LATE by 3 min  clear            11:35
+    Don't leave these juniors without an adult
+      Junior  Time         Length  Post
+      Ben     10:38-11:30  52 min  Park Road
+
+    Ben (junior)
+      Post       Distance  Due    Margin  Until  Leaves
+      Park Road  -         10:30  -       11:30  11:30
+
+    Problems: 1 understaffed period, 1 unsupervised period, 1 late arrival.
+
+Give `-` in place of a file to read the plan from standard input. The exit code is 0 if there are no
+problems, 1 if there are some, 2 if the plan can't be checked and 3 if the report couldn't be
+written. There's also [a larger plan](examples/park-walk.plan) with three routes, and
+[its report](examples/park-walk.report).
+
+## Writing a plan
+Each line begins with one of these words. A `#` begins a comment.
 
 | Line | Meaning |
 |-|-|
-| `junction` | A post that needs one marshal. |
-| `crossing` | A road crossing, which some route has to pass. It needs two marshals if `needs` is left out. |
-| `path` | Optional. A shortcut for marshals, who can also follow any route in either direction. |
-| `route` | Begins a route, which needs `waves`, a `pace` and at least one `pass`. |
-| `waves` | The times when groups set off, in any order. |
-| `pace` | In minutes and seconds. A route has its fastest and its slowest. A marshal's is for moving between posts, and is the slowest walker's if it's left out. |
-| `pass` | A post and its distance from the start, in walking order. List a post each time it's passed. |
-| `rest` | A rest stop, with the shortest and the longest stay. Write 0 if walkers can skip it. It can be anywhere among its route's lines. |
-| `marshal`, `junior` | Begins a volunteer's shifts. |
-| `pack` | Optional. The whole minutes, up to 5,999, that a volunteer takes to [pack up a post](#packing-up). |
-| `shift` | `until clear` means until the day's last walker has left that post. Either end can also be [tied to one pass](#tying-a-shift-to-the-walkers). |
+| `junction` | This is a post that needs one marshal. |
+| `crossing` | This is a road crossing, which some route has to pass. It needs two marshals if `needs` is left out. |
+| `path` | This is an optional shortcut between two posts. Marshals take the shortest way along any paths and routes, in either direction. |
+| `route` | This begins a route, which needs `waves`, a `pace` and at least one `pass`. |
+| `waves` | These are the times when groups set off, in any order. |
+| `pace` | A pace is in minutes and seconds. A route has its fastest and its slowest. A marshal's is for moving between posts, and is the slowest walker's if it's left out. |
+| `pass` | This gives a post's distance from the start. List the posts in walking order, and list a post each time it's passed. |
+| `rest` | This is a rest stop, with the shortest and the longest stay. Write 0 if walkers can skip it. It can be anywhere among its route's lines. |
+| `marshal`, `junior` | These begin the lines of an adult and of a junior. |
+| `pack` | This optional line gives the whole minutes, up to 5,999, that a volunteer takes to [pack up a post](#packing-up). |
+| `shift` | This puts the volunteer at a post from one time until another. `until clear` means until the day's last walker has left that post. Either end can also be [tied to one pass](#tying-a-shift-to-the-walkers). |
 
 Times are on the 24-hour clock, and go on counting after midnight, so 01:30 the next morning is
 25:30. A shift from `1:15` starts at night and not after lunch.
@@ -88,8 +147,12 @@ These checks can't catch the following, so read "Posts in use" and the sheets ag
   a junior who's sent there needs no adult for it.
 
 ## Tying a shift to the walkers
+Ann's first shift has no clock times, so it moves whenever the waves or the paces do.
 
-    shift "Park Road" from 5 min before Challenge pass 1 until clear of Challenge pass 1
+    shift Gate from 10 min before Family until clear of Family
+
+Family's walkers can be at Gate from 10:06 to 10:25, so she's due at 09:56 and finishes at 10:25. If
+a route passes a post more than once, you can name the pass, as in `until clear of Family pass 1`.
 
 Any start goes with any end. `pass K` counts that route's passes of the shift's post, from 1, in
 walking order. The route can be anywhere in the plan.
@@ -104,11 +167,11 @@ if the route or the pass isn't there, if the worked-out start is outside 00:00 t
 three hours before the earliest wave, or if a typed end isn't after it.
 
 ## Packing up
+Ann takes 5 minutes to pack up a post, so she leaves Gate at 10:30, and Park Road at 11:35.
 
-    marshal Dev
+    marshal Ann
+      pace 10:00 per km
       pack 5 min
-      shift Gate from 08:50 until clear
-      shift Pond from 09:25 until clear
 
 A volunteer can have one `pack N min` line, anywhere among their `pace` and `shift` lines. Leaving
 it out is the same as 0. Each shift ends as usual, and they leave N minutes after they otherwise
@@ -122,21 +185,17 @@ and on a sheet, is when packing ends. A junior [needs an adult](#juniors) while 
 `--sheets` prints a table for each volunteer, in the order written, with a row for each shift in the
 order worked. It ends with the report's last line, and has the report's exit code.
 
-    Cy (junior)
-      Post       Distance  Due    Margin       Until                    Leaves
-      Gate       -         08:51  -            clear of Fun Run pass 1  09:11
-      Mill Road  2000 m    09:19  0 min spare  clear                    09:31
-
 Distance is from their previous post, and Margin is as in the report's table of moves. Leaves is
 when they really leave, rounded up to a whole minute.
 
 The check counts on an adult staying with a junior, even between shifts. So straight under an
 adult's shifts come the minutes in which, at some instant, they count as
-[a junior's company](#juniors), whether or not other adults are there too.
+[a junior's company](#juniors), whether or not other adults are there too. Ann is Ben's company
+from when she reaches Park Road until he leaves.
 
     Don't leave these juniors without an adult
-      Junior  Time         Length   Post
-      Cy      09:00-16:00  420 min  Gate
+      Junior  Time         Length  Post
+      Ben     10:38-11:30  52 min  Park Road
 
 These rows are grouped, rounded and ordered as in "Juniors left alone", but aren't problems. An
 adult with no such minutes has no table.
@@ -215,19 +274,37 @@ right name and times, that a table shows all of its rows, and that a sheet has t
 made for its shifts.
 
 ## What's only tested
-- **How a line is split into words, what they mean,** and which plans are refused. Every form of
-  line is tried with a word added, left out and replaced. Which shift's line is given is tried with
-  early shifts in any layout, and with every pair of ways for a shift not to fit the routes. The
-  line that's given for each of the other slips is tried in generated plans.
-- **That nobody is listed twice.** The proofs take each entry as a different person. Names are tried
-  with other capitals, spaces, invisible characters and quote marks.
-- **The shortest way between two posts.** It's compared with a slow search, in generated parks.
-- **The report's wording:** its times, lengths and layout, the routes' names, the post or move where
-  a junior is alone, how minutes are grouped into rows, the order of the rows, the "as few as"
-  figure, the rest of the table of moves, and the counts in the last line. Whole reports for
-  generated walks are compared with those of a slow, separate model.
-- **The rest of a sheet:** its title, Distance, Margin and Until, that Leaves allows for packing,
-  that its times are no wider than they need be, and the posts, grouping and order in a table of
-  juniors. Whole sheets are compared with the same model's.
+- **Reading.** It's only tested how a line is split into words, what they mean, and which lines are
+  refused. Every form of line is tried with a word added, left out and replaced. Which shift's line
+  is given is tried with early shifts in any layout, and with every pair of ways for a shift not to
+  fit the routes. The line that's given for each of the other slips is tried in generated plans.
+- **Names.** It's only tested that nobody is listed twice, as the proofs take each entry to be a
+  different person. Names are tried with other capitals, spaces, invisible characters and quote
+  marks.
+- **Distances.** The shortest way between two posts is compared with a slow search's, in generated
+  parks.
+- **The report's wording.** Whole reports for generated walks are compared with those of a slow,
+  separate model. That tests the times, lengths and layout, the routes' names, the post or move
+  where a junior is alone, how minutes are grouped into rows, the order of the rows, the "as few as"
+  figure, the rest of the table of moves, and the counts in the last line.
+- **The rest of a sheet.** Whole sheets are compared with the same model's. That tests the title,
+  Distance, Margin and Until, that Leaves allows for packing, that the times are no wider than they
+  need be, and the posts, grouping and order in a table of juniors.
 
 Overflow and indexes are checked at run time.
+
+## Working on the program
+Run `stet prove --thorough` and `stet test --thorough --scripts` before you commit.
+[NOTES.md](NOTES.md) has the rules that must always hold, and the finer ones that this page leaves
+out. A plan goes through the modules in src/ in this order.
+
+| Modules | What they do |
+|-|-|
+| `reader`, `line`, `names` | They read the text into a draft. |
+| `draft`, `slips` | They refuse the slips, and settle the draft as a `plan`. |
+| `roster`, `itinerary`, `park` | They work out the day that each volunteer really works. |
+| `walkers`, `cover`, `findings`, `juniors`, `verdict` | They find the problems. |
+| `report`, `sheets`, `layout` | They lay out what's printed. |
+
+A rule's tests are in the `.tests` file that's named for it, or for its module. The parks that they
+share are in src/parks.tests, and the slow model is in src/model.tests.

@@ -6,6 +6,8 @@ import ./parks { walk }
 
 const example_plan: [u8] = embed "../examples/park-walk.plan"
 const example_report: Str = embed "../examples/park-walk.report"
+const first_plan: Str = embed "../examples/short-walk.plan"
+const readme: Str = embed "../README.md"
 
 // Runs the real main on a new simulated machine that has just these files.
 pub fn run_tool(arguments: Str, input: [u8] = [], files: [(Str, [u8])] = []) -> CommandResult {
@@ -20,6 +22,19 @@ pub fn run_tool(arguments: Str, input: [u8] = [], files: [(Str, [u8])] = []) -> 
 // These skip the machine, for a test that only looks at what's laid out.
 pub fn report_for(plan_text: Str) -> Printout { check(plan_text) }
 pub fn sheets_for(plan_text: Str) -> Printout { check(plan_text, as_sheets: true) }
+
+// Whether README.md has the text as an indented block, after a sentence.
+fn is_in_readme(text: Str) -> Bool {
+  block = text.lines().map(row => if row.is_empty() { "" } else { "    {row}" }).join("\n")
+  readme.contains(".\n\n{block}\n\n")
+}
+
+test "README.md shows its first plan, and what's really printed for it" {
+  expect is_in_readme(first_plan)
+  expect is_in_readme(report_for(first_plan).text) and is_in_readme(sheets_for(first_plan).text)
+  mended = first_plan.replace("pack 5", "pack 2").replace("from 10:30", "from 10:35")
+  expect report_for(mended).text.ends_with("\nNo problems found.\n")
+}
 
 test "the example has every kind of problem" with scenarios {
   expect run_tool("example", files: [("example", example_plan)])
