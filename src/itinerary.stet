@@ -4,8 +4,8 @@ import ./plan { Metres, Minutes, Pace, PostId, Until }
 import ./spans { Instant, Span }
 
 // A shift, once its end and the distance from the shift before it have been worked out. `until` is
-// its end as planned, and `released` is the instant when that comes. It's behind a pointer
-// because every stay is scanned for every post, which takes half as long again with larger stays.
+// its end as planned, and `released` is the instant when that comes. `until` is behind a pointer to
+// keep stays small, since every one of them is scanned for every post.
 pub data Booking {
   post: PostId,
   due: Instant,

@@ -1,5 +1,5 @@
 // Reads a plan from its text. README.md describes the format.
-import ./draft { Draft, DraftVolunteer, DraftShift, End, PassName, Start }
+import ./draft { Draft, DraftShift, DraftVolunteer, End, PassName, Start }
 import ./line { Line, WholeNumber, Written }
 import ./names
 import ./plan {

@@ -1,5 +1,6 @@
 // Refuses the five slips that read as a sound plan, but could hide a problem. Each check is claimed
-// to match a spec function in plan.stet, and `Draft.settle` gives the order that they're made in.
+// to match a spec function in plan.stet. The reader checks a route's rests where the route ends,
+// and `Draft.settle` makes the other four checks, in their order.
 import ./line { Written }
 import ./minutes { clock }
 import ./plan {
